@@ -1,0 +1,81 @@
+// What may be typed in a row: whole words, with spaces between them. Here are that rule and the two
+// ways to change a row, which both keep it.
+import ./ink { space }
+import ./vocabulary { Word }
+
+// Whether start..end is all letters, with a space or the edge of the row on each side.
+pub spec fn is_run(cells: [u8], start: Int, end: Int) -> Bool {
+  0 <= start < end <= cells.size
+    and (start == 0 or cells[start - 1] == space)
+    and (end == cells.size or cells[end] == space)
+    and every column in start..end { cells[column] != space }
+}
+
+// Every run of letters is one of the words. A run stops at the edge, so no word breaks across rows.
+pub spec fn is_made_of(cells: [u8], words: [Word]) -> Bool {
+  every start in 0..cells.size {
+    every end in 0..=cells.size {
+      if is_run(cells, start, end) {
+        any word in words { word == cells[start..end] }
+      }
+    }
+  }
+}
+
+// The columns from `start` up to `end`, which isn't included.
+pub data Span { start: Size, end: Size } where start <= end
+
+// Widens a span to take in the whole of any word that touches it.
+pub fn widened(cells: [u8], span: Span) -> Span {
+  require span.end <= cells.size
+  claim result.start <= span.start and span.end <= result.end <= cells.size
+  claim result.start == 0 or cells[result.start - 1] == space
+  claim result.end == cells.size or cells[result.end] == space
+  claim every column in result.start..span.start { cells[column] != space }
+  claim every column in span.end..result.end { cells[column] != space }
+
+  var start = span.start, end = span.end
+  while start > 0 and cells[start - 1] != space { start -= 1 }
+  while end < cells.size and cells[end] != space { end += 1 }
+  Span { start, end }
+}
+
+// Erases the span, and the whole of any word that touches it.
+pub fn erased(cells: [u8], span: Span) -> List<u8> {
+  require span.end <= cells.size
+  spec gone = widened(cells, span)
+  claim result.size == cells.size
+  claim every column in 0..cells.size {
+    result[column] == if gone.start <= column < gone.end { space } else { cells[column] }
+  }
+
+  claim every words: List<Word> {
+    if is_made_of(cells, words) { is_made_of(result, words) }
+  }
+
+  wider = widened(cells, span)
+  List.filled_by(cells.size, column => if wider.start <= column < wider.end {
+    space
+  } else {
+    cells[column]
+  })
+}
+
+// Types a word at `start`. It takes the place of any word that it would overlap or run into.
+pub fn stamped(cells: [u8], start: Size, word: Word) -> List<u8> {
+  require start + word.size <= cells.size
+  spec rest = erased(cells, Span { start, end: start + word.size })
+  claim result.size == cells.size
+  claim every column in 0..cells.size {
+    result[column]
+      == if start <= column < start + word.size { word[column - start] } else { rest[column] }
+  }
+
+  claim every words: List<Word> {
+    if is_made_of(cells, words) and words.has(word) { is_made_of(result, words) }
+  }
+
+  var typed = erased(cells, Span { start, end: start + word.size })
+  for offset, letter in word { typed[start + offset] = letter }
+  typed
+}
