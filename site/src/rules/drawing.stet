@@ -1,0 +1,49 @@
+// A gray drawing, which is what a sitter, a sketch and a photo all come to. It's much finer than
+// the sheet, and is boiled down to one shade for each cell.
+import ./ink { Shade, darkest }
+
+pub const width = 180
+pub const height = 216
+
+// A cell is three units wide and four high, so each of these has the shape of the drawing.
+pub table Format | title: Str  | columns: Size | rows: Size {
+  miniature      | "Miniature" | 30            | 27
+  portrait       | "Portrait"  | 40            | 36
+  grand          | "Grand"     | 60            | 54
+}
+
+// The tones go row by row, from 0 for white to 255 for black.
+pub type Drawing { pub readonly tones: List<u8> }
+  claim @tones.size == width * height
+
+pub fn Drawing.blank() -> Drawing { Drawing { tones: List.filled(width * height, u8(0)) } }
+
+// `darkness_at` is given a pixel's column and row, and answers from 0 to 1.
+pub fn Drawing.of(darkness_at: fn(Int, Int) -> F64) -> Drawing {
+  Drawing {
+    tones: List.filled_by(width * height, at => to_tone(darkness_at(at % width, at / width))),
+  }
+}
+
+fn to_tone(darkness: F64) -> u8 { u8((darkness * 255.0).round().to_int_clamped(0, 255)) }
+
+// The picture that's to be typed, as a list of rows.
+pub fn Drawing.shades(self, format: Format) -> List<List<Shade>> {
+  List.filled_by(
+    format.rows,
+    row => List.filled_by(format.columns, column => @shade_of_cell(format, column, row)),
+  )
+}
+
+fn Drawing.shade_of_cell(self, format: Format, column: Int, row: Int) -> Shade {
+  var total = 0, count = 0
+  for y in row * height / format.rows..(row + 1) * height / format.rows {
+    for x in column * width / format.columns..(column + 1) * width / format.columns {
+      total += @tones[y * width + x]
+      count += 1
+    }
+  }
+
+  // This is the average, on the letters' scale, rounded to the nearest shade.
+  (2 * total * darkest + 255 * count) / (2 * 255 * count)
+}

@@ -1,0 +1,17 @@
+test "white is shade 0 and black is 9, in every format" (format: Format) {
+  shades =
+    Drawing.of((x, y) => if x < width / 2 and y < height / 3 { 1.0 } else { 0.0 }).shades(format)
+  expect shades.size == format.rows
+  for row, cells in shades {
+    expect cells.size == format.columns
+    for column, shade in cells {
+      expect shade == if column < format.columns / 2 and row < format.rows / 3 { 9 } else { 0 }
+    }
+  }
+}
+
+test "a cell has the average of its pixels, rounded to the nearest shade" {
+  // A miniature's cell is six pixels wide. Four of them black make 6, and 0.3 of 9 is nearest to 3.
+  expect Drawing.of((x, _) => if x % 6 < 4 { 1.0 } else { 0.0 }).shades(:miniature)[5][7] == 6
+  expect Drawing.of((_, _) => 0.3).shades(:portrait)[0][0] == 3
+}
