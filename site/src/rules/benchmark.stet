@@ -1,14 +1,23 @@
 // The machine's attempt at a row, which has the lowest error that the vocabulary allows.
 //
-// It works from the right. The best way to end a row either begins with a space or with a word,
+// It works from the right. The best way to end a row begins either with a space or with a word,
 // and goes on with the best way to end what's left, which has been worked out already.
 import ./ink { Shade, difference, space, summed_differences }
 import ./spacing { is_made_of, is_run }
 import ./vocabulary { Word }
 
+part benchmark_lemmas
+
 pub data Attempt { cells: List<u8>, error: Int }
 
-// The attempt is made of words, its error is right, and no other row of words has a lower one.
+// The attempt fills the row with words and spaces, and its error is right.
+pub spec fn is_fair(attempt: Attempt, shades: [Shade], words: [Word]) -> Bool {
+  attempt.cells.size == shades.size
+    and is_made_of(attempt.cells, words)
+    and attempt.error == summed_differences(attempt.cells, shades)
+}
+
+// The attempt is fair, and no other row of words has a lower error.
 pub spec fn is_best(attempt: Attempt, shades: [Shade], words: [Word]) -> Bool {
   is_fair(attempt, shades, words) and every cells: List<u8> {
     if cells.size == shades.size and is_made_of(cells, words) {
@@ -17,19 +26,15 @@ pub spec fn is_best(attempt: Attempt, shades: [Shade], words: [Word]) -> Bool {
   }
 }
 
-pub spec fn is_fair(attempt: Attempt, shades: [Shade], words: [Word]) -> Bool {
-  attempt.cells.size == shades.size
-    and is_made_of(attempt.cells, words)
-    and attempt.error == summed_differences(attempt.cells, shades)
-}
-
 pub fn best_attempt(shades: [Shade], words: [Word]) -> Attempt {
   claim is_best(result, shades, words)
 
-  // endings[n] is the best attempt at the last n cells.
   var endings: List<Attempt> = [Attempt { cells: [], error: 0 }]
-  for size in 1..=shades.size {
-    endings.push(best_ending(shades[shades.size - size..], endings, words))
+  for done in 0..shades.size {
+    invariant endings.size == done + 1 and are_best_endings(endings, shades, words)
+
+    ending = best_ending(shades[shades.size - done - 1..], endings, words)
+    endings.push(ending)
   }
 
   endings[shades.size]
@@ -37,34 +42,65 @@ pub fn best_attempt(shades: [Shade], words: [Word]) -> Attempt {
 
 fn best_ending(shades: [Shade], endings: [Attempt], words: [Word]) -> Attempt {
   require shades.size > 0 and endings.size == shades.size
+  proved require are_best_endings(endings, shades, words)
+  claim is_best(result, shades, words)
 
-  var best = after_word(shades, 0, endings)
-  rests = List.filled_by(shades.size + 1, size => after_word(shades, size, endings))
-  for word in words {
+  rests = List.filled_by(shades.size + 1, size => after_word(shades, size, endings, words))
+  prove every size in 0..=shades.size { is_best_rest(rests[size], shades[size..], words) }
+  var best = rests[0]
+  for at, word in words {
+    invariant is_fair(best, shades, words) and best.error <= rests[0].error
+    invariant beats_words(best.error, words[..at], shades, rests)
+
     if word.size > shades.size { continue }
     rest = rests[word.size]
     if error_below(word, shades, best.error - rest.error) is some(error) {
       best = Attempt { cells: word + rest.cells, error: error + rest.error }
+      proof word_in_front(word, rest.cells, words)
+      proof error_splits(best.cells, shades, word.size)
     }
+  }
+
+  prove every cells: List<u8> {
+    if cells.size == shades.size and is_made_of(cells, words) {
+      best.error <= summed_differences(cells, shades)
+    }
+  } by {
+    beats_any_row(best.error, cells, shades, rests, words)
   }
 
   best
 }
 
 // The best way to go on after a word of this size: a space and an ending, unless the row is full.
-fn after_word(shades: [Shade], size: Size, endings: [Attempt]) -> Attempt {
+fn after_word(shades: [Shade], size: Size, endings: [Attempt], words: [Word]) -> Attempt {
+  require size <= shades.size and endings.size == shades.size
+  proved require are_best_endings(endings, shades, words)
+  claim is_best_rest(result, shades[size..], words)
+
   if size == shades.size { return Attempt { cells: [], error: 0 } }
   ending = endings[shades.size - size - 1]
-  Attempt { cells: [space] + ending.cells, error: shades[size] + ending.error }
+  rest = Attempt { cells: [space] + ending.cells, error: shades[size] + ending.error }
+  proof space_in_front(ending, rest, shades[size..], words)
+  rest
 }
 
 // The word's error on the first of these shades, if it's less than the limit. Most words are ruled
 // out by a letter or two, which is what makes the search quick.
-fn error_below(word: [u8], shades: [Shade], limit: Int) -> Int? {
+fn error_below(word: Word, shades: [Shade], limit: Int) -> Int? {
+  require word.size <= shades.size
+  spec error = summed_differences(word, shades)
+  claim if error < limit { result == error } else { result is none }
+
   var total = 0
   for column, letter in word {
+    invariant total == summed_differences(word[..column], shades) and (column == 0 or total < limit)
+
     total += difference(letter, shades[column])
-    if total >= limit { return none }
+    if total >= limit {
+      proof error_splits(word, shades[..word.size], column + 1)
+      return none
+    }
   }
 
   total
