@@ -71,11 +71,19 @@ pub fn stamped(cells: [u8], start: Size, word: Word) -> List<u8> {
       == if start <= column < start + word.size { word[column - start] } else { rest[column] }
   }
 
-  claim every words: List<Word> {
-    if is_made_of(cells, words) and words.has(word) { is_made_of(result, words) }
-  }
-
   var typed = erased(cells, Span { start, end: start + word.size })
   for offset, letter in word { typed[start + offset] = letter }
   typed
+}
+
+pub proof fn erasing_leaves_words(cells: [u8], span: Span, words: [Word]) {
+  require span.end <= cells.size and is_made_of(cells, words)
+  claim is_made_of(erased(cells, span), words)
+}
+
+pub proof fn stamping_leaves_words(cells: [u8], start: Size, word: Word, words: [Word]) {
+  require start + word.size <= cells.size and is_made_of(cells, words) and words.has(word)
+  claim is_made_of(stamped(cells, start, word), words)
+
+  erasing_leaves_words(cells, Span { start, end: start + word.size }, words)
 }

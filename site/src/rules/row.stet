@@ -1,0 +1,91 @@
+// One row of the sheet: its strip of the picture, what's typed on it, and the machine's benchmark.
+import ./benchmark { Attempt, best_attempt, is_best }
+import ./ink { Shade, space, summed_differences }
+import ./score { Score }
+import ./spacing { Span, is_made_of }
+import ./vocabulary
+
+pub type Typist = player | machine
+
+pub type Refusal = machines_row | unknown_word | too_long
+
+pub type Row {
+  pub readonly shades: List<Shade>,
+  pub readonly cells: List<u8>,
+  pub readonly best: Attempt,
+  pub readonly typist: Typist = :player,
+}
+  // A row never holds anything but whole words from the list.
+  claim @cells.size == @shades.size and is_made_of(@cells, vocabulary.words)
+  // The benchmark is the lowest error that the list allows.
+  claim is_best(@best, @shades, vocabulary.words)
+
+pub fn Row.new(shades: [Shade]) -> Row {
+  claim result.shades == shades and result.typist == :player
+  claim result.cells == ink.blank(shades.size)
+
+  Row { shades, cells: ink.blank(shades.size), best: best_attempt(shades, vocabulary.words) }
+}
+
+pub fn Row.score(self) -> Score {
+  claim result.error == summed_differences(@cells, @shades) and result.lowest == @best.error
+
+  // No player is ever shown an error that's better than the "best possible".
+  claim result.error >= result.lowest
+
+  Score {
+    error: ink.error(@cells, @shades),
+    lowest: @best.error,
+    untyped: ink.error(ink.blank(@shades.size), @shades),
+  }
+}
+
+pub fn Row.is_blank(self) -> Bool { @cells.all(letter => letter == space) }
+
+// The machine's rows don't count, and nor does one that's best left bare.
+pub fn Row.is_scored(self) -> Bool { @typist == :player and @score().has_room() }
+
+// Where the picture begins, which is where the carriage returns to.
+pub fn Row.margin(self) -> Size { @shades.find_where(shade => shade > 0) else 0 }
+
+pub fn Row.type_word(edit self, start: Size, letters: [u8]) fails Refusal {
+  claim succeeds
+    == (old @typist == :player
+      and vocabulary.words.any(word => word == letters)
+      and start + letters.size <= old @cells.size)
+  claim if fails { identical(self, old self) }
+  claim if succeeds { @cells[start..start + letters.size] == letters }
+  claim identical(self, Row { ..old self, cells: @cells })
+
+  if @typist == :machine { fail Refusal.machines_row }
+  word = vocabulary.find(letters) else fail Refusal.unknown_word
+  if start + word.size > @cells.size { fail Refusal.too_long }
+  proof spacing.stamping_leaves_words(@cells, start, word, vocabulary.words)
+  @cells = spacing.stamped(@cells, start, word)
+}
+
+// The word that has a letter in this column.
+pub fn Row.word_at(self, column: Size) -> Span? {
+  if column >= @cells.size or @cells[column] == space { return none }
+  spacing.widened(@cells, Span { start: column, end: column })
+}
+
+pub fn Row.erase_word(edit self, column: Size) fails Refusal {
+  word = @word_at(column) else return
+  if @typist == :machine { fail Refusal.machines_row }
+  proof spacing.erasing_leaves_words(@cells, word, vocabulary.words)
+  @cells = spacing.erased(@cells, word)
+}
+
+// Leaves the row blank, and the player's to type.
+pub fn Row.clear(edit self) {
+  @cells = ink.blank(@shades.size)
+  @typist = :player
+}
+
+pub fn Row.hand_to_machine(edit self) {
+  claim summed_differences(@cells, @shades) == @best.error
+
+  @cells = @best.cells
+  @typist = :machine
+}

@@ -1,0 +1,41 @@
+// WEB fits the first three cells exactly, and ILL the last three.
+fn sample() -> Row { Row([9, 8, 8, 0, 1, 1, 1]) }
+
+test "a row's score follows what's typed" {
+  var row = sample()
+  expect row.score() == Score { error: 28, lowest: 0, untyped: 28 }
+  row.type_word(0, "WEB")
+  expect row.score().error == 3 and row.score().percent() == 89
+  row.type_word(4, "ILL")
+  expect row.cells == "WEB ILL".bytes and row.score().is_perfect()
+  row.erase_word(1)
+  expect row.cells == "    ILL".bytes
+}
+
+test "a word has to be in the list, and to end within the row" {
+  var row = sample()
+  expect row.type_word(0, "MMM") fails Refusal.unknown_word
+  expect row.type_word(0, "WEB ILL") fails Refusal.unknown_word
+  expect row.type_word(5, "ILL") fails Refusal.too_long
+  expect row.is_blank()
+}
+
+test "erasing at a space leaves the words beside it" {
+  var row = sample()
+  row.type_word(0, "WEB")
+  row.erase_word(3)
+  row.erase_word(7)
+  expect row.cells == "WEB    ".bytes
+}
+
+test "the machine's row isn't scored, and can't be changed until it's cleared" {
+  var row = sample()
+  row.hand_to_machine()
+  expect row.score().is_perfect() and not row.is_scored()
+  expect row.type_word(0, "I") fails Refusal.machines_row
+  expect row.erase_word(0) fails Refusal.machines_row
+  row.clear()
+  expect row.is_blank() and row.is_scored()
+}
+
+test "a row that's best left bare isn't scored" { expect not Row([0, 0, 0]).is_scored() }

@@ -1,0 +1,59 @@
+// The whole portrait, as it's being typed.
+import ./drawing { Drawing, Format }
+import ./row { Row }
+import ./score { Score }
+
+// How much of a new sheet is left for the player. The machine types the rest.
+pub table Share | title: Str {
+  eyes          | "Just the eyes"
+  half          | "Every other row"
+  whole         | "Every row"
+}
+
+fn Share.has(self, row: Int, rows: Int) -> Bool {
+  match self {
+    :eyes => rows * 14 / 36 <= row < rows * 19 / 36
+    :half => row % 2 == 1
+    :whole => true
+  }
+}
+
+pub data Sheet { title: Text, format: Format, rows: List<Row> }
+
+pub fn Sheet.new(title: Str, drawing: Drawing, format: Format, share: Share) -> Sheet {
+  var rows = drawing.shades(format).map(shades => Row(shades))
+  for number, edit row in rows {
+    if not share.has(number, format.rows) { row.hand_to_machine() }
+  }
+
+  Sheet { title, format, rows }
+}
+
+// How the player is doing, on the rows that count.
+pub data Progress { rows: Int, begun: Int, matched: Int, score: Score }
+
+pub fn Sheet.progress(self) -> Progress {
+  scored = @rows.filter(row => row.is_scored())
+  scores = scored.map(row => row.score())
+  Progress {
+    rows: scored.size,
+    begun: scored.count(row => not row.is_blank()),
+    matched: scores.count(score => score.is_perfect()),
+    score: score.total(scores),
+  }
+}
+
+pub fn Progress.is_perfect(self) -> Bool { @rows > 0 and @matched == @rows }
+
+// The first row, from this one down, that the player could still do better on.
+pub fn Sheet.next_to_improve(self, from: Size) -> Size? {
+  for number in from..@rows.size {
+    if not @rows[number].score().is_perfect() { return number }
+  }
+
+  none
+}
+
+pub fn Sheet.text(self) -> Text {
+  @rows.map(row => row.cells.trim_end().utf8_lossy()).join("\n")
+}

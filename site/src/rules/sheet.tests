@@ -1,0 +1,41 @@
+import ./drawing
+
+// The first three cells are black in the top 12 of a miniature's 27 rows.
+fn sample(share: Share) -> Sheet {
+  corner = Drawing.of((x, y) => if x < 18 and y < 96 { 1.0 } else { 0.0 })
+  Sheet("Corner", corner, :miniature, share)
+}
+
+fn players_rows(sheet: Sheet) -> List<Int> {
+  var numbers = List<Int>()
+  for number, row in sheet.rows {
+    if row.typist == :player { numbers.push(number) }
+  }
+
+  numbers
+}
+
+test "the machine types the rows that aren't the player's share" {
+  expect players_rows(sample(:eyes)) == [10, 11, 12, 13]
+  expect players_rows(sample(:half)) == [1, 3, 5, 7, 9, 11, 13, 15, 17, 19, 21, 23, 25]
+  expect players_rows(sample(:whole)).size == 27
+  expect sample(:half).text().starts_with("MEW\n\nMEW\n\n")
+}
+
+test "progress counts only the player's rows that need words" {
+  // Rows 10 and 11 have three black cells. MEW is off by 1 there, and WE by 1 + 9.
+  var sheet = sample(:eyes)
+  expect sheet.progress().rows == 2 and sheet.next_to_improve(0) == 10
+  sheet.rows[10].type_word(0, "MEW")
+  sheet.rows[11].type_word(0, "WE")
+  score = Score { error: 11, lowest: 2, untyped: 54 }
+  expect sheet.progress() == Progress { rows: 2, begun: 2, matched: 1, score }
+  expect sheet.next_to_improve(0) == 11 and sheet.next_to_improve(12) is none
+  sheet.rows[11].type_word(0, "MEW")
+  expect sheet.progress().is_perfect()
+}
+
+test "a blank drawing leaves nothing to win" {
+  progress = Sheet("Snow", Drawing.blank(), :miniature, :whole).progress()
+  expect progress.rows == 0 and not progress.is_perfect()
+}
