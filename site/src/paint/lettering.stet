@@ -1,0 +1,65 @@
+// Paints rows of letters, sharply or as they look from far away.
+import browser
+import ../rules/drawing { Format }
+import ../rules/ink
+import ./layout
+import ./pen { Pen, ink_color, wash }
+import ./typeface
+
+// The browser's own form of the glyphs, which is made once for each picture.
+pub type Font { paths: List<Path2D> }
+
+pub fn Font.new() -> Font {
+  Font { paths: typeface.glyphs.map(glyph => Path2D(glyph.path)) }
+}
+
+pub fn Font.write(
+  self,
+  pen: Pen,
+  format: Format,
+  row: Int,
+  column: Int,
+  letters: [u8],
+  color: Str,
+) {
+  first = layout.cell(format, row, column)
+  pen.save()
+  pen.translate(first.left, first.top)
+  pen.scale(first.width / typeface.cell_width, first.height / typeface.cell_height)
+  pen.stroke_style = color
+  pen.line_cap = :round
+  pen.line_join = :round
+  for letter in letters {
+    if typeface.glyph_number(letter) is some(number) {
+      pen.line_width = typeface.glyphs[number].pen_width
+      pen.stroke(@paths[number])
+    }
+
+    pen.translate(typeface.cell_width, 0)
+  }
+
+  pen.restore()
+}
+
+// With some haze, each letter melts into a smudge of its own darkness. This is never given the
+// picture, so whatever likeness appears is the letters' doing.
+pub fn Font.write_rows(self, pen: Pen, format: Format, rows: [List<u8>], haze: F64) {
+  pen.save()
+  pen.global_alpha = 1.0 - haze
+  for number, cells in rows { @write(pen, format, number, 0, cells, ink_color) }
+  if haze > 0.0 {
+    pen.global_alpha = haze
+    wash(pen, layout.picture, rows.flat_map(smudged), format.columns)
+  }
+
+  pen.restore()
+}
+
+// Each cell's tone runs a little into its neighbors', as it does to the eye.
+fn smudged(cells: [u8]) -> List<u8> {
+  List.filled_by(cells.size, column => {
+    left = ink.darkness(cells[max(column - 1, 0)])
+    right = ink.darkness(cells[min(column + 1, cells.size - 1)])
+    u8((left + 2 * ink.darkness(cells[column]) + right) * 255 / (4 * ink.darkest))
+  })
+}

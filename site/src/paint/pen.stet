@@ -1,0 +1,25 @@
+// Small things that all of the painting uses.
+import browser
+import ./layout { Box }
+
+pub type Pen = CanvasRenderingContext2D
+
+pub const paper_color = "#f8f2e4"
+pub const ink_color = "#1c1917"
+pub const serif = "Georgia, 'Liberation Serif', serif"
+
+pub fn fill(pen: Pen, box: Box, color: Str) {
+  pen.fill_style = color
+  pen.fill_rect(box.left, box.top, box.width, box.height)
+}
+
+// Stretches a grid of tones over the box, as ink on whatever is there. 255 is solid ink.
+pub fn wash(pen: Pen, box: Box, tones: [u8], columns: Size) {
+  rows = tones.size / columns
+  pixels = tones.flat_map(tone => [u8(28), 25, 23, tone])
+  grid = OffscreenCanvas(columns, rows)
+  grid_pen = grid.get_context("2d") else return
+  grid_pen.put_image_data(ImageData(Uint8ClampedArray(pixels), columns, sh: rows), 0, 0)
+  pen.image_smoothing_quality = :high
+  pen.draw_image(grid, box.left, box.top, box.width, box.height)
+}

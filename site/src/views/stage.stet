@@ -1,0 +1,51 @@
+// The canvas, and the slider that backs away from it.
+import browser
+import ../paint/scene { Scene }
+import ../state/easel
+import ../state/viewpoint { farthest }
+
+pub view Stage() {
+  var pixels = 800
+  live scene = Scene { sheet: easel.sheet, camera: viewpoint.camera }
+
+  task repaint {
+    restart on @scene, @pixels
+
+    await next_draw()
+    canvas = document.element("canvas#stage")
+    scene.paint(canvas.get_context("2d") else return, @scene, @pixels)
+  }
+
+  // Hairlines need at least two pixels for each of a plain screen's.
+  fn measure(canvas: HTMLCanvasElement) {
+    @pixels =
+      (F64(canvas.client_width) * max(window.device_pixel_ratio, 2.0)).to_int_clamped(200, 2400)
+  }
+
+  <div class="stage">
+    <canvas
+      id="stage"
+      width={@pixels}
+      height={@pixels}
+      role="img"
+      aria-label="Your sheet, {easel.sheet.title}"
+      on.mount={ResizeObserver(_ => measure(element)).observe(element)}
+    ></canvas>
+    <Distance/>
+  </div>
+}
+
+view Distance() {
+  <div class="distance">
+    <button class="ghost" on.click={viewpoint.walk_to(0)}>"Up close"</button>
+    <input
+      type="range"
+      aria-label="Distance"
+      min="0"
+      max={farthest}
+      value={viewpoint.distance}
+      on.input={viewpoint.stand_at(value)}
+    />
+    <button class="primary" on.click={viewpoint.walk_to(farthest)}>"Step back"</button>
+  </div>
+}

@@ -1,0 +1,44 @@
+import test_tabs { TestColor, open_tab, wait }
+import ../helpers { lightness, stage_color }
+
+with test_tabs
+
+const bare_paper = TestColor { r: 248, g: 242, b: 228, a: 255 }
+
+test "up close, the picture shows in blue under the player's rows" {
+  tab = open_tab("/")
+
+  // Row 17 runs through the eyes. Column 13 is in the left one, and 20 is the bridge of the nose.
+  (eye, nose) = (stage_color(tab, 287.0, 370.0), stage_color(tab, 392.0, 370.0))
+  expect eye.b > eye.r + 80 and eye.r < nose.r - 60
+
+  // The machine's first row has no guide.
+  expect stage_color(tab, 107.0, 50.0) == bare_paper
+}
+
+test "from across the room only the letters show, so eyes that aren't typed aren't there" {
+  tab = open_tab("/")
+  tab.type("Distance", "100")
+
+  // The sheet's middle is at (400, 325), and it's 3.45 times smaller.
+  expect stage_color(tab, 367.0, 316.0) == bare_paper
+  beret = lightness(tab, 400.0, 264.0)
+  cheek = lightness(tab, 370.0, 345.0)
+  expect beret < 130 and cheek > 170
+}
+
+test "the buttons walk away and back, and the slider interrupts them" {
+  tab = open_tab("/")
+  tab.set_frame_rate(10)
+  tab.click("Step back")
+  wait(2s)
+  expect tab.value("Distance") == "100"
+  tab.click("Up close")
+  wait(1s)
+  expect tab.value("Distance") == "0"
+  tab.click("Step back")
+  wait(500ms)
+  tab.type("Distance", "40")
+  wait(2s)
+  expect tab.value("Distance") == "40"
+}
