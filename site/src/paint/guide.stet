@@ -3,14 +3,14 @@
 import browser
 import ../rules/sheet { Sheet }
 import ./layout { Box }
-import ./pen { Pen, fill, serif }
+import ./basics { Pen, fill_box, serif }
 
 pub fn paint_shades(pen: Pen, sheet: Sheet) {
   for number, row in sheet.rows {
     if row.typist == :machine { continue }
     for column, shade in row.shades {
       color = "rgb(58 134 208 / {0.04 + 0.075 * F64(shade)})"
-      fill(pen, layout.cell(sheet.format, number, column).grown(-0.4), color)
+      fill_box(pen, layout.cell(sheet.format, number, column).grown(-0.4), color)
     }
   }
 }

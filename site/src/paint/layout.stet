@@ -18,6 +18,11 @@ pub fn Box.grown(self, by: F64) -> Box {
 pub const picture = Box.centered(600.0, 720.0)
 pub const paper = Box.centered(736.0, 768.0)
 
+// The picture hangs this far to the left of the sheet, and the machine's attempt to the right.
+pub const frame_spacing = 890.0
+
+pub const most_haze = 0.7
+
 pub fn cell(format: Format, row: Int, column: Int) -> Box {
   (width, height) = (picture.width / F64(format.columns), picture.height / F64(format.rows))
   Box {
@@ -42,4 +47,6 @@ pub fn Camera.origin(self) -> Point {
 pub fn Camera.guide_strength(self) -> F64 { max(1.0 - @distance * 4.0, 0.0) }
 
 // How far the letters have melted together.
-pub fn Camera.haze(self) -> F64 { 0.7 * ((@distance - 0.15) / 0.75).clamp(0.0, 1.0) }
+pub fn Camera.haze(self) -> F64 { most_haze * ((@distance - 0.15) / 0.75).clamp(0.0, 1.0) }
+
+pub fn Camera.sees_neighbors(self) -> Bool { @distance > 0.0 }

@@ -3,7 +3,7 @@ import browser
 import ../rules/drawing { Format }
 import ../rules/ink
 import ./layout
-import ./pen { Pen, ink_color, wash }
+import ./basics { Pen, ink_color, wash }
 import ./typeface
 
 // The browser's own form of the glyphs, which is made once for each picture.

@@ -1,10 +1,11 @@
 // Paints the whole stage.
 import browser
 import ../rules/sheet { Sheet }
+import ./gallery
 import ./guide
-import ./layout { Box, Camera }
+import ./layout { Camera }
 import ./lettering { Font }
-import ./pen { Pen, fill, paper_color }
+import ./basics { Pen, fill_box, paper_color, wash }
 
 pub data Scene { sheet: Sheet, camera: Camera }
 
@@ -16,13 +17,40 @@ pub fn paint(pen: Pen, scene: Scene, pixels: Int) {
   pen.translate(camera.origin().x, camera.origin().y)
   pen.scale(camera.scale(), camera.scale())
 
-  fill(pen, Box.centered(4000.0, 4000.0), "#24423b")
-  paint_sheet(pen, Font(), scene)
+  font = Font()
+  gallery.paint_room(pen)
+  if camera.sees_neighbors() {
+    hang(pen, -layout.frame_spacing, () => paint_picture(pen, scene.sheet))
+    hang(pen, layout.frame_spacing, () => paint_benchmark(pen, font, scene.sheet))
+  }
+
+  hang(pen, 0.0, () => paint_sheet(pen, font, scene))
+}
+
+fn hang(pen: Pen, x: F64, paint_work: fn()) {
+  pen.save()
+  pen.translate(x, 0)
+  gallery.paint_frame(pen)
+  fill_box(pen, layout.paper, paper_color)
+  paint_work()
+  pen.restore()
+}
+
+fn paint_picture(pen: Pen, sheet: Sheet) {
+  tones = sheet.rows.flat_map(row => row.shades.map(shade => u8(shade * 26)))
+  wash(pen, layout.picture, tones, sheet.format.columns)
+  gallery.paint_label(pen, sheet.title, "the picture")
+}
+
+// This is always as hazy as it gets, so that it gives few of its words away.
+fn paint_benchmark(pen: Pen, font: Font, sheet: Sheet) {
+  font.write_rows(pen, sheet.format, sheet.rows.map(row => row.best.cells), layout.most_haze)
+  gallery.paint_label(pen, "The machine’s", "error {sheet.score().lowest}")
 }
 
 fn paint_sheet(pen: Pen, font: Font, scene: Scene) {
   sheet = scene.sheet
-  fill(pen, layout.paper, paper_color)
+  gallery.paint_label(pen, "Yours", "error {sheet.score().error}")
   if scene.camera.guide_strength() > 0.0 {
     pen.global_alpha = scene.camera.guide_strength()
     guide.paint_shades(pen, sheet)

@@ -29,6 +29,9 @@ pub fn Sheet.new(title: Str, drawing: Drawing, format: Format, share: Share) -> 
   Sheet { title, format, rows }
 }
 
+// This is for the whole portrait, whoever typed it.
+pub fn Sheet.score(self) -> Score { score.total(@rows.map(row => row.score())) }
+
 // How the player is doing, on the rows that count.
 pub data Progress { rows: Int, begun: Int, matched: Int, score: Score }
 

@@ -27,6 +27,15 @@ test "from across the room only the letters show, so eyes that aren't typed aren
   expect beret < 130 and cheek > 170
 }
 
+test "the picture and the machine's attempt hang on each side, and both have eyes" {
+  tab = open_tab("/")
+  tab.type("Distance", "100")
+  for shift in [-258.0, 258.0] {
+    expect stage_color(tab, 370.0 + shift, 316.0).r < 110
+    expect lightness(tab, 370.0 + shift, 345.0) > 170
+  }
+}
+
 test "the buttons walk away and back, and the slider interrupts them" {
   tab = open_tab("/")
   tab.set_frame_rate(10)

@@ -8,7 +8,7 @@ pub const paper_color = "#f8f2e4"
 pub const ink_color = "#1c1917"
 pub const serif = "Georgia, 'Liberation Serif', serif"
 
-pub fn fill(pen: Pen, box: Box, color: Str) {
+pub fn fill_box(pen: Pen, box: Box, color: Str) {
   pen.fill_style = color
   pen.fill_rect(box.left, box.top, box.width, box.height)
 }
