@@ -1,0 +1,49 @@
+// A sheet as it's kept in the browser. The benchmarks aren't kept, and the words are typed again
+// when it's read, so an edited or outdated save can't break the rules.
+import json { Json }
+import ./drawing { Format }
+import ./ink { Shade, space }
+import ./row { Row }
+import ./sheet { Sheet }
+
+pub data SavedSheet { title: Text, rows: List<SavedRow> }
+SavedSheet is Json
+
+// `shades` has a digit for each cell.
+pub data SavedRow { shades: Text, text: Text, is_machines: Bool }
+SavedRow is Json
+
+pub fn save(sheet: Sheet) -> SavedSheet {
+  rows = sheet.rows.map(row => SavedRow {
+    shades: row.shades.map(shade => "{shade}").join(""),
+    text: row.cells.utf8_lossy(),
+    is_machines: row.typist == :machine,
+  })
+
+  SavedSheet { title: sheet.title, rows }
+}
+
+pub fn restore(saved: SavedSheet) -> Sheet? {
+  format = try Format.all.first_where(format => format.rows == saved.rows.size)
+  var rows = List<Row>()
+  for row in saved.rows { rows.push(try restore_row(row, format.columns)) }
+  Sheet { title: saved.title, format, rows }
+}
+
+fn restore_row(saved: SavedRow, columns: Size) -> Row? {
+  shades = saved.shades.bytes.filter_map(digit => Shade.of(Int(digit) - '0'))
+  if shades.size != columns { return none }
+
+  var row = Row(shades), start = 0
+  for letters in saved.text.bytes.split(space) {
+    // A word that's no longer allowed is left out, which is kinder than losing the sheet.
+    if not letters.is_empty() {
+      row.type_word(start, letters) catch _ {}
+    }
+
+    start += letters.size + 1
+  }
+
+  if saved.is_machines { row.hand_to_machine() }
+  row
+}
