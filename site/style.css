@@ -37,6 +37,15 @@ main {
   align-items: start;
 }
 
+.toolbar { --gap: 0.25rem; }
+.panels { display: grid; grid-template-columns: minmax(0, 1fr); gap: 0.85rem; }
+
+.figures { display: flex; gap: 1.25rem; margin: 0; text-align: end; white-space: nowrap; }
+.figures > div { display: block; }
+.figures dt { color: var(--muted-foreground); font-size: 0.78rem; }
+.figures dd { margin: 0; font-size: 1.3rem; font-weight: 700; font-variant-numeric: tabular-nums; line-height: 1.2; }
+.figures.matched dd { color: var(--match); }
+
 @media (max-width: 54rem) {
   .studio { padding: 0.5rem 0.6rem 1.5rem; }
   .studio > header { padding-bottom: 0.5rem; }

@@ -1,5 +1,7 @@
 // What the page tests share.
-import test_tabs { BrowserTab, TestColor, css }
+import json
+import test_tabs { BrowserTab, TestColor, css, open_blank_tab }
+import ./rules/saved { SavedRow, SavedSheet }
 
 pub const stage = css("#stage")
 
@@ -14,4 +16,37 @@ pub fn lightness(tab: BrowserTab, x: F64, y: F64) -> Int {
   var total = 0
   for step in -3..=3 { total += stage_color(tab, x + 4.0 * F64(step), y).r }
   total / 7
+}
+
+// A miniature whose answers can be worked out by hand. Row 1 is the machine's. In row 2, WEB and
+// ILL are exact fits. In row 3, MEW is off by 1 at the right edge. The other rows are bare.
+pub fn open_sample() -> BrowserTab {
+  var rows = List.filled(27, sample_row(""))
+  rows[0] = SavedRow { ..sample_row("989"), is_machines: true }
+  rows[1] = sample_row("009880111")
+  rows[2] = sample_row("999".pad_start(30, fill: '0'))
+  tab = open_blank_tab()
+  tab.store(:local, "sheet", json.encode(SavedSheet { title: "Sample", rows }))
+  tab.visit("/")
+  tab
+}
+
+fn sample_row(shades: Str) -> SavedRow {
+  SavedRow { shades: shades.pad_end(30, fill: '0'), text: "", is_machines: false }
+}
+
+// The row's error, the machine's best and the score.
+pub fn row_figures(tab: BrowserTab) -> List<Text> { tab.texts(css(".desk .figures dd")) }
+
+// The rows matched and the likeness.
+pub fn sheet_figures(tab: BrowserTab) -> List<Text> { tab.texts(css(".progress dd")) }
+
+pub fn saved_sheet(tab: BrowserTab) -> SavedSheet {
+  json.try_decode<SavedSheet>(tab.stored(:local, "sheet") else "") else panic("no sheet is saved")
+}
+
+// What's saved for a row, which is counted from 1 as it is on the page.
+pub fn typed(tab: BrowserTab, row: Int) -> Text {
+  sheet = saved_sheet(tab)
+  copy sheet.rows[row - 1].text.trim_end()
 }

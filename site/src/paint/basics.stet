@@ -6,11 +6,20 @@ pub type Pen = CanvasRenderingContext2D
 
 pub const paper_color = "#f8f2e4"
 pub const ink_color = "#1c1917"
+pub const ribbon_color = "#c0271a"
 pub const serif = "Georgia, 'Liberation Serif', serif"
 
 pub fn fill_box(pen: Pen, box: Box, color: Str) {
   pen.fill_style = color
   pen.fill_rect(box.left, box.top, box.width, box.height)
+}
+
+pub fn faded(pen: Pen, strength: F64, paint: fn()) {
+  if strength <= 0.0 { return }
+  pen.save()
+  pen.global_alpha = strength
+  paint()
+  pen.restore()
 }
 
 // Stretches a grid of tones over the box, as ink on whatever is there. 255 is solid ink.

@@ -1,9 +1,11 @@
 // What helps with the typing and isn't part of the portrait: the picture in blue pencil under the
-// player's rows, and their scores in the margin.
+// player's rows, their scores in the margin, and the caret.
 import browser
 import ../rules/sheet { Sheet }
+import ../rules/typewriter { Typewriter }
 import ./layout { Box }
-import ./basics { Pen, fill_box, serif }
+import ./lettering { Font }
+import ./basics { Pen, fill_box, paper_color, ribbon_color, serif }
 
 pub fn paint_shades(pen: Pen, sheet: Sheet) {
   for number, row in sheet.rows {
@@ -32,4 +34,20 @@ pub fn paint_margins(pen: Pen, sheet: Sheet) {
     pen.fill_style = if score.is_perfect() { "#1f7a4d" } else { "#57504a" }
     pen.fill_text("{score.percent()}%", -first.left + 54.0, middle)
   }
+}
+
+// Marks the caret's row, and shows the letters that aren't yet a word in the red half of the
+// ribbon.
+pub fn paint_caret(pen: Pen, font: Font, typewriter: Typewriter, draft: [u8]) {
+  (format, row, column) = (typewriter.sheet.format, typewriter.row, typewriter.column)
+  start = layout.cell(format, row, column)
+  letters = draft[..min(draft.size, format.columns - column)]
+  fill_box(pen, Box { ..start, width: start.width * F64(letters.size) }, paper_color)
+  font.write(pen, format, row, column, letters, ribbon_color)
+
+  caret = layout.cell(format, row, column + letters.size)
+  fill_box(pen, Box { ..caret, left: caret.left - 1.5, width: 3.0 }, ribbon_color)
+  pen.stroke_style = ribbon_color
+  pen.line_width = 1.2
+  pen.stroke_rect(layout.paper.left + 20.0, start.top, layout.paper.width - 26.0, start.height)
 }

@@ -33,6 +33,14 @@ pub fn cell(format: Format, row: Int, column: Int) -> Box {
   }
 }
 
+// The row and column at a point, which may be in the margins and so off the grid.
+pub fn place_at(format: Format, point: Point) -> (Int, Int) {
+  first = cell(format, 0, 0)
+  row = ((point.y - first.top) / first.height).floor().to_int_clamped(-1, format.rows)
+  column = ((point.x - first.left) / first.width).floor().to_int_clamped(-1, format.columns)
+  (row, column)
+}
+
 // `distance` goes from 0, at the typewriter, to 1, across the room.
 pub data Camera { distance: F64 }
 
@@ -41,6 +49,11 @@ pub fn Camera.scale(self) -> F64 { 1.0 / (1.0 + 2.45 * @distance) }
 // Where the middle of the sheet is on the stage. It rises as the floor comes into view.
 pub fn Camera.origin(self) -> Point {
   Point { x: stage_size / 2.0, y: stage_size / 2.0 - 75.0 * @distance }
+}
+
+// The point of the wall that's seen at a point of the stage.
+pub fn Camera.to_wall(self, point: Point) -> Point {
+  Point { x: (point.x - @origin().x) / @scale(), y: (point.y - @origin().y) / @scale() }
 }
 
 // The guide and the scores are gone after a step or two, so that the likeness is only the letters'.

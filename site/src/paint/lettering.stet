@@ -3,7 +3,7 @@ import browser
 import ../rules/drawing { Format }
 import ../rules/ink
 import ./layout
-import ./basics { Pen, ink_color, wash }
+import ./basics { Pen, faded, ink_color, wash }
 import ./typeface
 
 // The browser's own form of the glyphs, which is made once for each picture.
@@ -44,15 +44,11 @@ pub fn Font.write(
 // With some haze, each letter melts into a smudge of its own darkness. This is never given the
 // picture, so whatever likeness appears is the letters' doing.
 pub fn Font.write_rows(self, pen: Pen, format: Format, rows: [List<u8>], haze: F64) {
-  pen.save()
-  pen.global_alpha = 1.0 - haze
-  for number, cells in rows { @write(pen, format, number, 0, cells, ink_color) }
-  if haze > 0.0 {
-    pen.global_alpha = haze
-    wash(pen, layout.picture, rows.flat_map(smudged), format.columns)
-  }
+  faded(pen, 1.0 - haze, () => {
+    for number, cells in rows { @write(pen, format, number, 0, cells, ink_color) }
+  })
 
-  pen.restore()
+  faded(pen, haze, () => wash(pen, layout.picture, rows.flat_map(smudged), format.columns))
 }
 
 // Each cell's tone runs a little into its neighbors', as it does to the eye.

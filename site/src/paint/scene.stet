@@ -1,13 +1,14 @@
 // Paints the whole stage.
 import browser
 import ../rules/sheet { Sheet }
+import ../rules/typewriter { Typewriter }
 import ./gallery
 import ./guide
 import ./layout { Camera }
 import ./lettering { Font }
-import ./basics { Pen, fill_box, paper_color, wash }
+import ./basics { Pen, faded, fill_box, paper_color, wash }
 
-pub data Scene { sheet: Sheet, camera: Camera }
+pub data Scene { typewriter: Typewriter, draft: Text, camera: Camera }
 
 // `pixels` is the width of the canvas, which is square.
 pub fn paint(pen: Pen, scene: Scene, pixels: Int) {
@@ -20,8 +21,8 @@ pub fn paint(pen: Pen, scene: Scene, pixels: Int) {
   font = Font()
   gallery.paint_room(pen)
   if camera.sees_neighbors() {
-    hang(pen, -layout.frame_spacing, () => paint_picture(pen, scene.sheet))
-    hang(pen, layout.frame_spacing, () => paint_benchmark(pen, font, scene.sheet))
+    hang(pen, -layout.frame_spacing, () => paint_picture(pen, scene.typewriter.sheet))
+    hang(pen, layout.frame_spacing, () => paint_benchmark(pen, font, scene.typewriter.sheet))
   }
 
   hang(pen, 0.0, () => paint_sheet(pen, font, scene))
@@ -49,14 +50,17 @@ fn paint_benchmark(pen: Pen, font: Font, sheet: Sheet) {
 }
 
 fn paint_sheet(pen: Pen, font: Font, scene: Scene) {
-  sheet = scene.sheet
+  (sheet, camera) = (scene.typewriter.sheet, scene.camera)
   gallery.paint_label(pen, "Yours", "error {sheet.score().error}")
-  if scene.camera.guide_strength() > 0.0 {
-    pen.global_alpha = scene.camera.guide_strength()
+  faded(pen, camera.guide_strength(), () => {
     guide.paint_shades(pen, sheet)
     guide.paint_margins(pen, sheet)
-    pen.global_alpha = 1.0
-  }
+  })
 
-  font.write_rows(pen, sheet.format, sheet.rows.map(row => row.cells), scene.camera.haze())
+  font.write_rows(pen, sheet.format, sheet.rows.map(row => row.cells), camera.haze())
+  faded(
+    pen,
+    camera.guide_strength(),
+    () => guide.paint_caret(pen, font, scene.typewriter, scene.draft),
+  )
 }

@@ -1,12 +1,54 @@
-// The sheet that's being worked on.
+// The sheet that's being worked on, which is saved after each change.
+import storage
+import extra/undo
 import ../rules/face
+import ../rules/saved { SavedSheet }
 import ../rules/sheet { Sheet }
 import ../rules/sitter { Sitter }
+import ../rules/typewriter { Typewriter }
 
-pub var sheet = first_sheet()
+live slot = storage.slot("sheet", SavedSheet { title: "", rows: [] }, on.outside_change: reload())
+
+pub var typewriter = Typewriter(saved_sheet())
+pub var history = undo.History<Typewriter>.new(max_steps: 200)
+
+pub live sheet = @typewriter.sheet
+pub live row = @typewriter.current()
+pub live progress = @sheet.progress()
+
+fn saved_sheet() -> Sheet { saved.restore(@slot.value) else first_sheet() }
 
 // Everyone begins with the same sitter, and only a few rows to type.
 fn first_sheet() -> Sheet {
   sitter = Sitter.numbered(30)
   Sheet(sitter.title, face.draw(sitter), :portrait, :eyes)
 }
+
+// Another tab has saved. Undoing from here would erase its work.
+fn reload() {
+  (row_number, column) = (@typewriter.row, @typewriter.column)
+  @typewriter = Typewriter(saved_sheet())
+  @typewriter.go_to(row_number, column)
+  @history.clear()
+}
+
+// Only a change to the sheet is a step to undo, and not a move of the caret.
+pub fn change<E>(make_change: fn(edit Typewriter) fails E) fails E {
+  var changed = copy @typewriter
+  make_change(edit changed)
+  before = replace(edit @typewriter, changed)
+  if before.sheet != @typewriter.sheet {
+    @history.record(before)
+    save()
+  }
+}
+
+pub fn undo() {
+  if @history.undo(edit @typewriter) { save() }
+}
+
+pub fn redo() {
+  if @history.redo(edit @typewriter) { save() }
+}
+
+fn save() { @slot.set(saved.save(@typewriter.sheet)) }

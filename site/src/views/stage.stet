@@ -1,12 +1,15 @@
 // The canvas, and the slider that backs away from it.
 import browser
+import ../paint/layout
 import ../paint/scene { Scene }
+import ../rules/point { Point }
 import ../state/easel
+import ../state/typing
 import ../state/viewpoint { farthest }
 
 pub view Stage() {
   var pixels = 800
-  live scene = Scene { sheet: easel.sheet, camera: viewpoint.camera }
+  live scene = Scene { typewriter: easel.typewriter, draft: typing.draft, camera: viewpoint.camera }
 
   task repaint {
     restart on @scene, @pixels
@@ -29,10 +32,25 @@ pub view Stage() {
       height={@pixels}
       role="img"
       aria-label="Your sheet, {easel.sheet.title}"
+      on.click={point_at(event)}
       on.mount={ResizeObserver(_ => measure(element)).observe(element)}
     ></canvas>
     <Distance/>
   </div>
+}
+
+// A click puts the caret on a cell. From too far away to see the caret, it walks up to the sheet.
+fn point_at(event: PointerEvent) {
+  if viewpoint.camera.guide_strength() <= 0.0 {
+    viewpoint.walk_to(0)
+    return
+  }
+
+  zoom = layout.stage_size / event.width
+  point = viewpoint.camera.to_wall(Point { x: event.x * zoom, y: event.y * zoom })
+  (row, column) = layout.place_at(easel.sheet.format, point)
+  typing.go_to(row, column)
+  if not event.touch { Window.focus("word") }
 }
 
 view Distance() {

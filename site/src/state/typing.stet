@@ -1,0 +1,94 @@
+// The word that's being typed, and what the page's keys and buttons do.
+import widgets/toasts
+import ../rules/row { Refusal }
+import ../rules/typewriter { Typewriter }
+import ./easel
+import ./viewpoint
+
+const longest_draft = 20
+
+// These letters aren't on the sheet until they make a word.
+pub var draft = ""
+
+// Why the last key did nothing.
+pub var complaint: Text? = none
+
+// Takes all that's in the field. A space ends a word, so several can be pasted at once.
+pub fn enter(text: Str) {
+  @draft = ""
+  @complaint = none
+  for letter in text.upper_ascii().bytes {
+    if letter is 'A'..='Z' and @draft.size < longest_draft { @draft.push(letter) }
+    if letter != ' ' { continue }
+    if @draft.is_empty() { move_by(1) } else { type_word(copy @draft) }
+    if @complaint is not none { return }
+  }
+}
+
+pub fn type_word(letters: Str) {
+  was_perfect = easel.progress.is_perfect()
+  easel.change((edit typewriter) => typewriter.type_word(letters)) catch refusal {
+    @complaint = explain(refusal, letters)
+    return
+  }
+
+  forget_draft()
+  if easel.progress.is_perfect() and not was_perfect {
+    toasts.show("You’ve matched the machine on every one of your rows.", kind: :success)
+    viewpoint.walk_to(viewpoint.farthest)
+  }
+}
+
+table explain(refusal: Refusal, letters: Str) -> Text {
+  :machines_row | _ => "The machine typed this row. Take it over to change it."
+  :unknown_word | _ => "{letters} isn’t in the word list."
+  :too_long     | _ => "{letters} doesn’t fit, and words never break across rows."
+}
+
+pub fn forget_draft() {
+  @draft = ""
+  @complaint = none
+}
+
+// Anything but typing a word abandons the letters so far, which were meant for where they were.
+fn operate(key: fn(edit Typewriter) fails Refusal) {
+  forget_draft()
+  easel.change(key) catch refusal { @complaint = explain(refusal, "") }
+}
+
+pub fn go_to(row: Int, column: Int) { operate((edit it) => it.go_to(row, column)) }
+
+pub fn move_by(columns: Int) { operate((edit it) => it.go_to(it.row, it.column + columns)) }
+
+pub fn change_row_by(rows: Int) { operate((edit it) => it.go_to_row(it.row + rows)) }
+
+pub fn backspace() {
+  if @draft.is_empty() {
+    operate((edit it) => it.backspace())
+  } else {
+    enter(copy @draft[..@draft.size - 1])
+  }
+}
+
+pub fn delete() { operate((edit it) => it.delete()) }
+
+pub fn clear_row() { operate((edit it) => it.clear_row()) }
+
+pub fn hand_row_to_machine() { operate((edit it) => it.hand_row_to_machine()) }
+
+// After the last row, it's time to look at the result.
+pub fn carriage_return() {
+  var has_moved = false
+  operate((edit it) => has_moved = it.carriage_return())
+  if not has_moved { viewpoint.walk_to(viewpoint.farthest) }
+}
+
+pub fn undo() {
+  forget_draft()
+  easel.undo()
+}
+
+pub fn redo() {
+  forget_draft()
+  easel.redo()
+}

@@ -1,0 +1,15 @@
+.desk {
+  display: grid;
+  grid-template-columns: minmax(0, 1fr);
+  gap: 0.65rem;
+  padding: 0.75rem 1rem 1rem;
+  border: 1px solid var(--border);
+  border-radius: 8px;
+  background: var(--card);
+}
+
+header, .row-number { display: flex; align-items: center; }
+header { justify-content: space-between; gap: 0.5rem; }
+h2 { min-width: 3.6em; font-size: 1.35rem; white-space: nowrap; }
+
+.row { --gap: 0.4rem; }

@@ -1,0 +1,74 @@
+// Where words are typed.
+import icons { Icon }
+import ../state/typing
+
+pub view WordField() {
+  // On a phone, the focus would scroll the portrait away.
+  var is_wide = Window.matches_media("(min-width: 54rem)")
+
+  <div class="keys">
+    <input
+      id="word"
+      aria-label="Word"
+      aria-describedby="complaint"
+      placeholder="Type a word, then Space"
+      autocomplete="off"
+      autocapitalize="characters"
+      spellcheck="false"
+      autofocus={@is_wide}
+      value={typing.draft}
+      on.input={typing.enter(value)}
+      on.keydown={if press(event) { event.prevent_default() }}
+    />
+    <button class="icon" aria-label="Left" title="Left" on.click={typing.move_by(-1)}>
+      <Icon name={icons.arrow_left}/>
+    </button>
+    <button class="icon" aria-label="Right" title="Right" on.click={typing.move_by(1)}>
+      <Icon name={icons.arrow_right}/>
+    </button>
+    <button class="icon" aria-label="Backspace" title="Backspace" on.click={typing.backspace()}>
+      <Icon name={icons.delete}/>
+    </button>
+  </div>
+  <p id="complaint" class="danger" role="status">{typing.complaint else ""}</p>
+}
+
+// Returns false to leave the key to the field, which has the arrows while there are letters in it.
+fn press(event: KeyEvent) -> Bool {
+  if event.ctrl or event.meta or event.alt { return false }
+  is_empty = typing.draft.is_empty()
+  match event.key {
+    "Enter" if is_empty => typing.carriage_return()
+    "Enter" => typing.type_word(copy typing.draft)
+    "Escape" => typing.forget_draft()
+    "PageUp" => typing.change_row_by(-1)
+    "PageDown" => typing.change_row_by(1)
+    "Home" if is_empty => typing.change_row_by(0)
+    "ArrowLeft" if is_empty => typing.move_by(-1)
+    "ArrowRight" if is_empty => typing.move_by(1)
+    "Backspace" if is_empty => typing.backspace()
+    "Delete" if is_empty => typing.delete()
+    else => return false
+  }
+
+  true
+}
+
+// Keys that work wherever the focus is, so that nobody has to find the field before typing.
+pub fn press_anywhere(event: KeyEvent) {
+  key = event.key.upper_ascii()
+  if event.alt { return }
+  if event.ctrl or event.meta {
+    match key {
+      "Z" if not event.shift => typing.undo()
+      "Z" | "Y" => typing.redo()
+      else => return
+    }
+  } else {
+    if event.in_text_field or key.size != 1 or key[0] is not 'A'..='Z' { return }
+    typing.enter(typing.draft + key)
+    Window.focus("word")
+  }
+
+  event.prevent_default()
+}
