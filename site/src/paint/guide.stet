@@ -36,16 +36,17 @@ pub fn paint_margins(pen: Pen, sheet: Sheet) {
   }
 }
 
-// Marks the caret's row, and shows the letters that aren't yet a word in the red half of the
-// ribbon.
-pub fn paint_caret(pen: Pen, font: Font, typewriter: Typewriter, draft: [u8]) {
+// Marks the caret's row, and shows the word that's coming in the red half of the ribbon.
+pub fn paint_caret(pen: Pen, font: Font, typewriter: Typewriter, preview: [u8], typed: Size) {
   (format, row, column) = (typewriter.sheet.format, typewriter.row, typewriter.column)
   start = layout.cell(format, row, column)
-  letters = draft[..min(draft.size, format.columns - column)]
+  letters = preview[..min(preview.size, format.columns - column)]
   fill_box(pen, Box { ..start, width: start.width * F64(letters.size) }, paper_color)
-  font.write(pen, format, row, column, letters, ribbon_color)
+  font.write(pen, format, row, column, letters, "#dc8a7e")
+  done = letters[..min(typed, letters.size)]
+  font.write(pen, format, row, column, done, ribbon_color)
 
-  caret = layout.cell(format, row, column + letters.size)
+  caret = layout.cell(format, row, column + done.size)
   fill_box(pen, Box { ..caret, left: caret.left - 1.5, width: 3.0 }, ribbon_color)
   pen.stroke_style = ribbon_color
   pen.line_width = 1.2

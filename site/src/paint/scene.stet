@@ -8,7 +8,8 @@ import ./layout { Camera }
 import ./lettering { Font }
 import ./basics { Pen, faded, fill_box, paper_color, wash }
 
-pub data Scene { typewriter: Typewriter, draft: Text, camera: Camera }
+// The preview is penciled in at the caret, and the player has typed its first few letters.
+pub data Scene { typewriter: Typewriter, preview: Text, typed: Size, camera: Camera }
 
 // `pixels` is the width of the canvas, which is square.
 pub fn paint(pen: Pen, scene: Scene, pixels: Int) {
@@ -61,6 +62,6 @@ fn paint_sheet(pen: Pen, font: Font, scene: Scene) {
   faded(
     pen,
     camera.guide_strength(),
-    () => guide.paint_caret(pen, font, scene.typewriter, scene.draft),
+    () => guide.paint_caret(pen, font, scene.typewriter, scene.preview, scene.typed),
   )
 }

@@ -44,6 +44,15 @@ pub fn Typewriter.delete(edit self) fails Refusal {
   @column = word.start
 }
 
+// The next column after the caret's that isn't bare paper in the picture.
+pub fn Typewriter.picture_ahead(self) -> Size? {
+  for column in @column + 1..@sheet.format.columns {
+    if @current().shades[column] > 0 { return column }
+  }
+
+  none
+}
+
 // Goes to the next row that could be better. Returns false, and stays, if there's none below.
 pub fn Typewriter.carriage_return(edit self) -> Bool {
   @go_to_row(@sheet.next_to_improve(@row + 1) else return false)

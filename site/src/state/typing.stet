@@ -83,6 +83,14 @@ pub fn carriage_return() {
   if not has_moved { viewpoint.walk_to(viewpoint.farthest) }
 }
 
+pub fn skip_ahead() {
+  if easel.row.typist == :player and easel.typewriter.picture_ahead() is some(column) {
+    go_to(easel.typewriter.row, column)
+  } else {
+    carriage_return()
+  }
+}
+
 pub fn undo() {
   forget_draft()
   easel.undo()

@@ -4,12 +4,18 @@ import ../paint/layout
 import ../paint/scene { Scene }
 import ../rules/point { Point }
 import ../state/easel
+import ../state/offers
 import ../state/typing
 import ../state/viewpoint { farthest }
 
 pub view Stage() {
   var pixels = 800
-  live scene = Scene { typewriter: easel.typewriter, draft: typing.draft, camera: viewpoint.camera }
+  live scene = Scene {
+    typewriter: easel.typewriter,
+    preview: offers.preview,
+    typed: typing.draft.size,
+    camera: viewpoint.camera,
+  }
 
   task repaint {
     restart on @scene, @pixels

@@ -7,3 +7,31 @@
 
 #complaint { margin: 0; font-weight: 600; }
 #complaint:empty { position: absolute; }
+
+/* The list keeps its height as it changes, so that the buttons under it stay where they are. */
+.offers { display: grid; min-height: 9.8rem; }
+.offers > p { margin: auto; padding: 0 1rem; color: var(--muted-foreground); text-align: center; }
+
+.offers :global([role="listbox"]) {
+  display: grid;
+  grid-template: repeat(5, 1.8rem) / repeat(2, minmax(0, 1fr));
+  grid-auto-flow: column;
+  gap: 0.2rem 0.5rem;
+  max-height: none;
+  margin: 0;
+  padding: 0;
+}
+
+.offers :global([role="option"]) {
+  display: flex;
+  align-items: center;
+  justify-content: space-between;
+  gap: 0.25rem;
+  min-height: 0;
+  padding: 0 0.5rem;
+  font-size: clamp(0.85rem, 3.6vw, 1.15rem);
+  cursor: pointer;
+}
+
+.offers :global([aria-selected="true"]) { color: var(--primary-text); background: color-mix(in srgb, var(--ribbon) 12%, transparent); }
+.offers small { color: var(--muted-foreground); font-size: 0.78rem; white-space: nowrap; }

@@ -1,6 +1,10 @@
 // Where words are typed.
 import icons { Icon }
+import widgets/combobox
+import ../state/easel
+import ../state/offers
 import ../state/typing
+import ./letters { Letters }
 
 pub view WordField() {
   // On a phone, the focus would scroll the portrait away.
@@ -10,8 +14,13 @@ pub view WordField() {
     <input
       id="word"
       aria-label="Word"
+      role="combobox"
+      aria-autocomplete="list"
+      aria-expanded={offers.list.is_showing}
+      aria-controls={offers.list.id}
+      aria-activedescendant={offers.list.active_id}
       aria-describedby="complaint"
-      placeholder="Type a word, then Space"
+      placeholder="Type a word, or pick one below"
       autocomplete="off"
       autocapitalize="characters"
       spellcheck="false"
@@ -31,6 +40,30 @@ pub view WordField() {
     </button>
   </div>
   <p id="complaint" class="danger" role="status">{typing.complaint else ""}</p>
+  <Offers/>
+}
+
+view Offers() {
+  <div class="offers">
+    if not offers.offered.is_empty() {
+      <combobox.Listbox list={offers.list} popup_label="Words that fit here">
+        view row(offer) {
+          <Letters text={offer.word}/>
+          <small>
+            if offer.error == 0 { "exact" } else { "off by {offer.error}" }
+          </small>
+        }
+      </combobox.Listbox>
+    } else if easel.row.typist == :machine {
+      <p>"The machine typed this row, so it doesn’t count toward your score."</p>
+    } else if not typing.draft.is_empty() {
+      <p>"No word that begins with {typing.draft} fits here."</p>
+    } else if easel.typewriter.picture_ahead() is not none {
+      <p>"No word beats bare paper here. Enter skips ahead."</p>
+    } else {
+      <p>"That’s the end of the picture in this row. Enter goes on to the next."</p>
+    }
+  </div>
 }
 
 // Returns false to leave the key to the field, which has the arrows while there are letters in it.
@@ -38,11 +71,14 @@ fn press(event: KeyEvent) -> Bool {
   if event.ctrl or event.meta or event.alt { return false }
   is_empty = typing.draft.is_empty()
   match event.key {
-    "Enter" if is_empty => typing.carriage_return()
+    "Enter" if event.shift => typing.carriage_return()
+    "Enter" | "ArrowUp" | "ArrowDown" if not offers.offered.is_empty() =>
+      return offers.list.press(event)
+    "Enter" if is_empty => typing.skip_ahead()
     "Enter" => typing.type_word(copy typing.draft)
     "Escape" => typing.forget_draft()
-    "PageUp" => typing.change_row_by(-1)
-    "PageDown" => typing.change_row_by(1)
+    "PageUp" | "ArrowUp" => typing.change_row_by(-1)
+    "PageDown" | "ArrowDown" => typing.change_row_by(1)
     "Home" if is_empty => typing.change_row_by(0)
     "ArrowLeft" if is_empty => typing.move_by(-1)
     "ArrowRight" if is_empty => typing.move_by(1)

@@ -1,0 +1,43 @@
+// Words to try at the caret. There's one of each length, so the machine's benchmark can always be
+// reached with them, and the puzzle is to choose the lengths and the spaces.
+import ./ink { Shade }
+import ./vocabulary { Word }
+
+// `error` is just that of the word's own cells.
+pub data Suggestion { word: Text, error: Int }
+
+// `shades` runs from the caret to the end of the row, and `typed` is how the word has to begin.
+pub fn suggest(shades: [Shade], typed: [u8], words: [Word]) -> List<Suggestion> {
+  var found = closest_of_each_length(shades, typed, words)
+  if typed.is_empty() {
+    found.retain(suggestion => beats_bare_paper(suggestion, shades))
+  }
+
+  // A word that has been typed in full comes first, so that Enter doesn't swap it for another.
+  found.sort_by(it => (it.word.size != typed.size, error_rate(it, shades), -it.word.size))
+  found
+}
+
+fn closest_of_each_length(shades: [Shade], typed: [u8], words: [Word]) -> List<Suggestion> {
+  var closest = Map<Int, Suggestion>()
+  for word in words {
+    if word.size > shades.size or not word.starts_with(typed) { continue }
+    error = ink.error(word, shades[..word.size])
+    if closest.get(word.size) is some(rival) and rival.error <= error { continue }
+    closest[word.size] = Suggestion { word: word.utf8_lossy(), error }
+  }
+
+  closest.values()
+}
+
+fn beats_bare_paper(suggestion: Suggestion, shades: [Shade]) -> Bool {
+  suggestion.error < shades[..suggestion.word.size].sum(shade => Int(shade))
+}
+
+// The error for each thousand cells. It counts the space after the word, which leaves a hole if it
+// falls in a shadow.
+fn error_rate(suggestion: Suggestion, shades: [Shade]) -> Int {
+  size = suggestion.word.size
+  if size == shades.size { return 1000 * suggestion.error / size }
+  1000 * (suggestion.error + shades[size]) / (size + 1)
+}

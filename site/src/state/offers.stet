@@ -1,0 +1,35 @@
+// The words that are offered at the caret, and which of them Enter would take.
+import widgets/combobox
+import ../rules/suggestions { Suggestion, suggest }
+import ../rules/vocabulary
+import ./easel
+import ./typing
+
+live shades_ahead = easel.row.shades[easel.typewriter.column..]
+
+pub live offered: List<Suggestion> = if easel.row.typist == :machine {
+  []
+} else {
+  suggest(@shades_ahead, typing.draft, vocabulary.words)
+}
+
+pub live list =
+  combobox.choices(@offered, mode: :always_open, on.pick: typing.type_word(value.word))
+
+live active: Suggestion? = if @list.active is some(at) { @offered.get(at) } else { none }
+
+// What's penciled in at the caret. An offer that nobody asked for doesn't hide what's been typed.
+pub live preview: Text = match @active {
+  some(offer) if not typing.draft.is_empty() or is_bare(offer.word.size) => offer.word
+  else => typing.draft
+}
+
+fn is_bare(size: Int) -> Bool {
+  easel.row.cells[easel.typewriter.column..][..size].trim().is_empty()
+}
+
+task start_from_the_top {
+  restart on @offered
+
+  @list.start_over()
+}

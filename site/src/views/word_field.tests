@@ -1,0 +1,62 @@
+import test_tabs { BrowserTab, css, open_tab }
+import ../helpers { open_sample, row_figures, sheet_figures, typed }
+
+with test_tabs
+
+fn offered(tab: BrowserTab) -> List<Text> { tab.texts(css("[role=option] .sr-only")) }
+
+test "the offers say how far off they are, and a click types one" {
+  tab = open_sample()
+  tab.click("Next row")
+
+  // Three 9s are left. M and W are exact, E is off by 1 and A by 3.
+  expect offered(tab) == ["MEW", "ME", "A"]
+  expect tab.texts(css("[role=option] small")) == ["off by 1", "off by 1", "off by 3"]
+  tab.click(css("[role=option]:nth-child(2)"))
+  expect typed(tab, 3).trim() == "ME" and row_figures(tab) == ["10", "1", "65%"]
+}
+
+test "Enter takes the marked offer, which the arrows move, and typing narrows the list" {
+  tab = open_sample()
+  tab.click("Next row")
+  tab.type("Word", "h")
+  expect offered(tab) == ["HEM", "HE"]
+  tab.press("down")
+  tab.press("enter")
+  expect typed(tab, 3).trim() == "HE"
+}
+
+test "Enter keeps a word that's typed in full, though a longer one would fit better" {
+  tab = open_sample()
+  tab.type("Word", "we")
+  tab.press("enter")
+  expect typed(tab, 2) == "  WE"
+}
+
+test "with nothing to offer, the page says why" {
+  tab = open_sample()
+  tab.type("Word", "zz")
+  expect tab.is_visible("No word that begins with ZZ fits here.")
+  tab.press("enter")
+  expect tab.is_visible("ZZ isn’t in the word list.")
+  tab.press("escape")
+  tab.click("Next row")
+  tab.click("Left")
+  for _ in 0..12 { tab.press_in("Word", "left") }
+  expect tab.is_visible("No word beats bare paper here. Enter skips ahead.")
+  tab.press("enter")
+  expect offered(tab)[0] == "MEW"
+}
+
+test "Enter alone gives a likeness of the first sitter, but doesn't match the machine" {
+  set_time_limit(2m)
+  tab = open_tab("/")
+  tab.set_reduced_motion(true)
+  for _ in 0..80 {
+    if tab.value("Distance") == "0" { tab.press_in("Word", "enter") }
+  }
+
+  expect tab.value("Distance") == "100" and tab.is_visible("You’ve begun 5 of your 5 rows.")
+  likeness = sheet_figures(tab)[1]
+  expect likeness.size == 3 and likeness > "80%"
+}
