@@ -46,6 +46,9 @@ main {
 .figures dd { margin: 0; font-size: 1.3rem; font-weight: 700; font-variant-numeric: tabular-nums; line-height: 1.2; }
 .figures.matched dd { color: var(--match); }
 
+/* This is the same blue pencil as on the sheet. */
+.shade { background: rgb(58 134 208 / calc(0.04 + 0.075 * var(--shade))); }
+
 @media (max-width: 54rem) {
   .studio { padding: 0.5rem 0.6rem 1.5rem; }
   .studio > header { padding-bottom: 0.5rem; }

@@ -3,6 +3,7 @@ import widgets/toasts
 import ./state/easel
 import ./state/typing
 import ./views/desk { Desk }
+import ./views/letter_key { LetterKey }
 import ./views/progress { Progress }
 import ./views/stage { Stage }
 import ./views/word_field { press_anywhere }
@@ -21,6 +22,7 @@ view Page() {
       <div class="panels">
         <Progress/>
         <Desk/>
+        <LetterKey/>
       </div>
     </main>
     <toasts.ToastList/>

@@ -10,6 +10,6 @@
 
 header, .row-number { display: flex; align-items: center; }
 header { justify-content: space-between; gap: 0.5rem; }
-h2 { min-width: 3.6em; font-size: 1.35rem; white-space: nowrap; }
+h2 { margin: 0; min-width: 3.6em; font-size: 1.35rem; white-space: nowrap; }
 
 .row { --gap: 0.4rem; }

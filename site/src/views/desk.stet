@@ -2,11 +2,13 @@
 import icons { Icon }
 import ../state/easel
 import ../state/typing
+import ./carriage { Carriage }
 import ./word_field { WordField }
 
 pub view Desk() {
   <section class="desk" aria-label="Typewriter">
     <RowHeading/>
+    <Carriage/>
     <WordField/>
     <RowButtons/>
   </section>

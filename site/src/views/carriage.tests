@@ -1,0 +1,50 @@
+import test_tabs { BrowserTab, css, wait }
+import ../helpers { open_sample, row_figures, typed }
+
+with test_tabs
+
+fn first_ten(tab: BrowserTab, part: Str) -> Text { tab.texts(css(".cell {part}"))[..10].join(" ") }
+
+test "the carriage shows each cell's shade, and how much too dark or light its letter is" {
+  tab = open_sample()
+  tab.type("Word", " mat i ")
+  expect first_ten(tab, ".shade") == "0 0 9 8 8 0 1 1 1 0"
+  expect first_ten(tab, ".excess") == "· · −9 +1 −2 +2 −1 · −1 ·"
+  expect row_figures(tab)[0] == "16"
+}
+
+test "the marked offer is penciled in, but isn't scored" {
+  tab = open_sample()
+  tab.click("Next row")
+  expect tab.texts(css(".penciled .sr-only")) == ["M", "E", "W"] and row_figures(tab)[0] == "27"
+}
+
+test "an offer doesn't hide a word that's been typed" {
+  tab = open_sample()
+  tab.type("Word", "wet ")
+  tab.press("home")
+  expect tab.count(css(".penciled")) == 0 and tab.count(css("[role=option]")) > 0
+}
+
+test "a click on a cell moves the caret there" {
+  tab = open_sample()
+  tab.click(css(".cell:nth-child(7)"))
+  tab.type("Word", "ill ")
+  expect typed(tab, 2) == "      ILL"
+}
+
+test "the carriage slides to keep the caret in view" {
+  tab = open_sample()
+  tab.set_reduced_motion(true)
+  tab.resize(390, 800)
+  tab.click("Next row")
+  wait(1s)
+  (window, caret) = (tab.bounding_box(css(".window")), tab.bounding_box(css(".caret")))
+  expect window.x <= caret.x and caret.x + 3.0 * caret.width <= window.x + window.width
+}
+
+test "the key lists the letters by darkness" {
+  tab = open_sample()
+  expect tab.texts(css("dt.shade")).join("") == "0123456789"
+  expect tab.texts(css("dt.shade + dd")).join(" ") == "space IL JTY CFU SVXZ KOP AHN DGR BEQ MW"
+}
