@@ -1,9 +1,11 @@
 import icons { Icon }
 import widgets/toasts
+import ./state/commission
 import ./state/easel
 import ./state/typing
 import ./views/desk { Desk }
 import ./views/letter_key { LetterKey }
+import ./views/new_portrait { NewPortrait }
 import ./views/progress { Progress }
 import ./views/stage { Stage }
 import ./views/word_field { press_anywhere }
@@ -25,6 +27,7 @@ view Page() {
         <LetterKey/>
       </div>
     </main>
+    if commission.is_open { <NewPortrait/> }
     <toasts.ToastList/>
   </div>
 }
@@ -49,5 +52,6 @@ view Toolbar() {
     >
       <Icon name={icons.redo_2}/>
     </button>
+    <button on.click={commission.open()}><Icon name={icons.plus}/>"New portrait"</button>
   </div>
 }

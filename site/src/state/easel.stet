@@ -43,6 +43,8 @@ pub fn change<E>(make_change: fn(edit Typewriter) fails E) fails E {
   }
 }
 
+pub fn start(new_sheet: Sheet) { change((edit it) => it = Typewriter(new_sheet)) }
+
 pub fn undo() {
   if @history.undo(edit @typewriter) { save() }
 }

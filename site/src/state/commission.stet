@@ -1,0 +1,51 @@
+// The choices for the next portrait. They last until the page is reloaded, so that closing the
+// dialog by mistake loses nothing.
+import ../rules/drawing { Drawing, Format }
+import ../rules/face
+import ../rules/sheet { Share, Sheet }
+import ../rules/sitter { Hair, Sitter }
+import ./easel
+import ./typing
+import ./viewpoint
+
+pub data Subject { title: Text, drawing: Drawing }
+
+pub var is_open = false
+pub var format = Format.portrait
+pub var share = Share.whole
+
+pub var sitters: List<Subject> = []
+pub var chosen_sitter = 0
+
+pub fn open() {
+  if @sitters.is_empty() { invite_sitters() }
+  @is_open = true
+}
+
+pub fn close() { @is_open = false }
+
+pub fn set_format(to: Format) { @format = to }
+
+pub fn set_share(to: Share) { @share = to }
+
+pub fn choose_sitter(at: Int) { @chosen_sitter = at }
+
+// There is one with each kind of hair, and no two have the same title.
+pub fn invite_sitters() {
+  var invited = List<Sitter>()
+  while invited.size < Hair.all.size {
+    next = Sitter.numbered(Random.below(1_000_000))
+    if invited.all(other => other.title != next.title and other.hair != next.hair) { invited.push(next) }
+  }
+
+  @sitters = invited.map(sitter => Subject { title: sitter.title, drawing: face.draw(sitter) })
+  @chosen_sitter = 0
+}
+
+// The sheet that this replaces can be had back with Undo.
+pub fn begin(subject: Subject) {
+  typing.forget_draft()
+  easel.start(Sheet(subject.title, subject.drawing, @format, @share))
+  viewpoint.stand_at(0)
+  close()
+}

@@ -1,0 +1,25 @@
+.new-portrait { width: min(38rem, 100vw - 1rem); max-width: none; }
+h2 { font-size: 1.5rem; }
+
+.sitters { display: grid; grid-template-columns: repeat(3, minmax(0, 8.4rem)); gap: 0.6rem; justify-content: center; }
+
+.sitters button {
+  display: block;
+  height: auto;
+  padding: 0;
+  overflow: hidden;
+  border-radius: 6px;
+  background: var(--paper);
+  color: var(--ink);
+  font: italic 0.9rem/1.6rem var(--font-heading);
+  text-align: center;
+  white-space: nowrap;
+}
+
+.sitters button[aria-pressed="true"] { box-shadow: 0 0 0 3px var(--ribbon); }
+.more { display: flex; margin: 0.5rem auto 0; }
+
+.options { display: grid; grid-template-columns: 1fr 1fr; gap: 0.75rem; }
+
+footer { display: flex; flex-wrap: wrap; align-items: center; justify-content: end; gap: 0.5rem; }
+footer small { margin-inline-end: auto; color: var(--muted-foreground); }

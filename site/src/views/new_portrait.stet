@@ -1,0 +1,61 @@
+// The dialog in which the player chooses what to type next.
+import icons { Icon }
+import widgets/dialog
+import ../rules/drawing { Format }
+import ../rules/sheet { Share }
+import ../state/commission
+import ./drawing_canvas { DrawingCanvas }
+
+pub view NewPortrait() {
+  <dialog.Dialog class="new-portrait" aria-label="New portrait" on.close={commission.close()}>
+    <h2>"New portrait"</h2>
+    <Sitters/>
+    <Options/>
+    <footer>
+      <small>"Undo brings back the sheet you’re on."</small>
+      <button on.click={commission.close()}>"Cancel"</button>
+      <button class="primary" on.click={begin()}>"Start typing"</button>
+    </footer>
+  </dialog.Dialog>
+}
+
+fn begin() {
+  commission.begin(commission.sitters[commission.chosen_sitter])
+}
+
+view Sitters() {
+  <div class="sitters">
+    for at, sitter in commission.sitters key at {
+      <button
+        class="plain"
+        aria-pressed={at == commission.chosen_sitter}
+        on.click={commission.choose_sitter(at)}
+      >
+        <DrawingCanvas picture={sitter.drawing} aria-hidden="true"/>
+        <span>{sitter.title}</span>
+      </button>
+    }
+  </div>
+  <button class="ghost more" on.click={commission.invite_sitters()}>
+    <Icon name={icons.refresh_cw}/>"Other sitters"
+  </button>
+}
+
+view Options() {
+  <div class="options">
+    <label>
+      "Size"
+      <select value={commission.format} on.change={commission.set_format(value)}>
+        for format in Format.all {
+          <option value={format.name}>"{format.title}, {format.columns} × {format.rows}"</option>
+        }
+      </select>
+    </label>
+    <label>
+      "You type"
+      <select value={commission.share} on.change={commission.set_share(value)}>
+        for share in Share.all { <option value={share.name}>{share.title}</option> }
+      </select>
+    </label>
+  </div>
+}

@@ -1,0 +1,46 @@
+import test_tabs { css }
+import ../helpers { open_sample, saved_sheet, sheet_figures, typed }
+
+with test_tabs
+
+test "the chosen sitter, size and share make the new sheet" {
+  tab = open_sample()
+  tab.click("New portrait")
+  first_titles = tab.texts(css(".sitters button"))
+  tab.click("Other sitters")
+  titles = tab.texts(css(".sitters button"))
+  expect titles.size == 6 and titles != first_titles
+
+  tab.click(titles[4])
+  tab.type("Size", "grand")
+  tab.type("You type", "eyes")
+  tab.click("Start typing")
+  sheet = saved_sheet(tab)
+  expect sheet.title == titles[4] and tab.texts(css(".progress h2")) == [titles[4]]
+  expect sheet.rows.size == 54 and sheet.rows[0].shades.size == 60
+
+  // The eyes are rows 22 to 28 of 54.
+  expect tab.is_visible("Row 22") and sheet_figures(tab) == ["0 of 7", "0%"]
+}
+
+test "a new sheet starts up close with no letters left over, and Undo brings back the old one" {
+  tab = open_sample()
+  tab.type("Word", "web il")
+  tab.type("Distance", "80")
+  tab.click("New portrait")
+  tab.click("Start typing")
+  expect tab.value("Distance") == "0" and tab.value("Word") == ""
+  expect saved_sheet(tab).rows.all(row => row.text.is_blank())
+  tab.click("Undo")
+  expect tab.is_visible("Sample") and typed(tab, 2) == "  WEB"
+}
+
+test "keys in the dialog don't reach the sheet, and Cancel leaves it as it was" {
+  tab = open_sample()
+  tab.type("Word", "web ")
+  tab.click("New portrait")
+  tab.press("m")
+  tab.press("ctrl+z")
+  tab.click("Cancel")
+  expect tab.value("Word") == "" and typed(tab, 2) == "  WEB" and not tab.is_visible("Start typing")
+}
