@@ -49,6 +49,13 @@ main {
 /* This is the same blue pencil as on the sheet. */
 .shade { background: rgb(58 134 208 / calc(0.04 + 0.075 * var(--shade))); }
 
+/* A picture to work on in the dialog, with its tools beside it. */
+.workbench { display: grid; grid-template-columns: minmax(0, 1fr) 13rem; gap: 1rem; align-items: start; }
+
+@media (max-width: 34rem) {
+  .workbench { grid-template-columns: minmax(0, 16rem); justify-content: center; }
+}
+
 @media (max-width: 54rem) {
   .studio { padding: 0.5rem 0.6rem 1.5rem; }
   .studio > header { padding-bottom: 0.5rem; }

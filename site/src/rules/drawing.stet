@@ -1,6 +1,7 @@
 // A gray drawing, which is what a sitter, a sketch and a photo all come to. It's much finer than
 // the sheet, and is boiled down to one shade for each cell.
 import ./ink { Shade, darkest }
+import ./point { Point }
 
 pub const width = 180
 pub const height = 216
@@ -26,6 +27,28 @@ pub fn Drawing.of(darkness_at: fn(Int, Int) -> F64) -> Drawing {
 }
 
 fn to_tone(darkness: F64) -> u8 { u8((darkness * 255.0).round().to_int_clamped(0, 255)) }
+
+// Paints a line with round ends, whose edge fades over a pixel or two. It may run off the drawing.
+pub fn Drawing.stroke(edit self, from: Point, to: Point, radius: F64, darkness: F64) {
+  reach = radius + 1.0
+  left = (min(from.x, to.x) - reach).to_int_clamped(0, width)
+  right = (max(from.x, to.x) + reach + 1.0).to_int_clamped(0, width)
+  top = (min(from.y, to.y) - reach).to_int_clamped(0, height)
+  bottom = (max(from.y, to.y) + reach + 1.0).to_int_clamped(0, height)
+  for y in top..bottom {
+    for x in left..right {
+      pixel = Point { x: F64(x) + 0.5, y: F64(y) + 0.5 }
+      cover = ((reach - pixel.distance_to_segment(from, to)) / 2.0).clamp(0.0, 1.0)
+      under = F64(@tones[y * width + x]) / 255.0
+      @tones[y * width + x] = to_tone(under + (darkness - under) * cover)
+    }
+  }
+}
+
+// Whether any cell would have a shade, and so anything to type.
+pub fn Drawing.shows_up(self, format: Format) -> Bool {
+  @shades(format).any(row => row.any(shade => shade > 0))
+}
 
 // The picture that's to be typed, as a list of rows.
 pub fn Drawing.shades(self, format: Format) -> List<List<Shade>> {

@@ -5,17 +5,33 @@ import ../rules/face
 import ../rules/sheet { Share, Sheet }
 import ../rules/sitter { Hair, Sitter }
 import ./easel
+import ./sketchpad
 import ./typing
 import ./viewpoint
 
 pub data Subject { title: Text, drawing: Drawing }
 
+pub table Source | title: Str {
+  sitter | "A sitter"
+  sketch | "Your sketch"
+}
+
 pub var is_open = false
+pub var source = Source.sitter
 pub var format = Format.portrait
 pub var share = Share.whole
 
 pub var sitters: List<Subject> = []
 pub var chosen_sitter = 0
+
+pub live sitter = @sitters.get(@chosen_sitter)
+
+live subject: Subject? = match @source {
+  :sitter => @sitter
+  :sketch => Subject { title: "Your Sketch", drawing: sketchpad.sketch }
+}
+
+pub live can_begin = @subject is some(subject) and subject.drawing.shows_up(@format)
 
 pub fn open() {
   if @sitters.is_empty() { invite_sitters() }
@@ -23,6 +39,8 @@ pub fn open() {
 }
 
 pub fn close() { @is_open = false }
+
+pub fn set_source(to: Source) { @source = to }
 
 pub fn set_format(to: Format) { @format = to }
 
@@ -38,14 +56,15 @@ pub fn invite_sitters() {
     if invited.all(other => other.title != next.title and other.hair != next.hair) { invited.push(next) }
   }
 
-  @sitters = invited.map(sitter => Subject { title: sitter.title, drawing: face.draw(sitter) })
+  @sitters = invited.map(it => Subject { title: it.title, drawing: face.draw(it) })
   @chosen_sitter = 0
 }
 
 // The sheet that this replaces can be had back with Undo.
-pub fn begin(subject: Subject) {
+pub fn begin() {
+  chosen = @subject else return
   typing.forget_draft()
-  easel.start(Sheet(subject.title, subject.drawing, @format, @share))
+  easel.start(Sheet(chosen.title, chosen.drawing, @format, @share))
   viewpoint.stand_at(0)
   close()
 }

@@ -1,6 +1,8 @@
 .new-portrait { width: min(38rem, 100vw - 1rem); max-width: none; }
 h2 { font-size: 1.5rem; }
 
+.subject { min-height: 26.75rem; }
+
 .sitters { display: grid; grid-template-columns: repeat(3, minmax(0, 8.4rem)); gap: 0.6rem; justify-content: center; }
 
 .sitters button {

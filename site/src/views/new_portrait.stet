@@ -1,26 +1,32 @@
 // The dialog in which the player chooses what to type next.
 import icons { Icon }
 import widgets/dialog
+import widgets/tabs
 import ../rules/drawing { Format }
 import ../rules/sheet { Share }
-import ../state/commission
+import ../state/commission { Source }
 import ./drawing_canvas { DrawingCanvas }
+import ./sketchpad { Sketchpad }
 
 pub view NewPortrait() {
   <dialog.Dialog class="new-portrait" aria-label="New portrait" on.close={commission.close()}>
     <h2>"New portrait"</h2>
-    <Sitters/>
+    <tabs.Tabs id="source" aria-label="Subject" items={Source.all} selected={commission.source} on.select={commission.set_source(value)}>
+      view label(source) { {source.title} }
+    </tabs.Tabs>
+    <tabs.Panel id="source" class="subject">
+      match commission.source {
+        :sitter => <Sitters/>
+        :sketch => <Sketchpad/>
+      }
+    </tabs.Panel>
     <Options/>
     <footer>
       <small>"Undo brings back the sheet you’re on."</small>
       <button on.click={commission.close()}>"Cancel"</button>
-      <button class="primary" on.click={begin()}>"Start typing"</button>
+      <button class="primary" disabled={not commission.can_begin} on.click={commission.begin()}>"Start typing"</button>
     </footer>
   </dialog.Dialog>
-}
-
-fn begin() {
-  commission.begin(commission.sitters[commission.chosen_sitter])
 }
 
 view Sitters() {

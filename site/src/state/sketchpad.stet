@@ -1,0 +1,56 @@
+// The player's own sketch, and the brush that's in their hand.
+import extra/undo
+import ../rules/drawing { Drawing }
+import ../rules/point { Point }
+
+// Even the finest is as wide as a cell or two, since words can't follow anything thinner.
+pub table Brush | title: Str | radius: F64 {
+  fine   | "Fine"   | 4.0
+  medium | "Medium" | 9.0
+  broad  | "Broad"  | 22.0
+}
+
+pub table Paint | title: Str | darkness: F64 {
+  black  | "Black"  | 1.0
+  dark   | "Dark"   | 0.7
+  gray   | "Gray"   | 0.45
+  light  | "Light"  | 0.22
+  eraser | "Eraser" | 0.0
+}
+
+// Only the pointer that began a stroke can go on with it, so a second finger draws no stray line.
+data Stroke { pointer: Int, end: Point }
+
+pub var sketch = Drawing.blank()
+pub var history = undo.History<Drawing>.new(max_steps: 50)
+pub var brush = Brush.medium
+pub var paint = Paint.black
+var stroke: Stroke? = none
+
+pub fn set_brush(to: Brush) { @brush = to }
+
+pub fn set_paint(to: Paint) { @paint = to }
+
+pub fn press(pointer: Int, at: Point) {
+  if @stroke is some(stroke) and stroke.pointer != pointer { return }
+  @history.record(@sketch)
+  @stroke = Stroke { pointer, end: at }
+  drag(pointer, at)
+}
+
+pub fn drag(pointer: Int, to: Point) {
+  last = @stroke else return
+  if last.pointer != pointer { return }
+  @sketch.stroke(last.end, to, @brush.radius, @paint.darkness)
+  @stroke = Stroke { pointer, end: to }
+}
+
+pub fn lift(pointer: Int) {
+  if @stroke?.pointer == pointer { put_down_brush() }
+}
+
+pub fn put_down_brush() { @stroke = none }
+
+pub fn start_from(start: Drawing) { @history.change(edit @sketch, it => it = start) }
+
+pub fn undo() { @history.undo(edit @sketch) }

@@ -1,0 +1,86 @@
+import test_tabs { BrowserTab, css }
+import ../helpers { open_sample, saved_sheet }
+
+with test_tabs
+
+const pad_area = css(".pad")
+
+fn open_pad() -> BrowserTab {
+  tab = open_sample()
+  tab.click("New portrait")
+  tab.type("Size", "miniature")
+  tab.click("Your sketch")
+  tab
+}
+
+// Points at the middle of one of a miniature's cells.
+fn point_at_cell(tab: BrowserTab, row: Int, column: Int) {
+  box = tab.bounding_box(pad_area)
+  tab.point_at(
+    pad_area,
+    (F64(column) + 0.5) / 30.0 * box.width,
+    (F64(row) + 0.5) / 27.0 * box.height,
+  )
+}
+
+fn draw_across(tab: BrowserTab, row: Int, from: Int, to: Int) {
+  point_at_cell(tab, row, from)
+  tab.pointer_down()
+  point_at_cell(tab, row, to)
+  tab.pointer_up()
+}
+
+// Starts typing, and gives the picture's rows as digits.
+fn picture(tab: BrowserTab) -> List<Text> {
+  tab.click("Start typing")
+  saved_sheet(tab).rows.map(row => row.shades)
+}
+
+fn is_bare(row: Str) -> Bool { row == "0".repeat(30) }
+
+test "what's drawn becomes the picture, in the chosen paints" {
+  tab = open_pad()
+  draw_across(tab, 5, 5, 14)
+  tab.click("Gray")
+  draw_across(tab, 20, 15, 24)
+  rows = picture(tab)
+  expect rows[5][5..15] == "9999999999" and rows[20][15..25] == "4444444444"
+
+  // The pointer passed over this row while it was up.
+  expect is_bare(rows[12]) and tab.is_visible("Your Sketch")
+}
+
+test "a blank pad can't be typed, and a wipe or a stroke can be undone" {
+  tab = open_pad()
+  expect tab.is_disabled("Start typing")
+  draw_across(tab, 5, 5, 14)
+  draw_across(tab, 20, 5, 14)
+  tab.click("Wipe")
+  expect tab.is_disabled("Start typing")
+  tab.click("Undo stroke")
+  tab.click("Undo stroke")
+  rows = picture(tab)
+  expect not is_bare(rows[5]) and is_bare(rows[20])
+}
+
+test "closing the dialog in the middle of a stroke keeps the sketch and ends the stroke" {
+  tab = open_pad()
+  point_at_cell(tab, 5, 5)
+  tab.pointer_down()
+  tab.press("escape")
+  tab.pointer_up()
+  tab.click("New portrait")
+  point_at_cell(tab, 20, 5)
+  rows = picture(tab)
+  expect not is_bare(rows[5]) and is_bare(rows[12])
+}
+
+test "a sitter can be drawn on, and the eraser takes ink away" {
+  tab = open_pad()
+  tab.click(css(".workbench .row button:last-child"))
+  tab.click("Eraser")
+  tab.click("Broad")
+  draw_across(tab, 12, 0, 29)
+  rows = picture(tab)
+  expect is_bare(rows[12]) and not is_bare(rows[19])
+}
