@@ -4,6 +4,7 @@ import ../rules/drawing { Drawing, Format }
 import ../rules/face
 import ../rules/sheet { Share, Sheet }
 import ../rules/sitter { Hair, Sitter }
+import ./darkroom
 import ./easel
 import ./sketchpad
 import ./typing
@@ -14,6 +15,7 @@ pub data Subject { title: Text, drawing: Drawing }
 pub table Source | title: Str {
   sitter | "A sitter"
   sketch | "Your sketch"
+  photo | "A photo"
 }
 
 pub var is_open = false
@@ -29,6 +31,7 @@ pub live sitter = @sitters.get(@chosen_sitter)
 live subject: Subject? = match @source {
   :sitter => @sitter
   :sketch => Subject { title: "Your Sketch", drawing: sketchpad.sketch }
+  :photo => darkroom.print.map(drawing => Subject { title: "From a Photograph", drawing })
 }
 
 pub live can_begin = @subject is some(subject) and subject.drawing.shows_up(@format)

@@ -6,6 +6,7 @@ import ../rules/drawing { Format }
 import ../rules/sheet { Share }
 import ../state/commission { Source }
 import ./drawing_canvas { DrawingCanvas }
+import ./photo_picker { PhotoPicker }
 import ./sketchpad { Sketchpad }
 
 pub view NewPortrait() {
@@ -18,6 +19,7 @@ pub view NewPortrait() {
       match commission.source {
         :sitter => <Sitters/>
         :sketch => <Sketchpad/>
+        :photo => <PhotoPicker/>
       }
     </tabs.Panel>
     <Options/>
