@@ -65,3 +65,17 @@ fn paint_sheet(pen: Pen, font: Font, scene: Scene) {
     () => guide.paint_caret(pen, font, scene.typewriter, scene.preview, scene.typed),
   )
 }
+
+// The paper and its letters alone, on a new canvas that's fine enough to print.
+pub fn print(sheet: Sheet) -> HTMLCanvasElement {
+  zoom = 2.5
+  canvas = document.create_element("canvas")
+  canvas.width = layout.paper.width * zoom
+  canvas.height = layout.paper.height * zoom
+  pen = canvas.get_context("2d") else panic("a new canvas has a 2D context")
+  pen.scale(zoom, zoom)
+  pen.translate(-layout.paper.left, -layout.paper.top)
+  fill_box(pen, layout.paper, paper_color)
+  Font().write_rows(pen, sheet.format, sheet.rows.map(row => row.cells), 0.0)
+  canvas
+}

@@ -41,7 +41,7 @@ view Tools() {
         <button
           class="plain"
           aria-label={paint.title}
-          title={paint.title}
+          data-tip={paint.title}
           aria-pressed={paint == pad.paint}
           style.--darkness={paint.darkness}
           on.click={pad.set_paint(paint)}

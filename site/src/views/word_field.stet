@@ -29,13 +29,13 @@ pub view WordField() {
       on.input={typing.enter(value)}
       on.keydown={if press(event) { event.prevent_default() }}
     />
-    <button class="icon" aria-label="Left" title="Left" on.click={typing.move_by(-1)}>
+    <button class="icon" aria-label="Left" data-tip="Left" on.click={typing.move_by(-1)}>
       <Icon name={icons.arrow_left}/>
     </button>
-    <button class="icon" aria-label="Right" title="Right" on.click={typing.move_by(1)}>
+    <button class="icon" aria-label="Right" data-tip="Right" on.click={typing.move_by(1)}>
       <Icon name={icons.arrow_right}/>
     </button>
-    <button class="icon" aria-label="Backspace" title="Backspace" on.click={typing.backspace()}>
+    <button class="icon" aria-label="Backspace" data-tip="Backspace" on.click={typing.backspace()}>
       <Icon name={icons.delete}/>
     </button>
   </div>

@@ -1,0 +1,29 @@
+import icons { Icon }
+import ../state/commission
+import ../state/easel
+import ../state/keepsakes
+import ../state/typing
+
+pub view Toolbar() {
+  <div class="row toolbar">
+    <Tool label="Undo" disabled={not easel.history.can_undo()} on.click={typing.undo()}>
+      <Icon name={icons.undo_2}/>
+    </Tool>
+    <Tool label="Redo" disabled={not easel.history.can_redo()} on.click={typing.redo()}>
+      <Icon name={icons.redo_2}/>
+    </Tool>
+    <Tool label="Copy the words" on.click={keepsakes.copy_words()}>
+      <Icon name={icons.clipboard_copy}/>
+    </Tool>
+    <Tool label="Download the picture" on.click={keepsakes.download_picture()}>
+      <Icon name={icons.download}/>
+    </Tool>
+    <button class="end" on.click={commission.open()}>
+      <Icon name={icons.plus}/>"New portrait"
+    </button>
+  </div>
+}
+
+view Tool(label: Str, children: view(), ...button) {
+  <button class="icon ghost" aria-label={label} data-tip={label} ...>children()</button>
+}
