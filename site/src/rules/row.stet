@@ -19,6 +19,7 @@ pub type Row {
   claim @cells.size == @shades.size and is_made_of(@cells, vocabulary.words)
   // The benchmark is the lowest error that the list allows.
   claim is_best(@best, @shades, vocabulary.words)
+  claim if @typist == :machine { @cells == @best.cells }
 
 pub fn Row.new(shades: [Shade]) -> Row {
   claim result.shades == shades and result.typist == :player
@@ -42,8 +43,13 @@ pub fn Row.score(self) -> Score {
 
 pub fn Row.is_blank(self) -> Bool { @cells.all(letter => letter == space) }
 
-// The machine's rows don't count, and nor does one that's best left bare.
-pub fn Row.is_scored(self) -> Bool { @typist == :player and @score().has_room() }
+// The machine's rows don't count, and nor does one that's best left bare, unless it's been spoiled.
+pub fn Row.is_scored(self) -> Bool {
+  claim result or summed_differences(@cells, @shades) == @best.error
+
+  score = @score()
+  @typist == :player and (score.has_room() or not score.is_perfect())
+}
 
 // Where the picture begins, which is where the carriage returns to.
 pub fn Row.margin(self) -> Size { @shades.find_where(shade => shade > 0) else 0 }
@@ -84,8 +90,6 @@ pub fn Row.clear(edit self) {
 }
 
 pub fn Row.hand_to_machine(edit self) {
-  claim summed_differences(@cells, @shades) == @best.error
-
   @cells = @best.cells
   @typist = :machine
 }

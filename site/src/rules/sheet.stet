@@ -1,5 +1,6 @@
 // The whole portrait, as it's being typed.
 import ./drawing { Drawing, Format }
+import ./ink { summed_differences }
 import ./row { Row }
 import ./score { Score }
 
@@ -36,13 +37,17 @@ pub fn Sheet.score(self) -> Score { score.total(@rows.map(row => row.score())) }
 pub data Progress { rows: Int, begun: Int, matched: Int, score: Score }
 
 pub fn Sheet.progress(self) -> Progress {
+  // A sheet is never called perfect while words could do better on any row of it.
+  claim if result.is_perfect() {
+    every row in @rows { summed_differences(row.cells, row.shades) == row.best.error }
+  }
+
   scored = @rows.filter(row => row.is_scored())
-  scores = scored.map(row => row.score())
   Progress {
     rows: scored.size,
     begun: scored.count(row => not row.is_blank()),
-    matched: scores.count(score => score.is_perfect()),
-    score: score.total(scores),
+    matched: scored.count(row => row.score().is_perfect()),
+    score: score.total(scored.map(row => row.score())),
   }
 }
 

@@ -39,3 +39,11 @@ test "a blank drawing leaves nothing to win" {
   progress = Sheet("Snow", Drawing.blank(), :miniature, :whole).progress()
   expect progress.rows == 0 and not progress.is_perfect()
 }
+
+test "a stray word in a bare row spoils a perfect sheet" {
+  var sheet = sample(:eyes)
+  sheet.rows[10].type_word(0, "MEW")
+  sheet.rows[11].type_word(0, "MEW")
+  sheet.rows[12].type_word(0, "OOZE")
+  expect sheet.progress().rows == 3 and not sheet.progress().is_perfect()
+}
