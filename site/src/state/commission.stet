@@ -67,6 +67,7 @@ pub fn invite_sitters() {
 pub fn begin() {
   chosen = @subject else return
   typing.forget_draft()
+  typing.forget_hint()
   easel.start(Sheet(chosen.title, chosen.drawing, @format, @share))
   viewpoint.stand_at(0)
   close()

@@ -13,6 +13,14 @@ pub var draft = ""
 // Why the last key did nothing.
 pub var complaint: Text? = none
 
+// The row whose carriage shows where the machine put its words.
+var hinted_row: Size? = none
+pub live shows_hint = @hinted_row == easel.typewriter.row
+
+pub fn toggle_hint() { @hinted_row = if @shows_hint { none } else { easel.typewriter.row } }
+
+pub fn forget_hint() { @hinted_row = none }
+
 // Takes all that's in the field. A space ends a word, so several can be pasted at once.
 pub fn enter(text: Str) {
   @draft = ""

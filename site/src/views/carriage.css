@@ -36,6 +36,14 @@
 .cell:hover { background: rgb(0 0 0 / 0.05); }
 .caret { box-shadow: inset 2px 0 var(--ribbon); }
 
+.hinted::after {
+  content: "";
+  position: absolute;
+  inset: 3.47rem 0 auto;
+  height: 3px;
+  background: #1f7a4d;
+}
+
 .shade { margin-inline: 0.5px; font-size: 0.8rem; font-weight: 600; line-height: 1.5rem; }
 .letter { display: flex; justify-content: center; font-size: calc(var(--cell) * 4 / 3); }
 .penciled .letter { color: var(--ribbon); }

@@ -19,6 +19,7 @@ pub view Carriage() {
             letter={penciled else easel.row.cells[column]}
             class.penciled={penciled is not none}
             class.offered={penciled is not none and column >= @caret + typing.draft.size}
+            class.hinted={typing.shows_hint and easel.row.best.cells[column] != ink.space}
             class.caret={column == @caret + typing.draft.size}
             on.click={
               typing.go_to(easel.typewriter.row, column)

@@ -48,3 +48,11 @@ test "the key lists the letters by darkness" {
   expect tab.texts(css("dt.shade")).join("") == "0123456789"
   expect tab.texts(css("dt.shade + dd")).join(" ") == "space IL JTY CFU SVXZ KOP AHN DGR BEQ MW"
 }
+
+test "a hint underlines the machine's words, in that row only" {
+  tab = open_sample()
+  tab.click("Hint")
+  expect tab.texts(css(".hinted .shade")).join("") == "988111"
+  tab.click("Next row")
+  expect tab.count(css(".hinted")) == 0
+}

@@ -62,6 +62,15 @@ view RowButtons() {
     >
       if @is_machines { "Take over this row" } else { "Clear row" }
     </button>
+    <button
+      class="small"
+      data-tip="Underline where the machine put its words"
+      aria-pressed={typing.shows_hint}
+      disabled={@is_machines}
+      on.click={typing.toggle_hint()}
+    >
+      "Hint"
+    </button>
     <button class="small" disabled={@is_machines} on.click={typing.hand_row_to_machine()}>
       "Let the machine type it"
     </button>
