@@ -9,6 +9,7 @@ pub table Share | title: Str {
   eyes          | "Just the eyes"
   half          | "Every other row"
   whole         | "Every row"
+  nothing | "Nothing, just look"
 }
 
 fn Share.has(self, row: Int, rows: Int) -> Bool {
@@ -16,6 +17,7 @@ fn Share.has(self, row: Int, rows: Int) -> Bool {
     :eyes => rows * 14 / 36 <= row < rows * 19 / 36
     :half => row % 2 == 1
     :whole => true
+    :nothing => false
   }
 }
 

@@ -70,5 +70,6 @@ pub fn begin() {
   typing.forget_hint()
   easel.start(Sheet(chosen.title, chosen.drawing, @format, @share))
   viewpoint.stand_at(0)
+  if @share == :nothing { viewpoint.walk_to(viewpoint.farthest) }
   close()
 }

@@ -12,7 +12,13 @@ import ./sketchpad { Sketchpad }
 pub view NewPortrait() {
   <dialog.Dialog class="new-portrait" aria-label="New portrait" on.close={commission.close()}>
     <h2>"New portrait"</h2>
-    <tabs.Tabs id="source" aria-label="Subject" items={Source.all} selected={commission.source} on.select={commission.set_source(value)}>
+    <tabs.Tabs
+      id="source"
+      aria-label="Subject"
+      items={Source.all}
+      selected={commission.source}
+      on.select={commission.set_source(value)}
+    >
       view label(source) { {source.title} }
     </tabs.Tabs>
     <tabs.Panel id="source" class="subject">
@@ -26,7 +32,9 @@ pub view NewPortrait() {
     <footer>
       <small>"Undo brings back the sheet you’re on."</small>
       <button on.click={commission.close()}>"Cancel"</button>
-      <button class="primary" disabled={not commission.can_begin} on.click={commission.begin()}>"Start typing"</button>
+      <button class="primary" disabled={not commission.can_begin} on.click={commission.begin()}>
+        "Start typing"
+      </button>
     </footer>
   </dialog.Dialog>
 }

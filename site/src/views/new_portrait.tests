@@ -44,3 +44,13 @@ test "keys in the dialog don't reach the sheet, and Cancel leaves it as it was" 
   tab.click("Cancel")
   expect tab.value("Word") == "" and typed(tab, 2) == "  WEB" and not tab.is_visible("Start typing")
 }
+
+test "with nothing to type, the machine does it all and the view steps back" {
+  tab = open_sample()
+  tab.set_reduced_motion(true)
+  tab.click("New portrait")
+  tab.type("You type", "nothing")
+  tab.click("Start typing")
+  expect saved_sheet(tab).rows.all(row => row.is_machines) and tab.value("Distance") == "100"
+  expect tab.is_visible("No rows are yours to type. Pick one and take it over.")
+}
