@@ -72,4 +72,13 @@ pub fn begin() {
   viewpoint.stand_at(0)
   if @share == :nothing { viewpoint.walk_to(viewpoint.farthest) }
   close()
+  return_to_field()
+}
+
+// The dialog gives the focus back to its button as it closes, so this waits for that.
+action return_to_field() {
+  restart if running
+
+  await next_draw()
+  typing.focus_field()
 }

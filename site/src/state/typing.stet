@@ -53,6 +53,11 @@ table explain(refusal: Refusal, letters: Str) -> Text {
   :too_long     | _ => "{letters} doesn’t fit, and words never break across rows."
 }
 
+// On a touch screen the focus would bring up the keyboard, which hides the offers.
+pub fn focus_field() {
+  if not Window.matches_media("(pointer: coarse)") { Window.focus("word") }
+}
+
 pub fn forget_draft() {
   @draft = ""
   @complaint = none

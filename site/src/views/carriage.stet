@@ -21,10 +21,7 @@ pub view Carriage() {
             class.offered={penciled is not none and column >= @caret + typing.draft.size}
             class.hinted={typing.shows_hint and easel.row.best.cells[column] != ink.space}
             class.caret={column == @caret + typing.draft.size}
-            on.click={
-              typing.go_to(easel.typewriter.row, column)
-              if not event.touch { Window.focus("word") }
-            }
+            on.click={typing.go_to(easel.typewriter.row, column)}
           />
         }
       </div>

@@ -6,12 +6,17 @@ import ./carriage { Carriage }
 import ./word_field { WordField }
 
 pub view Desk() {
-  <section class="desk" aria-label="Typewriter">
+  // After a click on anything here, the keys go on typing. A button pressed by key keeps the focus.
+  <div
+    class="desk"
+    role="presentation"
+    on.click={if event.click_count > 0 { typing.focus_field() }}
+  >
     <RowHeading/>
     <Carriage/>
     <WordField/>
     <RowButtons/>
-  </section>
+  </div>
 }
 
 view RowHeading() {

@@ -141,3 +141,12 @@ test "a save that can't be read gives the first sitter" {
   tab.reload()
   expect tab.is_visible("The Lodger") and sheet_figures(tab) == ["0 of 5", "0%"]
 }
+
+test "the keys go back to the field after a click on a button, and after a new portrait" {
+  tab = open_sample()
+  tab.click("Next row")
+  expect tab.is_focused("Word")
+  tab.click("New portrait")
+  tab.click("Start typing")
+  expect tab.is_focused("Word")
+}

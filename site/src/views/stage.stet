@@ -10,6 +10,7 @@ import ../state/viewpoint { farthest }
 
 pub view Stage() {
   var pixels = 800
+  live score = easel.sheet.score()
   live scene = Scene {
     typewriter: easel.typewriter,
     preview: offers.preview,
@@ -32,15 +33,16 @@ pub view Stage() {
   }
 
   <div class="stage">
-    <canvas
-      id="stage"
-      width={@pixels}
-      height={@pixels}
-      role="img"
-      aria-label="Your sheet, {easel.sheet.title}"
-      on.click={point_at(event)}
-      on.mount={ResizeObserver(_ => measure(element)).observe(element)}
-    ></canvas>
+    <div role="presentation" on.click={point_at(event)}>
+      <canvas
+        id="stage"
+        width={@pixels}
+        height={@pixels}
+        role="img"
+        aria-label="Your sheet, whose error is {@score.error}. The machine’s is {@score.lowest}."
+        on.mount={ResizeObserver(_ => measure(element)).observe(element)}
+      ></canvas>
+    </div>
     <Distance/>
   </div>
 }
@@ -56,7 +58,7 @@ fn point_at(event: PointerEvent) {
   point = viewpoint.camera.to_wall(Point { x: event.x * zoom, y: event.y * zoom })
   (row, column) = layout.place_at(easel.sheet.format, point)
   typing.go_to(row, column)
-  if not event.touch { Window.focus("word") }
+  typing.focus_field()
 }
 
 view Distance() {

@@ -1,5 +1,5 @@
 import test_tabs { TestColor, open_tab, wait }
-import ../helpers { lightness, stage_color }
+import ../helpers { lightness, open_sample, stage, stage_color }
 
 with test_tabs
 
@@ -50,4 +50,21 @@ test "the buttons walk away and back, and the slider interrupts them" {
   tab.type("Distance", "40")
   wait(2s)
   expect tab.value("Distance") == "40"
+}
+
+test "the sheet's error and the machine's are for every row, whoever typed it" {
+  tab = open_sample()
+
+  // The machine's MEW is exact in row 1, WET leaves 9 in row 2, and row 3 has 27 bare and 1 at
+  // best.
+  tab.type("Word", "wet ")
+  expect tab.name_of(stage) == "Your sheet, whose error is 36. The machine’s is 1."
+}
+
+test "a click from across the room walks up to the sheet, and doesn't move the caret" {
+  tab = open_sample()
+  tab.set_reduced_motion(true)
+  tab.click("Step back")
+  tab.click(stage)
+  expect tab.value("Distance") == "0" and tab.is_visible("Row 2")
 }
