@@ -10,7 +10,7 @@
   --match: light-dark(#1b6b43, #6fd39d);
 
   /* The stage is square, and with the header and the slider it just fills the window. */
-  --stage: clamp(26rem, min(100dvh - 8.25rem, 56vw), 64rem);
+  --stage: clamp(26rem, min(100dvh - 8.25rem, 52vw), 64rem);
 }
 
 html, body { background: light-dark(#efe8d8, #171c1a); }
@@ -38,7 +38,8 @@ main {
 }
 
 .toolbar { --gap: 0.25rem; }
-.panels { display: grid; grid-template-columns: minmax(0, 1fr); gap: 0.85rem; }
+.toolbar > :last-child { background: var(--card); box-shadow: inset 0 0 0 1px var(--border); }
+.panels { container-type: inline-size; display: grid; grid-template-columns: minmax(0, 1fr); gap: 0.85rem; }
 
 .figures { display: flex; gap: 1.25rem; margin: 0; text-align: end; white-space: nowrap; }
 .figures > div { display: block; }
@@ -61,4 +62,8 @@ main {
   .studio > header { padding-bottom: 0.5rem; }
   .studio > header h1 { font-size: 1.4rem; }
   main { grid-template-columns: minmax(0, 1fr); gap: 0.75rem; }
+  .toolbar { flex: 1 0 18rem; }
+
+  /* The typewriter comes straight after the sheet, so that both can be seen at once. */
+  .panels > :nth-child(2) { order: -1; }
 }

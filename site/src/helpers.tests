@@ -38,7 +38,7 @@ fn sample_row(shades: Str) -> SavedRow {
 // The row's error, the machine's best and the score.
 pub fn row_figures(tab: BrowserTab) -> List<Text> { tab.texts(css(".desk .figures dd")) }
 
-// The rows matched and the likeness.
+// The rows matched and the player's score.
 pub fn sheet_figures(tab: BrowserTab) -> List<Text> { tab.texts(css(".progress dd")) }
 
 pub fn saved_sheet(tab: BrowserTab) -> SavedSheet {

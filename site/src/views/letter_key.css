@@ -20,7 +20,7 @@ dd {
   justify-content: center;
   height: 2rem;
   margin: 0;
-  font-size: clamp(0.8rem, 3.4vw, 1.15rem);
+  font-size: min(3.4cqw, 1.15rem);
 }
 
 small { color: #655c52; font-size: 0.72rem; }

@@ -1,5 +1,5 @@
 .new-portrait { width: min(38rem, 100vw - 1rem); max-width: none; }
-h2 { font-size: 1.5rem; }
+h2 { font: 700 1.5rem var(--font-heading); }
 
 .subject { min-height: 26.75rem; }
 
@@ -23,5 +23,18 @@ h2 { font-size: 1.5rem; }
 
 .options { display: grid; grid-template-columns: 1fr 1fr; gap: 0.75rem; }
 
-footer { display: flex; flex-wrap: wrap; align-items: center; justify-content: end; gap: 0.5rem; }
+/* The buttons stay in sight when the dialog has to scroll. */
+footer {
+  position: sticky;
+  bottom: 0;
+  display: flex;
+  flex-wrap: nowrap;
+  align-items: center;
+  gap: 0.5rem;
+  padding-top: 0.5rem;
+  background: var(--popover);
+  box-shadow: 0 1.5rem var(--popover);
+}
+
+footer button { flex: none; }
 footer small { margin-inline-end: auto; color: var(--muted-foreground); }

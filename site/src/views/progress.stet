@@ -22,7 +22,7 @@ pub view Progress() {
     if @progress.rows > 0 {
       <dl class="figures" class.matched={@progress.is_perfect()}>
         <div><dt>"Rows matched"</dt><dd>"{@progress.matched} of {@progress.rows}"</dd></div>
-        <div><dt>"Likeness"</dt><dd>"{@progress.score.percent()}%"</dd></div>
+        <div><dt>"Your score"</dt><dd>"{@progress.score.percent()}%"</dd></div>
       </dl>
     }
   </section>

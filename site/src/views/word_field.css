@@ -29,9 +29,18 @@
   gap: 0.25rem;
   min-height: 0;
   padding: 0 0.5rem;
-  font-size: clamp(0.85rem, 3.6vw, 1.15rem);
+  font-size: clamp(0.85rem, 3.7cqw, 1.15rem);
   cursor: pointer;
 }
 
 .offers :global([aria-selected="true"]) { color: var(--primary-text); background: color-mix(in srgb, var(--ribbon) 12%, transparent); }
 .offers small { color: var(--muted-foreground); font-size: 0.78rem; white-space: nowrap; }
+
+/* In a narrow panel a long word shrinks to fit beside its error. */
+.offers :global(svg) { flex: 0 1 auto; min-width: 0; }
+
+@container (max-width: 27rem) {
+  .offers :global([role="listbox"]) { grid-template-rows: repeat(5, 2.2rem); }
+  .offers { min-height: 11.8rem; }
+  .offers small { font-size: 0.7rem; }
+}

@@ -20,7 +20,7 @@ pub view WordField() {
       aria-controls={offers.list.id}
       aria-activedescendant={offers.list.active_id}
       aria-describedby="complaint"
-      placeholder="Type a word, or pick one below"
+      placeholder="Type or pick a word"
       autocomplete="off"
       autocapitalize="characters"
       spellcheck="false"
