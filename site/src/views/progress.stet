@@ -14,6 +14,8 @@ pub view Progress() {
           "A perfect likeness. No words could do better."
         } else if @progress.begun == 0 {
           "Cover the blue with words: {@progress.rows.with_noun("row is", "rows are")} yours."
+        } else if @progress.begun == @progress.rows {
+          "Now match the machine on {(@progress.rows - @progress.matched).with_noun("more row", "more rows")}."
         } else {
           "You’ve begun {@progress.begun} of your {@progress.rows.with_noun("row", "rows")}."
         }

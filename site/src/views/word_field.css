@@ -12,6 +12,9 @@
 .offers { display: grid; min-height: 9.8rem; }
 .offers > p { margin: auto; padding: 0 1rem; color: var(--muted-foreground); text-align: center; }
 
+.verdict strong { display: block; margin-bottom: 0.25rem; color: var(--foreground); font: italic 700 1.3rem var(--font-heading); }
+.verdict .matched { color: var(--match); }
+
 .offers :global([role="listbox"]) {
   display: grid;
   grid-template: repeat(5, 1.8rem) / repeat(2, minmax(0, 1fr));

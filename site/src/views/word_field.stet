@@ -61,9 +61,27 @@ view Offers() {
     } else if easel.typewriter.picture_ahead() is not none {
       <p>"No word beats bare paper here. Enter skips ahead."</p>
     } else {
-      <p>"That’s the end of the picture in this row. Enter goes on to the next."</p>
+      <Verdict/>
     }
   </div>
+}
+
+// This is shown once the caret has passed the end of the picture.
+view Verdict() {
+  live score = easel.row.score()
+  live is_last = easel.sheet.next_to_improve(easel.typewriter.row + 1) is none
+
+  <p class="verdict">
+    <strong class.matched={@score.is_perfect()}>
+      if @score.is_perfect() {
+        "No words could do this row better."
+      } else {
+        "The machine’s error is {@score.error - @score.lowest} lower."
+      }
+    </strong>
+    if not @score.is_perfect() { "Try other lengths of word, or ask for a hint. " }
+    if @is_last { "Enter steps back to look." } else { "Enter goes on to the next row." }
+  </p>
 }
 
 // Returns false to leave the key to the field, which has the arrows while there are letters in it.

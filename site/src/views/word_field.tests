@@ -48,6 +48,19 @@ test "with nothing to offer, the page says why" {
   expect offered(tab)[0] == "MEW"
 }
 
+test "the end of a row says how it went, and what Enter does next" {
+  tab = open_sample()
+  tab.type("Word", "web ill ")
+  expect tab.texts(css(".verdict strong")) == ["No words could do this row better."]
+  expect tab.has_text(css(".verdict"), "Enter goes on to the next row.")
+  tab.press("enter")
+
+  // HEM is off by 3 + 1, and the machine's MEW by 1.
+  tab.type("Word", "hem ")
+  expect tab.texts(css(".verdict strong")) == ["The machine’s error is 3 lower."]
+  expect tab.has_text(css(".verdict"), "Enter steps back to look.")
+}
+
 test "Enter alone gives a likeness of the first sitter, but doesn't match the machine" {
   set_time_limit(2m)
   tab = open_tab("/")
@@ -56,7 +69,8 @@ test "Enter alone gives a likeness of the first sitter, but doesn't match the ma
     if tab.value("Distance") == "0" { tab.press_in("Word", "enter") }
   }
 
-  expect tab.value("Distance") == "100" and tab.is_visible("You’ve begun 5 of your 5 rows.")
+  expect tab.value("Distance") == "100" and sheet_figures(tab)[0] == "2 of 5"
+  expect tab.is_visible("Now match the machine on 3 more rows.")
   likeness = sheet_figures(tab)[1]
   expect likeness.size == 3 and likeness > "80%"
 }
