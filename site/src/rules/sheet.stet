@@ -9,7 +9,7 @@ pub table Share | title: Str {
   eyes          | "Just the eyes"
   half          | "Every other row"
   whole         | "Every row"
-  nothing | "Nothing, just look"
+  nothing       | "Nothing, just look"
 }
 
 fn Share.has(self, row: Int, rows: Int) -> Bool {

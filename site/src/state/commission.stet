@@ -13,9 +13,9 @@ import ./viewpoint
 pub data Subject { title: Text, drawing: Drawing }
 
 pub table Source | title: Str {
-  sitter | "A sitter"
-  sketch | "Your sketch"
-  photo | "A photo"
+  sitter         | "A sitter"
+  sketch         | "Your sketch"
+  photo          | "A photo"
 }
 
 pub var is_open = false
@@ -56,7 +56,9 @@ pub fn invite_sitters() {
   var invited = List<Sitter>()
   while invited.size < Hair.all.size {
     next = Sitter.numbered(Random.below(1_000_000))
-    if invited.all(other => other.title != next.title and other.hair != next.hair) { invited.push(next) }
+    if invited.all(other => other.title != next.title and other.hair != next.hair) {
+      invited.push(next)
+    }
   }
 
   @sitters = invited.map(it => Subject { title: it.title, drawing: face.draw(it) })

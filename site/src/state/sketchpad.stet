@@ -5,17 +5,17 @@ import ../rules/point { Point }
 
 // Even the finest is as wide as a cell or two, since words can't follow anything thinner.
 pub table Brush | title: Str | radius: F64 {
-  fine   | "Fine"   | 4.0
-  medium | "Medium" | 9.0
-  broad  | "Broad"  | 22.0
+  fine          | "Fine"     | 4.0
+  medium        | "Medium"   | 9.0
+  broad         | "Broad"    | 22.0
 }
 
 pub table Paint | title: Str | darkness: F64 {
-  black  | "Black"  | 1.0
-  dark   | "Dark"   | 0.7
-  gray   | "Gray"   | 0.45
-  light  | "Light"  | 0.22
-  eraser | "Eraser" | 0.0
+  black         | "Black"    | 1.0
+  dark          | "Dark"     | 0.7
+  gray          | "Gray"     | 0.45
+  light         | "Light"    | 0.22
+  eraser        | "Eraser"   | 0.0
 }
 
 // Only the pointer that began a stroke can go on with it, so a second finger draws no stray line.

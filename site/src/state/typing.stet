@@ -17,7 +17,9 @@ pub var complaint: Text? = none
 var hinted_row: Size? = none
 pub live shows_hint = @hinted_row == easel.typewriter.row
 
-pub fn toggle_hint() { @hinted_row = if @shows_hint { none } else { easel.typewriter.row } }
+pub fn toggle_hint() {
+  @hinted_row = if @shows_hint { none } else { easel.typewriter.row }
+}
 
 pub fn forget_hint() { @hinted_row = none }
 

@@ -1,4 +1,4 @@
-import test_tabs { TestColor, open_tab, wait }
+import test_tabs { BrowserTab, TestColor, open_tab, wait }
 import ../helpers { lightness, open_sample, stage, stage_color }
 
 with test_tabs
@@ -67,4 +67,22 @@ test "a click from across the room walks up to the sheet, and doesn't move the c
   tab.click("Step back")
   tab.click(stage)
   expect tab.value("Distance") == "0" and tab.is_visible("Row 2")
+}
+
+// Whether there's green along a line through the score that's in the margin at this height.
+fn has_green_score(tab: BrowserTab, y: F64) -> Bool {
+  for x in 722..752 {
+    color = stage_color(tab, F64(x), y)
+    if color.g > color.r + 40 { return true }
+  }
+
+  false
+}
+
+test "a row's score turns green in the margin when it matches the machine" {
+  tab = open_sample()
+  tab.type("Word", "web ")
+  expect not has_green_score(tab, 80.0)
+  tab.type("Word", "ill ")
+  expect has_green_score(tab, 80.0) and not has_green_score(tab, 106.7)
 }
