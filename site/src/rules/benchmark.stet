@@ -31,6 +31,7 @@ pub fn best_attempt(shades: [Shade], words: [Word]) -> Attempt {
 
   var endings: List<Attempt> = [Attempt { cells: [], error: 0 }]
   for done in 0..shades.size {
+    // endings[n] is the best attempt at the last n cells.
     invariant endings.size == done + 1 and are_best_endings(endings, shades, words)
 
     ending = best_ending(shades[shades.size - done - 1..], endings, words)
@@ -50,6 +51,8 @@ fn best_ending(shades: [Shade], endings: [Attempt], words: [Word]) -> Attempt {
   var best = rests[0]
   for at, word in words {
     invariant is_fair(best, shades, words) and best.error <= rests[0].error
+
+    // No row that begins with one of the words so far does better.
     invariant beats_words(best.error, words[..at], shades, rests)
 
     if word.size > shades.size { continue }
@@ -97,10 +100,7 @@ fn error_below(word: Word, shades: [Shade], limit: Int) -> Int? {
     invariant total == summed_differences(word[..column], shades) and (column == 0 or total < limit)
 
     total += difference(letter, shades[column])
-    if total >= limit {
-      proof error_splits(word, shades[..word.size], column + 1)
-      return none
-    }
+    if total >= limit { return none }
   }
 
   total

@@ -39,12 +39,6 @@ proof fn tail_is_made_of(cells: [u8], at: Int, words: [Word]) {
   require is_made_of(cells, words) and 0 < at <= cells.size
   require at == cells.size or cells[at] == space or cells[at - 1] == space
   claim is_made_of(cells[at..], words)
-
-  prove every start in 0..cells.size - at {
-    every end in 0..=cells.size - at {
-      if is_run(cells[at..], start, end) { is_run(cells, at + start, at + end) }
-    }
-  }
 }
 
 proof fn word_in_front(word: Word, rest: [u8], words: [Word]) {
@@ -90,11 +84,9 @@ proof fn beats_any_row(error: Int, cells: [u8], shades: [Shade], rests: [Attempt
   claim error <= summed_differences(cells, shades)
 
   end = cells.find(space) else cells.size
-  prove is_best_rest(rests[end], shades[end..], words)
   if end > 0 {
     prove is_run(cells, 0, end)
     error_splits(cells, shades, end)
     tail_is_made_of(cells, end, words)
-    prove rests[end].error <= summed_differences(cells[end..], shades[end..])
   }
 }
