@@ -21,9 +21,9 @@ The blue cells are yours to type. Each has a shade from 0 to 9, and so does each
 
 - **Type a word and Space,** or pick an offer with a click, or with ↑, ↓ and Enter. The page offers
   the closest word of each length. Taking the first one each time gets close, but to match the
-  machine you usually have to plan where the spaces fall. **Hint** underlines where its words are.
+  machine you often have to plan where the spaces fall. **Hint** underlines where its words are.
 - **Move** with a click, ← and →, Page Up and Page Down, or Shift+Enter for the next unfinished row.
-  Backspace and Delete erase a whole word. Ctrl+Z undoes anything, even a new portrait.
+  Backspace and Delete erase a whole word. Ctrl+Z undoes a change, even a new portrait.
 - **Step back** with the slider.
 - **New portrait** gives you drawn sitters, a pad for your own sketch, or a photo, in three sizes.
   The machine can type some or all of the rows for you.

@@ -26,6 +26,17 @@ test "Enter takes the marked offer, which the arrows move, and typing narrows th
   expect typed(tab, 3).trim() == "HE"
 }
 
+test "the mark goes back to the best offer when the list changes" {
+  tab = open_sample()
+  tab.click("Next row")
+  tab.press("down")
+  expect tab.texts(css("[aria-selected=true] .sr-only")) == ["ME"]
+
+  // ME is still offered after this.
+  tab.type("Word", "m")
+  expect tab.texts(css("[aria-selected=true] .sr-only")) == ["MEW"]
+}
+
 test "Enter keeps a word that's typed in full, though a longer one would fit better" {
   tab = open_sample()
   tab.type("Word", "we")
