@@ -2,7 +2,7 @@
 import ./benchmark { Attempt, best_attempt, is_best }
 import ./ink { Shade, space, summed_differences }
 import ./score { Score }
-import ./spacing { Span, is_made_of }
+import ./spacing { Span, is_made_of, is_run, makes_room }
 import ./vocabulary
 
 pub type Typist = player | machine
@@ -61,6 +61,7 @@ pub fn Row.type_word(edit self, start: Size, letters: [u8]) fails Refusal {
       and start + letters.size <= old @cells.size)
   claim if fails { identical(self, old self) }
   claim if succeeds { @cells[start..start + letters.size] == letters }
+  claim if succeeds { makes_room(old @cells, @cells, start, start + letters.size) }
   claim identical(self, Row { ..old self, cells: @cells })
 
   if @typist == :machine { fail Refusal.machines_row }
@@ -70,13 +71,29 @@ pub fn Row.type_word(edit self, start: Size, letters: [u8]) fails Refusal {
   @cells = spacing.stamped(@cells, start, word)
 }
 
+pub spec fn Row.has_letter(self, column: Int) -> Bool {
+  0 <= column < @cells.size and @cells[column] != space
+}
+
 // The word that has a letter in this column.
 pub fn Row.word_at(self, column: Size) -> Span? {
+  claim (result is not none) == @has_letter(column)
+  claim if result is some(word) {
+    is_run(@cells, word.start, word.end) and word.start <= column < word.end
+  }
+
   if column >= @cells.size or @cells[column] == space { return none }
   spacing.widened(@cells, Span { start: column, end: column })
 }
 
 pub fn Row.erase_word(edit self, column: Size) fails Refusal {
+  claim fails == (old @typist == :machine and old @has_letter(column))
+  claim if fails or not old @has_letter(column) { identical(self, old self) }
+
+  // The word in that column goes, and every other word stays.
+  claim if succeeds and old @has_letter(column) { makes_room(old @cells, @cells, column, column) }
+  claim identical(self, Row { ..old self, cells: @cells })
+
   word = @word_at(column) else return
   if @typist == :machine { fail Refusal.machines_row }
   proof spacing.erasing_leaves_words(@cells, word, vocabulary.words)
@@ -85,11 +102,17 @@ pub fn Row.erase_word(edit self, column: Size) fails Refusal {
 
 // Leaves the row blank, and the player's to type.
 pub fn Row.clear(edit self) {
+  claim @typist == :player and every letter in @cells { letter == space }
+  claim @shades == old @shades and @best == old @best
+
   @cells = ink.blank(@shades.size)
   @typist = :player
 }
 
 pub fn Row.hand_to_machine(edit self) {
+  claim @typist == :machine and @cells == old @best.cells
+  claim @shades == old @shades and @best == old @best
+
   @cells = @best.cells
   @typist = :machine
 }

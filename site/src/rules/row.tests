@@ -20,6 +20,17 @@ test "a word has to be in the list, and to end within the row" {
   expect row.is_blank()
 }
 
+test "a new word takes the place of those that it touches, and of no others" {
+  var row = Row(List.filled(14, 5))
+  for (start, word) in [(0, "AN"), (3, "OLD"), (7, "OWL"), (11, "ATE")] {
+    row.type_word(start, word)
+  }
+
+  // It overlaps OLD, and leaves no space before OWL.
+  row.type_word(5, "ME")
+  expect row.cells == "AN   ME    ATE".bytes
+}
+
 test "erasing at a space leaves the words beside it" {
   var row = sample()
   row.type_word(0, "WEB")

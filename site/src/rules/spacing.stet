@@ -22,6 +22,29 @@ pub spec fn is_made_of(cells: [u8], words: [Word]) -> Bool {
   }
 }
 
+// What typing at start..end does to the rest of a row. A word that overlaps those columns, or has
+// no space between it and them, is gone. Every other word is where it was, and no letter has
+// appeared.
+pub spec fn makes_room(before: [u8], after: [u8], start: Int, end: Int) -> Bool {
+  after.size == before.size
+    and every column in 0..before.size {
+      if before[column] == space and not (start <= column < end) { after[column] == space }
+    }
+    and every from in 0..before.size {
+      every to in 0..=before.size {
+        if is_run(before, from, to) {
+          every column in from..to {
+            if to < start or end < from {
+              after[column] == before[column]
+            } else {
+              start <= column < end or after[column] == space
+            }
+          }
+        }
+      }
+    }
+}
+
 // The columns from `start` up to `end`, which isn't included.
 pub data Span { start: Size, end: Size } where start <= end
 
@@ -49,6 +72,7 @@ pub fn erased(cells: [u8], span: Span) -> List<u8> {
     result[column] == if gone.start <= column < gone.end { space } else { cells[column] }
   }
 
+  claim makes_room(cells, result, span.start, span.end)
   claim every words: List<Word> {
     if is_made_of(cells, words) { is_made_of(result, words) }
   }
@@ -70,6 +94,8 @@ pub fn stamped(cells: [u8], start: Size, word: Word) -> List<u8> {
     result[column]
       == if start <= column < start + word.size { word[column - start] } else { rest[column] }
   }
+
+  claim makes_room(cells, result, start, start + word.size)
 
   var typed = erased(cells, Span { start, end: start + word.size })
   for offset, letter in word { typed[start + offset] = letter }
