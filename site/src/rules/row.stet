@@ -28,11 +28,26 @@ pub fn Row.new(shades: [Shade]) -> Row {
   Row { shades, cells: ink.blank(shades.size), best: best_attempt(shades, vocabulary.words) }
 }
 
+pub spec fn Row.error(self) -> Int { summed_differences(@cells, @shades) }
+
+// A space has no darkness, so bare paper is off by the whole of each shade.
+pub spec fn Row.bare_error(self) -> Int { @shades.sum(shade => Int(shade)) }
+
+// No words could do better, since the benchmark is the lowest error that the list allows.
+pub spec fn Row.is_matched(self) -> Bool { @error() == @best.error }
+
+// Whether the row counts toward the player's score. The machine's rows don't, and nor does one
+// that's best left bare, unless it's been made worse.
+pub spec fn Row.counts(self) -> Bool {
+  @typist == :player and (@best.error < @bare_error() or @error() > @bare_error())
+}
+
 pub fn Row.score(self) -> Score {
-  claim result.error == summed_differences(@cells, @shades) and result.lowest == @best.error
+  claim result.error == @error() and result.lowest == @best.error
+  claim result.untyped == @bare_error()
 
   // No player is ever shown an error that's better than the "best possible".
-  claim result.error >= result.lowest
+  claim result.error >= result.lowest and result.untyped >= result.lowest
 
   Score {
     error: ink.error(@cells, @shades),
@@ -43,8 +58,10 @@ pub fn Row.score(self) -> Score {
 
 pub fn Row.is_blank(self) -> Bool { @cells.all(letter => letter == space) }
 
-// The machine's rows don't count, and nor does one that's best left bare, unless it's been spoiled.
 pub fn Row.is_scored(self) -> Bool {
+  claim result == @counts()
+
+  // No mistake is hidden by leaving its row out.
   claim result or summed_differences(@cells, @shades) == @best.error
 
   score = @score()

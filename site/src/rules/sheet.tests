@@ -47,3 +47,12 @@ test "a stray word in a bare row spoils a perfect sheet" {
   sheet.rows[12].type_word(0, "OOZE")
   expect sheet.progress().rows == 3 and not sheet.progress().is_perfect()
 }
+
+test "the player's last row makes a sheet perfect, unless it's handed to the machine too" {
+  var sheet = sample(:eyes)
+  sheet.rows[10].type_word(0, "MEW")
+  sheet.rows[11].hand_to_machine()
+  expect sheet.progress().rows == 1 and sheet.progress().is_perfect()
+  sheet.rows[10].hand_to_machine()
+  expect sheet.progress().rows == 0 and not sheet.progress().is_perfect()
+}
