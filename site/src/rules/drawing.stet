@@ -52,6 +52,8 @@ pub fn Drawing.shows_up(self, format: Format) -> Bool {
 
 // The picture that's to be typed, as a list of rows.
 pub fn Drawing.shades(self, format: Format) -> List<List<Shade>> {
+  claim result.size == format.rows and every row in result { row.size == format.columns }
+
   List.filled_by(
     format.rows,
     row => List.filled_by(format.columns, column => @shade_of_cell(format, column, row)),

@@ -21,11 +21,12 @@ pub type Row {
   claim is_best(@best, @shades, vocabulary.words)
   claim if @typist == :machine { @cells == @best.cells }
 
-pub fn Row.new(shades: [Shade]) -> Row {
+pub fn Row.new(take shades: List<Shade>) -> Row {
   claim result.shades == shades and result.typist == :player
   claim result.cells == ink.blank(shades.size)
 
-  Row { shades, cells: ink.blank(shades.size), best: best_attempt(shades, vocabulary.words) }
+  (cells, best) = (ink.blank(shades.size), best_attempt(shades, vocabulary.words))
+  Row { shades, cells, best }
 }
 
 pub spec fn Row.error(self) -> Int { summed_differences(@cells, @shades) }

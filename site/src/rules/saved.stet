@@ -27,7 +27,7 @@ pub fn restore(saved: SavedSheet) -> Sheet? {
   format = try Format.all.first_where(format => format.rows == saved.rows.size)
   var rows = List<Row>()
   for row in saved.rows { rows.push(try restore_row(row, format.columns)) }
-  Sheet { title: saved.title, format, rows }
+  Sheet.from_rows(saved.title, rows)
 }
 
 fn restore_row(saved: SavedRow, columns: Size) -> Row? {

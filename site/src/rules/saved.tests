@@ -2,8 +2,8 @@ import ./drawing { Drawing }
 
 fn sample() -> Sheet {
   var sheet = Sheet("Dusk", Drawing.of((x, _) => F64(x) / 180.0), :miniature, :half)
-  sheet.rows[1].type_word(2, "LILT")
-  sheet.rows[1].type_word(24, "MEMBER")
+  sheet.type_word(1, 2, "LILT")
+  sheet.type_word(1, 24, "MEMBER")
   sheet
 }
 

@@ -1,7 +1,7 @@
 // The whole portrait, as it's being typed.
 import ./drawing { Drawing, Format }
 import ./ink { space, summed_differences }
-import ./row { Row }
+import ./row { Refusal, Row }
 import ./score { Score }
 
 // How much of a new sheet is left for the player. The machine types the rest.
@@ -21,16 +21,58 @@ fn Share.has(self, row: Int, rows: Int) -> Bool {
   }
 }
 
-pub data Sheet { title: Text, format: Format, rows: List<Row> }
+pub type Sheet {
+  pub readonly title: Text,
+  pub readonly format: Format,
+  pub readonly rows: List<Row>,
+}
+  claim @rows.size == @format.rows
+  claim every row in @rows { row.shades.size == @format.columns }
 
 pub fn Sheet.new(title: Str, drawing: Drawing, format: Format, share: Share) -> Sheet {
-  var rows = drawing.shades(format).map(shades => Row(shades))
-  for number, edit row in rows {
+  claim result.title == title and result.format == format
+  claim every number, row in result.rows {
+    row.shades == drawing.shades(format)[number]
+      and (row.typist == :player) == share.has(number, format.rows)
+      and if row.typist == :player { row.cells.all(letter => letter == space) }
+  }
+
+  picture = drawing.shades(format)
+  var rows = List<Row>()
+  for number, shades in picture {
+    var row = Row(shades)
     if not share.has(number, format.rows) { row.hand_to_machine() }
+    rows.push(row)
   }
 
   Sheet { title, format, rows }
 }
+
+// There's no sheet unless the rows have the size of one of the formats.
+pub fn Sheet.from_rows(title: Str, take rows: List<Row>) -> Sheet? {
+  claim (result is not none) == any format: Format {
+    rows.size == format.rows and rows.all(row => row.shades.size == format.columns)
+  }
+
+  claim if result is some(sheet) { sheet.title == title and sheet.rows == rows }
+
+  format = try Format.all.first_where(format => format.rows == rows.size)
+  if rows.any(row => row.shades.size != format.columns) { return none }
+  Sheet { title, format, rows }
+}
+
+// These four are the only ways to change a sheet.
+pub fn Sheet.type_word(edit self, number: Size, start: Size, letters: [u8]) fails Refusal {
+  @rows[number].type_word(start, letters)
+}
+
+pub fn Sheet.erase_word(edit self, number: Size, column: Size) fails Refusal {
+  @rows[number].erase_word(column)
+}
+
+pub fn Sheet.clear_row(edit self, number: Size) { @rows[number].clear() }
+
+pub fn Sheet.hand_row_to_machine(edit self, number: Size) { @rows[number].hand_to_machine() }
 
 // This is for the whole portrait, whoever typed it.
 pub fn Sheet.score(self) -> Score {

@@ -26,12 +26,12 @@ test "progress counts only the player's rows that need words" {
   // Rows 10 and 11 have three black cells. MEW is off by 1 there, and WE by 1 + 9.
   var sheet = sample(:eyes)
   expect sheet.progress().rows == 2 and sheet.next_to_improve(0) == 10
-  sheet.rows[10].type_word(0, "MEW")
-  sheet.rows[11].type_word(0, "WE")
+  sheet.type_word(10, 0, "MEW")
+  sheet.type_word(11, 0, "WE")
   score = Score { error: 11, lowest: 2, untyped: 54 }
   expect sheet.progress() == Progress { rows: 2, begun: 2, matched: 1, score }
   expect sheet.next_to_improve(0) == 11 and sheet.next_to_improve(12) is none
-  sheet.rows[11].type_word(0, "MEW")
+  sheet.type_word(11, 0, "MEW")
   expect sheet.progress().is_perfect()
 }
 
@@ -42,17 +42,17 @@ test "a blank drawing leaves nothing to win" {
 
 test "a stray word in a bare row spoils a perfect sheet" {
   var sheet = sample(:eyes)
-  sheet.rows[10].type_word(0, "MEW")
-  sheet.rows[11].type_word(0, "MEW")
-  sheet.rows[12].type_word(0, "OOZE")
+  sheet.type_word(10, 0, "MEW")
+  sheet.type_word(11, 0, "MEW")
+  sheet.type_word(12, 0, "OOZE")
   expect sheet.progress().rows == 3 and not sheet.progress().is_perfect()
 }
 
 test "the player's last row makes a sheet perfect, unless it's handed to the machine too" {
   var sheet = sample(:eyes)
-  sheet.rows[10].type_word(0, "MEW")
-  sheet.rows[11].hand_to_machine()
+  sheet.type_word(10, 0, "MEW")
+  sheet.hand_row_to_machine(11)
   expect sheet.progress().rows == 1 and sheet.progress().is_perfect()
-  sheet.rows[10].hand_to_machine()
+  sheet.hand_row_to_machine(10)
   expect sheet.progress().rows == 0 and not sheet.progress().is_perfect()
 }

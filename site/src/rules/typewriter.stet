@@ -2,8 +2,9 @@
 import ./row { Refusal, Row }
 import ./sheet { Sheet }
 
-// The caret may be just past a row's last cell.
 pub type Typewriter { pub readonly sheet: Sheet, pub readonly row: Size, pub readonly column: Size }
+  // The caret is on the sheet, though it may be just past a row's last cell.
+  claim @row < @sheet.rows.size and @column <= @sheet.rows[@row].cells.size
 
 pub fn Typewriter.new(take sheet: Sheet) -> Typewriter {
   var typewriter = Typewriter { sheet, row: 0, column: 0 }
@@ -26,7 +27,7 @@ pub fn Typewriter.go_to_row(edit self, row: Int) {
 
 // Types a word and the space after it.
 pub fn Typewriter.type_word(edit self, letters: [u8]) fails Refusal {
-  @sheet.rows[@row].type_word(@column, letters)
+  @sheet.type_word(@row, @column, letters)
   @go_to(@row, @column + letters.size + 1)
 }
 
@@ -34,13 +35,13 @@ pub fn Typewriter.type_word(edit self, letters: [u8]) fails Refusal {
 pub fn Typewriter.backspace(edit self) fails Refusal {
   if @column == 0 { return }
   start = @current().word_at(@column - 1)?.start else (@column - 1)
-  @sheet.rows[@row].erase_word(@column - 1)
+  @sheet.erase_word(@row, @column - 1)
   @column = start
 }
 
 pub fn Typewriter.delete(edit self) fails Refusal {
   word = @current().word_at(@column) else return
-  @sheet.rows[@row].erase_word(@column)
+  @sheet.erase_word(@row, @column)
   @column = word.start
 }
 
@@ -60,8 +61,8 @@ pub fn Typewriter.carriage_return(edit self) -> Bool {
 }
 
 pub fn Typewriter.clear_row(edit self) {
-  @sheet.rows[@row].clear()
+  @sheet.clear_row(@row)
   @go_to_row(@row)
 }
 
-pub fn Typewriter.hand_row_to_machine(edit self) { @sheet.rows[@row].hand_to_machine() }
+pub fn Typewriter.hand_row_to_machine(edit self) { @sheet.hand_row_to_machine(@row) }
