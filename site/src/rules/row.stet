@@ -72,11 +72,16 @@ pub fn Row.is_scored(self) -> Bool {
 // Where the picture begins, which is where the carriage returns to.
 pub fn Row.margin(self) -> Size { @shades.find_where(shade => shade > 0) else 0 }
 
+// The row is the player's, and the word is in the list and ends within the row.
+pub spec fn Row.accepts(self, start: Int, letters: [u8]) -> Bool {
+  opaque
+  @typist == :player
+    and vocabulary.words.any(word => word == letters)
+    and start + letters.size <= @cells.size
+}
+
 pub fn Row.type_word(edit self, start: Size, letters: [u8]) fails Refusal {
-  claim succeeds
-    == (old @typist == :player
-      and vocabulary.words.any(word => word == letters)
-      and start + letters.size <= old @cells.size)
+  claim succeeds == old @accepts(start, letters)
   claim if fails { identical(self, old self) }
   claim if succeeds { @cells[start..start + letters.size] == letters }
   claim if succeeds { makes_room(old @cells, @cells, start, start + letters.size) }

@@ -1,12 +1,16 @@
 // A sheet and a caret, and what each of a typewriter's keys does to them.
+import ./ink { space }
 import ./row { Refusal, Row }
 import ./sheet { Sheet }
+import ./spacing { is_run, makes_room }
 
 pub type Typewriter { pub readonly sheet: Sheet, pub readonly row: Size, pub readonly column: Size }
   // The caret is on the sheet, though it may be just past a row's last cell.
   claim @row < @sheet.rows.size and @column <= @sheet.rows[@row].cells.size
 
 pub fn Typewriter.new(take sheet: Sheet) -> Typewriter {
+  claim result.sheet == sheet
+
   var typewriter = Typewriter { sheet, row: 0, column: 0 }
   typewriter.go_to_row(typewriter.sheet.next_to_improve(0) else 0)
   typewriter
@@ -14,25 +18,71 @@ pub fn Typewriter.new(take sheet: Sheet) -> Typewriter {
 
 pub fn Typewriter.current(self) -> read Row { @sheet.rows[@row] }
 
+pub spec fn Typewriter.cells(self) -> [u8] { @sheet.rows[@row].cells }
+
+// The caret has stayed in its row, and neither the picture nor any other row has changed.
+pub spec fn Typewriter.kept_to_row(self, before: Typewriter) -> Bool {
+  @row == before.row
+    and @sheet.title == before.sheet.title
+    and @sheet.format == before.sheet.format
+    and @current().shades == before.current().shades
+    and @current().best == before.current().best
+    and every number, row in before.sheet.rows { number == @row or @sheet.rows[number] == row }
+}
+
 // A place that's off the sheet stands for the nearest one on it.
 pub fn Typewriter.go_to(edit self, row: Int, column: Int) {
+  claim identical(@sheet, old @sheet)
+  claim @row == max(0, min(row, @sheet.rows.size - 1))
+  claim @column == max(0, min(column, @sheet.format.columns))
+
   @row = row.clamp(0, @sheet.format.rows - 1)
   @column = column.clamp(0, @sheet.format.columns)
 }
 
 pub fn Typewriter.go_to_row(edit self, row: Int) {
+  claim identical(@sheet, old @sheet)
+  claim @row == max(0, min(row, @sheet.rows.size - 1)) and @column == @current().margin()
+
   @go_to(row, 0)
   @column = @current().margin()
 }
 
 // Types a word and the space after it.
 pub fn Typewriter.type_word(edit self, letters: [u8]) fails Refusal {
+  spec start = old @column
+  spec end = start + letters.size
+  claim succeeds == old @current().accepts(start, letters)
+  claim if fails { identical(self, old self) }
+  claim if succeeds {
+    @cells()[start..end] == letters and makes_room(old @cells(), @cells(), start, end)
+  }
+
+  claim if succeeds { @column == min(end + 1, @sheet.format.columns) }
+  claim @kept_to_row(old self) and @current().typist == old @current().typist
+
   @sheet.type_word(@row, @column, letters)
   @go_to(@row, @column + letters.size + 1)
 }
 
+// The word in this column is gone, the caret is where that began, and nothing else has changed.
+pub spec fn Typewriter.has_erased(self, before: Typewriter, column: Int) -> Bool {
+  @kept_to_row(before)
+    and @current().typist == :player
+    and makes_room(before.cells(), @cells(), column, column)
+    and @column <= column
+    and any end in column + 1..=@cells().size { is_run(before.cells(), @column, end) }
+}
+
 // Steps back over a space, or erases a whole word, since half of one isn't a word.
 pub fn Typewriter.backspace(edit self) fails Refusal {
+  spec behind = old @column - 1
+  spec is_at_word = old @current().has_letter(behind)
+  claim fails == (is_at_word and old @current().typist == :machine)
+  claim if fails { identical(self, old self) }
+  claim if not is_at_word { identical(@sheet, old @sheet) and @column == max(behind, 0) }
+  claim if succeeds and is_at_word { @has_erased(old self, behind) }
+
   if @column == 0 { return }
   start = @current().word_at(@column - 1)?.start else (@column - 1)
   @sheet.erase_word(@row, @column - 1)
@@ -40,6 +90,11 @@ pub fn Typewriter.backspace(edit self) fails Refusal {
 }
 
 pub fn Typewriter.delete(edit self) fails Refusal {
+  spec is_at_word = old @current().has_letter(old @column)
+  claim fails == (is_at_word and old @current().typist == :machine)
+  claim if fails or not is_at_word { identical(self, old self) }
+  claim if succeeds and is_at_word { @has_erased(old self, old @column) }
+
   word = @current().word_at(@column) else return
   @sheet.erase_word(@row, @column)
   @column = word.start
@@ -56,13 +111,33 @@ pub fn Typewriter.picture_ahead(self) -> Size? {
 
 // Goes to the next row that could be better. Returns false, and stays, if there's none below.
 pub fn Typewriter.carriage_return(edit self) -> Bool {
+  spec below = old @row + 1
+  claim identical(@sheet, old @sheet)
+  claim if result {
+    @row >= below and not @current().is_matched()
+  } else {
+    identical(self, old self)
+  }
+
+  // It never passes a row that the player could do better on.
+  claim every number in below..(if result { @row } else { @sheet.rows.size }) {
+    @sheet.rows[number].is_matched()
+  }
+
   @go_to_row(@sheet.next_to_improve(@row + 1) else return false)
   true
 }
 
 pub fn Typewriter.clear_row(edit self) {
+  claim @kept_to_row(old self) and @current().typist == :player
+  claim every letter in @cells() { letter == space }
+
   @sheet.clear_row(@row)
   @go_to_row(@row)
 }
 
-pub fn Typewriter.hand_row_to_machine(edit self) { @sheet.hand_row_to_machine(@row) }
+pub fn Typewriter.hand_row_to_machine(edit self) {
+  claim @kept_to_row(old self) and @current().typist == :machine and @current().is_matched()
+
+  @sheet.hand_row_to_machine(@row)
+}
