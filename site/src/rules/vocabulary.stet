@@ -1,15 +1,19 @@
 // The built-in list of words.
-import ./ink { space }
 
-pub type Word = List<u8> where it.size > 0 and not it.has(space)
+// The word field holds this many letters.
+pub const longest_draft = 20
+
+// Every word can be typed into the field, with room to spare.
+pub type Word = List<u8> where 0 < it.size < longest_draft and it.all(letter => letter is 'A'..='Z')
 
 const listing: [u8] = embed "words.txt"
 
 // In capitals, and in alphabetical order.
 pub const words: List<Word> = read_words(listing)
 
+// This runs as the page is built, so a mistake in the list stops the build.
 pub fn read_words(text: [u8]) -> List<Word> {
-  text.words().list().filter_map(letters => Word.of(letters))
+  text.words().list().map(letters => Word.of(letters) else panic("a word can't be typed"))
 }
 
 pub fn find(letters: [u8]) -> Word? {

@@ -33,7 +33,7 @@ fn reload() {
 }
 
 // Only a change to the sheet is a step to undo, and not a move of the caret.
-pub fn change<E>(make_change: fn(edit Typewriter) fails E) fails E {
+pub fn change<E: Copy>(make_change: fn(edit Typewriter) fails E) fails E {
   var changed = copy @typewriter
   make_change(edit changed)
   before = replace(edit @typewriter, changed)

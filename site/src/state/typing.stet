@@ -1,11 +1,10 @@
 // The word that's being typed, and what the page's keys and buttons do.
 import widgets/toasts
+import ../rules/draft { letters_in }
 import ../rules/row { Refusal }
 import ../rules/typewriter { Typewriter }
 import ./easel
 import ./viewpoint
-
-const longest_draft = 20
 
 // These letters aren't on the sheet until they make a word.
 pub var draft = ""
@@ -25,21 +24,42 @@ pub fn forget_hint() { @hinted_row = none }
 
 // Takes all that's in the field. A space ends a word, so several can be pasted at once.
 pub fn enter(text: Str) {
-  @draft = ""
-  @complaint = none
-  for letter in text.upper_ascii().bytes {
-    if letter is 'A'..='Z' and @draft.size < longest_draft { @draft.push(letter) }
-    if letter != ' ' { continue }
-    if @draft.is_empty() { move_by(1) } else { type_word(copy @draft) }
-    if @complaint is not none { return }
+  spec parts = text.bytes.split(' ').list()
+  spec ended = parts[..parts.size - 1]
+
+  // Only what a space has ended is tried on the sheet, and all of that is, until one is refused.
+  claim before type_word(letters) {
+    type_word never returned false and any part in ended { letters == letters_in(part) }
+  }
+
+  claim type_word returned false or every part in ended {
+    letters_in(part).is_empty() or type_word(letters_in(part)) returned true
+  }
+
+  forget_draft()
+  pieces = text.bytes.split(' ').list()
+  for at, piece in pieces {
+    letters = letters_in(piece)
+    @draft = copy letters
+    if at == pieces.size - 1 { return }
+    if letters.is_empty() { move_by(1) } else if not type_word(letters) { return }
   }
 }
 
-pub fn type_word(letters: Str) {
+// Returns false if the word is refused.
+pub fn type_word(letters: Str) -> ignorable Bool {
+  // The typewriter is given these very letters, once, and it alone decides.
+  claim Typewriter.type_word.calls.size == 1
+  claim before Typewriter.type_word(_, word) { word == letters.bytes }
+  claim result == (Typewriter.type_word returned _)
+
+  // No word is refused in silence.
+  claim result or @complaint is not none
+
   was_perfect = easel.progress.is_perfect()
   easel.change((edit typewriter) => typewriter.type_word(letters)) catch refusal {
     @complaint = explain(refusal, letters)
-    return
+    return false
   }
 
   forget_draft()
@@ -47,6 +67,8 @@ pub fn type_word(letters: Str) {
     toasts.show("You’ve matched the machine on every one of your rows.", kind: :success)
     viewpoint.walk_to(viewpoint.farthest)
   }
+
+  true
 }
 
 table explain(refusal: Refusal, letters: Str) -> Text {

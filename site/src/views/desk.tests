@@ -44,6 +44,20 @@ test "what isn't a word is refused, and stays in the field to be mended" {
   expect typed(tab, 2) == "  WEB"
 }
 
+test "a paste stops at the first word that's refused, and keeps those before it" {
+  tab = open_sample()
+  tab.paste("Word", "web mmm ill ")
+  expect typed(tab, 2) == "  WEB" and tab.value("Word") == "MMM"
+}
+
+test "what follows the last space of a paste stays in the field" {
+  tab = open_sample()
+  tab.paste("Word", "web  ill")
+  expect typed(tab, 2) == "  WEB" and tab.value("Word") == "ILL"
+  tab.press("space")
+  expect typed(tab, 2) == "  WEB  ILL"
+}
+
 test "a word doesn't break across rows" {
   tab = open_sample()
   tab.click("Next row")

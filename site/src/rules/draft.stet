@@ -1,0 +1,18 @@
+// What the word field keeps of whatever is typed or pasted into it.
+import ./vocabulary { Word, longest_draft }
+
+// The letters, in capitals. Anything else is ignored.
+spec fn spelled(typed: [u8]) -> [u8] { typed.upper_ascii().filter(letter => letter is 'A'..='Z') }
+
+pub fn letters_in(typed: [u8]) -> Text {
+  claim result.bytes == spelled(typed)[..min(spelled(typed).size, longest_draft)]
+
+  letters = typed.upper_ascii().filter(letter => letter is 'A'..='Z')
+  letters[..min(letters.size, longest_draft)].utf8_lossy()
+}
+
+// The field lets every word through, in either case, and never cuts something longer down to one.
+pub proof fn words_come_through(typed: [u8], word: Word) {
+  claim if typed.upper_ascii() == word { letters_in(typed).bytes == word }
+  claim (letters_in(typed).bytes == word) == (spelled(typed) == word)
+}

@@ -1,0 +1,7 @@
+test letters_in {
+  "Web"                        => "WEB"
+  "7o'wl,"                     => "OWL"
+  "café"                       => "CAF"
+  ""                           => ""
+  "abcdefghijklmnopqrstuvwxyz" => "ABCDEFGHIJKLMNOPQRST"
+}
