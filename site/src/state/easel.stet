@@ -5,6 +5,7 @@ import ../rules/face
 import ../rules/saved { SavedSheet }
 import ../rules/sheet { Sheet }
 import ../rules/sitter { Sitter }
+import ../rules/steps
 import ../rules/typewriter { Typewriter }
 
 live slot = storage.slot("sheet", SavedSheet { title: "", rows: [] }, on.outside_change: reload())
@@ -32,15 +33,11 @@ fn reload() {
   @history.clear()
 }
 
-// Only a change to the sheet is a step to undo, and not a move of the caret.
 pub fn change<E: Copy>(make_change: fn(edit Typewriter) fails E) fails E {
-  var changed = copy @typewriter
-  make_change(edit changed)
-  before = replace(edit @typewriter, changed)
-  if before.sheet != @typewriter.sheet {
-    @history.record(before)
-    save()
-  }
+  // Every change to the sheet is saved. Nothing else is, since that could erase another tab's work.
+  claim (save called) == (steps.make returned true)
+
+  if steps.make(edit @typewriter, edit @history, make_change) { save() }
 }
 
 pub fn start(new_sheet: Sheet) { change((edit it) => it = Typewriter(new_sheet)) }
