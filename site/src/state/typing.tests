@@ -1,0 +1,216 @@
+// The page against a plain model of README.md's rules, which shares no code with it. This covers
+// what no claim reaches: that each key is wired to its rule, and that Undo and a reload give back
+// the same sheet.
+import random
+import test_tabs { BrowserTab, css }
+import ../helpers { open_sample, row_figures, saved_sheet, sheet_figures }
+
+with test_tabs
+
+const columns = 30
+const tried_words: List<Text> = ["I", "ME", "WEB", "ILL", "MEW", "MEMBER", "MMM"]
+const letters_by_darkness: List<Text> = [" ", "IL", "", "", "", "", "", "R", "BE", "MW"]
+
+type Key =
+  | word
+  | space
+  | left
+  | right
+  | up
+  | down
+  | click
+  | backspace
+  | delete
+  | clear
+  | give
+  | undo
+  | redo
+  | reload
+
+data Placed { start: Int, word: Text }
+
+// The machine's words are worked out by hand, for the sample in helpers.tests.
+data Line { shades: Text, best: List<Placed>, words: List<Placed> = [], is_machines: Bool = false }
+
+data Desk { lines: List<Line>, row: Int = 0, column: Int = 0 }
+
+data Model { now: Desk, past: List<Desk> = [], future: List<Desk> = [] }
+
+fn sample() -> Desk {
+  mew = Placed { start: 0, word: "MEW" }
+  var lines = List.filled(27, Line { shades: "", best: [] })
+  lines[0] = Line { shades: "989", best: [mew], words: [mew], is_machines: true }
+  lines[1] = Line {
+    shades: "009880111",
+    best: [Placed { start: 2, word: "WEB" }, Placed { start: 6, word: "ILL" }],
+  }
+
+  lines[2] = Line {
+    shades: "999".pad_start(columns, fill: '0'),
+    best: [Placed { ..mew, start: 27 }],
+  }
+
+  Desk { lines, row: 1, column: 2 }
+}
+
+fn Placed.end(self) -> Int { @start + @word.size }
+
+fn text_of(words: [Placed]) -> Text {
+  var text = ""
+  for placed in words.sorted_by(it => it.start) { text = text.pad_end(placed.start) + placed.word }
+  text.pad_end(columns)
+}
+
+fn Line.error_of(self, words: [Placed]) -> Int {
+  shades = @shades.pad_end(columns, fill: '0')
+  var error = 0
+  for column, letter in text_of(words).bytes {
+    darkness = letters_by_darkness.find_where(it => it.bytes.has(letter)) else panic("no darkness")
+    error += (darkness - (Int(shades[column]) - '0')).abs()
+  }
+
+  error
+}
+
+fn Line.counts(self) -> Bool {
+  not @is_machines and not (@best.is_empty() and @words.is_empty())
+}
+
+fn Line.is_matched(self) -> Bool { @error_of(@words) == @error_of(@best) }
+
+fn percent(lines: [Line]) -> Text {
+  if lines.all(line => line.is_matched()) { return "100%" }
+  gained = lines.sum(line => line.error_of([]) - line.error_of(line.words))
+  if gained <= 0 { return "0%" }
+  "{100 * gained / lines.sum(line => line.error_of([]) - line.error_of(line.best))}%"
+}
+
+fn Desk.go_to_row(edit self, row: Int) {
+  @row = row.clamp(0, @lines.size - 1)
+  @column = @lines[@row].shades.bytes.find_where(digit => digit != '0') else 0
+}
+
+fn Desk.type_word(edit self, word: Str) {
+  new = Placed { start: @column, word }
+  edit line = @lines[@row]
+  if line.is_machines or word == "MMM" or new.end() > columns { return }
+  line.words.retain(it => it.end() < new.start or new.end() < it.start)
+  line.words.push(new)
+  @column = min(new.end() + 1, columns)
+}
+
+// Returns false if there's no word in that column.
+fn Desk.erase(edit self, column: Int) -> ignorable Bool {
+  edit line = @lines[@row]
+  at = line.words.find_where(it => it.start <= column < it.end()) else return false
+  if not line.is_machines { @column = line.words.remove(at).start }
+  true
+}
+
+fn Desk.sheet(self) -> List<(Text, Bool)> {
+  @lines.map(line => (text_of(line.words), line.is_machines))
+}
+
+// Presses the key on the page and in the model. `pick` chooses the word or the column.
+fn Model.press(edit self, tab: BrowserTab, key: Key, pick: Int) {
+  before = copy @now
+  edit now = @now
+  match key {
+    :word => {
+      word = tried_words[pick % tried_words.size]
+      tab.paste("Word", "{word} ")
+      tab.press("escape")
+      now.type_word(word)
+    }
+    :space | :right => {
+      tab.press_in("Word", key.name)
+      now.column = min(now.column + 1, columns)
+    }
+    :left => {
+      tab.press_in("Word", "left")
+      now.column = max(now.column - 1, 0)
+    }
+    :up | :down => {
+      tab.press_in("Word", "page{key.name}")
+      now.go_to_row(now.row + if key == :up { -1 } else { 1 })
+    }
+    :click => {
+      now.column = max(now.column - 1 - pick % 6, 0)
+      tab.click(css(".cell:nth-child({now.column + 1})"))
+    }
+    :backspace => {
+      tab.press_in("Word", "backspace")
+      if not now.erase(now.column - 1) { now.column = max(now.column - 1, 0) }
+    }
+    :delete => {
+      tab.press_in("Word", "delete")
+      now.erase(now.column)
+    }
+    :clear => if not now.lines[now.row].words.is_empty() or now.lines[now.row].is_machines {
+      tab.click(if now.lines[now.row].is_machines { "Take over this row" } else { "Clear row" })
+      now.lines[now.row] = Line { ..now.lines[now.row], words: [], is_machines: false }
+      now.go_to_row(now.row)
+    }
+    :give => if not now.lines[now.row].is_machines {
+      tab.click("Let the machine type it")
+      edit line = now.lines[now.row]
+      line = Line { ..line, words: line.best, is_machines: true }
+    }
+    :undo => {
+      tab.press_in("Word", "ctrl+z")
+      if @past.pop() is some(earlier) { @future.push(replace(edit now, earlier)) }
+    }
+    :redo => {
+      tab.press_in("Word", "ctrl+y")
+      if @future.pop() is some(later) { @past.push(replace(edit now, later)) }
+    }
+    :reload => {
+      tab.reload()
+      now.go_to_row(now.lines.find_where(line => not line.is_matched()) else 0)
+      @past.clear()
+      @future.clear()
+    }
+  }
+
+  if key is not :undo | :redo and @now.sheet() != before.sheet() {
+    @past.push(before)
+    @future.clear()
+  }
+}
+
+fn Model.expect_shown(self, tab: BrowserTab) {
+  line = @now.lines[@now.row]
+  expect tab.texts(css(".row-number h2")) == ["Row {@now.row + 1}"]
+  expect tab.count(css(".cell.caret:nth-child({@now.column + 1})"))
+    == if @now.column < columns { 1 } else { 0 }
+  score = if line.counts() { percent([line]) } else { "–" }
+  expect row_figures(tab) == ["{line.error_of(line.words)}", "{line.error_of(line.best)}", score]
+
+  counted = @now.lines.filter(it => it.counts())
+  matched = "{counted.count(it => it.is_matched())} of {counted.size}"
+  expect sheet_figures(tab) == if counted.is_empty() { [] } else { [matched, percent(counted)] }
+  expect tab.is_enabled("Undo") == not @past.is_empty()
+  expect tab.is_enabled("Redo") == not @future.is_empty()
+
+  // The sample is stored without the machine's words.
+  for number, saved in saved_sheet(tab).rows {
+    expected = @now.lines[number]
+    expect saved.is_machines == expected.is_machines
+    expect saved.shades == expected.shades.pad_end(columns, fill: '0')
+    expect saved.is_machines or saved.text.pad_end(columns) == text_of(expected.words)
+  }
+}
+
+// A session takes some seconds in Chromium, which is why the seeds are few and aren't generated.
+test "the page agrees with a plain model, whatever is pressed" {
+  set_time_limit(5m)
+  var rng = random.new(each(0..5)), model = Model { now: sample() }
+  tab = open_sample()
+  tab.set_reduced_motion(true)
+  for _ in 0..60 {
+    // Most keys do little until there are words.
+    key = if rng.chance(0.3) { Key.word } else { Key.all[rng.below(Key.all.size)] }
+    model.press(tab, key, rng.below(1000))
+    model.expect_shown(tab)
+  }
+}
