@@ -25,14 +25,19 @@ pub fn open_sample() -> BrowserTab {
   rows[0] = SavedRow { ..sample_row("989"), is_machines: true }
   rows[1] = sample_row("009880111")
   rows[2] = sample_row("999".pad_start(30, fill: '0'))
-  tab = open_blank_tab()
+  open_rows(rows)
+}
+
+// Tabs share a sheet unless their browsers have different names.
+pub fn open_rows(rows: [SavedRow], browser: Str = "tab") -> BrowserTab {
+  tab = open_blank_tab(browser: browser)
   tab.store(:local, "sheet", json.encode(SavedSheet { title: "Sample", rows }))
   tab.visit("/")
   tab
 }
 
-fn sample_row(shades: Str) -> SavedRow {
-  SavedRow { shades: shades.pad_end(30, fill: '0'), text: "", is_machines: false }
+pub fn sample_row(shades: Str, text: Str = "") -> SavedRow {
+  SavedRow { shades: shades.pad_end(30, fill: '0'), text, is_machines: false }
 }
 
 // The row's error, the machine's best and the score.

@@ -57,7 +57,11 @@ pub fn Camera.to_wall(self, point: Point) -> Point {
 }
 
 // The guide and the scores are gone after a step or two, so that the likeness is only the letters'.
-pub fn Camera.guide_strength(self) -> F64 { max(1.0 - @distance * 4.0, 0.0) }
+pub fn Camera.guide_strength(self) -> F64 {
+  claim if @distance >= 0.25 { result == 0.0 }
+
+  max(1.0 - @distance * 4.0, 0.0)
+}
 
 // How far the letters have melted together.
 pub fn Camera.haze(self) -> F64 { most_haze * ((@distance - 0.15) / 0.75).clamp(0.0, 1.0) }

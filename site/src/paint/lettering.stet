@@ -1,7 +1,7 @@
 // Paints rows of letters, sharply or as they look from far away.
 import browser
 import ../rules/drawing { Format }
-import ../rules/ink
+import ../rules/ink { darkness }
 import ./layout
 import ./basics { Pen, faded, ink_color, wash }
 import ./typeface
@@ -44,6 +44,14 @@ pub fn Font.write(
 // With some haze, each letter melts into a smudge of its own darkness. This is never given the
 // picture, so whatever likeness appears is the letters' doing.
 pub fn Font.write_rows(self, pen: Pen, format: Format, rows: [List<u8>], haze: F64) {
+  claim before Font.write(_, _, _, number, column, letters, _) {
+    letters == rows[number] and column == 0
+  }
+
+  claim before wash(_, _, tones, columns) {
+    tones == rows.flat_map(smudged) and columns == format.columns
+  }
+
   faded(pen, 1.0 - haze, () => {
     for number, cells in rows { @write(pen, format, number, 0, cells, ink_color) }
   })
@@ -53,9 +61,25 @@ pub fn Font.write_rows(self, pen: Pen, format: Format, rows: [List<u8>], haze: F
 
 // Each cell's tone runs a little into its neighbors', as it does to the eye.
 fn smudged(cells: [u8]) -> List<u8> {
+  claim result.size == cells.size
+
+  // Half of a smudge is its own letter's darkness, and a quarter is each neighbor's. 255 is an M's.
+  claim every column in 1..cells.size - 1 {
+    result[column]
+      == (darkness(cells[column - 1]) + 2 * darkness(cells[column]) + darkness(cells[column + 1]))
+        * 255 / 36
+  }
+
+  // No smudge comes from nowhere, and no letter melts away.
+  claim every column, tone in result {
+    (tone == 0) == every near in max(column - 1, 0)..min(column + 2, cells.size) {
+      darkness(cells[near]) == 0
+    }
+  }
+
   List.filled_by(cells.size, column => {
-    left = ink.darkness(cells[max(column - 1, 0)])
-    right = ink.darkness(cells[min(column + 1, cells.size - 1)])
-    u8((left + 2 * ink.darkness(cells[column]) + right) * 255 / (4 * ink.darkest))
+    left = darkness(cells[max(column - 1, 0)])
+    right = darkness(cells[min(column + 1, cells.size - 1)])
+    u8((left + 2 * darkness(cells[column]) + right) * 255 / (4 * ink.darkest))
   })
 }

@@ -13,6 +13,10 @@ pub data Scene { typewriter: Typewriter, preview: Text, typed: Size, camera: Cam
 
 // `pixels` is the width of the canvas, which is square.
 pub fn paint(pen: Pen, scene: Scene, pixels: Int) {
+  claim paint_sheet.calls.size == 1
+  claim before paint_sheet(_, _, shown) { identical(shown, scene) }
+  claim before paint_benchmark(_, _, sheet) { sheet == scene.typewriter.sheet }
+
   (camera, zoom) = (scene.camera, F64(pixels) / layout.stage_size)
   pen.reset()
   pen.scale(zoom, zoom)
@@ -46,11 +50,33 @@ fn paint_picture(pen: Pen, sheet: Sheet) {
 
 // This is always as hazy as it gets, so that it gives few of its words away.
 fn paint_benchmark(pen: Pen, font: Font, sheet: Sheet) {
+  // The machine's likeness is its letters' doing too.
+  claim never uses wash except [Font.write_rows]
+  claim Font.write_rows.calls.size == 1
+  claim before Font.write_rows(_, _, format, rows, _) {
+    format == sheet.format and rows == sheet.rows.map(row => row.best.cells)
+  }
+
   font.write_rows(pen, sheet.format, sheet.rows.map(row => row.best.cells), layout.most_haze)
   gallery.paint_label(pen, "The machine’s", "error {sheet.score().lowest}")
 }
 
 fn paint_sheet(pen: Pen, font: Font, scene: Scene) {
+  // Rule 6. From a quarter of the way back, the guide is gone, and the letters are the sheet's own.
+  claim never uses wash except [Font.write_rows]
+  claim if scene.camera.distance >= 0.25 {
+    guide.paint_shades never called
+      and guide.paint_margins never called
+      and guide.paint_caret never called
+  }
+
+  claim Font.write_rows.calls.size == 1
+  claim before Font.write_rows(_, _, format, rows, haze) {
+    format == scene.typewriter.sheet.format
+      and rows == scene.typewriter.sheet.rows.map(row => row.cells)
+      and identical(haze, scene.camera.haze())
+  }
+
   (sheet, camera) = (scene.typewriter.sheet, scene.camera)
   gallery.paint_label(pen, "Yours", "error {sheet.score().error}")
   faded(pen, camera.guide_strength(), () => {
@@ -68,6 +94,8 @@ fn paint_sheet(pen: Pen, font: Font, scene: Scene) {
 
 // The paper and its letters alone, on a new canvas that's fine enough to print.
 pub fn print(sheet: Sheet) -> HTMLCanvasElement {
+  claim before Font.write_rows(_, _, _, rows, _) { rows == sheet.rows.map(row => row.cells) }
+
   zoom = 2.5
   canvas = document.create_element("canvas")
   canvas.width = layout.paper.width * zoom

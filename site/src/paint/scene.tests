@@ -1,0 +1,82 @@
+// What's painted on the stage. Most of these open two sheets that differ in one way, and see which
+// pixels differ.
+import test_tabs { BrowserTab, TestColor }
+import ../helpers { open_rows, sample_row, stage }
+import ./layout { Box }
+
+with test_tabs
+
+// A miniature whose rows are all alike.
+fn open_pattern(shades: Str, text: Str) -> BrowserTab {
+  open_rows(List.filled(27, sample_row(shades, text: text)), browser: "{shades} {text}")
+}
+
+// Stands at this distance, and reads a grid of points in a part of the wall.
+fn look(tab: BrowserTab, distance: Int, part: Box, across: Int, down: Int) -> List<TestColor> {
+  tab.type("Distance", "{distance}")
+  camera = Camera { distance: F64(distance) / 100.0 }
+  zoom = tab.bounding_box(stage).width / layout.stage_size
+  var colors = List<TestColor>()
+  for row in 0..down {
+    for column in 0..across {
+      x = part.left + part.width * (F64(column) + 0.5) / F64(across)
+      y = part.top + part.height * (F64(row) + 0.5) / F64(down)
+      (left, top) = (camera.origin().x + x * camera.scale(), camera.origin().y + y * camera.scale())
+      colors.push(tab.color_at(stage, left * zoom, top * zoom))
+    }
+  }
+
+  colors
+}
+
+// Frame -1 has the picture, 0 the player's sheet and 1 the machine's.
+fn in_frame(frame: Int, part: Box) -> Box {
+  Box { ..part, left: part.left + F64(frame) * layout.frame_spacing }
+}
+
+fn look_at_paper(tab: BrowserTab, distance: Int, frame: Int) -> List<TestColor> {
+  look(tab, distance, in_frame(frame, layout.paper), 17, 9)
+}
+
+test "from a distance, the same letters look the same, whatever the picture" {
+  set_time_limit(2m)
+  words = "  ILL   MEMBER     A"
+  dark = open_pattern("9".repeat(30), words)
+  striped = open_pattern("000777".repeat(5), words)
+
+  // Nor do the caret and the letters that aren't a word yet show.
+  striped.type("Word", "memb")
+  for distance in [25, 60, 100] {
+    expect look_at_paper(dark, distance, 0) == look_at_paper(striped, distance, 0)
+  }
+
+  // Up close the guide tells them apart, and from afar other letters do.
+  expect look_at_paper(dark, 0, 0) != look_at_paper(striped, 0, 0)
+  other = open_pattern("9".repeat(30), "  ILL   LITTLE     A")
+  expect look_at_paper(dark, 100, 0) != look_at_paper(other, 100, 0)
+}
+
+test "the machine's attempt is painted from its own letters, and not the picture or the player's" {
+  set_time_limit(2m)
+
+  // The machine puts an A on each of these cells, whether it's a 5 or a 7.
+  gray = open_pattern("00050".repeat(6), "")
+  darker = open_pattern("00070".repeat(6), "MEMBER MEMBER")
+  expect look_at_paper(gray, 100, 1) == look_at_paper(darker, 100, 1)
+  expect look_at_paper(gray, 100, -1) != look_at_paper(darker, 100, -1)
+  expect look_at_paper(gray, 100, 1) != look_at_paper(open_pattern("00010".repeat(6), ""), 100, 1)
+}
+
+test "from across the room, each letter is a smudge of its own darkness" {
+  tab = open_pattern("", "ILL JETTY CUFF BOOK BANANA BEE")
+
+  // Each of these columns is between two letters as dark as its own.
+  for (column, darkness) in [(1, 1), (7, 2), (11, 3), (17, 5), (23, 6), (28, 8)] {
+    cell = layout.cell(:miniature, 13, column)
+    down_the_middle = Box { ..cell, height: 3.0 * cell.height }
+    lightest = look(tab, 100, down_the_middle, 1, 31).map(color => color.r).max() else 0
+
+    // The paper's red is 248 and the ink's is 28, and the haze is 0.7. One darker would be 17 less.
+    expect (lightest - (248 - 220 * 7 * darkness / 90)).abs() <= 5
+  }
+}
