@@ -57,6 +57,9 @@ fn paint_benchmark(pen: Pen, font: Font, sheet: Sheet) {
     format == sheet.format and rows == sheet.rows.map(row => row.best.cells)
   }
 
+  claim gallery.paint_label.calls.size == 1
+  claim gallery.paint_label(_, "The machine’s", "error {sheet.score().lowest}") called
+
   font.write_rows(pen, sheet.format, sheet.rows.map(row => row.best.cells), layout.most_haze)
   gallery.paint_label(pen, "The machine’s", "error {sheet.score().lowest}")
 }
@@ -76,6 +79,10 @@ fn paint_sheet(pen: Pen, font: Font, scene: Scene) {
       and rows == scene.typewriter.sheet.rows.map(row => row.cells)
       and identical(haze, scene.camera.haze())
   }
+
+  claim gallery.paint_label.calls.size == 1
+  claim gallery.paint_label(_, "Yours", "error {scene.typewriter.sheet.score().error}") called
+  claim before guide.paint_margins(_, sheet) { sheet == scene.typewriter.sheet }
 
   (sheet, camera) = (scene.typewriter.sheet, scene.camera)
   gallery.paint_label(pen, "Yours", "error {sheet.score().error}")

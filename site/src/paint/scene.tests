@@ -80,3 +80,51 @@ test "from across the room, each letter is a smudge of its own darkness" {
     expect (lightest - (248 - 220 * 7 * darkness / 90)).abs() <= 5
   }
 }
+
+// A miniature with these rows at the top, each as its shades and its words. The rest is bare.
+fn open_top(top: [(Text, Text)]) -> BrowserTab {
+  var rows = List.filled(27, sample_row(""))
+  for number, (shades, text) in top { rows[number] = sample_row(shades, text: text) }
+  open_rows(rows, browser: top.map(((shades, text)) => "{shades} {text}").join(","))
+}
+
+// The digits on the label under a frame, which follow the word "error".
+fn look_at_label(tab: BrowserTab, frame: Int) -> List<TestColor> {
+  look(tab, 100, in_frame(frame, Box { left: 30.0, top: 650.0, width: 90.0, height: 40.0 }), 20, 4)
+}
+
+test "each label has the error of the sheet above it" {
+  set_time_limit(2m)
+
+  // The player's errors are 27, 27 and 10. The machine's MEW has errors of 1, 2 and 1.
+  first = open_top([("999", "")])
+  as_bad = open_top([("999", "MEW"), ("999", "MEW"), ("988", "")])
+  better = open_top([("999", "ME")])
+  expect look_at_label(first, 0) == look_at_label(as_bad, 0)
+  expect look_at_label(first, 0) != look_at_label(better, 0)
+  expect look_at_label(first, 1) != look_at_label(as_bad, 1)
+  expect look_at_label(first, 1) == look_at_label(better, 1)
+}
+
+// How far a row's score reaches to the left, in the margin where they all end together.
+fn score_width(tab: BrowserTab, row: Int) -> Int {
+  middle = layout.cell(:miniature, row, 0).grown(-9.0)
+  var width = 0
+  for at, color in look(tab, 0, Box { ..middle, left: 304.0, width: 52.0 }, 52, 3) {
+    if color.g < 200 { width = max(width, 52 - at % 52) }
+  }
+
+  width
+}
+
+test "the margin's scores have the right number of digits, and a row that doesn't count has none" {
+  set_time_limit(2m)
+
+  // Words fit these shades exactly, so an I gains 1 of 10 in the third row and 1 of 11 in the next.
+  tab = open_top([("989", ""), ("989", "MEW"), ("1060111", "I"), ("106011101", "I")])
+  (hundred, ten, nine) = (score_width(tab, 1), score_width(tab, 2), score_width(tab, 3))
+
+  // A digit is about 8 wide, and the percent sign 15.
+  expect 5 <= hundred - ten <= 12 and 5 <= ten - nine <= 12 and 15 <= nine <= 28
+  expect score_width(tab, 4) == 0
+}
