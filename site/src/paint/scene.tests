@@ -81,6 +81,20 @@ test "from across the room, each letter is a smudge of its own darkness" {
   }
 }
 
+test "up close, each letter has ink in proportion to its darkness" {
+  set_time_limit(2m)
+
+  // Between them, these have a letter of each darkness. The caret is on the first row.
+  tab = open_pattern("", "IT US OH GEM")
+  for at, column in [0, 1, 3, 4, 6, 7, 9, 10, 11] {
+    colors = look(tab, 0, layout.cell(:miniature, 13, column), 19, 23)
+
+    // Under the faintest blue, the paper's red is 240. A step of darkness inks 7.3% of a cell.
+    inked = F64(colors.sum(color => max(240 - color.r, 0))) / F64((240 - 28) * colors.size)
+    expect (inked / 0.073 - F64(at + 1)).abs() < 0.5
+  }
+}
+
 // A miniature with these rows at the top, each as its shades and its words. The rest is bare.
 fn open_top(top: [(Text, Text)]) -> BrowserTab {
   var rows = List.filled(27, sample_row(""))

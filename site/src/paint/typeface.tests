@@ -41,3 +41,11 @@ fn is_near(point: Point, line: Stroke, reach: F64) -> Bool {
 
   false
 }
+
+test "each letter is painted with its own design, and nothing else has one" {
+  for code in 0..256 {
+    letter = u8(code)
+    glyph = glyph_number(letter).map(number => glyphs[number])
+    expect glyph == if letter is 'A'..='Z' { some(cut(letter)) } else { none }
+  }
+}
