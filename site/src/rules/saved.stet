@@ -14,13 +14,15 @@ pub data SavedRow { shades: Text, text: Text, is_machines: Bool }
 SavedRow is Json
 
 pub fn save(sheet: Sheet) -> SavedSheet {
-  rows = sheet.rows.map(row => SavedRow {
+  SavedSheet { title: sheet.title, rows: sheet.rows.map(save_row) }
+}
+
+fn save_row(row: Row) -> SavedRow {
+  SavedRow {
     shades: row.shades.map(shade => "{shade}").join(""),
     text: row.cells.utf8_lossy(),
     is_machines: row.typist == :machine,
-  })
-
-  SavedSheet { title: sheet.title, rows }
+  }
 }
 
 pub fn restore(saved: SavedSheet) -> Sheet? {
