@@ -1,13 +1,23 @@
 // Words to try at the caret. There's one of each length, so the machine's benchmark can always be
 // reached with them, and the puzzle is to choose the lengths and the spaces.
-import ./ink { Shade }
+import ./ink { Shade, summed_differences }
 import ./vocabulary { Word }
 
 // `error` is just that of the word's own cells.
 pub data Suggestion { word: Text, error: Int }
 
+// The word is in the list, fits, and begins with what's been typed, and its error is right.
+spec fn is_honest(offer: Suggestion, shades: [Shade], typed: [u8], words: [Word]) -> Bool {
+  words.any(word => word == offer.word.bytes)
+    and offer.word.size <= shades.size
+    and offer.word.bytes.starts_with(typed)
+    and offer.error == summed_differences(offer.word.bytes, shades)
+}
+
 // `shades` runs from the caret to the end of the row, and `typed` is how the word has to begin.
 pub fn suggest(shades: [Shade], typed: [u8], words: [Word]) -> List<Suggestion> {
+  claim every suggestion in result { is_honest(suggestion, shades, typed, words) }
+
   var found = closest_of_each_length(shades, typed, words)
   if typed.is_empty() {
     found.retain(suggestion => beats_bare_paper(suggestion, shades))
@@ -19,8 +29,12 @@ pub fn suggest(shades: [Shade], typed: [u8], words: [Word]) -> List<Suggestion> 
 }
 
 fn closest_of_each_length(shades: [Shade], typed: [u8], words: [Word]) -> List<Suggestion> {
+  claim every suggestion in result { is_honest(suggestion, shades, typed, words) }
+
   var closest = Map<Int, Suggestion>()
   for word in words {
+    invariant every _, offer in closest { is_honest(offer, shades, typed, words) }
+
     if word.size > shades.size or not word.starts_with(typed) { continue }
     error = ink.error(word, shades[..word.size])
     if closest.get(word.size) is some(rival) and rival.error <= error { continue }
