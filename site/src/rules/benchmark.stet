@@ -47,6 +47,8 @@ fn best_ending(shades: [Shade], endings: [Attempt], words: [Word]) -> Attempt {
   claim is_best(result, shades, words)
 
   rests = List.filled_by(shades.size + 1, size => after_word(shades, size, endings, words))
+
+  // rests[n] is the best way to go on after a word of n letters.
   prove every size in 0..=shades.size { is_best_rest(rests[size], shades[size..], words) }
   var best = rests[0]
   for at, word in words {

@@ -45,6 +45,7 @@ proof fn word_in_front(word: Word, rest: [u8], words: [Word]) {
   require words.has(word) and is_made_of(rest, words) and can_follow_word(rest)
   claim is_made_of(word + rest, words)
 
+  // Each run of letters is either the new word or one of the rest's.
   prove every start in 0..word.size + rest.size {
     every end in 0..=word.size + rest.size {
       if is_run(word + rest, start, end) {

@@ -122,6 +122,8 @@ pub fn Sheet.progress(self) -> Progress {
   }
 
   scored = @rows.filter(row => row.is_scored())
+
+  // A row that doesn't count is matched, so all rows are matched if those that count are.
   prove scored == counted
   prove scored.count(row => row.score().is_perfect()) == counted.count(row => row.is_matched())
   prove (counted.count(row => row.is_matched()) == counted.size)
