@@ -22,6 +22,7 @@ The blue cells are yours to type. Each has a shade from 0 to 9, and so does each
 - **Type a word and Space,** or pick an offer with a click, or with ↑, ↓ and Enter. The page offers
   the closest word of each length. Taking the first one each time gets close, but to match the
   machine you often have to plan where the spaces fall. **Hint** underlines where its words are.
+  The field ignores anything but the letters A to Z and spaces. A paste stops at a refused word.
 - **Move** with a click, ← and →, Page Up and Page Down, or Shift+Enter for the next unfinished row.
   Backspace and Delete erase a whole word. Ctrl+Z undoes a change, even a new portrait.
 - **Step back** with the slider.
@@ -41,38 +42,85 @@ sent anywhere.
 4. The machine's benchmark for a row is the lowest error that the list allows.
 5. A row's score is how far it has come from bare paper's error to the benchmark, rounded down. The
    machine's rows don't count toward your score, and nor does a row that's best left bare, unless
-   you've made it worse.
+   you've made it worse. Your score for the sheet is worked out in the same way, from the errors of
+   the rows that count, added up.
 6. From a distance, your sheet is drawn from its letters alone. Each melts into a smudge of its own
    darkness, and the blue guide is gone.
 
 ## What's proved
 
-These hold for every picture and every sequence of edits, undos and reloads.
+These hold for every picture and every sequence of edits, undos and reloads. A proof is about calls
+that return. It doesn't rule out a panic: an index or a sum that isn't proved safe is checked as the
+page runs.
 
-- Every row, yours or the machine's, holds only whole words from the list, within its own width.
-- A word is accepted exactly when it's in the list, it fits, and the row is yours. It's then at the
-  column that was asked for. A word that's refused changes nothing.
+**The sheet (rules 1, 2 and 4)**
+
+- A space has no darkness, and every letter's is between I's and M's.
 - A row's error is the sum of its differences from the picture.
 - The machine's attempt is a legal row, its error is right, and no legal row has a lower one.
-- A score is from 0 to 100%, is 100% exactly when the error equals the benchmark, and never falls
-  when the error does.
-- A sheet is called a perfect likeness only if every row of it has the lowest possible error.
+- A sheet has its format's number of rows and columns, and the caret is on it.
+
+**Typing (rule 3)**
+
+- Every row, yours or the machine's, holds only whole words from the list, within its own width.
+- The typewriter accepts a word exactly when it's in the list, it fits, and the row is yours. It's
+  then at the caret, the words that it overlaps or runs into are gone, and the row's other words are
+  where they were. A word that's refused changes nothing.
+- Backspace and Delete erase just the one word, and not in the machine's rows. Clearing a row leaves
+  it blank and yours, and handing it over gives it the machine's attempt.
+- No edit changes the picture or another row, and no move of the caret changes the sheet.
+- The field lets every listed word through, in either case. Each word that a space has ended is
+  handed to the typewriter until one is refused, and nothing else is. A refusal gets a message.
+- A change to the sheet is one step for Undo, and is handed on to be saved. A move of the caret or a
+  refusal is neither.
+- An offer is a listed word that fits and begins with your letters, and its error is right.
+
+These stop at the page's vars. That each key reaches its rule, on the sheet that you see, and that
+pasted words are typed once each and in order, is only tested.
+
+**Scores (rule 5)**
+
+- A score follows rule 5's formula. It's from 0 to 100%, is 100% exactly when the error equals the
+  benchmark, and never falls when the error does.
+- The rows that count are exactly those that rule 5 names. Your totals are the sums over those rows,
+  and the whole sheet's error and the machine's are the sums over all rows.
+- A sheet is called a perfect likeness exactly when some row counts and every row has the lowest
+  possible error.
+
+**The canvas (rule 6)**
+
+- Your frame's lettering is given your sheet's letters, and the machine's is given its own. Neither
+  frame gets a wash of ink other than the one that's made from its letters.
+- A smudge is half its own letter's darkness, and a quarter each neighbor's.
+- From a quarter of the way back, the guide, the margins and the caret aren't painted.
+- The label under "Yours" is given your sheet's error, and the machine's label is given its own. The
+  margin is given each row's own score, for just the rows that count.
+
+These are about what the painting functions are given, since a claim can't see the browser's canvas.
+That those functions put it on the canvas, and that nothing else is painted there, is only tested.
 
 ## What's only tested
 
-- The table of darknesses, and that each letter of the page's typeface has ink in proportion to it.
+- The table of darknesses, and that each letter has ink in proportion to it, in the typeface and on
+  the canvas.
 - Reading the word list. It has about 7,400 words and was written for this page, so it lacks many
-  good ones, and no dictionary was used to check it.
-- The offers, the hint, the caret, the totals for a sheet, saving and undo.
+  good ones, and no dictionary was used to check it. One that isn't in capitals stops the build.
+- The keys and buttons, Undo, Redo, saving and reloading. Random sessions on the page are compared
+  with a plain model of the rules, along with the figures that are shown after each key.
+- Which words are offered and in what order, the hint, where the caret starts in a row, and which
+  rows of a new sheet are yours.
 - Turning a sitter, a sketch or a photo into shades.
-- All that's shown. Page tests read back the figures, the offers and some of the canvas's pixels.
-  The digits that are painted on the canvas, and whether a face looks like one, were checked by eye.
+- All that's shown. Page tests read back the figures and the offers, and sample the canvas's pixels.
+  They see that from a distance the same letters look the same whatever the picture, that each label
+  follows its own sheet's error, and that a margin's score has the right number of digits. The shapes
+  of the painted digits, and whether a face looks like one, were checked by eye.
 
 ## The code
 
 In site/src, rules/ has the game and its claims, with no vars or views. benchmark.stet is the search,
-and row.stet has the type that keeps the rules. paint/ draws the canvas, state/ has the vars, and
-views/ has the markup.
+and row.stet, sheet.stet and typewriter.stet have the types that keep the rules. paint/ draws the
+canvas, state/ has the vars, and views/ has the markup. The claims in paint/ and state/ are about
+which calls are made, and rely on Stet's experimental model of a page.
 
 The page uses Stet's look, icons, dialog, tabs, toasts, tooltips, combobox, uploads, cropper and undo.
 It leaves two parts that might seem to fit. extra/zoomable only zooms in from the whole picture,
