@@ -89,15 +89,17 @@ pasted words are typed once each and in order, is only tested.
 
 **The canvas (rule 6)**
 
-- Your frame's lettering is given your sheet's letters, and the machine's is given its own. Neither
-  frame gets a wash of ink other than the one that's made from its letters.
-- A smudge is half its own letter's darkness, and a quarter each neighbor's.
+- Your frame's lettering is given your sheet's letters, and the machine's is given its own. The code
+  for those two lays no wash of ink but the one that's made from their letters.
+- A smudge is half its own letter's darkness, and a quarter each neighbor's. At the ends of a row,
+  the letter stands in for the neighbor that it lacks.
 - From a quarter of the way back, the guide, the margins and the caret aren't painted.
 - The label under "Yours" is given your sheet's error, and the machine's label is given its own. The
   margin is given each row's own score, for just the rows that count.
 
 These are about what the painting functions are given, since a claim can't see the browser's canvas.
-That those functions put it on the canvas, and that nothing else is painted there, is only tested.
+That those functions put it in the right frame, and that nothing else is painted there, is only
+tested.
 
 ## What's only tested
 

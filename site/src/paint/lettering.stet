@@ -70,6 +70,13 @@ fn smudged(cells: [u8]) -> List<u8> {
         * 255 / 36
   }
 
+  // At the ends of a row, the letter stands in for the neighbor that it lacks.
+  spec last = cells.size - 1
+  claim if last > 0 {
+    result[0] == (3 * darkness(cells[0]) + darkness(cells[1])) * 255 / 36
+      and result[last] == (3 * darkness(cells[last]) + darkness(cells[last - 1])) * 255 / 36
+  }
+
   // No smudge comes from nowhere, and no letter melts away.
   claim every column, tone in result {
     (tone == 0) == every near in max(column - 1, 0)..min(column + 2, cells.size) {

@@ -13,6 +13,7 @@ pub data Scene { typewriter: Typewriter, preview: Text, typed: Size, camera: Cam
 
 // `pixels` is the width of the canvas, which is square.
 pub fn paint(pen: Pen, scene: Scene, pixels: Int) {
+  claim never uses wash except [paint_picture, paint_benchmark, paint_sheet]
   claim paint_sheet.calls.size == 1
   claim before paint_sheet(_, _, shown) { identical(shown, scene) }
   claim before paint_benchmark(_, _, sheet) { sheet == scene.typewriter.sheet }
