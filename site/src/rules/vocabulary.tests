@@ -8,3 +8,8 @@ test "only a whole word is found" {
   expect find("MEMBER") is not none and find("I") is not none
   expect find("MEMBE") is none and find("MMMM") is none and find("") is none
 }
+
+test "MIMIC takes a K before its endings" {
+  expect find("MIMICED") is none and find("MIMICING") is none
+  expect find("MIMICKED") is not none and find("MIMICKING") is not none
+}
