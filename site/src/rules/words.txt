@@ -259,7 +259,8 @@ MEMORY MEMOS MEN MEND MENDED MENDING MENDS MENU MENUS MEOW MEOWED MEOWING MEOWS 
 MERGE MERGED MERGER MERGES MERGING MERIT MERITED MERITING MERITS MERMAID MERMAIDS MERRY MESA MESAS
 MESH MESS MESSAGE MESSAGES MESSY MET METAL METALS METER METERS METHOD METHODS MEW MEWED MEWING MEWS
 MICE MID MIDDLE MIGHT MIGHTY MILD MILDEW MILDLY MILE MILES MILK MILKY MILL MILLS MIME MIMES MIMIC
-MIMICED MIMICING MIMICS MIND MINDS MINE MINED MINES MINGLE MINGLED MINGLES MINGLING MINIMUM MINING
+MIMICKED MIMICKING MIMICS
+MIND MINDS MINE MINED MINES MINGLE MINGLED MINGLES MINGLING MINIMUM MINING
 MINNOW MINNOWS MINOR MINT MINTS MINTY MINUTE MINUTES MIRROR MIRRORS MIRTH MISFIT MISS MISSED MISSES
 MISSING MIST MISTS MISTY MITT MITTEN MITTENS MITTS MIX MIXED MIXES MIXING MOAN MOANED MOANING MOANS
 MOB MOBS MOCK MOCKED MOCKING MOCKS MOD MODEL MODELS MODEM MODEMS MOIST MOLE MOLES MOM MOMENT MOMENTS
