@@ -1,6 +1,6 @@
 import json
 import test_tabs { BrowserTab }
-import ../helpers { open_sample, typed }
+import ../helpers { open_sample, row_figures, typed }
 
 with test_tabs
 
@@ -18,4 +18,31 @@ test "a tab that slept through another's typing doesn't erase it with its next w
   miss_a_word(tab)
   tab.type("Word", "web ")
   expect typed(tab, 2) == "  WEB" and typed(tab, 6) == "OWL"
+}
+
+test "nothing that changes the sheet erases a word that this tab hasn't heard of" {
+  set_time_limit(2m)
+  tab = open_sample()
+  tab.type("Word", "web ill ")
+  tab.click("Undo")
+  for _ in 0..2 { tab.click("Left") }
+  miss_a_word(tab)
+  match each("Undo", "Redo", "Backspace", "Clear row", "Let the machine type it", "offer", "new") {
+    "offer" => tab.press_in("Word", "enter")
+    "new" => for button in ["New portrait", "Start typing", "Undo"] { tab.click(button) }
+    button => tab.click(button)
+  }
+
+  expect typed(tab, 6) == "OWL"
+}
+
+test "with no room to save, the page says so, and keeps the words until there is" {
+  tab = open_sample()
+  tab.set_storage_full(true)
+  tab.type("Word", "web ill ")
+  expect row_figures(tab)[0] == "0" and typed(tab, 2) == ""
+  expect tab.is_visible("Your changes couldn't be saved on this device.")
+  tab.set_storage_full(false)
+  tab.type("Word", "owl ")
+  expect typed(tab, 2) == "  WEB ILL OWL"
 }
