@@ -33,20 +33,26 @@ fn reload() {
   @history.clear()
 }
 
+// A tab that was frozen may have missed another's saves, and mustn't write over them.
+fn catch_up() { @slot.read_again() }
+
 pub fn change<E: Copy>(make_change: fn(edit Typewriter) fails E) fails E {
   // Every change to the sheet is saved. Nothing else is, since that could erase another tab's work.
   claim (save called) == (steps.make returned true)
 
+  catch_up()
   if steps.make(edit @typewriter, edit @history, make_change) { save() }
 }
 
 pub fn start(new_sheet: Sheet) { change((edit it) => it = Typewriter(new_sheet)) }
 
 pub fn undo() {
+  catch_up()
   if @history.undo(edit @typewriter) { save() }
 }
 
 pub fn redo() {
+  catch_up()
   if @history.redo(edit @typewriter) { save() }
 }
 
