@@ -1,4 +1,5 @@
 // The sheet that's being worked on, which is saved after each change.
+import json
 import storage
 import extra/undo
 import ../rules/face
@@ -8,7 +9,12 @@ import ../rules/sitter { Sitter }
 import ../rules/steps
 import ../rules/typewriter { Typewriter }
 
-live slot = storage.slot("sheet", SavedSheet { title: "", rows: [] }, on.outside_change: reload())
+const key = "sheet"
+
+live slot = storage.slot(key, SavedSheet { title: "", rows: [] }, on.outside_change: catch_up())
+
+// What was stored when this tab last read or saved the sheet.
+var last_seen = Storage.get(:local, key)
 
 pub var typewriter = Typewriter(saved_sheet())
 pub var history = undo.History<Typewriter>.new(max_steps: 200)
@@ -17,7 +23,10 @@ pub live sheet = @typewriter.sheet
 pub live row = @typewriter.current()
 pub live progress = @sheet.progress()
 
-fn saved_sheet() -> Sheet { saved.restore(@slot.value) else first_sheet() }
+fn saved_sheet() -> Sheet {
+  found = json.try_decode<SavedSheet>(@last_seen else "") else return first_sheet()
+  saved.restore(found) else first_sheet()
+}
 
 // Everyone begins with the same sitter, and only a few rows to type.
 fn first_sheet() -> Sheet {
@@ -25,16 +34,18 @@ fn first_sheet() -> Sheet {
   Sheet(sitter.title, face.draw(sitter), :portrait, :eyes)
 }
 
-// Another tab has saved. Undoing from here would erase its work.
-fn reload() {
+// Takes in another tab's save, even one that this tab missed while it was frozen. Undoing past that
+// would erase its work. The slot's read_again would do, but it runs a handler, and the prover then
+// takes no claim about the calls that a key makes.
+fn catch_up() {
+  stored = Storage.get(:local, key)
+  if stored == @last_seen { return }
+  @last_seen = stored
   (row_number, column) = (@typewriter.row, @typewriter.column)
   @typewriter = Typewriter(saved_sheet())
   @typewriter.go_to(row_number, column)
   @history.clear()
 }
-
-// A tab that was frozen may have missed another's saves, and mustn't write over them.
-fn catch_up() { @slot.read_again() }
 
 pub fn change<E: Copy>(make_change: fn(edit Typewriter) fails E) fails E {
   // Every change to the sheet is saved. Nothing else is, since that could erase another tab's work.
@@ -56,4 +67,7 @@ pub fn redo() {
   if @history.redo(edit @typewriter) { save() }
 }
 
-fn save() { @slot.set(saved.save(@typewriter.sheet)) }
+fn save() {
+  @slot.set(saved.save(@typewriter.sheet))
+  @last_seen = Storage.get(:local, key)
+}
