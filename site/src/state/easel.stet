@@ -1,7 +1,7 @@
 // The sheet that's being worked on, which is saved after each change.
 import json
 import storage
-import extra/undo
+import extra/undo { History }
 import ../rules/face
 import ../rules/saved { SavedSheet }
 import ../rules/sheet { Sheet }
@@ -17,7 +17,7 @@ live slot = storage.slot(key, SavedSheet { title: "", rows: [] }, on.outside_cha
 var last_seen = Storage.get(:local, key)
 
 pub var typewriter = Typewriter(saved_sheet())
-pub var history = undo.History<Typewriter>.new(max_steps: 200)
+pub var history = History<Typewriter>.new(max_steps: 200)
 
 pub live sheet = @typewriter.sheet
 pub live row = @typewriter.current()
@@ -51,6 +51,10 @@ pub fn change<E: Copy>(make_change: fn(edit Typewriter) fails E) fails E {
   // Every change to the sheet is saved. Nothing else is, since that could erase another tab's work.
   claim (save called) == (steps.make returned true)
 
+  // The change is tried once, and on the newest sheet.
+  claim steps.make.calls.size == 1
+  claim before steps.make(_, _, _) { catch_up called }
+
   catch_up()
   if steps.make(edit @typewriter, edit @history, make_change) { save() }
 }
@@ -58,11 +62,19 @@ pub fn change<E: Copy>(make_change: fn(edit Typewriter) fails E) fails E {
 pub fn start(new_sheet: Sheet) { change((edit it) => it = Typewriter(new_sheet)) }
 
 pub fn undo() {
+  claim History<Typewriter>.undo.calls.size == 1
+  claim before History<Typewriter>.undo(_, _) { catch_up called }
+  claim (save called) == (History<Typewriter>.undo returned true)
+
   catch_up()
   if @history.undo(edit @typewriter) { save() }
 }
 
 pub fn redo() {
+  claim History<Typewriter>.redo.calls.size == 1
+  claim before History<Typewriter>.redo(_, _) { catch_up called }
+  claim (save called) == (History<Typewriter>.redo returned true)
+
   catch_up()
   if @history.redo(edit @typewriter) { save() }
 }
