@@ -14,9 +14,25 @@ spec fn is_honest(offer: Suggestion, shades: [Shade], typed: [u8], words: [Word]
     and offer.error == summed_differences(offer.word.bytes, shades)
 }
 
+// Any word that could go here has an offer of its length that's at least as close.
+spec fn has_rival(offers: [Suggestion], word: Word, shades: [Shade], typed: [u8]) -> Bool {
+  if word.size <= shades.size and word.starts_with(typed) {
+    any offer in offers {
+      offer.word.size == word.size and offer.error <= summed_differences(word, shades)
+    }
+  }
+}
+
 // `shades` runs from the caret to the end of the row, and `typed` is how the word has to begin.
 pub fn suggest(shades: [Shade], typed: [u8], words: [Word]) -> List<Suggestion> {
   claim every suggestion in result { is_honest(suggestion, shades, typed, words) }
+
+  // A word is only passed over if nobody asked for it, and it's no better than bare paper.
+  claim every word in words {
+    has_rival(result, word, shades, typed)
+      or typed.is_empty()
+        and summed_differences(word, shades) >= shades[..word.size].sum(shade => Int(shade))
+  }
 
   var found = closest_of_each_length(shades, typed, words)
   if typed.is_empty() {
@@ -30,10 +46,19 @@ pub fn suggest(shades: [Shade], typed: [u8], words: [Word]) -> List<Suggestion> 
 
 fn closest_of_each_length(shades: [Shade], typed: [u8], words: [Word]) -> List<Suggestion> {
   claim every suggestion in result { is_honest(suggestion, shades, typed, words) }
+  claim every word in words { has_rival(result, word, shades, typed) }
 
   var closest = Map<Int, Suggestion>()
-  for word in words {
-    invariant every _, offer in closest { is_honest(offer, shades, typed, words) }
+  for at, word in words {
+    invariant every size, offer in closest {
+      offer.word.size == size and is_honest(offer, shades, typed, words)
+    }
+
+    invariant every seen in words[..at] {
+      if seen.size <= shades.size and seen.starts_with(typed) {
+        closest.get(seen.size) is some(offer) and offer.error <= summed_differences(seen, shades)
+      }
+    }
 
     if word.size > shades.size or not word.starts_with(typed) { continue }
     error = ink.error(word, shades[..word.size])
