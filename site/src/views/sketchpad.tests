@@ -7,10 +7,14 @@ const pad_area = css(".pad")
 
 fn open_pad() -> BrowserTab {
   tab = open_sample()
+  go_to_pad(tab)
+  tab
+}
+
+fn go_to_pad(tab: BrowserTab) {
   tab.click("New portrait")
   tab.type("Size", "miniature")
   tab.click("Your sketch")
-  tab
 }
 
 // Points at the middle of one of a miniature's cells.
@@ -83,4 +87,13 @@ test "a sitter can be drawn on, and the eraser takes ink away" {
   draw_across(tab, 12, 0, 29)
   rows = picture(tab)
   expect is_bare(rows[12]) and not is_bare(rows[19])
+}
+
+test "a sketch outlasts a reload" {
+  tab = open_pad()
+  draw_across(tab, 5, 5, 14)
+  tab.reload()
+  go_to_pad(tab)
+  expect tab.is_enabled("Start typing")
+  expect picture(tab)[5][5..15] == "9999999999"
 }
