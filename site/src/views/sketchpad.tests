@@ -1,4 +1,4 @@
-import test_tabs { BrowserTab, css }
+import test_tabs { BrowserTab, css, open_tab }
 import ../helpers { open_sample, saved_sheet }
 
 with test_tabs
@@ -96,4 +96,55 @@ test "a sketch outlasts a reload" {
   go_to_pad(tab)
   expect tab.is_enabled("Start typing")
   expect picture(tab)[5][5..15] == "9999999999"
+}
+
+// Which of the rows that these tests draw across have ink on the pad.
+fn inked_rows(tab: BrowserTab) -> List<Int> {
+  box = tab.bounding_box(pad_area)
+  [5, 12, 20].filter(row => {
+    tab.color_at(css(".pad canvas"), box.width / 3.0, (F64(row) + 0.5) / 27.0 * box.height).r < 240
+  })
+}
+
+test "whatever was last done to the pad, a reload shows it as it was" {
+  set_time_limit(2m)
+  tab = open_pad()
+  draw_across(tab, 5, 5, 14)
+  draw_across(tab, 20, 5, 14)
+  last = each("Undo stroke", "Wipe", "sitter", "unfinished stroke")
+  match last {
+    "sitter" => tab.click(css(".workbench .row button:last-child"))
+    "unfinished stroke" => {
+      point_at_cell(tab, 12, 10)
+      tab.pointer_down()
+    }
+    button => tab.click(button)
+  }
+
+  shown = inked_rows(tab)
+  expect shown != [5, 20]
+  tab.press("escape")
+  if last == "unfinished stroke" { tab.pointer_up() }
+  tab.reload()
+  go_to_pad(tab)
+  expect inked_rows(tab) == shown
+}
+
+test "two tabs draw on one sketch, and neither can undo the other's strokes" {
+  set_time_limit(2m)
+  (tab, other) = (open_pad(), open_tab("/"))
+  go_to_pad(other)
+  draw_across(tab, 5, 5, 14)
+  draw_across(other, 12, 5, 14)
+  expect inked_rows(tab) == [5, 12] and tab.is_disabled("Undo stroke")
+}
+
+test "a stroke doesn't erase one that this tab hasn't heard of" {
+  tab = open_pad()
+  draw_across(tab, 5, 5, 14)
+  theirs = tab.stored(:unsent, "sketch")
+  tab.click("Wipe")
+  tab.store(:unsent, "sketch", theirs, is_heard: false)
+  draw_across(tab, 20, 5, 14)
+  expect inked_rows(tab) == [5, 20]
 }
