@@ -29,9 +29,9 @@ The blue cells are yours to type. Each has a shade from 0 to 9, and so does each
 - **New portrait** gives you drawn sitters, a pad for your own sketch, or a photo, in three sizes.
   The machine can type some or all of the rows for you.
 
-The sheet is saved in the browser, and can be downloaded as a picture or copied as text. The undo
-history, and a sketch or photo that you haven't started typing, last only until a reload. Nothing is
-sent anywhere.
+The sheet and your sketch are saved in the browser, and every tab shares them. The sheet can be
+downloaded as a picture or copied as text. Undo goes back 200 changes, or 50 on the pad, but not past
+a reload or another tab's change. A photo is kept only until a reload. Nothing is sent anywhere.
 
 ## The rules
 

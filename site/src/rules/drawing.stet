@@ -19,6 +19,11 @@ pub type Drawing { pub readonly tones: List<u8> }
 
 pub fn Drawing.blank() -> Drawing { Drawing { tones: List.filled(width * height, u8(0)) } }
 
+pub fn Drawing.from_tones(take tones: List<u8>) -> Drawing? {
+  if tones.size != width * height { return none }
+  Drawing { tones }
+}
+
 // `darkness_at` is given a pixel's column and row, and answers from 0 to 1.
 pub fn Drawing.of(darkness_at: fn(Int, Int) -> F64) -> Drawing {
   Drawing {

@@ -41,7 +41,10 @@ pub fn open() {
   @is_open = true
 }
 
-pub fn close() { @is_open = false }
+pub fn close() {
+  sketchpad.put_down_brush()
+  @is_open = false
+}
 
 pub fn set_source(to: Source) { @source = to }
 

@@ -1,7 +1,9 @@
-// The player's own sketch, and the brush that's in their hand.
+// The player's own sketch, which is saved after each stroke, and the brush that's in their hand.
+import storage
 import extra/undo
 import ../rules/drawing { Drawing }
 import ../rules/point { Point }
+import ../rules/saved_sketch { SavedSketch }
 
 // Even the finest is as wide as a cell or two, since words can't follow anything thinner.
 pub table Brush | title: Str | radius: F64 {
@@ -21,11 +23,26 @@ pub table Paint | title: Str | darkness: F64 {
 // Only the pointer that began a stroke can go on with it, so a second finger draws no stray line.
 data Stroke { pointer: Int, end: Point }
 
-pub var sketch = Drawing.blank()
+live slot = storage.slot("sketch", SavedSketch { tones: "" }, area: :unsent, on.outside_change: reload())
+
+pub var sketch = stored_sketch()
 pub var history = undo.History<Drawing>.new(max_steps: 50)
 pub var brush = Brush.medium
 pub var paint = Paint.black
 var stroke: Stroke? = none
+
+fn stored_sketch() -> Drawing { saved_sketch.restore(@slot.value) else Drawing.blank() }
+
+// Another tab has saved. Undoing from here would erase its work.
+fn reload() {
+  @sketch = stored_sketch()
+  @history.clear()
+}
+
+fn save() { @slot.set(saved_sketch.save(@sketch)) }
+
+// A tab that was frozen may have missed another's saves, and mustn't write over them.
+fn catch_up() { @slot.read_again() }
 
 pub fn set_brush(to: Brush) { @brush = to }
 
@@ -33,6 +50,7 @@ pub fn set_paint(to: Paint) { @paint = to }
 
 pub fn press(pointer: Int, at: Point) {
   if @stroke is some(stroke) and stroke.pointer != pointer { return }
+  catch_up()
   @history.record(@sketch)
   @stroke = Stroke { pointer, end: at }
   drag(pointer, at)
@@ -49,8 +67,17 @@ pub fn lift(pointer: Int) {
   if @stroke?.pointer == pointer { put_down_brush() }
 }
 
-pub fn put_down_brush() { @stroke = none }
+pub fn put_down_brush() {
+  if @stroke.take() is not none { save() }
+}
 
-pub fn start_from(start: Drawing) { @history.change(edit @sketch, it => it = start) }
+pub fn start_from(start: Drawing) {
+  catch_up()
+  @history.change(edit @sketch, it => it = start)
+  save()
+}
 
-pub fn undo() { @history.undo(edit @sketch) }
+pub fn undo() {
+  catch_up()
+  if @history.undo(edit @sketch) { save() }
+}
