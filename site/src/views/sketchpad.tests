@@ -148,3 +148,17 @@ test "a stroke doesn't erase one that this tab hasn't heard of" {
   draw_across(tab, 20, 5, 14)
   expect inked_rows(tab) == [5, 20]
 }
+
+fn press_times(tab: BrowserTab, key: Str, times: Int) {
+  for _ in 0..times { tab.press(key) }
+}
+
+test "a sketch can be drawn with the keyboard alone" {
+  tab = open_pad()
+
+  // The tabs' panel is the first stop, and the pad is the second.
+  press_times(tab, "tab", 2)
+  tab.press("space")
+  expect tab.is_enabled("Start typing")
+  expect picture(tab)[13][14..16] == "99"
+}
