@@ -162,3 +162,40 @@ test "a sketch can be drawn with the keyboard alone" {
   expect tab.is_enabled("Start typing")
   expect picture(tab)[13][14..16] == "99"
 }
+
+test "the keys draw what a mouse does, out to each edge, as one stroke" {
+  set_time_limit(2m)
+  (key, x, y) = each(("left", 0.0, 0.5), ("right", 1.0, 0.5), ("up", 0.5, 0.0), ("down", 0.5, 1.0))
+  tab = open_pad()
+  box = tab.bounding_box(pad_area)
+  tab.focus(pad_area)
+  tab.key_down("shift")
+  press_times(tab, key, 20)
+  tab.key_up("shift")
+  by_keys = picture(tab)
+
+  go_to_pad(tab)
+  tab.click("Undo stroke")
+  expect tab.is_disabled("Start typing")
+  tab.point_at(pad_area, box.width / 2.0, box.height / 2.0)
+  tab.pointer_down()
+  tab.point_at(pad_area, x * box.width, y * box.height)
+  tab.pointer_up()
+
+  // A stroke's soft edge is a little darker when it's made in many steps.
+  for row, shades in picture(tab) {
+    for column, shade in shades.bytes { expect (Int(shade) - by_keys[row][column]).abs() <= 1 }
+  }
+}
+
+test "without Shift the arrows move the brush, which shows, and draw nothing" {
+  tab = open_pad()
+  expect not tab.is_visible(css(".brush"))
+  press_times(tab, "tab", 2)
+  before = tab.bounding_box(css(".brush"))
+  press_times(tab, "up", 8)
+  expect tab.bounding_box(css(".brush")).y < before.y and tab.is_disabled("Start typing")
+  tab.press("space")
+  rows = picture(tab)
+  expect rows[7][14..16] == "99" and is_bare(rows[13])
+}
