@@ -27,7 +27,8 @@ The blue cells are yours to type. Each has a shade from 0 to 9, and so does each
   Backspace and Delete erase a whole word. Ctrl+Z undoes a change, even a new portrait.
 - **Step back** with the slider.
 - **New portrait** gives you drawn sitters, a pad for your own sketch, or a photo, in three sizes.
-  The machine can type some or all of the rows for you.
+  The machine can type some or all of the rows for you. On the pad, the arrows move the brush, and
+  draw while you hold Shift. Space makes a dot.
 
 The sheet and your sketch are saved in the browser, and every tab shares them. The sheet can be
 downloaded as a picture or copied as text. Undo goes back 200 changes, or 50 on the pad, but not past

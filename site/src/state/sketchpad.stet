@@ -23,6 +23,10 @@ pub table Paint | title: Str | darkness: F64 {
 // Only the pointer that began a stroke can go on with it, so a second finger draws no stray line.
 data Stroke { pointer: Int, end: Point }
 
+// The keys draw as a pointer of their own, whose number no browser gives out.
+const keyboard = -2
+const key_step = 6.0
+
 live slot = storage.slot("sketch", SavedSketch { tones: "" }, area: :unsent, on.outside_change: reload())
 
 pub var sketch = stored_sketch()
@@ -30,6 +34,9 @@ pub var history = undo.History<Drawing>.new(max_steps: 50)
 pub var brush = Brush.medium
 pub var paint = Paint.black
 var stroke: Stroke? = none
+
+// Where the keys have moved the brush to.
+pub var cursor = Point { x: F64(drawing.width) / 2.0, y: F64(drawing.height) / 2.0 }
 
 fn stored_sketch() -> Drawing { saved_sketch.restore(@slot.value) else Drawing.blank() }
 
@@ -66,6 +73,24 @@ pub fn drag(pointer: Int, to: Point) {
 pub fn lift(pointer: Int) {
   if @stroke?.pointer == pointer { put_down_brush() }
 }
+
+pub fn move_cursor(across: F64, down: F64, is_drawing: Bool) {
+  if is_drawing and @stroke is none { press(keyboard, @cursor) }
+  if not is_drawing { lift_cursor() }
+  @cursor = Point {
+    x: (@cursor.x + across * key_step).clamp(0.0, F64(drawing.width)),
+    y: (@cursor.y + down * key_step).clamp(0.0, F64(drawing.height)),
+  }
+
+  drag(keyboard, @cursor)
+}
+
+pub fn dab_at_cursor() {
+  press(keyboard, @cursor)
+  lift_cursor()
+}
+
+pub fn lift_cursor() { lift(keyboard) }
 
 pub fn put_down_brush() {
   if @stroke.take() is not none { save() }

@@ -20,6 +20,10 @@ svg {
   pointer-events: none;
 }
 
+/* This shows where the keys would draw. */
+.brush { display: none; stroke: var(--ribbon); stroke-width: 1.2; stroke-dasharray: none; }
+.pad:focus-visible .brush { display: inline; }
+
 .paints { display: flex; gap: 0.5rem; }
 
 .paints button {
