@@ -1,4 +1,4 @@
-import test_tabs { BrowserTab, becomes_true, css }
+import test_tabs { BrowserTab, becomes_true, css, wait }
 import ../helpers { open_sample, saved_sheet }
 
 with test_tabs
@@ -47,4 +47,27 @@ test "a file that isn't a picture gets a sentence" {
   choose(tab, "notes.bmp", "These are notes.")
   expect becomes_true(5s, () => tab.is_visible("That file couldn’t be read as a picture."))
   expect tab.is_disabled("Start typing")
+}
+
+// The frame is moved to the right, so that it has more of the light half than of the dark.
+fn open_framed() -> BrowserTab {
+  tab = open_picker()
+  choose(tab, "wide.bmp", wide_photo())
+  expect becomes_true(5s, () => tab.is_enabled("Start typing"))
+  tab.press_in(css(".zoomable-frame"), "right")
+  tab
+}
+
+// Starts typing, once any new frame has settled, and gives a row of the picture.
+fn middle_row(tab: BrowserTab) -> Text {
+  wait(1s)
+  tab.click("Start typing")
+  copy saved_sheet(tab).rows[18].shades
+}
+
+test "closing the dialog doesn't lose how the photo was framed" {
+  tab = open_framed()
+  tab.press("escape")
+  tab.click("New portrait")
+  expect middle_row(tab).ends_with("0".repeat(22))
 }
