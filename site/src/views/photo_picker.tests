@@ -71,3 +71,15 @@ test "closing the dialog doesn't lose how the photo was framed" {
   tab.click("New portrait")
   expect middle_row(tab).ends_with("0".repeat(22))
 }
+
+test "however the photo is left, it gives the same picture on coming back" {
+  set_time_limit(2m)
+  tab = open_framed()
+  first = middle_row(tab)
+  tab.click("New portrait")
+  (away, back) =
+    each(("A sitter", "A photo"), ("Your sketch", "A photo"), ("Cancel", "New portrait"))
+  tab.click(away)
+  tab.click(back)
+  expect middle_row(tab) == first
+}
