@@ -1,2 +1,3 @@
 .empty { min-height: 24rem; align-content: center; border: 2px dashed var(--border); border-radius: 8px; }
-.stack > .print { width: 8rem; border-radius: 6px; }
+.print { border-radius: 6px; }
+.stack > .print { width: 8rem; }

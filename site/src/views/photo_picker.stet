@@ -33,7 +33,26 @@ view Chooser() {
   }
 }
 
+// A cropper can't start from a given part. So on coming back to a photo, the player is shown the
+// picture that they made, until they ask to frame it again.
 view Framing(photo: Photo) {
+  var is_cropping = darkroom.print is none
+
+  <div class="workbench">
+    if @is_cropping { <Frame photo={photo}/> } else { <Print/> }
+    <div class="stack">
+      if @is_cropping {
+        <p class="muted">"Zoom and drag until the face fills the frame."</p>
+        <Print/>
+      } else {
+        <button on.click={@is_cropping = true}>"Frame it again"</button>
+      }
+      <Chooser/>
+    </div>
+  </div>
+}
+
+view Frame(photo: Photo) {
   var part = Rect { x: 0.0, y: 0.0, width: 1.0, height: 1.0 }
 
   task develop {
@@ -42,16 +61,13 @@ view Framing(photo: Photo) {
     darkroom.crop(@part)
   }
 
-  <div class="workbench">
-    <Cropper label="Your photo" part={edit @part} shape={F64(drawing.width) / F64(drawing.height)}>
-      <img file={photo.file} alt=""/>
-    </Cropper>
-    <div class="stack">
-      <p class="muted">"Zoom and drag until the face fills the frame."</p>
-      if darkroom.print is some(print) {
-        <DrawingCanvas class="print" picture={print} role="img" aria-label="The picture to type"/>
-      }
-      <Chooser/>
-    </div>
-  </div>
+  <Cropper label="Your photo" part={edit @part} shape={F64(drawing.width) / F64(drawing.height)}>
+    <img file={photo.file} alt=""/>
+  </Cropper>
+}
+
+view Print() {
+  if darkroom.print is some(print) {
+    <DrawingCanvas class="print" picture={print} role="img" aria-label="The picture to type"/>
+  }
 }

@@ -83,3 +83,17 @@ test "however the photo is left, it gives the same picture on coming back" {
   tab.click(back)
   expect middle_row(tab) == first
 }
+
+test "a photo can be framed again, and so can another in its place" {
+  tab = open_framed()
+  first = middle_row(tab)
+  tab.click("New portrait")
+  if each(true, false) {
+    tab.click("Frame it again")
+  } else {
+    choose(tab, "other.bmp", wide_photo())
+  }
+
+  expect becomes_true(5s, () => tab.is_visible(css(".zoomable-frame")))
+  expect middle_row(tab) != first
+}
