@@ -56,3 +56,19 @@ test "a hint underlines the machine's words, in that row only" {
   tab.click("Next row")
   expect tab.count(css(".hinted")) == 0
 }
+
+// Leaves the caret on row 2, which is where the sample's starts.
+fn start_new_portrait(tab: BrowserTab) {
+  tab.click("New portrait")
+  tab.click("Start typing")
+  while tab.is_enabled("Row above") { tab.click("Row above") }
+  tab.click("Row below")
+}
+
+test "undoing a new portrait doesn't give away the old one's row" {
+  tab = open_sample()
+  start_new_portrait(tab)
+  tab.click("Hint")
+  tab.click("Undo")
+  expect tab.is_visible("Sample") and tab.count(css(".hinted")) == 0
+}
