@@ -1,4 +1,4 @@
-import test_tabs { BrowserTab, css, wait }
+import test_tabs { BrowserTab, css, open_tab, wait }
 import ../helpers { open_sample, row_figures, typed }
 
 with test_tabs
@@ -71,4 +71,21 @@ test "undoing a new portrait doesn't give away the old one's row" {
   tab.click("Hint")
   tab.click("Undo")
   expect tab.is_visible("Sample") and tab.count(css(".hinted")) == 0
+}
+
+test "however another portrait arrives, its hint is off" {
+  set_time_limit(2m)
+  tab = open_sample()
+  start_new_portrait(tab)
+  way = each("Undo", "Redo", "new", "another tab")
+  if way != "Undo" { tab.click("Undo") }
+  tab.click("Hint")
+  expect tab.attribute("Hint", "aria-pressed") == "true"
+  match way {
+    "new" => start_new_portrait(tab)
+    "another tab" => start_new_portrait(open_tab("/"))
+    button => tab.click(button)
+  }
+
+  expect tab.is_visible("Row 2") and tab.attribute("Hint", "aria-pressed") == "false"
 }
