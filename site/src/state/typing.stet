@@ -1,6 +1,7 @@
 // The word that's being typed, and what the page's keys and buttons do.
 import widgets/toasts
 import ../rules/draft { letters_in }
+import ../rules/ink { Shade }
 import ../rules/row { Refusal }
 import ../rules/typewriter { Typewriter }
 import ./easel
@@ -12,12 +13,17 @@ pub var draft = ""
 // Why the last key did nothing.
 pub var complaint: Text? = none
 
+// A row's shades tell it from another portrait's row of the same number.
+data RowId { number: Size, shades: List<Shade> }
+
+live caret_row = RowId { number: easel.typewriter.row, shades: easel.row.shades }
+
 // The row whose carriage shows where the machine put its words.
-var hinted_row: Size? = none
-pub live shows_hint = @hinted_row == easel.typewriter.row
+var hinted_row: RowId? = none
+pub live shows_hint = @hinted_row == @caret_row
 
 pub fn toggle_hint() {
-  @hinted_row = if @shows_hint { none } else { easel.typewriter.row }
+  @hinted_row = if @shows_hint { none } else { @caret_row }
 }
 
 pub fn forget_hint() { @hinted_row = none }
