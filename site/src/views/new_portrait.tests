@@ -54,3 +54,12 @@ test "with nothing to type, the machine does it all and the view steps back" {
   expect saved_sheet(tab).rows.all(row => row.is_machines) and tab.value("Distance") == "100"
   expect tab.is_visible("No rows are yours to type. Pick one and take it over.")
 }
+
+test "the dialog warns that Undo can't bring the old sheet back after a reload" {
+  tab = open_sample()
+  tab.click("New portrait")
+  promise = tab.texts(css("footer small"))[0]
+  tab.click("Start typing")
+  tab.reload()
+  expect tab.is_disabled("Undo") and promise.contains("not after a reload")
+}
