@@ -68,7 +68,7 @@ pub fn invite_sitters() {
   @chosen_sitter = 0
 }
 
-// The sheet that this replaces can be had back with Undo.
+// The sheet that this replaces is kept only in the undo history.
 pub fn begin() {
   chosen = @subject else return
   typing.forget_draft()

@@ -30,7 +30,9 @@ pub view NewPortrait() {
     </tabs.Panel>
     <Options/>
     <footer>
-      <small>"Undo brings back the sheet you’re on."</small>
+      <small>
+        "This replaces your sheet. Undo can bring it back for a while, but not after a reload."
+      </small>
       <button on.click={commission.close()}>"Cancel"</button>
       <button class="primary" disabled={not commission.can_begin} on.click={commission.begin()}>
         "Start typing"
