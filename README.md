@@ -11,6 +11,20 @@ It's written in Stet, whose web pages are experimental. It has only been tried i
     stet test --thorough --scripts     # runs the tests (needs Chromium)
     stet release                       # writes the site to site/dist
 
+## Open questions for the owner
+
+1. **Should old portraits be kept?** Only one sheet is saved. The one that New portrait replaces is
+   gone for good after a reload, another tab's change or 200 more changes. The dialog warns of it.
+   The alternative is a shelf of earlier sheets.
+2. **Should the sheet outlast a browser that's killed?** Stet's guide says that its storage area can
+   then lose a minute of saves. The sketch's area can't, but if the sheet moved there, an older
+   version of the page would no longer see new work.
+3. **Should the player be told of a save that can't be restored?** Only a hand edit or another
+   version could make one. The page shows the first sitter, and the next change replaces the save.
+4. **Should a tab or punctuation end a word?** They're ignored, so "web,ill" is refused as WEBILL,
+   and "we'll" is taken as WELL. What follows a refused word in a paste is dropped.
+5. **Should Ctrl+Z in the middle of a word drop just its letters?** It also undoes the last change.
+
 ## How to play
 
 The blue cells are yours to type. Each has a shade from 0 to 9, and so does each letter.
@@ -20,8 +34,9 @@ The blue cells are yours to type. Each has a shade from 0 to 9, and so does each
 | space | I L | J T Y | C F U | S V X Z | K O P | A H N | D G R | B E Q | M W |
 
 - **Type a word and Space,** or pick an offer with a click, or with ↑, ↓ and Enter. The page offers
-  the closest word of each length. Taking the first one each time gets close, but to match the
-  machine you often have to plan where the spaces fall. **Hint** underlines where its words are.
+  the closest word of each length, if it beats bare paper or you've begun to type it. Taking the
+  first one each time gets close, but to match the machine you often have to plan where the spaces
+  fall. **Hint** underlines where its words are.
   The field ignores anything but the letters A to Z and spaces. A paste stops at a refused word.
 - **Move** with a click, ← and →, Page Up and Page Down, or Shift+Enter for the next unfinished row.
   Backspace and Delete erase a whole word. Ctrl+Z undoes a change, even a new portrait.
@@ -45,8 +60,8 @@ a reload or another tab's change. A photo is kept only until a reload. Nothing i
    machine's rows don't count toward your score, and nor does a row that's best left bare, unless
    you've made it worse. Your score for the sheet is worked out in the same way, from the errors of
    the rows that count, added up.
-6. From a distance, your sheet is drawn from its letters alone. Each melts into a smudge of its own
-   darkness, and the blue guide is gone.
+6. From a distance, your sheet is drawn from its letters alone. Each mostly melts into a smudge,
+   which blends its darkness with its neighbors', and the blue guide is gone.
 
 ## What's proved
 
@@ -73,8 +88,10 @@ page runs.
 - The field lets every listed word through, in either case. Each word that a space has ended is
   handed to the typewriter until one is refused, and nothing else is. A refusal gets a message.
 - A change to the sheet is one step for Undo, and is handed on to be saved. A move of the caret or a
-  refusal is neither.
-- An offer is a listed word that fits and begins with your letters, and its error is right.
+  refusal is neither. A step that's undone or redone is handed on to be saved too.
+- An offer is a listed word that fits and begins with your letters, and its error is right. For any
+  such word, one of its length that's at least as close is offered, unless you've typed no letters
+  and it's no better than bare paper.
 
 These stop at the page's vars. That each key reaches its rule, on the sheet that you see, and that
 pasted words are typed once each and in order, is only tested.
@@ -107,12 +124,15 @@ tested.
 - The table of darknesses, and that each letter has ink in proportion to it, in the typeface and on
   the canvas.
 - Reading the word list. It has about 7,400 words and was written for this page, so it lacks many
-  good ones, and no dictionary was used to check it. One that isn't in capitals stops the build.
+  good ones. It has been proofread and its endings are tested, but no dictionary was used to check
+  it. One that isn't in capitals stops the build.
 - The keys and buttons, Undo, Redo, saving and reloading. Random sessions on the page are compared
   with a plain model of the rules, along with the figures that are shown after each key.
-- Which words are offered and in what order, the hint, where the caret starts in a row, and which
-  rows of a new sheet are yours.
-- Turning a sitter, a sketch or a photo into shades.
+- That a tab takes in another's saves before it changes the sheet or the sketch. Two saves within a
+  few milliseconds can still lose one.
+- The order of the offers, the hint, where the caret starts in a row, and which rows of a new sheet
+  are yours.
+- Drawing and saving a sketch, framing a photo, and turning those or a sitter into shades.
 - All that's shown. Page tests read back the figures and the offers, and sample the canvas's pixels.
   They see that from a distance the same letters look the same whatever the picture, that each label
   follows its own sheet's error, and that a margin's score has the right number of digits. The shapes
