@@ -38,3 +38,8 @@ footer {
 
 footer button { flex: none; }
 footer small { margin-inline-end: auto; color: var(--muted-foreground); }
+
+@media (max-width: 34rem) {
+  footer { flex-wrap: wrap; }
+  footer small { flex-basis: 100%; }
+}
