@@ -27,7 +27,8 @@ data Stroke { pointer: Int, end: Point }
 const keyboard = -2
 const key_step = 6.0
 
-live slot = storage.slot("sketch", SavedSketch { tones: "" }, area: :unsent, on.outside_change: reload())
+live slot =
+  storage.slot("sketch", SavedSketch { tones: "" }, area: :unsent, on.outside_change: reload())
 
 pub var sketch = stored_sketch()
 pub var history = undo.History<Drawing>.new(max_steps: 50)
