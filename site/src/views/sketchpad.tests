@@ -199,3 +199,13 @@ test "without Shift the arrows move the brush, which shows, and draw nothing" {
   rows = picture(tab)
   expect rows[7][14..16] == "99" and is_bare(rows[13])
 }
+
+test "with no room to save, the pad keeps its strokes" {
+  tab = open_pad()
+  draw_across(tab, 5, 5, 14)
+  tab.set_storage_full(true)
+  draw_across(tab, 12, 5, 14)
+  draw_across(tab, 20, 5, 14)
+  expect inked_rows(tab) == [5, 12, 20]
+  expect tab.is_visible("Your changes couldn't be saved on this device.")
+}
