@@ -85,3 +85,12 @@ test "Enter alone gives a likeness of the first sitter, but doesn't match the ma
   likeness = sheet_figures(tab)[1]
   expect likeness.size == 3 and likeness > "80%"
 }
+
+test "Ctrl+Z in the middle of a word drops just its letters" {
+  tab = open_sample()
+  tab.type("Word", "web il")
+  tab.press("ctrl+z")
+  expect tab.value("Word") == "" and typed(tab, 2) == "  WEB" and row_figures(tab)[0] == "3"
+  tab.press("ctrl+z")
+  expect typed(tab, 2) == "" and row_figures(tab)[0] == "28"
+}
