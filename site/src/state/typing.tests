@@ -23,6 +23,7 @@ type Key =
   | delete
   | clear
   | give
+  | false_start
   | undo
   | redo
   | reload
@@ -155,6 +156,12 @@ fn Model.press(edit self, tab: BrowserTab, key: Key, pick: Int) {
       tab.click("Let the machine type it")
       edit line = now.lines[now.row]
       line = Line { ..line, words: line.best, is_machines: true }
+    }
+    // Letters that are taken back change nothing, even if they were refused.
+    :false_start => {
+      tab.paste("Word", ["w", "web", "mmm "][pick % 3])
+      tab.press(["ctrl+z", "meta+z"][pick % 2])
+      expect tab.value("Word") == ""
     }
     :undo => {
       tab.press_in("Word", "ctrl+z")
