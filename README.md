@@ -23,7 +23,6 @@ It's written in Stet, whose web pages are experimental. It has only been tried i
    version could make one. The page shows the first sitter, and the next change replaces the save.
 4. **Should a tab or punctuation end a word?** They're ignored, so "web,ill" is refused as WEBILL,
    and "we'll" is taken as WELL. What follows a refused word in a paste is dropped.
-5. **Should Ctrl+Z in the middle of a word drop just its letters?** It also undoes the last change.
 
 ## How to play
 
@@ -39,7 +38,8 @@ The blue cells are yours to type. Each has a shade from 0 to 9, and so does each
   fall. **Hint** underlines where its words are.
   The field ignores anything but the letters A to Z and spaces. A paste stops at a refused word.
 - **Move** with a click, ← and →, Page Up and Page Down, or Shift+Enter for the next unfinished row.
-  Backspace and Delete erase a whole word. Ctrl+Z undoes a change, even a new portrait.
+  Backspace and Delete erase a whole word. Ctrl+Z undoes a change, even a new portrait. While the
+  field has letters, it drops just those. The Undo button drops them and undoes a change too.
 - **Step back** with the slider.
 - **New portrait** gives you drawn sitters, a pad for your own sketch, or a photo, in three sizes.
   The machine can type some or all of the rows for you. On the pad, the arrows move the brush, and

@@ -114,7 +114,7 @@ pub fn press_anywhere(event: KeyEvent) {
   if event.alt { return }
   if event.ctrl or event.meta {
     match key {
-      "Z" if not event.shift => typing.undo()
+      "Z" if not event.shift => typing.take_back()
       "Z" | "Y" => typing.redo()
       else => return
     }
