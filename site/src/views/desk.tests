@@ -50,6 +50,19 @@ test "a paste stops at the first word that's refused, and keeps those before it"
   expect typed(tab, 2) == "  WEB" and tab.value("Word") == "MMM"
 }
 
+test "a pasted tab ends a word" {
+  tab = open_sample()
+  tab.paste("Word", "web\till ")
+  expect typed(tab, 2) == "  WEB ILL" and row_figures(tab) == ["0", "0", "100%"]
+}
+
+test "a paste that's stopped says how many more words weren't typed" {
+  tab = open_sample()
+  tab.paste("Word", "web qx ill mew")
+  expect typed(tab, 2) == "  WEB" and tab.value("Word") == "QX"
+  expect tab.is_visible("QX isn’t in the word list. 2 more words weren’t typed.")
+}
+
 test "what follows the last space of a paste stays in the field" {
   tab = open_sample()
   tab.paste("Word", "web  ill")
