@@ -1,3 +1,4 @@
+import random
 import test_tabs { css, open_tab, wait }
 import ../helpers { open_sample, row_figures, sheet_figures, stage, stage_color, typed }
 
@@ -61,6 +62,33 @@ test "a paste that's stopped says how many more words weren't typed" {
   tab.paste("Word", "web qx ill mew")
   expect typed(tab, 2) == "  WEB" and tab.value("Word") == "QX"
   expect tab.is_visible("QX isn’t in the word list. 2 more words weren’t typed.")
+}
+
+test "each word of any paste is on the sheet, in the field or counted in the message" {
+  set_time_limit(2m)
+  var rng = random.new(4)
+  tab = open_sample()
+  tab.click("Next row")
+  for row in 4..=27 {
+    words = List.filled_by(1 + rng.below(4), _ => ["owl", "we'll", "I", "qx"][rng.below(4)])
+    gaps = [" ", "\t", "\n", ",\t", " - "]
+    text = words.map(word => word + gaps[rng.below(gaps.size)]).join("")
+    tab.press_in("Word", "pagedown")
+    tab.paste("Word", text)
+
+    refused_at = words.find("qx")
+    expect typed(tab, row).bytes.words().list().map(word => word.utf8_lossy())
+      == words[..(refused_at else words.size)].map(word => word.replace("'", "").upper_ascii())
+    expect tab.value("Word") == if refused_at is none { "" } else { "QX" }
+    message = match refused_at.map(at => words.size - at - 1) {
+      none => ""
+      some(0) => "QX isn’t in the word list."
+      some(1) => "QX isn’t in the word list. 1 more word wasn’t typed."
+      some(more) => "QX isn’t in the word list. {more} more words weren’t typed."
+    }
+
+    expect tab.texts(css("#complaint")).join("") == message
+  }
 }
 
 test "what follows the last space of a paste stays in the field" {
