@@ -21,8 +21,6 @@ It's written in Stet, whose web pages are experimental. It has only been tried i
    version of the page would no longer see new work.
 3. **Should the player be told of a save that can't be restored?** Only a hand edit or another
    version could make one. The page shows the first sitter, and the next change replaces the save.
-4. **Should a tab or punctuation end a word?** They're ignored, so "web,ill" is refused as WEBILL,
-   and "we'll" is taken as WELL. What follows a refused word in a paste is dropped.
 
 ## How to play
 
@@ -36,7 +34,9 @@ The blue cells are yours to type. Each has a shade from 0 to 9, and so does each
   the closest word of each length, if it beats bare paper or you've begun to type it. Taking the
   first one each time gets close, but to match the machine you often have to plan where the spaces
   fall. **Hint** underlines where its words are.
-  The field ignores anything but the letters A to Z and spaces. A paste stops at a refused word.
+- **Paste** several words at once. A tab acts as a space. Anything else but the letters A to Z is
+  ignored, punctuation too, so "we'll" is WELL and "web,ill" is WEBILL. A paste stops at a refused
+  word, and the message says how many words after it weren't typed.
 - **Move** with a click, ← and →, Page Up and Page Down, or Shift+Enter for the next unfinished row.
   Backspace and Delete erase a whole word. Ctrl+Z undoes a change, even a new portrait. While the
   field has letters, it drops just those. The Undo button drops them and undoes a change too.
@@ -85,8 +85,8 @@ page runs.
 - Backspace and Delete erase just the one word, and not in the machine's rows. Clearing a row leaves
   it blank and yours, and handing it over gives it the machine's attempt.
 - No edit changes the picture or another row, and no move of the caret changes the sheet.
-- The field lets every listed word through, in either case. Each word that a space has ended is
-  handed to the typewriter until one is refused, and nothing else is. A refusal gets a message.
+- The field lets every listed word through, in either case. Each word that a space or a tab has ended
+  is handed to the typewriter until one is refused, and nothing else is. A refusal gets a message.
 - A change to the sheet is one step for Undo, and is handed on to be saved. A move of the caret or a
   refusal is neither. A step that's undone or redone is handed on to be saved too.
 - An offer is a listed word that fits and begins with your letters, and its error is right. For any

@@ -28,9 +28,9 @@ pub fn toggle_hint() {
 
 pub fn forget_hint() { @hinted_row = none }
 
-// Takes all that's in the field. A space ends a word, so several can be pasted at once.
+// Takes all that's in the field. A space or a tab ends a word, so several can be pasted at once.
 pub fn enter(text: Str) {
-  spec parts = text.bytes.split(' ').list()
+  spec parts = text.bytes.replace("\t", " ").split(' ').list()
   spec ended = parts[..parts.size - 1]
 
   // Only what a space has ended is tried on the sheet, and all of that is, until one is refused.
@@ -43,12 +43,24 @@ pub fn enter(text: Str) {
   }
 
   forget_draft()
-  pieces = text.bytes.split(' ').list()
+  spaced = text.bytes.replace("\t", " ")
+  pieces = spaced.split(' ').list()
   for at, piece in pieces {
     letters = letters_in(piece)
     @draft = copy letters
     if at == pieces.size - 1 { return }
-    if letters.is_empty() { move_by(1) } else if not type_word(letters) { return }
+    if letters.is_empty() {
+      move_by(1)
+    } else if not type_word(letters) {
+      mention_untyped(pieces[at + 1..].count(later => not letters_in(later).is_empty()))
+      return
+    }
+  }
+}
+
+fn mention_untyped(words: Int) {
+  if words > 0 and edit @complaint is some(complaint) {
+    complaint.add(" {words.with_noun("more word wasn’t", "more words weren’t")} typed.")
   }
 }
 
