@@ -63,3 +63,15 @@ test "the dialog warns that Undo can't bring the old sheet back after a reload" 
   tab.reload()
   expect tab.is_disabled("Undo") and promise.contains("not after a reload")
 }
+
+test "on a small phone, The Clockmaker's name is whole, and the menus are above the footer" {
+  tab = open_sample()
+  tab.resize(360, 740)
+  tab.click("New portrait")
+  while not tab.has_text(css(".sitters"), "The Clockmaker") { tab.click("Other sitters") }
+  footer = tab.bounding_box(css("footer"))
+  match each("name", "menus") {
+    "name" => expect not tab.overflows_horizontally(css(".sitters button"))
+    else => expect tab.bounding_boxes(css("select")).all(menu => menu.y + menu.height <= footer.y)
+  }
+}
