@@ -1,4 +1,4 @@
-import test_tabs { css }
+import test_tabs { BrowserTab, css }
 import ../helpers { open_sample, saved_sheet, sheet_figures, typed }
 
 with test_tabs
@@ -74,4 +74,33 @@ test "on a small phone, The Clockmaker's name is whole, and the menus are above 
     "name" => expect not tab.overflows_horizontally(css(".sitters button"))
     else => expect tab.bounding_boxes(css("select")).all(menu => menu.y + menu.height <= footer.y)
   }
+}
+
+test "on any screen, every name is whole, and the menus are hidden by no gap" {
+  set_time_limit(2m)
+  (width, height) = each((320, 740), (360, 740), (390, 844), (560, 740), (1280, 720))
+  tab = open_sample()
+  tab.resize(width, height)
+  tab.click("New portrait")
+  var names = Set<Text>()
+  while names.size < 16 {
+    for name in tab.texts(css(".sitters button")) { names.add(name) }
+    expect not tab.overflows_horizontally(css("dialog, .sitters button"))
+    expect_menus_within_reach(tab)
+    tab.click("Other sitters")
+  }
+
+  for source in ["Your sketch", "A photo"] {
+    tab.click(source)
+    expect not tab.overflows_horizontally(css("dialog"))
+    expect_menus_within_reach(tab)
+  }
+}
+
+// The menus are in sight, unless the subject really takes up the room above them.
+fn expect_menus_within_reach(tab: BrowserTab) {
+  (menus, footer) = (tab.bounding_box(css(".options")), tab.bounding_box(css("footer")))
+  subject = tab.bounding_boxes(css(".subject :is(button, canvas, p, small)"))
+  expect menus.y + menus.height <= footer.y
+    or subject.any(part => menus.y - (part.y + part.height) < 32.0)
 }
