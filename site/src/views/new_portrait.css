@@ -1,22 +1,30 @@
 .new-portrait { width: min(38rem, 100vw - 1rem); max-width: none; }
 h2 { font: 700 1.5rem var(--font-heading); }
 
-.subject { min-height: 26.75rem; }
+/* Where there's room, the dialog keeps its height from one tab to the next. */
+@media (min-width: 34rem) and (min-height: 46rem) {
+  .subject { min-height: 26.75rem; }
+}
 
 .sitters { display: grid; grid-template-columns: repeat(3, minmax(0, 8.4rem)); gap: 0.6rem; justify-content: center; }
 
 .sitters button {
-  display: block;
+  display: flex;
+  flex-direction: column;
+  justify-content: start;
+  gap: 0;
   height: auto;
   padding: 0;
   overflow: hidden;
   border-radius: 6px;
   background: var(--paper);
   color: var(--ink);
-  font: italic 0.9rem/1.6rem var(--font-heading);
+  font: italic clamp(0.8rem, 3.6vw, 0.9rem)/1rem var(--font-heading);
   text-align: center;
-  white-space: nowrap;
+  white-space: normal;
 }
+
+.sitters span { align-self: stretch; margin-block: auto; padding: 0.3rem 0; }
 
 .sitters button[aria-pressed="true"] { box-shadow: 0 0 0 3px var(--ribbon); }
 .more { display: flex; margin: 0.5rem auto 0; }
@@ -40,6 +48,8 @@ footer button { flex: none; }
 footer small { margin-inline-end: auto; color: var(--muted-foreground); }
 
 @media (max-width: 34rem) {
+  .new-portrait { padding-inline: 0.85rem; }
+  .options { gap: 0.5rem; }
   footer { flex-wrap: wrap; }
   footer small { flex-basis: 100%; }
 }
