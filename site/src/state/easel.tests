@@ -1,6 +1,6 @@
 import json
 import test_tabs { BrowserTab }
-import ../helpers { open_sample, row_figures, typed }
+import ../helpers { open_sample, row_figures, sheet_figures, typed }
 
 with test_tabs
 
@@ -45,4 +45,19 @@ test "with no room to save, the page says so, and keeps the words until there is
   tab.set_storage_full(false)
   tab.type("Word", "owl ")
   expect typed(tab, 2) == "  WEB ILL OWL"
+}
+
+// No test can kill the browser. This puts the one area that a crash can set back as it was before.
+fn crash_after(tab: BrowserTab, steps: fn()) {
+  before = tab.stored_keys(:local).map(name => (name, tab.stored(:local, name)))
+  steps()
+  for name in tab.stored_keys(:local) { tab.store(:local, name, none, is_heard: false) }
+  for (name, text) in before { tab.store(:local, name, text, is_heard: false) }
+  tab.reload()
+}
+
+test "a word outlasts a browser that's killed" {
+  tab = open_sample()
+  crash_after(tab, () => tab.type("Word", "web "))
+  expect sheet_figures(tab) == ["0 of 2", "46%"]
 }
