@@ -61,3 +61,20 @@ test "a word outlasts a browser that's killed" {
   crash_after(tab, () => tab.type("Word", "web "))
   expect sheet_figures(tab) == ["0 of 2", "46%"]
 }
+
+test "whatever is changed, a crash leaves it as a reload would" {
+  set_time_limit(2m)
+  tab = open_sample()
+  tab.type("Word", "web ill ")
+  tab.click("Undo")
+  buttons =
+    each("Undo", "Redo", "Clear row", "Let the machine type it", "New portrait,Start typing")
+  var reloaded = ""
+  crash_after(tab, () => {
+    for button in buttons.split(',') { tab.click(button) }
+    tab.reload()
+    reloaded = tab.screen()
+  })
+
+  expect tab.screen() == reloaded
+}
