@@ -16,10 +16,7 @@ It's written in Stet, whose web pages are experimental. It has only been tried i
 1. **Should old portraits be kept?** Only one sheet is saved. The one that New portrait replaces is
    gone for good after a reload, another tab's change or 200 more changes. The dialog warns of it.
    The alternative is a shelf of earlier sheets.
-2. **Should the sheet outlast a browser that's killed?** Stet's guide says that its storage area can
-   then lose a minute of saves. The sketch's area can't, but if the sheet moved there, an older
-   version of the page would no longer see new work.
-3. **Should the player be told of a save that can't be restored?** Only a hand edit or another
+2. **Should the player be told of a save that can't be restored?** Only a hand edit or another
    version could make one. The page shows the first sitter, and the next change replaces the save.
 
 ## How to play
@@ -45,7 +42,8 @@ The blue cells are yours to type. Each has a shade from 0 to 9, and so does each
   The machine can type some or all of the rows for you. On the pad, the arrows move the brush, and
   draw while you hold Shift. Space makes a dot.
 
-The sheet and your sketch are saved in the browser, and every tab shares them. The sheet can be
+The sheet and your sketch are saved in the browser, even one that's killed, and every tab shares them.
+A sheet that an earlier version of the page saved still opens. The sheet can be
 downloaded as a picture or copied as text. Undo goes back 200 changes, or 50 on the pad, but not past
 a reload or another tab's change. A photo is kept only until a reload. Nothing is sent anywhere.
 

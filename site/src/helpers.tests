@@ -28,7 +28,8 @@ pub fn open_sample() -> BrowserTab {
   open_rows(rows)
 }
 
-// Tabs share a sheet unless their browsers have different names.
+// The rows are saved as the first version of the page saved them. Tabs share a sheet unless their
+// browsers have different names.
 pub fn open_rows(rows: [SavedRow], browser: Str = "tab") -> BrowserTab {
   tab = open_blank_tab(browser: browser)
   tab.store(:local, "sheet", json.encode(SavedSheet { title: "Sample", rows }))
@@ -47,7 +48,8 @@ pub fn row_figures(tab: BrowserTab) -> List<Text> { tab.texts(css(".desk .figure
 pub fn sheet_figures(tab: BrowserTab) -> List<Text> { tab.texts(css(".progress dd")) }
 
 pub fn saved_sheet(tab: BrowserTab) -> SavedSheet {
-  json.try_decode<SavedSheet>(tab.stored(:local, "sheet") else "") else panic("no sheet is saved")
+  text = tab.stored(:unsent, "sheet") else tab.stored(:local, "sheet")
+  json.try_decode<SavedSheet>(text else "") else panic("no sheet is saved")
 }
 
 // What's saved for a row, which is counted from 1 as it is on the page.

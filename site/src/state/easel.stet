@@ -11,10 +11,15 @@ import ../rules/typewriter { Typewriter }
 
 const key = "sheet"
 
-live slot = storage.slot(key, SavedSheet { title: "", rows: [] }, on.outside_change: catch_up())
+live slot = storage.slot(
+  key,
+  SavedSheet { title: "", rows: [] },
+  area: :unsent,
+  on.outside_change: catch_up(),
+)
 
 // What was stored when this tab last read or saved the sheet.
-var last_seen = Storage.get(:local, key)
+var last_seen = stored_text()
 
 pub var typewriter = Typewriter(saved_sheet())
 pub var history = History<Typewriter>.new(max_steps: 200)
@@ -22,6 +27,9 @@ pub var history = History<Typewriter>.new(max_steps: 200)
 pub live sheet = @typewriter.sheet
 pub live row = @typewriter.current()
 pub live progress = @sheet.progress()
+
+// Earlier versions of the page saved the sheet in :local.
+fn stored_text() -> Text? { Storage.get(:unsent, key) else Storage.get(:local, key) }
 
 fn saved_sheet() -> Sheet {
   found = json.try_decode<SavedSheet>(@last_seen else "") else return first_sheet()
@@ -38,7 +46,7 @@ fn first_sheet() -> Sheet {
 // would erase its work. The slot's read_again would do, but it runs a handler, and the prover then
 // takes no claim about the calls that a key makes.
 fn catch_up() {
-  stored = Storage.get(:local, key)
+  stored = stored_text()
   if stored == @last_seen { return }
   @last_seen = stored
   (row_number, column) = (@typewriter.row, @typewriter.column)
@@ -81,5 +89,5 @@ pub fn redo() {
 
 fn save() {
   @slot.set(saved.save(@typewriter.sheet))
-  @last_seen = Storage.get(:local, key)
+  @last_seen = stored_text()
 }

@@ -9,7 +9,7 @@ fn miss_a_word(tab: BrowserTab) {
   var theirs = helpers.saved_sheet(tab)
   theirs.rows[5].text = "OWL"
   tab.hide()
-  tab.store(:local, "sheet", json.encode(theirs), is_heard: false)
+  tab.store(:unsent, "sheet", json.encode(theirs), is_heard: false)
   tab.show()
 }
 
