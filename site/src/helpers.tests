@@ -1,6 +1,6 @@
 // What the page tests share.
 import json
-import test_tabs { BrowserTab, TestColor, css, open_blank_tab }
+import test_tabs { BrowserTab, TestColor, becomes_true, css, open_blank_tab }
 import ./rules/saved { SavedRow, SavedSheet }
 
 pub const stage = css("#stage")
@@ -56,4 +56,35 @@ pub fn saved_sheet(tab: BrowserTab) -> SavedSheet {
 pub fn typed(tab: BrowserTab, row: Int) -> Text {
   sheet = saved_sheet(tab)
   copy sheet.rows[row - 1].text.trim_end()
+}
+
+// Starts a miniature, which is the quickest size, and returns its title.
+pub fn start_portrait(tab: BrowserTab, sitter: Int = 0) -> ignorable Text {
+  tab.click("New portrait")
+  title = copy tab.texts(css(".sitters button"))[sitter]
+  tab.click(title)
+  tab.type("Size", "miniature")
+  tab.click("Start typing")
+  title
+}
+
+pub fn title_in_hand(tab: BrowserTab) -> Text { copy tab.texts(css(".progress h2"))[0] }
+
+// Opens the shelf, and waits for its sheets to be scored.
+pub fn show_shelf(tab: BrowserTab) {
+  tab.click("Shelf")
+  expect becomes_true(2s, () => tab.count(css(".shelf [aria-busy=true]")) == 0)
+}
+
+// Looks at the shelf, and gives the texts of these parts of its entries.
+pub fn on_shelf(tab: BrowserTab, parts: Str = "h3") -> List<Text> {
+  show_shelf(tab)
+  texts = tab.texts(css(".shelf li :is({parts})"))
+  tab.click("Close")
+  texts
+}
+
+// A button of the shelf's entry in this place, which is counted from 1.
+pub fn shelf_button(place: Int, label: Str) -> Text {
+  css(".shelf li[aria-posinset='{place}'] button", text: label)
 }
