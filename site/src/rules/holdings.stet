@@ -1,0 +1,21 @@
+// Every portrait that the player has, as it's saved. A portrait's text stays under one id for good,
+// and the shelf is just those that aren't in hand, so no swap can lose one or double it.
+
+// `recent` has the id that's in hand, and then the shelf's. It's only an order. It may name a
+// portrait that's been removed, or lack one that another tab saved at the same moment.
+pub data Holdings { texts: Map<Text, Text>, recent: List<Text> }
+
+// The most recently shelved comes first, though after any that the order lacks.
+pub fn Holdings.shelf(self, in_hand: Str) -> List<Text> {
+  // Each portrait is in hand or on the shelf, exactly once.
+  claim every id: Text {
+    result.count(shelved => shelved == id) == if @texts.has(id) and id != in_hand { 1 } else { 0 }
+  }
+
+  var places = Map<Text, Int>()
+  for place, id in reverse @recent { places[id] = place }
+  @texts.keys().filter(id => id != in_hand).sorted_by(id => places.get(id) else -1)
+}
+
+// The order once this portrait is in hand.
+pub fn Holdings.led_by(self, id: Text) -> List<Text> { [copy id] + @shelf(id) }
