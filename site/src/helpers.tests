@@ -47,8 +47,18 @@ pub fn row_figures(tab: BrowserTab) -> List<Text> { tab.texts(css(".desk .figure
 // The rows matched and the player's score.
 pub fn sheet_figures(tab: BrowserTab) -> List<Text> { tab.texts(css(".progress dd")) }
 
+// Where the portrait in hand is saved. There's none until the page has saved something.
+pub fn key_in_hand(tab: BrowserTab) -> Text? {
+  order = json.parse(try tab.stored(:unsent, "portraits"))
+  "portrait/{order.at("recent").item(0).text()}"
+}
+
 pub fn saved_sheet(tab: BrowserTab) -> SavedSheet {
-  text = tab.stored(:unsent, "sheet") else tab.stored(:local, "sheet")
+  text = match key_in_hand(tab) {
+    some(name) => tab.stored(:unsent, name)
+    none => tab.stored(:local, "sheet")
+  }
+
   json.try_decode<SavedSheet>(text else "") else panic("no sheet is saved")
 }
 

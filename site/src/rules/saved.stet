@@ -7,13 +7,17 @@ import ./row { Row }
 import ./sheet { Sheet }
 
 pub data SavedSheet { title: Text, rows: List<SavedRow> }
-SavedSheet is Json
+SavedSheet is Json { is_saved = true }
 
 // `shades` has a digit for each cell.
 pub data SavedRow { shades: Text, text: Text, is_machines: Bool }
 SavedRow is Json
 
-pub fn save(sheet: Sheet) -> SavedSheet {
+pub fn encode(sheet: Sheet) -> Text { json.encode(save(sheet)) }
+
+pub fn decode(text: Str) -> Sheet? { restore(try json.try_decode<SavedSheet>(text)) }
+
+fn save(sheet: Sheet) -> SavedSheet {
   SavedSheet { title: sheet.title, rows: sheet.rows.map(save_row) }
 }
 
@@ -25,7 +29,7 @@ fn save_row(row: Row) -> SavedRow {
   }
 }
 
-pub fn restore(saved: SavedSheet) -> Sheet? {
+fn restore(saved: SavedSheet) -> Sheet? {
   format = try Format.all.first_where(format => format.rows == saved.rows.size)
   var rows = List<Row>()
   for row in saved.rows { rows.push(try restore_row(row, format.columns)) }

@@ -68,22 +68,11 @@ pub fn invite_sitters() {
   @chosen_sitter = 0
 }
 
-// The sheet that this replaces is kept only in the undo history.
+// The sheet that this replaces goes on the shelf.
 pub fn begin() {
   chosen = @subject else return
-  typing.forget_draft()
-  typing.forget_hint()
-  easel.start(Sheet(chosen.title, chosen.drawing, @format, @share))
-  viewpoint.stand_at(0)
-  if @share == :nothing { viewpoint.walk_to(viewpoint.farthest) }
   close()
-  return_to_field()
-}
-
-// The dialog gives the focus back to its button as it closes, so this waits for that.
-action return_to_field() {
-  restart if running
-
-  await next_draw()
-  typing.focus_field()
+  if not easel.start(Sheet(chosen.title, chosen.drawing, @format, @share)) { return }
+  typing.sit_down()
+  if @share == :nothing { viewpoint.walk_to(viewpoint.farthest) }
 }

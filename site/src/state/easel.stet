@@ -1,39 +1,33 @@
-// The sheet that's being worked on, which is saved after each change.
-import json
+// The portrait that's in hand, which is saved after each change.
+import page
 import storage
 import extra/undo { History }
+import widgets/toasts
 import ../rules/face
-import ../rules/saved { SavedSheet }
+import ../rules/saved
 import ../rules/sheet { Sheet }
 import ../rules/sitter { Sitter }
-import ../rules/steps
+import ../rules/steps { Portrait }
 import ../rules/typewriter { Typewriter }
+import ./store
 
-const key = "sheet"
+live other_tabs = storage.watch("", on.outside_change: catch_up())
 
-live slot = storage.slot(
-  key,
-  SavedSheet { title: "", rows: [] },
-  area: :unsent,
-  on.outside_change: catch_up(),
-)
+pub var in_hand = saved_portrait()
+pub var history = History<Portrait>.new(max_steps: 200)
 
-// What was stored when this tab last read or saved the sheet.
-var last_seen = stored_text()
+// Whether the sheet has changes that there was no room to save.
+var is_unsaved = false
 
-pub var typewriter = Typewriter(saved_sheet())
-pub var history = History<Typewriter>.new(max_steps: 200)
-
+pub live typewriter = @in_hand.typewriter
 pub live sheet = @typewriter.sheet
 pub live row = @typewriter.current()
 pub live progress = @sheet.progress()
 
-// Earlier versions of the page saved the sheet in :local.
-fn stored_text() -> Text? { Storage.get(:unsent, key) else Storage.get(:local, key) }
-
-fn saved_sheet() -> Sheet {
-  found = json.try_decode<SavedSheet>(@last_seen else "") else return first_sheet()
-  saved.restore(found) else first_sheet()
+fn saved_portrait() -> Portrait {
+  id = store.holdings.recent.first() else "first"
+  found = saved.decode(store.holdings.texts.get(id) else "") else first_sheet()
+  Portrait { id, typewriter: Typewriter(found) }
 }
 
 // Everyone begins with the same sitter, and only a few rows to type.
@@ -42,17 +36,19 @@ fn first_sheet() -> Sheet {
   Sheet(sitter.title, face.draw(sitter), :portrait, :eyes)
 }
 
-// Takes in another tab's save, even one that this tab missed while it was frozen. Undoing past that
-// would erase its work. The slot's read_again would do, but it runs a handler, and the prover then
-// takes no claim about the calls that a key makes.
+// Takes in another tab's saves, even those that this tab missed while it was frozen. Undoing past
+// them would erase its work.
 fn catch_up() {
-  stored = stored_text()
-  if stored == @last_seen { return }
-  @last_seen = stored
-  (row_number, column) = (@typewriter.row, @typewriter.column)
-  @typewriter = Typewriter(saved_sheet())
-  @typewriter.go_to(row_number, column)
+  seen = copy store.holdings.texts.get(@in_hand.id)
+  if not store.read_again() { return }
   @history.clear()
+
+  // If only the shelf has changed, any words that are waiting for room stay.
+  var found = saved_portrait()
+  if found.id == @in_hand.id and store.holdings.texts.get(found.id) == seen { return }
+  found.typewriter.go_to(@typewriter.row, @typewriter.column)
+  @in_hand = found
+  @is_unsaved = false
 }
 
 pub fn change<E: Copy>(make_change: fn(edit Typewriter) fails E) fails E {
@@ -64,30 +60,80 @@ pub fn change<E: Copy>(make_change: fn(edit Typewriter) fails E) fails E {
   claim before steps.make(_, _, _) { catch_up called }
 
   catch_up()
-  if steps.make(edit @typewriter, edit @history, make_change) { save() }
+  if steps.make(edit @in_hand, edit @history, make_change) { save() }
 }
 
-pub fn start(new_sheet: Sheet) { change((edit it) => it = Typewriter(new_sheet)) }
+// Returns false if the sheet in hand couldn't be kept, and so is still in hand.
+pub fn start(new_sheet: Sheet) -> Bool {
+  catch_up()
+  take_up(Portrait { id: page.uuid(), typewriter: Typewriter(new_sheet) })
+}
+
+// A change of portrait is one step for Undo.
+fn take_up(portrait: Portrait) -> Bool {
+  before = copy @in_hand
+  if not swap_for(portrait) { return false }
+  @history.record(before)
+  true
+}
 
 pub fn undo() {
-  claim History<Typewriter>.undo.calls.size == 1
-  claim before History<Typewriter>.undo(_, _) { catch_up called }
-  claim (save called) == (History<Typewriter>.undo returned true)
+  claim History<Portrait>.undo.calls.size == 1
+  claim before History<Portrait>.undo(_, _) { catch_up called }
+  claim (go_to called) == (History<Portrait>.undo returned true)
 
   catch_up()
-  if @history.undo(edit @typewriter) { save() }
+  var step = copy @in_hand
+  if @history.undo(edit step) and not go_to(step) { @history.redo(edit step) }
 }
 
 pub fn redo() {
-  claim History<Typewriter>.redo.calls.size == 1
-  claim before History<Typewriter>.redo(_, _) { catch_up called }
-  claim (save called) == (History<Typewriter>.redo returned true)
+  claim History<Portrait>.redo.calls.size == 1
+  claim before History<Portrait>.redo(_, _) { catch_up called }
+  claim (go_to called) == (History<Portrait>.redo returned true)
 
   catch_up()
-  if @history.redo(edit @typewriter) { save() }
+  var step = copy @in_hand
+  if @history.redo(edit step) and not go_to(step) { @history.undo(edit step) }
 }
 
-fn save() {
-  @slot.set(saved.save(@typewriter.sheet))
-  @last_seen = stored_text()
+fn go_to(step: Portrait) -> Bool {
+  if step.id != @in_hand.id { return swap_for(step) }
+  @in_hand = step
+  save()
+  true
+}
+
+// The portrait that's in hand goes on the shelf, or stays in hand if it can't be kept there.
+fn swap_for(portrait: Portrait) -> Bool {
+  if not (keep(@in_hand) and keep(portrait)) {
+    toasts.show(
+      "Your sheet couldn’t be kept on the shelf, so you’re still on it. The browser has no room.",
+      kind: :error,
+      duration: 15s,
+    )
+
+    return false
+  }
+
+  @in_hand = portrait
+  @is_unsaved = false
+  true
+}
+
+fn save() { @is_unsaved = not keep(@in_hand) }
+
+fn keep(portrait: Portrait) -> Bool {
+  store.save(portrait.id, saved.encode(portrait.typewriter.sheet))
+}
+
+task warn_while_unsaved {
+  run while @is_unsaved
+  restart on @sheet
+
+  warning = "Your changes couldn't be saved on this device."
+  while await toasts.show_with_button(warning, "Try again", kind: :error, duration: 0s) {
+    catch_up()
+    if @is_unsaved { save() }
+  }
 }

@@ -1,6 +1,6 @@
 import json
 import test_tabs { BrowserTab }
-import ../helpers { open_sample, row_figures, sheet_figures, typed }
+import ../helpers { key_in_hand, open_sample, row_figures, sheet_figures, typed }
 
 with test_tabs
 
@@ -8,16 +8,18 @@ with test_tabs
 fn miss_a_word(tab: BrowserTab) {
   var theirs = helpers.saved_sheet(tab)
   theirs.rows[5].text = "OWL"
+  name = key_in_hand(tab) else panic("nothing has been saved")
   tab.hide()
-  tab.store(:unsent, "sheet", json.encode(theirs), is_heard: false)
+  tab.store(:unsent, name, json.encode(theirs), is_heard: false)
   tab.show()
 }
 
 test "a tab that slept through another's typing doesn't erase it with its next word" {
   tab = open_sample()
-  miss_a_word(tab)
   tab.type("Word", "web ")
-  expect typed(tab, 2) == "  WEB" and typed(tab, 6) == "OWL"
+  miss_a_word(tab)
+  tab.type("Word", "ill ")
+  expect typed(tab, 2) == "  WEB ILL" and typed(tab, 6) == "OWL"
 }
 
 test "nothing that changes the sheet erases a word that this tab hasn't heard of" {

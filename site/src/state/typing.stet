@@ -26,7 +26,18 @@ pub fn toggle_hint() {
   @hinted_row = if @shows_hint { none } else { @caret_row }
 }
 
-pub fn forget_hint() { @hinted_row = none }
+// A portrait that's been chosen in a dialog starts up close, with nothing left over from the last.
+pub action sit_down() {
+  restart if running
+
+  forget_draft()
+  @hinted_row = none
+  viewpoint.stand_at(0)
+
+  // The dialog gives the focus back to its button as it closes, so this waits for that.
+  await next_draw()
+  focus_field()
+}
 
 // Takes all that's in the field. A space or a tab ends a word, so several can be pasted at once.
 pub fn enter(text: Str) {

@@ -1,0 +1,77 @@
+// Where the portraits are saved. Each has a key of its own, and one more key has their order. So a
+// word rewrites only its own sheet, and a save that's damaged can't take another with it.
+import crc
+import json { Json }
+import ../rules/holdings { Holdings }
+
+const sheet_prefix = "portrait/"
+const order_key = "portraits"
+
+// Earlier versions of the page saved their one sheet here, in :local.
+const old_key = "sheet"
+
+data SavedOrder { recent: List<Text> }
+SavedOrder is Json { is_saved = true }
+
+// What was stored when this tab last read or saved it.
+pub var holdings = read()
+
+// This writes nothing, since what a crash took only comes back a moment after the page opens.
+fn read() -> Holdings {
+  var texts = Map<Text, Text>()
+  for name in Storage.keys(:unsent) {
+    id = name.strip_prefix(sheet_prefix) else continue
+    texts[id] = Storage.get(:unsent, name) else continue
+  }
+
+  var recent = json.try_decode<SavedOrder>(Storage.get(:unsent, order_key) else "")?.recent else []
+  if Storage.get(:local, old_key) is some(text) {
+    id = old_id(text)
+    if not texts.has(id) { texts[id] = text }
+    if recent.is_empty() { recent.push(id) }
+  }
+
+  Holdings { texts, recent }
+}
+
+// The id follows from the text, so an old save that a crash brings back isn't taken for another.
+fn old_id(text: Str) -> Text { "old-{crc.crc64(0, text)}" }
+
+// Returns whether another tab has changed anything.
+pub fn read_again() -> Bool {
+  found = read()
+  if found == @holdings { return false }
+  @holdings = found
+  true
+}
+
+// Saves a portrait as the one in hand. Returns false if there's no room, and then adds no portrait.
+pub fn save(id: Text, text: Text) -> Bool {
+  recent = @holdings.led_by(id)
+  if not put(sheet_prefix + id, text) { return false }
+  if not put(order_key, json.encode(SavedOrder { recent: copy recent })) {
+    if @holdings.texts.has(id) { @holdings.texts[id] = text } else { erase(id) }
+    return false
+  }
+
+  @holdings.texts[id] = text
+  @holdings.recent = recent
+  move_old_save()
+  true
+}
+
+// If there's no room for it, it stays where it is, and is still read from there.
+fn move_old_save() {
+  text = Storage.get(:local, old_key) else return
+  name = sheet_prefix + old_id(text)
+  if Storage.get(:unsent, name) is not none or put(name, text) {
+    _ = Storage.set(:local, old_key, none)
+  }
+}
+
+// Only this area outlasts a browser that's killed.
+fn put(name: Str, text: Str) -> Bool {
+  Storage.get(:unsent, name) == text or Storage.set(:unsent, name, text)
+}
+
+fn erase(id: Str) { _ = Storage.set(:unsent, sheet_prefix + id, none) }
