@@ -1,10 +1,12 @@
 import widgets/toasts
 import widgets/tooltips
 import ./state/commission
+import ./state/shelf
 import ./views/desk { Desk }
 import ./views/letter_key { LetterKey }
 import ./views/new_portrait { NewPortrait }
 import ./views/progress { Progress }
+import ./views/shelf as shelf_view { Shelf }
 import ./views/stage { Stage }
 import ./views/toolbar { Toolbar }
 import ./views/word_field { press_anywhere }
@@ -27,6 +29,7 @@ view Page() {
       </div>
     </main>
     if commission.is_open { <NewPortrait/> }
+    if shelf.is_open { <Shelf/> }
     <toasts.ToastList/>
     <tooltips.Tooltips/>
   </div>

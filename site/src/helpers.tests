@@ -94,7 +94,7 @@ pub fn on_shelf(tab: BrowserTab, parts: Str = "h3") -> List<Text> {
   texts
 }
 
-// A button of the shelf's entry in this place, which is counted from 1.
-pub fn shelf_button(place: Int, label: Str) -> Text {
-  css(".shelf li[aria-posinset='{place}'] button", text: label)
-}
+// A selector for the shelf's entry in this place, which is counted from 1.
+pub fn entry(place: Int) -> Text { ".shelf :nth-child({place} of .entry)" }
+
+pub fn shelf_button(place: Int, label: Str) -> Text { css("{entry(place)} button", text: label) }

@@ -4,7 +4,7 @@ import ../rules/sheet { Sheet }
 import ../rules/typewriter { Typewriter }
 import ./gallery
 import ./guide
-import ./layout { Camera }
+import ./layout { Box, Camera }
 import ./lettering { Font }
 import ./basics { Pen, faded, fill_box, paper_color, wash }
 
@@ -114,4 +114,23 @@ pub fn print(sheet: Sheet) -> HTMLCanvasElement {
   fill_box(pen, layout.paper, paper_color)
   Font().write_rows(pen, sheet.format, sheet.rows.map(row => row.cells), 0.0)
   canvas
+}
+
+// The size of a likeness on the shelf, in pixels.
+pub const likeness = Box.centered(200.0, 240.0)
+
+// The sheet as it looks from across the room, which is its letters' doing alone.
+pub fn paint_likeness(pen: Pen, sheet: Sheet) {
+  claim never uses wash except [Font.write_rows]
+  claim Font.write_rows.calls.size == 1
+  claim before Font.write_rows(_, _, format, rows, _) {
+    format == sheet.format and rows == sheet.rows.map(row => row.cells)
+  }
+
+  zoom = likeness.width / layout.picture.width
+  pen.reset()
+  pen.scale(zoom, zoom)
+  pen.translate(-layout.picture.left, -layout.picture.top)
+  fill_box(pen, layout.picture, paper_color)
+  Font().write_rows(pen, sheet.format, sheet.rows.map(row => row.cells), layout.most_haze)
 }

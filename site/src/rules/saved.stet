@@ -17,6 +17,25 @@ pub fn encode(sheet: Sheet) -> Text { json.encode(save(sheet)) }
 
 pub fn decode(text: Str) -> Sheet? { restore(try json.try_decode<SavedSheet>(text)) }
 
+// What can be told of a sheet without the search for its benchmarks.
+pub data Outline { title: Text, format: Format }
+
+// There's one just if the text can be decoded.
+pub fn outline(text: Str) -> Outline? {
+  saved = try json.try_decode<SavedSheet>(text)
+  Outline { title: saved.title, format: try saved.format() }
+}
+
+fn SavedSheet.format(self) -> Format? {
+  Format.all.first_where(format =>
+    format.rows == @rows.size and @rows.all(row => row.picture().size == format.columns)
+  )
+}
+
+fn SavedRow.picture(self) -> List<Shade> {
+  @shades.bytes.filter_map(digit => Shade.of(Int(digit) - '0'))
+}
+
 fn save(sheet: Sheet) -> SavedSheet {
   SavedSheet { title: sheet.title, rows: sheet.rows.map(save_row) }
 }
@@ -30,17 +49,12 @@ fn save_row(row: Row) -> SavedRow {
 }
 
 fn restore(saved: SavedSheet) -> Sheet? {
-  format = try Format.all.first_where(format => format.rows == saved.rows.size)
-  var rows = List<Row>()
-  for row in saved.rows { rows.push(try restore_row(row, format.columns)) }
-  Sheet.from_rows(saved.title, rows)
+  if saved.format() is none { return none }
+  Sheet.from_rows(saved.title, saved.rows.map(restore_row))
 }
 
-fn restore_row(saved: SavedRow, columns: Size) -> Row? {
-  shades = saved.shades.bytes.filter_map(digit => Shade.of(Int(digit) - '0'))
-  if shades.size != columns { return none }
-
-  var row = Row(shades), start = 0
+fn restore_row(saved: SavedRow) -> Row {
+  var row = Row(saved.picture()), start = 0
   for letters in saved.text.bytes.split(space) {
     // A word that's no longer allowed is left out, which is kinder than losing the sheet.
     if not letters.is_empty() {

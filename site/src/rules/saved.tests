@@ -10,7 +10,8 @@ fn sample() -> Sheet {
 
 test "a sheet comes back as it was" {
   sheet = sample()
-  expect restore(save(sheet)) == sheet
+  expect decode(encode(sheet)) == sheet
+  expect outline(encode(sheet)) == Outline { title: "Dusk", format: :miniature }
 }
 
 test "what isn't a word, or runs off the row, is left out" {
@@ -23,7 +24,7 @@ test "what isn't a word, or runs off the row, is left out" {
 test "a picture of the wrong shape isn't restored" {
   var saved = save(sample())
   saved.rows[3].shades = "123"
-  expect restore(saved) is none
+  expect restore(saved) is none and outline(json.encode(saved)) is none
   expect restore(SavedSheet { title: "Nobody", rows: [] }) is none
 }
 
@@ -38,14 +39,11 @@ test "any row comes back as it was" (picture: List<Shade>, edits: Edits, is_mach
   }
 
   if is_machines { row.hand_to_machine() }
-  expect restore_row(save_row(row), 12) == row
+  expect restore_row(save_row(row)) == row
 }
 
 test "a row that's been edited by hand keeps its picture, and gains no letters" (text: Text) {
-  row = restore_row(SavedRow { shades: "0123456789", text, is_machines: false }, 10) else {
-    panic("it should be restored")
-  }
-
+  row = restore_row(SavedRow { shades: "0123456789", text, is_machines: false })
   expect row.shades == [0, 1, 2, 3, 4, 5, 6, 7, 8, 9]
   for column, letter in row.cells { expect letter == space or letter == text[column] }
 }

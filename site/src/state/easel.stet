@@ -38,7 +38,7 @@ fn first_sheet() -> Sheet {
 
 // Takes in another tab's saves, even those that this tab missed while it was frozen. Undoing past
 // them would erase its work.
-fn catch_up() {
+pub fn catch_up() {
   seen = copy store.holdings.texts.get(@in_hand.id)
   if not store.read_again() { return }
   @history.clear()
@@ -67,6 +67,14 @@ pub fn change<E: Copy>(make_change: fn(edit Typewriter) fails E) fails E {
 pub fn start(new_sheet: Sheet) -> Bool {
   catch_up()
   take_up(Portrait { id: page.uuid(), typewriter: Typewriter(new_sheet) })
+}
+
+// Returns false if that portrait isn't now in hand. Another tab may have removed it, or opened it.
+pub fn take_down(id: Str) -> Bool {
+  catch_up()
+  if id == @in_hand.id { return true }
+  found = saved.decode(store.holdings.texts.get(id) else return false) else return false
+  take_up(Portrait { id, typewriter: Typewriter(found) })
 }
 
 // A change of portrait is one step for Undo.

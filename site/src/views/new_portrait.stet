@@ -30,9 +30,7 @@ pub view NewPortrait() {
     </tabs.Panel>
     <Options/>
     <footer>
-      <small>
-        "This replaces your sheet. Undo can bring it back for a while, but not after a reload."
-      </small>
+      <small>"The sheet that you’re on goes on the shelf."</small>
       <button on.click={commission.close()}>"Cancel"</button>
       <button class="primary" disabled={not commission.can_begin} on.click={commission.begin()}>
         "Start typing"

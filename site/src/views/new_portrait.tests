@@ -1,5 +1,5 @@
 import test_tabs { BrowserTab, css }
-import ../helpers { open_sample, saved_sheet, sheet_figures, typed }
+import ../helpers { on_shelf, open_sample, saved_sheet, sheet_figures, typed }
 
 with test_tabs
 
@@ -55,13 +55,13 @@ test "with nothing to type, the machine does it all and the view steps back" {
   expect tab.is_visible("No rows are yours to type. Pick one and take it over.")
 }
 
-test "the dialog warns that Undo can't bring the old sheet back after a reload" {
+test "the dialog says that the old sheet goes on the shelf, where it is after a reload" {
   tab = open_sample()
   tab.click("New portrait")
-  promise = tab.texts(css("footer small"))[0]
+  expect tab.texts(css("footer small")) == ["The sheet that you’re on goes on the shelf."]
   tab.click("Start typing")
   tab.reload()
-  expect tab.is_disabled("Undo") and promise.contains("not after a reload")
+  expect tab.is_disabled("Undo") and on_shelf(tab) == ["Sample"]
 }
 
 test "on a small phone, The Clockmaker's name is whole, and the menus are above the footer" {

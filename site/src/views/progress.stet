@@ -1,4 +1,5 @@
 // How the player is doing on the whole sheet.
+import ../rules/sheet
 import ../state/easel
 
 pub view Progress() {
@@ -21,11 +22,15 @@ pub view Progress() {
         }
       </p>
     </hgroup>
-    if @progress.rows > 0 {
-      <dl class="figures" class.matched={@progress.is_perfect()}>
-        <div><dt>"Rows matched"</dt><dd>"{@progress.matched} of {@progress.rows}"</dd></div>
-        <div><dt>"Your score"</dt><dd>"{@progress.score.percent()}%"</dd></div>
-      </dl>
-    }
+    <Figures progress={@progress}/>
   </section>
+}
+
+pub view Figures(progress: sheet.Progress) {
+  if progress.rows > 0 {
+    <dl class="figures" class.matched={progress.is_perfect()}>
+      <div><dt>"Rows matched"</dt><dd>"{progress.matched} of {progress.rows}"</dd></div>
+      <div><dt>"Your score"</dt><dd>"{progress.score.percent()}%"</dd></div>
+    </dl>
+  }
 }

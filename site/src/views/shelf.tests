@@ -1,5 +1,7 @@
-import test_tabs { open_tab }
-import ../helpers { on_shelf, row_figures, sheet_figures, start_portrait, typed }
+import test_tabs { BrowserTab, css, open_tab, wait }
+import ../helpers { on_shelf, open_rows, open_sample, row_figures, sample_row, sheet_figures }
+import ../helpers { entry, shelf_button, show_shelf, start_portrait, title_in_hand, typed }
+import ../rules/saved { SavedRow }
 
 with test_tabs
 
@@ -16,4 +18,117 @@ test "a portrait that's replaced is on the shelf after a reload, and opens as it
   expect tab.is_visible("Row 15") and row_figures(tab) == ["97", "26", "32%"]
   expect typed(tab, 15) == "  CHANGES" and sheet_figures(tab) == ["0 of 5", "4%"]
   expect on_shelf(tab) == [other_title]
+}
+
+// The title in hand, and then the shelf's.
+fn titles(tab: BrowserTab) -> List<Text> { [title_in_hand(tab)] + on_shelf(tab) }
+
+fn open_from_shelf(tab: BrowserTab, place: Int) {
+  show_shelf(tab)
+  tab.click(shelf_button(place, "Open"))
+}
+
+test "opening a portrait swaps it with the one in hand, and so do Undo and Redo" {
+  set_time_limit(2m)
+  tab = open_sample()
+  (a, b) = ("Sample", start_portrait(tab))
+  tab.type("Word", "owl ")
+  with_word = helpers.saved_sheet(tab)
+  c = start_portrait(tab, sitter: 1)
+  expect titles(tab) == [c, b, a]
+  open_from_shelf(tab, 2)
+  expect titles(tab) == [a, c, b]
+  tab.click("Undo")
+  expect titles(tab) == [c, a, b]
+  tab.click("Undo")
+  expect titles(tab) == [b, c, a] and helpers.saved_sheet(tab) == with_word
+  expect with_word.rows.any(row => row.text.contains("OWL"))
+  tab.click("Redo")
+  expect titles(tab) == [c, b, a]
+}
+
+test "every tab shares the shelf" {
+  set_time_limit(2m)
+  (first, second) = (open_sample(), open_tab("/"))
+  b = start_portrait(first)
+  wait(100ms)
+  expect titles(second) == [b, "Sample"]
+  c = start_portrait(second, sitter: 1)
+  wait(100ms)
+  expect titles(first) == [c, b, "Sample"] and titles(second) == [c, b, "Sample"]
+}
+
+test "sheets with the same title and picture stay separate" {
+  set_time_limit(2m)
+  tab = open_sample()
+  title = start_portrait(tab)
+  start_portrait(tab)
+  tab.click("Let the machine type it")
+  start_portrait(tab)
+  expect titles(tab) == [title, title, title, "Sample"]
+  open_from_shelf(tab, 2)
+  expect helpers.saved_sheet(tab).rows.count(row => row.is_machines) == 0
+  open_from_shelf(tab, 2)
+  expect helpers.saved_sheet(tab).rows.count(row => row.is_machines) == 1
+}
+
+test "an empty shelf says what it's for" {
+  tab = open_sample()
+  tab.click("Shelf")
+  expect tab.has_text(css(".shelf"), "the one that you were on is kept here")
+}
+
+test "a sheet with no row that counts has no score, and its likeness is its letters" {
+  var rows = List.filled(27, sample_row(""))
+  for row in 2..7 {
+    rows[row] = SavedRow { ..sample_row("9".repeat(30)), is_machines: true }
+  }
+
+  tab = open_rows(rows)
+  start_portrait(tab)
+  start_portrait(tab)
+  show_shelf(tab)
+  expect tab.texts(css("{entry(2)} :is(h3, .size, dd)")) == ["Sample", "30 × 27"]
+
+  // The likeness is 100 by 120. The newer sheet has a face in its picture, but no letters.
+  (bare, inked) = (css("{entry(1)} canvas"), css("{entry(2)} canvas"))
+  for x in [30.0, 50.0, 70.0] {
+    expect tab.color_at(bare, x, 20.0).r > 240 and tab.color_at(bare, x, 60.0).r > 240
+    expect tab.color_at(inked, x, 20.0).r < 180 and tab.color_at(inked, x, 60.0).r > 240
+  }
+}
+
+test "with no room, the player is told, and stays on the sheet" {
+  set_time_limit(2m)
+  tab = open_sample()
+  way = each("first new", "new", "Open", "Undo", "Redo")
+  if way != "first new" { start_portrait(tab) }
+  if way == "Redo" { tab.click("Undo") }
+  (before, figures) = (titles(tab), sheet_figures(tab))
+  steps = (tab.is_enabled("Undo"), tab.is_enabled("Redo"))
+  tab.set_storage_full(true)
+  match way {
+    "first new" | "new" => start_portrait(tab, sitter: 1)
+    "Open" => {
+      open_from_shelf(tab, 1)
+      tab.click("Close")
+    }
+    button => tab.click(button)
+  }
+
+  expect tab.has_text(css(".toasts"), "Your sheet couldn’t be kept")
+  expect titles(tab) == before and (tab.is_enabled("Undo"), tab.is_enabled("Redo")) == steps
+  tab.reload()
+  expect titles(tab) == before and sheet_figures(tab) == figures
+}
+
+test "words that were waiting for room go on the shelf with their sheet" {
+  tab = open_sample()
+  tab.set_storage_full(true)
+  tab.type("Word", "web ")
+  tab.set_storage_full(false)
+  start_portrait(tab)
+  expect not tab.is_visible("Try again")
+  tab.reload()
+  expect on_shelf(tab, parts: "dd") == ["0 of 2", "46%"]
 }

@@ -2,6 +2,7 @@ import icons { Icon }
 import ../state/commission
 import ../state/easel
 import ../state/keepsakes
+import ../state/shelf
 import ../state/typing
 
 pub view Toolbar() {
@@ -18,7 +19,8 @@ pub view Toolbar() {
     <Tool label="Download the picture" on.click={keepsakes.download_picture()}>
       <Icon name={icons.download}/>
     </Tool>
-    <button class="end" on.click={commission.open()}>
+    <button class="ghost end" on.click={shelf.open()}>"Shelf"</button>
+    <button on.click={commission.open()}>
       <Icon name={icons.plus}/>"New portrait"
     </button>
   </div>

@@ -1,0 +1,35 @@
+// The dialog of portraits that aren't in hand, and what its buttons do.
+import ../rules/saved
+import ../rules/sheet { Sheet }
+import ./easel
+import ./store
+import ./typing
+
+pub var is_open = false
+
+pub live shelved = store.holdings.shelf(easel.in_hand.id)
+
+// The frame in which a sheet was last restored.
+var last_turn = 0.0
+
+pub fn open() {
+  easel.catch_up()
+  @is_open = true
+}
+
+pub fn close() { @is_open = false }
+
+pub fn take_down(id: Str) {
+  if easel.take_down(id) {
+    close()
+    typing.sit_down()
+  }
+}
+
+// Finding a sheet's benchmarks can take a fifth of a second, so only one is restored in a frame.
+pub fn restore_in_turn(text: Text) -> Sheet? {
+  var frame = await Window.next_frame()
+  while frame == @last_turn { frame = await Window.next_frame() }
+  @last_turn = frame
+  saved.decode(text)
+}
