@@ -13,10 +13,7 @@ It's written in Stet, whose web pages are experimental. It has only been tried i
 
 ## Open questions for the owner
 
-1. **Should old portraits be kept?** Only one sheet is saved. The one that New portrait replaces is
-   gone for good after a reload, another tab's change or 200 more changes. The dialog warns of it.
-   The alternative is a shelf of earlier sheets.
-2. **Should the player be told of a save that can't be restored?** Only a hand edit or another
+1. **Should the player be told of a save that can't be restored?** Only a hand edit or another
    version could make one. The page shows the first sitter, and the next change replaces the save.
 
 ## How to play
@@ -41,11 +38,25 @@ The blue cells are yours to type. Each has a shade from 0 to 9, and so does each
 - **New portrait** gives you drawn sitters, a pad for your own sketch, or a photo, in three sizes.
   The machine can type some or all of the rows for you. On the pad, the arrows move the brush, and
   draw while you hold Shift. Space makes a dot.
+- **Shelf** has every sheet that New portrait has replaced, most recently shelved first. Open swaps
+  one with the sheet in hand. Remove asks first, is final, and clears Undo and Redo.
 
-The sheet and your sketch are saved in the browser, even one that's killed, and every tab shares them.
-A sheet that an earlier version of the page saved still opens. The sheet can be
-downloaded as a picture or copied as text. Undo goes back 200 changes, or 50 on the pad, but not past
-a reload or another tab's change. A photo is kept only until a reload. Nothing is sent anywhere.
+The sheet can be downloaded as a picture or copied as text. Nothing is sent anywhere.
+
+## What's kept
+
+- Each portrait that you've started is in hand or on the shelf, exactly once, until you remove it. It
+  comes back with the same picture, words, typists and scores, and nothing that you do to one changes
+  another.
+- The sheet, the shelf and your sketch are saved in the browser, and every tab shares them. They
+  outlast a reload, and a browser that's killed. Two saves within a few milliseconds can lose one
+  change.
+- The shelf's only limit is the browser's room. If a change of portrait can't be saved, the page says
+  so, and you stay on your sheet. Words that there's no room for wait in the tab, with a warning.
+- A new portrait is one step for Undo, and so is opening one. Undo and Redo swap portraits as Open
+  does. Undo goes back 200 changes, or 50 on the pad, but not past a reload or another tab's change.
+  A photo is kept only until a reload.
+- A sheet that an earlier version of the page saved still opens. That version doesn't see newer work.
 
 ## The rules
 

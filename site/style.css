@@ -67,3 +67,10 @@ main {
   /* The typewriter comes straight after the sheet, so that both can be seen at once. */
   .panels > :nth-child(2) { order: -1; }
 }
+
+/* The toolbar keeps to one row, even with buttons that are big enough for a finger. */
+@media (max-width: 27rem) {
+  .toolbar { --gap: 0px; }
+  .toolbar > :not(.icon) { padding-inline: 0.5rem; }
+  .toolbar > :last-child svg { display: none; }
+}

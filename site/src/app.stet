@@ -1,3 +1,4 @@
+import widgets/dialog
 import widgets/toasts
 import widgets/tooltips
 import ./state/commission
@@ -30,6 +31,7 @@ view Page() {
     </main>
     if commission.is_open { <NewPortrait/> }
     if shelf.is_open { <Shelf/> }
+    <dialog.ConfirmDialog/>
     <toasts.ToastList/>
     <tooltips.Tooltips/>
   </div>

@@ -77,6 +77,16 @@ pub fn take_down(id: Str) -> Bool {
   take_up(Portrait { id, typewriter: Typewriter(found) })
 }
 
+// Returns false, and removes nothing, if another tab has just put that portrait in hand.
+pub fn remove(id: Str) -> Bool {
+  catch_up()
+  if id == @in_hand.id { return false }
+  store.remove(id)
+  @history.clear()
+  if @is_unsaved { save() }
+  true
+}
+
 // A change of portrait is one step for Undo.
 fn take_up(portrait: Portrait) -> Bool {
   before = copy @in_hand

@@ -1,4 +1,6 @@
 // The dialog of portraits that aren't in hand, and what its buttons do.
+import widgets/dialog
+import widgets/toasts
 import ../rules/saved
 import ../rules/sheet { Sheet }
 import ./easel
@@ -23,6 +25,21 @@ pub fn take_down(id: Str) {
   if easel.take_down(id) {
     close()
     typing.sit_down()
+  }
+}
+
+pub action ask_to_remove(id: Text, name: Text) {
+  skip if running
+
+  is_sure = await dialog.confirm(
+    "Remove {name}?",
+    detail: "You can’t get it back, and Undo and Redo will be cleared.",
+    accept: "Remove for good",
+    is_destructive: true,
+  )
+
+  if is_sure and not easel.remove(id) {
+    toasts.show("Another tab has opened {name}, so it wasn’t removed.", kind: :warning)
   }
 }
 

@@ -110,7 +110,7 @@ fn Model.expect_shown(self, tab: BrowserTab) {
 
 // A session takes some seconds in Chromium, which is why the seeds are few and aren't generated.
 test "no portrait is lost, doubled or changed by another, whatever is done in two tabs" {
-  set_time_limit(5m)
+  set_time_limit(10m)
   var rng = random.new(each(0..3))
   tabs = [open_sample(), open_tab("/")]
   for tab in tabs { tab.set_reduced_motion(true) }

@@ -60,13 +60,18 @@ pub fn save(id: Text, text: Text) -> Bool {
   true
 }
 
+// This needs no room, so it works when the browser is full.
+pub fn remove(id: Str) {
+  if Storage.get(:local, old_key).map(text => old_id(text)) == id { erase_old_save() }
+  erase(id)
+  @holdings = read()
+}
+
 // If there's no room for it, it stays where it is, and is still read from there.
 fn move_old_save() {
   text = Storage.get(:local, old_key) else return
   name = sheet_prefix + old_id(text)
-  if Storage.get(:unsent, name) is not none or put(name, text) {
-    _ = Storage.set(:local, old_key, none)
-  }
+  if Storage.get(:unsent, name) is not none or put(name, text) { erase_old_save() }
 }
 
 // Only this area outlasts a browser that's killed.
@@ -75,3 +80,5 @@ fn put(name: Str, text: Str) -> Bool {
 }
 
 fn erase(id: Str) { _ = Storage.set(:unsent, sheet_prefix + id, none) }
+
+fn erase_old_save() { _ = Storage.set(:local, old_key, none) }

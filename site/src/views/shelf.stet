@@ -57,7 +57,14 @@ view Portrait(id: Str, text: Str, outline: Outline) {
     <button class="small" aria-label="Open {outline.title}" on.click={shelf.take_down(id)}>
       "Open"
     </button>
+    <Remove id={id} name={outline.title}/>
   </div>
+}
+
+view Remove(id: Str, name: Str) {
+  <button class="small ghost" aria-label="Remove {name}" on.click={shelf.ask_to_remove(id, name)}>
+    "Remove"
+  </button>
 }
 
 view Likeness(sheet: Sheet) {

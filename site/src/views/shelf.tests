@@ -1,7 +1,8 @@
-import test_tabs { BrowserTab, css, open_tab, wait }
+import json
+import test_tabs { BrowserTab, css, open_blank_tab, open_tab, wait }
 import ../helpers { on_shelf, open_rows, open_sample, row_figures, sample_row, sheet_figures }
 import ../helpers { entry, shelf_button, show_shelf, start_portrait, title_in_hand, typed }
-import ../rules/saved { SavedRow }
+import ../rules/saved { SavedRow, SavedSheet }
 
 with test_tabs
 
@@ -28,7 +29,14 @@ fn open_from_shelf(tab: BrowserTab, place: Int) {
   tab.click(shelf_button(place, "Open"))
 }
 
-test "opening a portrait swaps it with the one in hand, and so do Undo and Redo" {
+fn remove_from_shelf(tab: BrowserTab, place: Int) {
+  show_shelf(tab)
+  tab.click(shelf_button(place, "Remove"))
+  tab.click("Remove for good")
+  tab.click("Close")
+}
+
+test "Open, Undo and Redo swap a portrait with the one in hand, and Remove is final" {
   set_time_limit(2m)
   tab = open_sample()
   (a, b) = ("Sample", start_portrait(tab))
@@ -45,6 +53,18 @@ test "opening a portrait swaps it with the one in hand, and so do Undo and Redo"
   expect with_word.rows.any(row => row.text.contains("OWL"))
   tab.click("Redo")
   expect titles(tab) == [c, b, a]
+
+  // Removing one asks first, and is final.
+  show_shelf(tab)
+  tab.click("Remove Sample")
+  tab.click("Cancel")
+  tab.click("Close")
+  expect titles(tab) == [c, b, a] and tab.is_enabled("Undo") and tab.is_enabled("Redo")
+  remove_from_shelf(tab, 2)
+  for _ in 0..2 {
+    expect titles(tab) == [c, b] and tab.is_disabled("Undo") and tab.is_disabled("Redo")
+    tab.reload()
+  }
 }
 
 test "every tab shares the shelf" {
@@ -131,4 +151,75 @@ test "words that were waiting for room go on the shelf with their sheet" {
   expect not tab.is_visible("Try again")
   tab.reload()
   expect on_shelf(tab, parts: "dd") == ["0 of 2", "46%"]
+}
+
+test "a portrait can be removed when there's no room, which keeps the words that are waiting" {
+  tab = open_sample()
+  start_portrait(tab)
+  tab.click("Undo")
+  tab.set_storage_full(true)
+  tab.type("Word", "web ")
+  remove_from_shelf(tab, 1)
+  expect titles(tab) == ["Sample"] and row_figures(tab)[0] == "3"
+}
+
+test "a portrait that another tab opens while the question is up isn't removed" {
+  set_time_limit(2m)
+  (first, second) = (open_sample(), open_tab("/"))
+  other_title = start_portrait(first)
+  show_shelf(first)
+  first.click("Remove Sample")
+  open_from_shelf(second, 1)
+  first.click("Remove for good")
+  expect first.is_visible("Another tab has opened Sample, so it wasn’t removed.")
+  first.reload()
+  expect titles(first) == ["Sample", other_title]
+}
+
+test "the shelf works from the keyboard" {
+  set_time_limit(2m)
+  tab = open_sample()
+  start_portrait(tab)
+  kept = start_portrait(tab, sitter: 1)
+  tab.press_in("Shelf", "enter")
+  expect tab.is_focused("Close")
+  for key in ["tab", "tab", "enter"] { tab.press(key) }
+  while not tab.is_focused("Remove for good") { tab.press("tab") }
+  tab.press("enter")
+  expect tab.texts(css(".shelf h3")) == ["Sample"]
+  tab.press("tab")
+  expect tab.is_focused("Open Sample")
+  tab.press("enter")
+  expect tab.is_focused("Word") and titles(tab) == ["Sample", kept]
+  tab.press_in("Shelf", "enter")
+  tab.press("escape")
+  expect tab.is_focused("Shelf")
+}
+
+test "the shelf fits a small phone, and its last sheet can be reached" {
+  set_time_limit(2m)
+  tab = open_blank_tab()
+  tab.add_touch_screen()
+  tab.resize(360, 740)
+  tab.visit("/")
+  for number in 0..30 {
+    sheet = SavedSheet {
+      title: "From a Photograph {number}",
+      rows: List.filled(27, sample_row("9")),
+    }
+
+    tab.store(:unsent, "portrait/{number.zero_pad(2)}", json.encode(sheet), is_heard: false)
+  }
+
+  expect tab.bounding_box("New portrait").y == tab.bounding_box("Undo").y
+  tab.tap("Shelf")
+  box = tab.bounding_box(css(".shelf"))
+  expect box.x >= 0.0
+    and box.x + box.width <= 360.0
+    and box.y >= 0.0
+    and box.y + box.height <= 740.0
+  expect not tab.overflows_horizontally(css("html, .shelf, .shelf ul, .entry"))
+  for _ in 0..2 { tab.scroll_by(css(".shelf ul"), 0.0, 9000.0) }
+  tab.tap("Open From a Photograph 29")
+  expect title_in_hand(tab) == "From a Photograph 29"
 }
