@@ -48,8 +48,13 @@ footer button { flex: none; }
 footer small { margin-inline-end: auto; color: var(--muted-foreground); }
 
 @media (max-width: 34rem) {
-  .new-portrait { padding-inline: 0.85rem; }
-  .options { gap: 0.5rem; }
-  footer { flex-wrap: wrap; }
+  .new-portrait { padding: 1rem 0.85rem; }
+
+  /* Side by side, the menus are too narrow for their choices. */
+  .options { grid-template-columns: 1fr; gap: 0.5rem; }
+  .options label { display: flex; align-items: center; justify-content: space-between; }
+  .options select { width: calc(100% - 5rem); }
+
+  footer { flex-wrap: wrap; margin-top: 0.25rem; }
   footer small { flex-basis: 100%; }
 }

@@ -1,4 +1,4 @@
-import test_tabs { BrowserTab, css }
+import test_tabs { BrowserTab, css, open_blank_tab }
 import ../helpers { on_shelf, open_sample, saved_sheet, sheet_figures, typed }
 
 with test_tabs
@@ -94,6 +94,18 @@ test "on any screen, every name is whole, and the menus are hidden by no gap" {
     tab.click(source)
     expect not tab.overflows_horizontally(css("dialog"))
     expect_menus_within_reach(tab)
+  }
+}
+
+test "with a finger's bigger controls, the menus are still in sight and wide enough" {
+  tab = open_blank_tab()
+  tab.add_touch_screen()
+  tab.resize(360, 740)
+  tab.visit("/")
+  tab.tap("New portrait")
+  footer = tab.bounding_box(css("footer"))
+  for menu in tab.bounding_boxes(css("select")) {
+    expect menu.y + menu.height <= footer.y and menu.width > 200.0
   }
 }
 
