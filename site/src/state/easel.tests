@@ -1,6 +1,8 @@
 import json
 import test_tabs { BrowserTab }
-import ../helpers { key_in_hand, open_sample, row_figures, sheet_figures, typed }
+import ../helpers {
+  key_in_hand, on_shelf, open_sample, row_figures, sheet_figures, start_portrait, typed,
+}
 
 with test_tabs
 
@@ -36,6 +38,49 @@ test "nothing that changes the sheet erases a word that this tab hasn't heard of
   }
 
   expect typed(tab, 6) == "OWL"
+}
+
+test "what a frozen tab does to the portrait that it shows never lands on another" {
+  set_time_limit(2m)
+  tab = open_sample()
+  tab.type("Word", "web ill ")
+  tab.click("Left")
+
+  // Another tab starts a portrait that has the same title, picture and words.
+  ours = key_in_hand(tab) else panic("nothing has been saved")
+  text = tab.stored(:unsent, ours)
+  tab.store(:unsent, "portrait/theirs", text, is_heard: false)
+  tab.store(:unsent, "portraits", `{"recent":["theirs"]}`, is_heard: false)
+  match each(
+    "owl ",
+    " owl ",
+    "offer",
+    "Backspace",
+    "Clear row",
+    "Let the machine type it",
+    "Undo",
+  ) {
+    "owl " => tab.type("Word", "owl ")
+    " owl " => tab.paste("Word", " owl ")
+    "offer" => {
+      tab.type("Word", "ow")
+      tab.press("enter")
+    }
+    button => tab.click(button)
+  }
+
+  expect tab.stored(:unsent, "portrait/theirs") == text and tab.stored(:unsent, ours) == text
+}
+
+test "a frozen tab's Undo doesn't erase a word that another tab left on the shelf" {
+  tab = open_sample()
+  tab.type("Word", "web ")
+  (name, left) = (key_in_hand(tab) else panic("nothing has been saved"), helpers.saved_sheet(tab))
+  start_portrait(tab)
+  theirs = json.encode(left).replace("WEB    ", "WEB ILL")
+  tab.store(:unsent, name, theirs, is_heard: false)
+  tab.click("Undo")
+  expect tab.stored(:unsent, name) == theirs and on_shelf(tab, parts: "dd") == ["1 of 2", "51%"]
 }
 
 test "with no room to save, the page says so, and keeps the words until there is" {

@@ -89,3 +89,11 @@ test "however another portrait arrives, its hint is off" {
 
   expect tab.is_visible("Row 2") and tab.attribute("Hint", "aria-pressed") == "false"
 }
+
+test "a hint doesn't follow Undo to another portrait of the same sitter" {
+  tab = open_sample()
+  for _ in 0..2 { start_new_portrait(tab) }
+  tab.click("Hint")
+  tab.click("Undo")
+  expect tab.is_visible("Row 2") and tab.attribute("Hint", "aria-pressed") == "false"
+}
