@@ -53,6 +53,8 @@ The sheet can be downloaded as a picture or copied as text. Nothing is sent anyw
   change.
 - The shelf's only limit is the browser's room. If a change of portrait can't be saved, the page says
   so, and you stay on your sheet. Words that there's no room for wait in the tab, with a warning.
+- A tab that missed another's change of portrait, as a frozen one can, refuses its next key and shows
+  the new portrait.
 - A new portrait is one step for Undo, and so is opening one. Undo and Redo swap portraits as Open
   does. Undo goes back 200 changes, or 50 on the pad, but not past a reload or another tab's change.
   A photo is kept only until a reload.

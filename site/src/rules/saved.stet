@@ -27,8 +27,8 @@ pub fn outline(text: Str) -> Outline? {
 }
 
 fn SavedSheet.format(self) -> Format? {
-  Format.all.first_where(format =>
-    format.rows == @rows.size and @rows.all(row => row.picture().size == format.columns)
+  Format.all.first_where(
+    format => format.rows == @rows.size and @rows.all(row => row.picture().size == format.columns)
   )
 }
 

@@ -4,6 +4,7 @@ import storage
 import extra/undo { History }
 import widgets/toasts
 import ../rules/face
+import ../rules/row { Refusal }
 import ../rules/saved
 import ../rules/sheet { Sheet }
 import ../rules/sitter { Sitter }
@@ -37,29 +38,34 @@ fn first_sheet() -> Sheet {
 }
 
 // Takes in another tab's saves, even those that this tab missed while it was frozen. Undoing past
-// them would erase its work.
-pub fn catch_up() {
+// them would erase its work. Returns whether the same portrait is still in hand.
+pub fn catch_up() -> ignorable Bool {
   seen = copy store.holdings.texts.get(@in_hand.id)
-  if not store.read_again() { return }
+  if not store.read_again() { return true }
   @history.clear()
 
   // If only the shelf has changed, any words that are waiting for room stay.
   var found = saved_portrait()
-  if found.id == @in_hand.id and store.holdings.texts.get(found.id) == seen { return }
+  is_same = found.id == @in_hand.id
+  if is_same and store.holdings.texts.get(found.id) == seen { return true }
   found.typewriter.go_to(@typewriter.row, @typewriter.column)
   @in_hand = found
   @is_unsaved = false
+  is_same
 }
 
-pub fn change<E: Copy>(make_change: fn(edit Typewriter) fails E) fails E {
+// Another tab has put a different portrait in hand, which this one hadn't yet shown.
+pub data Swapped {}
+
+pub fn change(make_change: fn(edit Typewriter) fails Refusal) {
   // Every change to the sheet is saved. Nothing else is, since that could erase another tab's work.
   claim (save called) == (steps.make returned true)
 
-  // The change is tried once, and on the newest sheet.
-  claim steps.make.calls.size == 1
-  claim before steps.make(_, _, _) { catch_up called }
+  // The change is tried once, on the newest sheet, unless that's not the portrait it was meant for.
+  claim steps.make.calls.size == if catch_up returned false { 0 } else { 1 }
+  claim before steps.make(_, _, _) { catch_up returned true }
 
-  catch_up()
+  if not catch_up() { fail Swapped {} }
   if steps.make(edit @in_hand, edit @history, make_change) { save() }
 }
 

@@ -1,5 +1,5 @@
 import json
-import test_tabs { BrowserTab }
+import test_tabs { BrowserTab, css }
 import ../helpers {
   key_in_hand, on_shelf, open_sample, row_figures, sheet_figures, start_portrait, typed,
 }
@@ -51,15 +51,8 @@ test "what a frozen tab does to the portrait that it shows never lands on anothe
   text = tab.stored(:unsent, ours)
   tab.store(:unsent, "portrait/theirs", text, is_heard: false)
   tab.store(:unsent, "portraits", `{"recent":["theirs"]}`, is_heard: false)
-  match each(
-    "owl ",
-    " owl ",
-    "offer",
-    "Backspace",
-    "Clear row",
-    "Let the machine type it",
-    "Undo",
-  ) {
+  way = each("owl ", " owl ", "offer", "Backspace", "Clear row", "Let the machine type it", "Undo")
+  match way {
     "owl " => tab.type("Word", "owl ")
     " owl " => tab.paste("Word", " owl ")
     "offer" => {
@@ -70,6 +63,7 @@ test "what a frozen tab does to the portrait that it shows never lands on anothe
   }
 
   expect tab.stored(:unsent, "portrait/theirs") == text and tab.stored(:unsent, ours) == text
+  expect way == "Undo" or tab.has_text(css("#complaint"), "Another tab has changed portraits")
 }
 
 test "a frozen tab's Undo doesn't erase a word that another tab left on the shelf" {

@@ -1,10 +1,9 @@
 // The word that's being typed, and what the page's keys and buttons do.
 import widgets/toasts
 import ../rules/draft { letters_in }
-import ../rules/ink { Shade }
 import ../rules/row { Refusal }
 import ../rules/typewriter { Typewriter }
-import ./easel
+import ./easel { Swapped }
 import ./viewpoint
 
 // These letters aren't on the sheet until they make a word.
@@ -13,10 +12,12 @@ pub var draft = ""
 // Why the last key did nothing.
 pub var complaint: Text? = none
 
-// A row's shades tell it from another portrait's row of the same number.
-data RowId { number: Size, shades: List<Shade> }
+const swapped_message =
+  "Another tab has changed portraits, so nothing was done. This is the new one."
 
-live caret_row = RowId { number: easel.typewriter.row, shades: easel.row.shades }
+data RowId { portrait: Text, number: Size }
+
+live caret_row = RowId { portrait: easel.in_hand.id, number: easel.typewriter.row }
 
 // The row whose carriage shows where the machine put its words.
 var hinted_row: RowId? = none
@@ -31,7 +32,6 @@ pub action sit_down() {
   restart if running
 
   forget_draft()
-  @hinted_row = none
   viewpoint.stand_at(0)
 
   // The dialog gives the focus back to its button as it closes, so this waits for that.
@@ -49,7 +49,7 @@ pub fn enter(text: Str) {
     type_word never returned false and any part in ended { letters == letters_in(part) }
   }
 
-  claim type_word returned false or every part in ended {
+  claim type_word returned false or operate returned false or every part in ended {
     letters_in(part).is_empty() or type_word(letters_in(part)) returned true
   }
 
@@ -60,9 +60,8 @@ pub fn enter(text: Str) {
     letters = letters_in(piece)
     @draft = copy letters
     if at == pieces.size - 1 { return }
-    if letters.is_empty() {
-      move_by(1)
-    } else if not type_word(letters) {
+    is_taken = if letters.is_empty() { move_by(1) } else { type_word(letters) }
+    if not is_taken {
       mention_untyped(pieces[at + 1..].count(later => not letters_in(later).is_empty()))
       return
     }
@@ -77,8 +76,9 @@ fn mention_untyped(words: Int) {
 
 // Returns false if the word is refused.
 pub fn type_word(letters: Str) -> ignorable Bool {
-  // The typewriter is given these very letters, once, and it alone decides.
-  claim Typewriter.type_word.calls.size == 1
+  // The typewriter is given these very letters, once, and it alone decides, unless they were meant
+  // for another portrait.
+  claim Typewriter.type_word.calls.size == if easel.catch_up returned false { 0 } else { 1 }
   claim before Typewriter.type_word(_, word) { word == letters.bytes }
   claim result == (Typewriter.type_word returned _)
 
@@ -86,8 +86,12 @@ pub fn type_word(letters: Str) -> ignorable Bool {
   claim result or @complaint is not none
 
   was_perfect = easel.progress.is_perfect()
-  easel.change((edit typewriter) => typewriter.type_word(letters)) catch refusal {
-    @complaint = explain(refusal, letters)
+  easel.change((edit typewriter) => typewriter.type_word(letters)) catch e {
+    @complaint = match e {
+      Refusal(refusal) => explain(refusal, letters)
+      Swapped(_) => swapped_message
+    }
+
     return false
   }
 
@@ -117,14 +121,28 @@ pub fn forget_draft() {
 }
 
 // Anything but typing a word abandons the letters so far, which were meant for where they were.
-fn operate(key: fn(edit Typewriter) fails Refusal) {
+// Returns false if the key is refused.
+fn operate(key: fn(edit Typewriter) fails Refusal) -> ignorable Bool {
+  claim result or @complaint is not none
+
   forget_draft()
-  easel.change(key) catch refusal { @complaint = explain(refusal, "") }
+  easel.change(key) catch e {
+    @complaint = match e {
+      Refusal(refusal) => explain(refusal, "")
+      Swapped(_) => swapped_message
+    }
+
+    return false
+  }
+
+  true
 }
 
 pub fn go_to(row: Int, column: Int) { operate((edit it) => it.go_to(row, column)) }
 
-pub fn move_by(columns: Int) { operate((edit it) => it.go_to(it.row, it.column + columns)) }
+pub fn move_by(columns: Int) -> ignorable Bool {
+  operate((edit it) => it.go_to(it.row, it.column + columns))
+}
 
 pub fn change_row_by(rows: Int) { operate((edit it) => it.go_to_row(it.row + rows)) }
 
@@ -145,8 +163,8 @@ pub fn hand_row_to_machine() { operate((edit it) => it.hand_row_to_machine()) }
 // After the last row, it's time to look at the result.
 pub fn carriage_return() {
   var has_moved = false
-  operate((edit it) => has_moved = it.carriage_return())
-  if not has_moved { viewpoint.walk_to(viewpoint.farthest) }
+  is_taken = operate((edit it) => has_moved = it.carriage_return())
+  if is_taken and not has_moved { viewpoint.walk_to(viewpoint.farthest) }
 }
 
 pub fn skip_ahead() {
