@@ -26,9 +26,8 @@ pub live row = @typewriter.current()
 pub live progress = @sheet.progress()
 
 fn saved_portrait() -> Portrait {
-  id = store.holdings.recent.first() else "first"
-  found = saved.decode(store.holdings.texts.get(id) else "") else first_sheet()
-  Portrait { id, typewriter: Typewriter(found) }
+  opened = store.holdings.open()
+  Portrait { id: opened.id, typewriter: Typewriter(opened.sheet else first_sheet()) }
 }
 
 // Everyone begins with the same sitter, and only a few rows to type.

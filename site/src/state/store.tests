@@ -1,6 +1,6 @@
 import test_tabs { BrowserTab, css, open_tab }
 import ../helpers { on_shelf, open_rows, open_sample, row_figures, sample_row, shelf_button }
-import ../helpers { start_portrait, title_in_hand, typed }
+import ../helpers { key_in_hand, start_portrait, title_in_hand, typed }
 
 with test_tabs
 
@@ -61,4 +61,45 @@ test "a save with a row of the wrong width is reported, and kept on the shelf as
   for _ in 0..2 { tab.reload() }
   expect typed(tab, 15) == "  CHANGES" and not says_unopened(tab)
   expect on_shelf(tab) == [unreadable] and downloaded(tab, 1) == text
+}
+
+fn damaged(text: Str, way: Int) -> Text {
+  match way {
+    0 => ""
+    1 => text[..text.size / 2]
+    2 => text.replace("009880111", "9")
+    3 => text.replace("is_machines", "typist")
+    else => " Ünreadable\r\n\t\"\\ 🖋 "
+  }
+}
+
+test "any damaged save is kept as it was until it's removed, and hides no other" {
+  set_time_limit(5m)
+  (place, way) = each(("in hand", 0), ("in hand", 1), ("heard", 2), ("shelved", 3), ("shelved", 4))
+  tab = open_sample()
+  tab.type("Word", "web ")
+  name = key_in_hand(tab) else panic("nothing has been saved")
+  text = damaged(tab.stored(:unsent, name) else "", way)
+  other = start_portrait(tab)
+  if place != "shelved" { tab.click("Undo") }
+  tab.store(:unsent, name, text, is_heard: place == "heard")
+  if place != "heard" { tab.reload() }
+  expect says_unopened(tab) == (place != "shelved")
+
+  expected: List<Text> = if place == "shelved" {
+    [other, unreadable]
+  } else {
+    ["The Lodger", unreadable, other]
+  }
+
+  tab.click("Let the machine type it")
+  newest = start_portrait(tab, sitter: 1)
+  tab.reload()
+  expect title_in_hand(tab) == newest and on_shelf(tab) == expected and downloaded(tab, 2) == text
+
+  tab.click("Shelf")
+  tab.click(shelf_button(2, "Remove"))
+  tab.click("Remove for good")
+  tab.reload()
+  expect on_shelf(tab) == expected.filter(title => title != unreadable)
 }
