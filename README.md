@@ -11,11 +11,6 @@ It's written in Stet, whose web pages are experimental. It has only been tried i
     stet test --thorough --scripts     # runs the tests (needs Chromium)
     stet release                       # writes the site to site/dist
 
-## Open questions for the owner
-
-1. **Should the player be told of a save that can't be restored?** Only a hand edit or another
-   version could make one. The page shows the first sitter, and the next change replaces the save.
-
 ## How to play
 
 The blue cells are yours to type. Each has a shade from 0 to 9, and so does each letter.
@@ -58,6 +53,8 @@ The sheet can be downloaded as a picture or copied as text. Nothing is sent anyw
 - A new portrait is one step for Undo, and so is opening one. Undo and Redo swap portraits as Open
   does. Undo goes back 200 changes, or 50 on the pad, but not past a reload or another tab's change.
   A photo is kept only until a reload.
+- A save that can't be restored is kept untouched on the shelf, marked as unreadable, to download or
+  remove. If it was in hand, the page says so and shows The Lodger.
 - A sheet that an earlier version of the page saved still opens. That version doesn't see newer work.
 
 ## The rules

@@ -22,8 +22,17 @@ pub fn Holdings.open(self) -> Opened {
   claim result.id == @last_in_hand()
     or @texts.get(@last_in_hand()) is some(text) and saved.decode(text) is none
 
-  id = @last_in_hand()
-  Opened { id, sheet: saved.decode(@texts.get(id) else "") }
+  // Every tab comes to the same id in place of an unreadable one, without having to save it.
+  var id = @last_in_hand()
+  while @texts.get(id) is some(text) {
+    invariant id == @last_in_hand()
+      or @texts.get(@last_in_hand()) is some(last) and saved.decode(last) is none
+
+    if saved.decode(text) is some(sheet) { return Opened { id, sheet } }
+    id += "+"
+  }
+
+  Opened { id, sheet: none }
 }
 
 // The most recently shelved comes first, though after any that the order lacks.

@@ -1,4 +1,5 @@
 // The dialog of portraits that aren't in hand, and what its buttons do.
+import browser
 import widgets/dialog
 import widgets/toasts
 import ../rules/saved
@@ -10,6 +11,16 @@ import ./typing
 pub var is_open = false
 
 pub live shelved = store.holdings.shelf(easel.in_hand.id)
+
+// The portrait that was last in hand is on the shelf only if it couldn't be restored.
+live has_unopened_save = @shelved.has(store.holdings.last_in_hand())
+
+task tell_of_unopened_save {
+  run while @has_unopened_save
+
+  message = "A save couldn’t be opened. It’s been kept on the shelf."
+  if await toasts.show_with_button(message, "Show it", kind: :warning, duration: 0s) { open() }
+}
 
 // The frame in which a sheet was last restored.
 var last_turn = 0.0
@@ -27,6 +38,8 @@ pub fn take_down(id: Str) {
     typing.sit_down()
   }
 }
+
+pub fn download(text: Str) { Files.download(File([text], "unreadable-save.txt")) }
 
 pub action ask_to_remove(id: Text, name: Text) {
   skip if running

@@ -92,7 +92,7 @@ test "any damaged save is kept as it was until it's removed, and hides no other"
     ["The Lodger", unreadable, other]
   }
 
-  tab.click("Let the machine type it")
+  for button in ["Next row", "Let the machine type it"] { tab.click(button) }
   newest = start_portrait(tab, sitter: 1)
   tab.reload()
   expect title_in_hand(tab) == newest and on_shelf(tab) == expected and downloaded(tab, 2) == text

@@ -19,10 +19,11 @@ ul { display: block; max-height: calc(100dvh - 10rem); margin-block-end: 0; padd
 }
 
 .likeness { grid-row: span 2; align-self: start; aspect-ratio: 5 / 6; overflow: hidden; border-radius: 4px; background: var(--paper); }
+.unreadable { display: grid; place-items: center; color: var(--ribbon); font-size: 1.75rem; }
 canvas { display: block; width: 100%; height: auto; }
 
 .about { display: flex; align-items: start; justify-content: space-between; gap: 0.25rem 1rem; }
-.size { color: var(--muted-foreground); font-size: 0.85rem; }
+hgroup p { color: var(--muted-foreground); font-size: 0.85rem; }
 .row { --gap: 0.4rem; }
 
 @media (max-width: 34rem) {

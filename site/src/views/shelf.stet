@@ -1,5 +1,6 @@
 // The dialog that shows the portraits on the shelf.
 import browser
+import icons { Icon }
 import widgets/dialog
 import ../paint/scene
 import ../rules/saved { Outline }
@@ -31,7 +32,27 @@ pub view Shelf() {
 view Entry(id: Str, text: Str) {
   live outline = saved.outline(text)
 
-  if @outline is some(outline) { <Portrait id={id} text={text} outline={outline}/> }
+  if @outline is some(outline) {
+    <Portrait id={id} text={text} outline={outline}/>
+  } else {
+    <Unreadable id={id} text={text}/>
+  }
+}
+
+view Unreadable(id: Str, text: Str) {
+  <div class="likeness unreadable"><Icon name={icons.triangle_alert}/></div>
+  <div class="about">
+    <hgroup>
+      <h3>"Unreadable save"</h3>
+      <p>"It couldn’t be opened. Its text is kept just as it was."</p>
+    </hgroup>
+  </div>
+  <div class="row">
+    <button class="small" aria-label="Download the unreadable save" on.click={shelf.download(text)}>
+      "Download"
+    </button>
+    <Remove id={id} name="the unreadable save"/>
+  </div>
 }
 
 view Portrait(id: Str, text: Str, outline: Outline) {
