@@ -1,6 +1,6 @@
 // Where the portraits are saved. Each has a key of its own, and one more key has their order. So a
 // word rewrites only its own sheet, and a save that's damaged can't take another with it.
-import crc
+import fnv
 import json { Json }
 import ../rules/holdings { Holdings }
 
@@ -35,7 +35,7 @@ fn read() -> Holdings {
 }
 
 // The id follows from the text, so an old save that a crash brings back isn't taken for another.
-fn old_id(text: Str) -> Text { "old-{crc.crc64(0, text)}" }
+fn old_id(text: Str) -> Text { "old-{fnv.hash_64(text)}" }
 
 // Returns whether another tab has changed anything.
 pub fn read_again() -> Bool {
