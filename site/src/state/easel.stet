@@ -88,7 +88,6 @@ pub fn remove(id: Str) -> Bool {
   if id == @in_hand.id { return false }
   store.remove(id)
   @history.clear()
-  if @is_unsaved { save() }
   true
 }
 
@@ -150,13 +149,16 @@ fn keep(portrait: Portrait) -> Bool {
   store.save(portrait.id, saved.encode(portrait.typewriter.sheet))
 }
 
-task warn_while_unsaved {
+// Removing a portrait, in this tab or another, may make room.
+task retry_while_unsaved {
   run while @is_unsaved
-  restart on @sheet
+  restart on @sheet, store.holdings.texts.size
 
   warning = "Your changes couldn't be saved on this device."
-  while await toasts.show_with_button(warning, "Try again", kind: :error, duration: 0s) {
+  loop {
     catch_up()
     if @is_unsaved { save() }
+    if not @is_unsaved { return }
+    if not await toasts.show_with_button(warning, "Try again", kind: :error, duration: 0s) { return }
   }
 }
