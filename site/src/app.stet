@@ -2,7 +2,10 @@ import widgets/dialog
 import widgets/toasts
 import widgets/tooltips
 import ./state/commission
+import ./state/easel
 import ./state/shelf
+import ./state/sketchpad
+import ./state/store
 import ./views/desk { Desk }
 import ./views/letter_key { LetterKey }
 import ./views/new_portrait { NewPortrait }
@@ -11,6 +14,11 @@ import ./views/shelf as shelf_view { Shelf }
 import ./views/stage { Stage }
 import ./views/toolbar { Toolbar }
 import ./views/word_field { press_anywhere }
+
+// No portrait is removed until the player has said yes, and nothing goes around the store.
+claim before store.remove(_) { dialog.confirm returned true }
+claim never uses store.save except [easel.keep]
+claim never uses Storage.set except [store.save, store.remove, sketchpad.save]
 
 view Page() {
   <div class="studio" on.keydown={press_anywhere(event)}>

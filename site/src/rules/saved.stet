@@ -20,8 +20,10 @@ pub fn decode(text: Str) -> Sheet? { restore(try json.try_decode<SavedSheet>(tex
 // What can be told of a sheet without the search for its benchmarks.
 pub data Outline { title: Text, format: Format }
 
-// There's one just if the text can be decoded.
 pub fn outline(text: Str) -> Outline? {
+  // So the shelf calls a save unreadable exactly when it can't be opened.
+  claim (result is none) == (decode(text) is none)
+
   saved = try json.try_decode<SavedSheet>(text)
   Outline { title: saved.title, format: try saved.format() }
 }
@@ -49,11 +51,17 @@ fn save_row(row: Row) -> SavedRow {
 }
 
 fn restore(saved: SavedSheet) -> Sheet? {
-  if saved.format() is none { return none }
-  Sheet.from_rows(saved.title, saved.rows.map(restore_row))
+  claim (result is none) == (saved.format() is none)
+
+  format = try saved.format()
+  rows = saved.rows.map(restore_row)
+  prove rows.size == format.rows and rows.all(row => row.shades.size == format.columns)
+  Sheet.from_rows(saved.title, rows)
 }
 
 fn restore_row(saved: SavedRow) -> Row {
+  claim result.shades == saved.picture()
+
   var row = Row(saved.picture()), start = 0
   for letters in saved.text.bytes.split(space) {
     // A word that's no longer allowed is left out, which is kinder than losing the sheet.

@@ -93,6 +93,9 @@ pub fn remove(id: Str) -> Bool {
 
 // A change of portrait is one step for Undo.
 fn take_up(portrait: Portrait) -> Bool {
+  claim History<Portrait>.record.calls.size == if result { 1 } else { 0 }
+  claim result == (swap_for returned true)
+
   before = copy @in_hand
   if not swap_for(portrait) { return false }
   @history.record(before)
@@ -102,7 +105,7 @@ fn take_up(portrait: Portrait) -> Bool {
 pub fn undo() {
   claim History<Portrait>.undo.calls.size == 1
   claim before History<Portrait>.undo(_, _) { catch_up called }
-  claim (go_to called) == (History<Portrait>.undo returned true)
+  claim (keep called) == (History<Portrait>.undo returned true)
 
   catch_up()
   var step = copy @in_hand
@@ -112,7 +115,7 @@ pub fn undo() {
 pub fn redo() {
   claim History<Portrait>.redo.calls.size == 1
   claim before History<Portrait>.redo(_, _) { catch_up called }
-  claim (go_to called) == (History<Portrait>.redo returned true)
+  claim (keep called) == (History<Portrait>.redo returned true)
 
   catch_up()
   var step = copy @in_hand
@@ -128,7 +131,17 @@ fn go_to(step: Portrait) -> Bool {
 
 // The portrait that's in hand goes on the shelf, or stays in hand if it can't be kept there.
 fn swap_for(portrait: Portrait) -> Bool {
-  if not (keep(@in_hand) and keep(portrait)) {
+  // It's swapped exactly when both are saved, and the new one waits until the old one is safe.
+  claim result == (keep.calls.size == 2 and keep never returned false)
+  claim before keep(kept) {
+    keep never returned false and (keep never called or kept == portrait)
+  }
+
+  claim result or toasts.show called
+
+  is_kept = keep(@in_hand)
+  if is_kept { @is_unsaved = false }
+  if not (is_kept and keep(portrait)) {
     toasts.show(
       "Your sheet couldn’t be kept on the shelf, so you’re still on it. The browser has no room.",
       kind: :error,
@@ -139,26 +152,38 @@ fn swap_for(portrait: Portrait) -> Bool {
   }
 
   @in_hand = portrait
-  @is_unsaved = false
   true
 }
 
 fn save() { @is_unsaved = not keep(@in_hand) }
 
 fn keep(portrait: Portrait) -> Bool {
+  // A sheet is only ever saved under its own portrait's id.
+  claim before store.save(id, text) {
+    id == portrait.id and saved.encode(portrait.typewriter.sheet) returned text
+  }
+
+  claim result == (store.save returned true)
+
   store.save(portrait.id, saved.encode(portrait.typewriter.sheet))
 }
 
-// Removing a portrait, in this tab or another, may make room.
-task retry_while_unsaved {
+task warn_while_unsaved {
   run while @is_unsaved
-  restart on @sheet, store.holdings.texts.size
+  restart on @sheet
 
   warning = "Your changes couldn't be saved on this device."
-  loop {
-    catch_up()
-    if @is_unsaved { save() }
-    if not @is_unsaved { return }
-    if not await toasts.show_with_button(warning, "Try again", kind: :error, duration: 0s) { return }
-  }
+  while await toasts.show_with_button(warning, "Try again", kind: :error, duration: 0s) { retry() }
+}
+
+// Removing a portrait, in this tab or another, may make room.
+task retry_after_removal {
+  restart on store.holdings.texts.size
+
+  if @is_unsaved { retry() }
+}
+
+action retry() {
+  catch_up()
+  if @is_unsaved { save() }
 }

@@ -47,6 +47,18 @@ pub fn read_again() -> Bool {
 
 // Saves a portrait as the one in hand. Returns false if there's no room, and then adds no portrait.
 pub fn save(id: Text, text: Text) -> Bool {
+  claim before Storage.set(area, _, value) { area == :unsent or value is none }
+  claim if result { put(sheet_prefix + id, text) returned true }
+
+  // No other portrait is written over. The old save only goes to a key that's empty.
+  claim never uses Storage.set except [put, erase, erase_old_save]
+  claim before put(name, _) {
+    name == sheet_prefix + id or name == order_key or last Storage.get(:unsent, name) returned none
+  }
+
+  // The only portrait that's erased is this one, if it's new and couldn't be put in the order.
+  claim before erase(erased) { erased == id and not old @holdings.texts.has(id) }
+
   recent = @holdings.led_by(id)
   if not put(sheet_prefix + id, text) { return false }
   if not put(order_key, json.encode(SavedOrder { recent: copy recent })) {
@@ -62,6 +74,12 @@ pub fn save(id: Text, text: Text) -> Bool {
 
 // This needs no room, so it works when the browser is full.
 pub fn remove(id: Str) {
+  claim before Storage.set(area, name, value) {
+    value is none and if area == :unsent { name == sheet_prefix + id } else { name == old_key }
+  }
+
+  claim erase(id) called
+
   if Storage.get(:local, old_key).map(text => old_id(text)) == id { erase_old_save() }
   erase(id)
   @holdings = read()
@@ -76,6 +94,8 @@ fn move_old_save() {
 
 // Only this area outlasts a browser that's killed.
 fn put(name: Str, text: Str) -> Bool {
+  claim before Storage.set(_, written, value) { written == name and value == text }
+
   Storage.get(:unsent, name) == text or Storage.set(:unsent, name, text)
 }
 
