@@ -1,8 +1,8 @@
 # A Portrait in Words
 
 A word puzzle made of typewriter art. Cover a small shaded face with real words, whose heavy letters
-make its shadows and whose thin ones make its light. Then step back: the sheet turns out to hang in a
-gallery, between the picture and the machine's own best attempt, and the words have become a face.
+make its shadows and whose thin ones make its light. Then step back: the sheet turns out to hang in
+a gallery, between the picture and the machine's own best attempt, and the words have become a face.
 
 It's written in Stet, whose web pages are experimental. It has only been tried in Chromium.
 
@@ -23,9 +23,9 @@ The blue cells are yours to type. Each has a shade from 0 to 9, and so does each
   the closest word of each length, if it beats bare paper or you've begun to type it. Taking the
   first one each time gets close, but to match the machine you often have to plan where the spaces
   fall. **Hint** underlines where its words are.
-- **Paste** several words at once. A tab acts as a space. Anything else but the letters A to Z is
-  ignored, punctuation too, so "we'll" is WELL and "web,ill" is WEBILL. A paste stops at a refused
-  word, and the message says how many words after it weren't typed.
+- **Paste** several words at once. A tab acts as a space. Anything but those and the letters A to Z
+  is ignored, punctuation too, so "we'll" is WELL and "web,ill" is WEBILL. A paste stops at a
+  refused word, and the message says how many words after it weren't typed.
 - **Move** with a click, ← and →, Page Up and Page Down, or Shift+Enter for the next unfinished row.
   Backspace and Delete erase a whole word. Ctrl+Z undoes a change, even a new portrait. While the
   field has letters, it drops just those. The Undo button drops them and undoes a change too.
@@ -40,22 +40,24 @@ The sheet can be downloaded as a picture or copied as text. Nothing is sent anyw
 
 ## What's kept
 
-- Each portrait that you've started is in hand or on the shelf, exactly once, until you remove it. It
-  comes back with the same picture, words, typists and scores, and nothing that you do to one changes
-  another.
+- Each portrait that you've started is in hand or on the shelf, exactly once, until you remove it.
+  It comes back with the same picture, words, typists and scores, and nothing that you do to one
+  changes another.
 - The sheet, the shelf and your sketch are saved in the browser, and every tab shares them. They
   outlast a reload, and a browser that's killed. Two saves within a few milliseconds can lose one
   change.
-- The shelf's only limit is the browser's room. If a change of portrait can't be saved, the page says
-  so, and you stay on your sheet. Words that there's no room for wait in the tab, with a warning.
-- A tab that missed another's change of portrait, as a frozen one can, refuses its next key and shows
-  the new portrait.
+- The shelf's only limit is the browser's room, about 5 MB, which holds some 580 of the largest
+  sheets. If a change of portrait can't be saved, the page says so, and you stay on your sheet.
+  Words that there's no room for wait in the tab, with a warning, until a reload.
+- A tab that missed another's change of portrait, as a frozen one can, refuses its next key and
+  shows the new portrait.
 - A new portrait is one step for Undo, and so is opening one. Undo and Redo swap portraits as Open
   does. Undo goes back 200 changes, or 50 on the pad, but not past a reload or another tab's change.
   A photo is kept only until a reload.
 - A save that can't be restored is kept untouched on the shelf, marked as unreadable, to download or
   remove. If it was in hand, the page says so and shows The Lodger.
-- A sheet that an earlier version of the page saved still opens. That version doesn't see newer work.
+- A sheet that an earlier version of the page saved still opens. That version doesn't see newer
+  work.
 
 ## The rules
 
@@ -93,16 +95,36 @@ page runs.
 - Backspace and Delete erase just the one word, and not in the machine's rows. Clearing a row leaves
   it blank and yours, and handing it over gives it the machine's attempt.
 - No edit changes the picture or another row, and no move of the caret changes the sheet.
-- The field lets every listed word through, in either case. Each word that a space or a tab has ended
-  is handed to the typewriter until one is refused, and nothing else is. A refusal gets a message.
+- The field lets every listed word through, in either case. Each word that a space or a tab has
+  ended is handed to the typewriter until one is refused, and nothing else is. A tab that finds that
+  another has changed portraits refuses the key too. A refusal gets a message.
 - A change to the sheet is one step for Undo, and is handed on to be saved. A move of the caret or a
-  refusal is neither. A step that's undone or redone is handed on to be saved too.
+  refusal is neither. A step that's undone or redone is handed on to be saved too. While the field
+  has letters, Ctrl+Z's rule empties it and undoes nothing.
 - An offer is a listed word that fits and begins with your letters, and its error is right. For any
   such word, one of its length that's at least as close is offered, unless you've typed no letters
   and it's no better than bare paper.
 
-These stop at the page's vars. That each key reaches its rule, on the sheet that you see, and that
-pasted words are typed once each and in order, is only tested.
+These stop at the page's vars. That each key reaches its rule, on the sheet that you see, that
+pasted words are typed once each and in order, and the count of those that aren't, is only tested.
+
+**The shelf**
+
+- The shelf's list has each portrait that was read from the browser exactly once, except the one in
+  hand.
+- The sheet that's chosen to open the page with is what's saved under its id, and The Lodger only
+  stands in under an id that has no save. The last portrait is passed over only if it can't be
+  restored.
+- A sheet is saved only under its own portrait's id, in the sketch's storage area. Saving it writes
+  over no other portrait.
+- A change of portrait succeeds exactly when two saves do, of which the new sheet's is the second,
+  and otherwise gets a message. Starting or opening one is then one step for Undo.
+- A saved portrait is removed only after a question has been answered yes.
+- The shelf's test for an unreadable save is true exactly when it can't be restored.
+
+Reading the browser's storage, the shelf's order, and which portrait a button acts on are only
+tested. So are that the first of those two saves is the old sheet's, and that a sheet comes back as
+it was saved.
 
 **Scores (rule 5)**
 
@@ -115,8 +137,9 @@ pasted words are typed once each and in order, is only tested.
 
 **The canvas (rule 6)**
 
-- Your frame's lettering is given your sheet's letters, and the machine's is given its own. The code
-  for those two lays no wash of ink but the one that's made from their letters.
+- Your frame's lettering is given your sheet's letters, and the machine's is given its own. So is a
+  likeness on the shelf. The code for those lays no wash of ink but the one that's made from their
+  letters.
 - A smudge is half its own letter's darkness, and a quarter each neighbor's. At the ends of a row,
   the letter stands in for the neighbor that it lacks.
 - From a quarter of the way back, the guide, the margins and the caret aren't painted.
@@ -136,24 +159,30 @@ tested.
   it. One that isn't in capitals stops the build.
 - The keys and buttons, Undo, Redo, saving and reloading. Random sessions on the page are compared
   with a plain model of the rules, along with the figures that are shown after each key.
-- That a tab takes in another's saves before it changes the sheet or the sketch. Two saves within a
-  few milliseconds can still lose one.
+- The shelf as a whole. Random sessions in two tabs are compared with a plain model of it. Other
+  tests fill the browser, damage saves, and open one from the earlier version.
+- That a tab takes in another's saves before it changes the sheet or the sketch.
+- A killed browser. The tests only set back the storage area that a crash can. Killing Chromium was
+  tried by hand, and so was a browser filled with 580 grand sheets.
 - The order of the offers, the hint, where the caret starts in a row, and which rows of a new sheet
   are yours.
 - Drawing and saving a sketch, framing a photo, and turning those or a sitter into shades.
 - All that's shown. Page tests read back the figures and the offers, and sample the canvas's pixels.
   They see that from a distance the same letters look the same whatever the picture, that each label
-  follows its own sheet's error, and that a margin's score has the right number of digits. The shapes
-  of the painted digits, and whether a face looks like one, were checked by eye.
+  follows its own sheet's error, and that a margin's score has the right number of digits. The
+  shapes of the painted digits, and whether a face looks like one, were checked by eye.
 
 ## The code
 
-In site/src, rules/ has the game and its claims, with no vars or views. benchmark.stet is the search,
-and row.stet, sheet.stet and typewriter.stet have the types that keep the rules. paint/ draws the
-canvas, state/ has the vars, and views/ has the markup. The claims in paint/ and state/ are about
-which calls are made, and rely on Stet's experimental model of a page.
+In site/src, rules/ has the game and its claims, with no vars or views. benchmark.stet is the
+search, and row.stet, sheet.stet and typewriter.stet have the types that keep the rules. paint/
+draws the canvas, state/ has the vars, and views/ has the markup. state/store.stet says how
+portraits are saved. The claims in app.stet, paint/ and state/ are about which calls are made, and
+rely on Stet's experimental model of a page.
 
-The page uses Stet's look, icons, dialog, tabs, toasts, tooltips, combobox, uploads, cropper and undo.
-It leaves two parts that might seem to fit. extra/zoomable only zooms in from the whole picture,
-where this page backs away from it and changes what's drawn. widgets/shortcuts leaves Ctrl+Z and
-plain keys to a text field, and here the field nearly always has the focus.
+The page uses Stet's look, icons, dialog, tabs, toasts, tooltips, combobox, uploads, cropper and
+undo. It leaves three parts that might seem to fit. extra/zoomable only zooms in from the whole
+picture, where this page backs away from it and changes what's drawn. widgets/shortcuts leaves
+Ctrl+Z and plain keys to a text field, and here the field nearly always has the focus.
+extra/data_table is for rows to sort, filter and select, where the shelf is a list of pictures in
+one fixed order.
