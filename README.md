@@ -33,6 +33,8 @@ The blue cells are yours to type. Each has a shade from 0 to 9, and so does each
 - **New portrait** gives you drawn sitters, a pad for your own sketch, or a photo, in three sizes.
   The machine can type some or all of the rows for you. On the pad, the arrows move the brush, and
   draw while you hold Shift. Space makes a dot.
+- **Message** works words of your own into the sheet, such as a name. Before you confirm, it shows
+  the machine's error with and without them, and how many of your typed words they'd replace.
 - **Shelf** has every sheet that New portrait has replaced, most recently shelved first. Open swaps
   one with the sheet in hand. Remove asks first, is final, and clears Undo and Redo.
 
@@ -41,8 +43,8 @@ The sheet can be downloaded as a picture or copied as text. Nothing is sent anyw
 ## What's kept
 
 - Each portrait that you've started is in hand or on the shelf, exactly once, until you remove it.
-  It comes back with the same picture, words, typists and scores, and nothing that you do to one
-  changes another.
+  It comes back with the same picture, message, words, typists and scores, and nothing that you do
+  to one changes another. A new portrait has no message, and nor does an older save.
 - The sheet, the shelf and your sketch are saved in the browser, and every tab shares them. They
   outlast a reload, and a browser that's killed. Two saves within a few milliseconds can lose one
   change.
@@ -55,7 +57,8 @@ The sheet can be downloaded as a picture or copied as text. Nothing is sent anyw
   does. Undo goes back 200 changes, or 50 on the pad, but not past a reload or another tab's change.
   A photo is kept only until a reload.
 - A save that can't be restored is kept untouched on the shelf, marked as unreadable, to download or
-  remove. If it was in hand, the page says so and shows The Lodger.
+  remove. If it was in hand, the page says so and shows The Lodger. A save whose message is damaged
+  is one of those.
 - A sheet that an earlier version of the page saved still opens. That version doesn't see newer
   work.
 
@@ -63,15 +66,34 @@ The sheet can be downloaded as a picture or copied as text. Nothing is sent anyw
 
 1. Every letter has one fixed darkness, and a space has none.
 2. A row's error is the sum of its differences from the picture.
-3. A row holds only whole words from the list, with spaces between them, so no word breaks across
-   rows. Words may be repeated. A new word replaces any that it overlaps or runs into.
-4. The machine's benchmark for a row is the lowest error that the list allows.
+3. Besides your message, a row holds only whole words from the list, with spaces between them, so no
+   word breaks across rows. Words may be repeated. A new word replaces any of yours that it overlaps
+   or runs into.
+4. The machine's benchmark for a row is the lowest error that the list allows around the row's
+   message words. The machine's rows, its frame in the gallery and the hint all follow that.
 5. A row's score is how far it has come from bare paper's error to the benchmark, rounded down. The
    machine's rows don't count toward your score, and nor does a row that's best left bare, unless
    you've made it worse. Your score for the sheet is worked out in the same way, from the errors of
-   the rows that count, added up.
+   the rows that count, added up. A row with only its message words is bare paper, and isn't begun.
 6. From a distance, your sheet is drawn from its letters alone. Each mostly melts into a smudge,
    which blends its darkness with its neighbors', and the blue guide is gone.
+7. A message has up to 40 words, listed or not, which become capitals and may repeat. Any white
+   space ends a word. Punctuation is ignored, and so are symbols such as emoji. A digit or a letter
+   outside A to Z is refused and named. So are too many words, and a message that can't fit, with
+   the reason. A refusal changes nothing, and keeps your text.
+8. The machine puts each word of the message on the sheet once, whole, in reading order, in any row.
+   It takes the placing that lets it reach the lowest error for the whole sheet. In a tie the first
+   word goes earliest, then the second, and so on. What you've typed has no say. Message words
+   replace any of yours that they overlap or run into. Your other words stay, and so does each row's
+   typist.
+9. Until you change it, the message is fixed. A word that would overlap or run into it is refused,
+   and so are Backspace and Delete on it. Clearing, taking over or handing over a row leaves it. No
+   offer clashes with it, and Enter steps past it. Its unlisted words don't join the list.
+10. Setting, changing or removing a message is one step for Undo. One with no words removes it, and
+    the same words again change nothing. The old message leaves blank cells in your rows, and only
+    Undo brings back the words that it replaced.
+11. Up close, and in the downloaded picture, the message is in violet ink. From a distance it's in
+    the same ink as the rest. Copied text includes it, and the shelf shows how it begins.
 
 ## What's proved
 
