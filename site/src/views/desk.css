@@ -21,3 +21,11 @@ h2 { margin: 0; min-width: 3.6em; font-size: 1.35rem; white-space: nowrap; }
   .figures { gap: 0.7rem; }
   .row button { flex: 1 0 40%; }
 }
+
+/* Where the figures are short of room, their labels wrap. Failing that, they go under the number. */
+@container (max-width: 24rem) {
+  header { flex-wrap: wrap; gap: 0 0.25rem; }
+  .figures { flex: 1 0 9.75rem; align-items: end; justify-content: end; gap: 0.5rem; }
+  .figures dt { line-height: 1.1; white-space: normal; }
+  .figures dd { font-size: 1.15rem; }
+}

@@ -1,5 +1,5 @@
 import random
-import test_tabs { css, open_tab, wait }
+import test_tabs { BrowserTab, css, open_blank_tab, open_tab, wait }
 import ../helpers { open_sample, row_figures, sheet_figures, stage, stage_color, typed }
 
 with test_tabs
@@ -206,4 +206,25 @@ test "the keys go back to the field after a click on a button, and after a new p
   tab.click("New portrait")
   tab.click("Start typing")
   expect tab.is_focused("Word")
+}
+
+// The carriage is as wide as the inside of the card.
+fn expect_figures_inside(tab: BrowserTab) {
+  inside = tab.bounding_box(css(".carriage"))
+  for figure in tab.bounding_boxes(css(".desk .figures :is(dt, dd)")) {
+    expect figure.x + figure.width <= inside.x + inside.width + 0.5
+  }
+}
+
+test "on a narrow touch screen, the row's figures stay inside their card" {
+  set_time_limit(2m)
+  tab = open_blank_tab()
+  tab.add_touch_screen()
+  tab.resize(each(320, 360, 390), 740)
+  tab.visit("/")
+  expect row_figures(tab) == ["131", "26", "0%"]
+  expect_figures_inside(tab)
+  tab.paste("Word", " bananas costly jut cuff jut changes ")
+  expect row_figures(tab) == ["26", "26", "100%"]
+  expect_figures_inside(tab)
 }
