@@ -1,8 +1,8 @@
 import ./ink
 import ./vocabulary
 
-fn best_text(shades: [Shade], words: [Word]) -> (Text, Int) {
-  best = best_attempt(shades, words)
+fn best_text(shades: [Shade], words: [Word], fixed: Str = "") -> (Text, Int) {
+  best = best_attempt(shades, fixed.pad_end(shades.size), words)
   (best.cells.utf8_lossy(), best.error)
 }
 
@@ -51,7 +51,24 @@ test "it does as well as trying every row" (picture: List<Shade>) {
   shades = picture[..min(picture.size, 9)]
   words = vocabulary_of("A I ME IT COY WEB TILT MEMBER")
   rows = every_row(shades.size, words)
-  best = best_attempt(shades, words)
+  best = best_attempt(shades, ink.blank(shades.size), words)
+  expect rows.has(best.cells)
+  expect best.error == ink.error(best.cells, shades)
+  expect rows.map(cells => ink.error(cells, shades)).min() == best.error
+}
+
+test "a message word stays, with a space on each side" {
+  words = vocabulary_of("I ME ILL")
+  expect best_text([9, 8, 0, 1, 1, 1], words, fixed: "   LIL") == ("ME LIL", 0)
+  expect best_text([9, 8, 0, 1, 1, 1], words, fixed: "  Q") == ("I Q  I", 26)
+}
+
+test "around a message word, it does as well as trying every row" (picture: List<Shade>, at: u8) {
+  shades: List<Shade> = List.filled_by(10, column => picture.get(column) else 5)
+  (start, words) = (Int(at) % 9, vocabulary_of("A I ME IT COY WEB TILT MEMBER"))
+  rows = every_row(10, words + vocabulary_of("ZZ"))
+    .filter(cells => cells.find('Z') == start and cells.find_last('Z') == start + 1)
+  best = best_attempt(shades, "ZZ".pad_start(start + 2).pad_end(10), words)
   expect rows.has(best.cells)
   expect best.error == ink.error(best.cells, shades)
   expect rows.map(cells => ink.error(cells, shades)).min() == best.error

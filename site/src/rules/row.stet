@@ -2,37 +2,40 @@
 import ./benchmark { Attempt, best_attempt, is_best }
 import ./ink { Shade, space, summed_differences }
 import ./score { Score }
-import ./spacing { Span, is_made_of, is_run, makes_room }
+import ./spacing { Span, gives_way, is_clear, is_made_of, is_run, makes_room }
 import ./vocabulary
 
 pub type Typist = player | machine
 
-pub type Refusal = machines_row | unknown_word | too_long
+pub type Refusal = machines_row | unknown_word | too_long | meets_message | message_word
 
 pub type Row {
   pub readonly shades: List<Shade>,
   pub readonly cells: List<u8>,
+  // The message words alone, in their columns. They're in `cells` too.
+  pub readonly fixed: List<u8>,
   pub readonly best: Attempt,
   pub readonly typist: Typist = :player,
 }
-  // A row never holds anything but whole words from the list.
-  claim @cells.size == @shades.size and is_made_of(@cells, vocabulary.words)
-  // The benchmark is the lowest error that the list allows.
-  claim is_best(@best, @shades, vocabulary.words)
+  // A row always holds its message words, and nothing else but whole words from the list.
+  claim @cells.size == @shades.size and is_made_of(@cells, @fixed, vocabulary.words)
+  // The benchmark is the lowest error that the list allows around the message words.
+  claim is_best(@best, @shades, @fixed, vocabulary.words)
   claim if @typist == :machine { @cells == @best.cells }
 
 pub fn Row.new(take shades: List<Shade>) -> Row {
   claim result.shades == shades and result.typist == :player
-  claim result.cells == ink.blank(shades.size)
+  claim result.cells == ink.blank(shades.size) and result.fixed == result.cells
 
-  (cells, best) = (ink.blank(shades.size), best_attempt(shades, vocabulary.words))
-  Row { shades, cells, best }
+  fixed = ink.blank(shades.size)
+  best = best_attempt(shades, fixed, vocabulary.words)
+  Row { shades, cells: fixed, fixed, best }
 }
 
 pub spec fn Row.error(self) -> Int { summed_differences(@cells, @shades) }
 
-// A space has no darkness, so bare paper is off by the whole of each shade.
-pub spec fn Row.bare_error(self) -> Int { @shades.sum(shade => Int(shade)) }
+// A row with only its message words is bare paper.
+pub spec fn Row.bare_error(self) -> Int { summed_differences(@fixed, @shades) }
 
 // No words could do better, since the benchmark is the lowest error that the list allows.
 pub spec fn Row.is_matched(self) -> Bool { @error() == @best.error }
@@ -53,11 +56,14 @@ pub fn Row.score(self) -> Score {
   Score {
     error: ink.error(@cells, @shades),
     lowest: @best.error,
-    untyped: ink.error(ink.blank(@shades.size), @shades),
+    untyped: ink.error(@fixed, @shades),
   }
 }
 
-pub fn Row.is_blank(self) -> Bool { @cells.all(letter => letter == space) }
+pub fn Row.is_blank(self) -> Bool { @cells == @fixed }
+
+// The typist's words, without the message's.
+pub fn Row.typed(self) -> List<u8> { spacing.without_message(@cells, @fixed) }
 
 pub fn Row.is_scored(self) -> Bool {
   claim result == @counts()
@@ -72,12 +78,17 @@ pub fn Row.is_scored(self) -> Bool {
 // Where the picture begins, which is where the carriage returns to.
 pub fn Row.margin(self) -> Size { @shades.find_where(shade => shade > 0) else 0 }
 
-// The row is the player's, and the word is in the list and ends within the row.
+// The most letters that a word can have here.
+pub fn Row.room_at(self, start: Size) -> Size { spacing.room_at(@fixed, start) }
+
+// The row is the player's, and the word is in the list, ends within the row, and keeps clear of the
+// message.
 pub spec fn Row.accepts(self, start: Int, letters: [u8]) -> Bool {
   opaque
   @typist == :player
     and vocabulary.words.any(word => word == letters)
     and start + letters.size <= @cells.size
+    and is_clear(@fixed, start, start + letters.size)
 }
 
 pub fn Row.type_word(edit self, start: Size, letters: [u8]) fails Refusal {
@@ -90,12 +101,18 @@ pub fn Row.type_word(edit self, start: Size, letters: [u8]) fails Refusal {
   if @typist == :machine { fail Refusal.machines_row }
   word = vocabulary.find(letters) else fail Refusal.unknown_word
   if start + word.size > @cells.size { fail Refusal.too_long }
-  proof spacing.stamping_leaves_words(@cells, start, word, vocabulary.words)
+  if word.size > @room_at(start) { fail Refusal.meets_message }
+  proof spacing.stamping_leaves_words(@cells, start, word, @fixed, vocabulary.words)
   @cells = spacing.stamped(@cells, start, word)
 }
 
 pub spec fn Row.has_letter(self, column: Int) -> Bool {
   0 <= column < @cells.size and @cells[column] != space
+}
+
+// This column has a letter that the player can't erase: the message's, or the machine's.
+pub spec fn Row.is_locked(self, column: Int) -> Bool {
+  @has_letter(column) and (@typist == :machine or @fixed[column] != space)
 }
 
 // The word that has a letter in this column.
@@ -110,7 +127,7 @@ pub fn Row.word_at(self, column: Size) -> Span? {
 }
 
 pub fn Row.erase_word(edit self, column: Size) fails Refusal {
-  claim fails == (old @typist == :machine and old @has_letter(column))
+  claim fails == old @is_locked(column)
   claim if fails or not old @has_letter(column) { identical(self, old self) }
 
   // The word in that column goes, and every other word stays.
@@ -118,24 +135,38 @@ pub fn Row.erase_word(edit self, column: Size) fails Refusal {
   claim identical(self, Row { ..old self, cells: @cells })
 
   word = @word_at(column) else return
+  if @fixed[column] != space { fail Refusal.message_word }
   if @typist == :machine { fail Refusal.machines_row }
-  proof spacing.erasing_leaves_words(@cells, word, vocabulary.words)
+  proof spacing.erasing_leaves_words(@cells, word, @fixed, vocabulary.words)
   @cells = spacing.erased(@cells, word)
 }
 
-// Leaves the row blank, and the player's to type.
+// Leaves the row with only its message words, and the player's to type.
 pub fn Row.clear(edit self) {
-  claim @typist == :player and every letter in @cells { letter == space }
-  claim @shades == old @shades and @best == old @best
+  claim @typist == :player and @cells == @fixed
+  claim @shades == old @shades and @fixed == old @fixed and @best == old @best
 
-  @cells = ink.blank(@shades.size)
+  @cells = @fixed
   @typist = :player
 }
 
 pub fn Row.hand_to_machine(edit self) {
   claim @typist == :machine and @cells == old @best.cells
-  claim @shades == old @shades and @best == old @best
+  claim @shades == old @shades and @fixed == old @fixed and @best == old @best
 
   @cells = @best.cells
   @typist = :machine
+}
+
+// Puts these message words in place of the row's own. The machine types its row afresh.
+pub fn Row.fix(edit self, fixed: [u8]) {
+  require fixed.size == @shades.size
+  claim @fixed == fixed and @shades == old @shades and @typist == old @typist
+  claim if @typist == :player { gives_way(old @typed(), @cells, fixed) }
+
+  if fixed == @fixed { return }
+  typed = @typed()
+  @fixed = fixed
+  @best = best_attempt(@shades, fixed, vocabulary.words)
+  @cells = if @typist == :machine { @best.cells } else { spacing.with_message(typed, fixed) }
 }

@@ -50,3 +50,53 @@ test "the machine's row isn't scored, and can't be changed until it's cleared" {
 }
 
 test "a row that's best left bare isn't scored" { expect not Row([0, 0, 0]).is_scored() }
+
+fn with_lil() -> Row {
+  var row = sample()
+  row.fix("    LIL")
+  row
+}
+
+test "a row with only its message is bare paper" {
+  var row = with_lil()
+  expect row.is_blank() and row.score() == Score { error: 25, lowest: 0, untyped: 25 }
+  row.fix("WEB LIL")
+  expect row.is_blank() and not row.is_scored()
+}
+
+test "a message word can't be typed over, run into or erased" {
+  var row = with_lil()
+  for (start, word) in [(0, "WEBS"), (1, "WEB"), (3, "I"), (4, "ILL"), (6, "I")] {
+    expect row.type_word(start, word) fails Refusal.meets_message
+  }
+
+  expect row.type_word(0, "LIL") fails Refusal.unknown_word
+  expect row.erase_word(each(4..7)) fails Refusal.message_word
+  expect row == with_lil()
+  row.type_word(0, "WEB")
+  expect row.cells == "WEB LIL".bytes
+}
+
+test "handing a row over and clearing it leave its message" {
+  var row = with_lil()
+  row.hand_to_machine()
+  expect row.cells == "WEB LIL".bytes
+  row.fix("MUM    ")
+  expect row.cells == "MUM ILL".bytes and row.typist == :machine
+  row.clear()
+  expect row.cells == "MUM    ".bytes
+}
+
+test "a message replaces the words that it touches, and leaves blank cells when it goes" {
+  var row = Row(List.filled(14, 5))
+  for (start, word) in [(0, "AN"), (3, "OLD"), (7, "OWL"), (11, "ATE")] {
+    row.type_word(start, word)
+  }
+
+  row.fix("     ME       ")
+  expect row.cells == "AN   ME    ATE".bytes
+  row.fix("  Z      Z    ")
+  expect row.cells == "  Z      Z ATE".bytes
+  row.fix(ink.blank(14))
+  expect row.cells == "           ATE".bytes
+}

@@ -99,7 +99,7 @@ pub data Progress { rows: Int, begun: Int, matched: Int, score: Score }
 pub fn Sheet.progress(self) -> Progress {
   spec counted = @rows.filter(row => row.counts())
   claim result.rows == counted.size
-  claim result.begun == counted.count(row => row.cells.any(letter => letter != space))
+  claim result.begun == counted.count(row => row.cells != row.fixed)
   claim result.matched == counted.count(row => row.is_matched())
   claim result.score.error == counted.sum(row => row.error())
   claim result.score.lowest == counted.sum(row => row.best.error)

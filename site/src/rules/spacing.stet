@@ -1,5 +1,7 @@
-// What may be typed in a row: whole words, with spaces between them. Here are that rule and the two
-// ways to change a row, which both keep it.
+// What may be typed in a row: whole words, with spaces between them. Here are that rule and the
+// ways to change a row, which all keep it.
+//
+// `fixed` is a row with only its message words, in their columns, and spaces everywhere else.
 import ./ink { space }
 import ./vocabulary { Word }
 
@@ -11,15 +13,47 @@ pub spec fn is_run(cells: [u8], start: Int, end: Int) -> Bool {
     and every column in start..end { cells[column] != space }
 }
 
-// Every run of letters is one of the words. A run stops at the edge, so no word breaks across rows.
-pub spec fn is_made_of(cells: [u8], words: [Word]) -> Bool {
-  every start in 0..cells.size {
-    every end in 0..=cells.size {
-      if is_run(cells, start, end) {
-        any word in words { word == cells[start..end] }
+// A message word takes up its own columns, and a space on each side.
+pub fn is_reserved(fixed: [u8], column: Int) -> Bool {
+  require 0 <= column < fixed.size
+
+  fixed[column] != space
+    or (column > 0 and fixed[column - 1] != space)
+    or (column + 1 < fixed.size and fixed[column + 1] != space)
+}
+
+// A word at start..end would neither overlap nor run into a message word.
+pub spec fn is_clear(fixed: [u8], start: Int, end: Int) -> Bool {
+  every column in max(start - 1, 0)..min(end + 1, fixed.size) { fixed[column] == space }
+}
+
+// The most letters that a word can have here, before the row's end or a message word.
+pub fn room_at(fixed: [u8], start: Size) -> Size {
+  require start <= fixed.size
+  claim start + result <= fixed.size
+  claim every end in start + 1..=fixed.size {
+    is_clear(fixed, start, end) == (end <= start + result)
+  }
+
+  var end = start
+  while end < fixed.size and not is_reserved(fixed, end) { end += 1 }
+  end - start
+}
+
+// The message words are whole and in place, and every other run of letters is one of the words. A
+// run stops at the edge, so no word breaks across rows.
+pub spec fn is_made_of(cells: [u8], fixed: [u8], words: [Word]) -> Bool {
+  cells.size == fixed.size
+    and every column in 0..cells.size {
+      if is_reserved(fixed, column) { cells[column] == fixed[column] }
+    }
+    and every start in 0..cells.size {
+      every end in 0..=cells.size {
+        if is_run(cells, start, end) and fixed[start] == space {
+          any word in words { word == cells[start..end] }
+        }
       }
     }
-  }
 }
 
 // What typing at start..end does to the rest of a row. A word that overlaps those columns, or has
@@ -73,9 +107,6 @@ pub fn erased(cells: [u8], span: Span) -> List<u8> {
   }
 
   claim makes_room(cells, result, span.start, span.end)
-  claim every words: List<Word> {
-    if is_made_of(cells, words) { is_made_of(result, words) }
-  }
 
   wider = widened(cells, span)
   List.filled_by(cells.size, column => if wider.start <= column < wider.end {
@@ -102,14 +133,63 @@ pub fn stamped(cells: [u8], start: Size, word: Word) -> List<u8> {
   typed
 }
 
-pub proof fn erasing_leaves_words(cells: [u8], span: Span, words: [Word]) {
-  require span.end <= cells.size and is_made_of(cells, words)
-  claim is_made_of(erased(cells, span), words)
+// The row with blank cells where its message words were.
+pub fn without_message(cells: [u8], fixed: [u8]) -> List<u8> {
+  require cells.size == fixed.size
+  claim result.size == cells.size
+  claim every column in 0..cells.size {
+    result[column] == if fixed[column] == space { cells[column] } else { space }
+  }
+
+  List.filled_by(cells.size, column => if fixed[column] == space { cells[column] } else { space })
 }
 
-pub proof fn stamping_leaves_words(cells: [u8], start: Size, word: Word, words: [Word]) {
-  require start + word.size <= cells.size and is_made_of(cells, words) and words.has(word)
-  claim is_made_of(stamped(cells, start, word), words)
+// What a message does to the words that were typed. Each stays where it is, unless it overlaps or
+// runs into a message word, and the message's are the only letters that appear.
+pub spec fn gives_way(typed: [u8], after: [u8], fixed: [u8]) -> Bool {
+  after.size == typed.size
+    and fixed.size == typed.size
+    and every column in 0..typed.size {
+      if typed[column] == space { after[column] == fixed[column] }
+    }
+    and every from in 0..typed.size {
+      every to in 0..=typed.size {
+        if is_run(typed, from, to) {
+          every column in from..to {
+            after[column] == if is_clear(fixed, from, to) { typed[column] } else { fixed[column] }
+          }
+        }
+      }
+    }
+}
 
-  erasing_leaves_words(cells, Span { start, end: start + word.size }, words)
+pub fn with_message(typed: [u8], fixed: [u8]) -> List<u8> {
+  require typed.size == fixed.size
+  claim gives_way(typed, result, fixed)
+
+  List.filled_by(typed.size, column => {
+    word = widened(typed, Span { start: column, end: column })
+    is_kept = typed[column] != space and word.end <= word.start + room_at(fixed, word.start)
+    if is_kept { typed[column] } else { fixed[column] }
+  })
+}
+
+pub proof fn erasing_leaves_words(cells: [u8], span: Span, fixed: [u8], words: [Word]) {
+  require span.end <= cells.size and is_made_of(cells, fixed, words)
+  require is_clear(fixed, span.start, span.end)
+  claim is_made_of(erased(cells, span), fixed, words)
+}
+
+pub proof fn stamping_leaves_words(
+  cells: [u8],
+  start: Size,
+  word: Word,
+  fixed: [u8],
+  words: [Word],
+) {
+  require start + word.size <= cells.size and is_made_of(cells, fixed, words) and words.has(word)
+  require is_clear(fixed, start, start + word.size)
+  claim is_made_of(stamped(cells, start, word), fixed, words)
+
+  erasing_leaves_words(cells, Span { start, end: start + word.size }, fixed, words)
 }

@@ -26,7 +26,7 @@ test "wherever the machine has a word, one that's as good is offered" (picture: 
   shades = picture[..min(picture.size, 20)]
   words = vocabulary.read_words("A I IT ME COY WEB TILT BANANA MEMBER")
   var start = 0
-  for word in benchmark.best_attempt(shades, words).cells.split(' ') {
+  for word in benchmark.best_attempt(shades, ink.blank(shades.size), words).cells.split(' ') {
     if not word.is_empty() {
       error = ink.error(word, shades[start..start + word.size])
       expect suggest(shades[start..], "", words)

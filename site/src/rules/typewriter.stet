@@ -1,5 +1,4 @@
 // A sheet and a caret, and what each of a typewriter's keys does to them.
-import ./ink { space }
 import ./row { Refusal, Row }
 import ./sheet { Sheet }
 import ./spacing { is_run, makes_room }
@@ -20,12 +19,13 @@ pub fn Typewriter.current(self) -> read Row { @sheet.rows[@row] }
 
 pub spec fn Typewriter.cells(self) -> [u8] { @sheet.rows[@row].cells }
 
-// The caret has stayed in its row, and neither the picture nor any other row has changed.
+// The caret has stayed in its row, and the picture, the message and the other rows haven't changed.
 pub spec fn Typewriter.kept_to_row(self, before: Typewriter) -> Bool {
   @row == before.row
     and @sheet.title == before.sheet.title
     and @sheet.format == before.sheet.format
     and @current().shades == before.current().shades
+    and @current().fixed == before.current().fixed
     and @current().best == before.current().best
     and every number, row in before.sheet.rows { number == @row or @sheet.rows[number] == row }
 }
@@ -78,7 +78,7 @@ pub spec fn Typewriter.has_erased(self, before: Typewriter, column: Int) -> Bool
 pub fn Typewriter.backspace(edit self) fails Refusal {
   spec behind = old @column - 1
   spec is_at_word = old @current().has_letter(behind)
-  claim fails == (is_at_word and old @current().typist == :machine)
+  claim fails == old @current().is_locked(behind)
   claim if fails { identical(self, old self) }
   claim if not is_at_word { identical(@sheet, old @sheet) and @column == max(behind, 0) }
   claim if succeeds and is_at_word { @has_erased(old self, behind) }
@@ -91,7 +91,7 @@ pub fn Typewriter.backspace(edit self) fails Refusal {
 
 pub fn Typewriter.delete(edit self) fails Refusal {
   spec is_at_word = old @current().has_letter(old @column)
-  claim fails == (is_at_word and old @current().typist == :machine)
+  claim fails == old @current().is_locked(old @column)
   claim if fails or not is_at_word { identical(self, old self) }
   claim if succeeds and is_at_word { @has_erased(old self, old @column) }
 
@@ -130,7 +130,7 @@ pub fn Typewriter.carriage_return(edit self) -> Bool {
 
 pub fn Typewriter.clear_row(edit self) {
   claim @kept_to_row(old self) and @current().typist == :player
-  claim every letter in @cells() { letter == space }
+  claim @cells() == @current().fixed
 
   @sheet.clear_row(@row)
   @go_to_row(@row)
