@@ -3,7 +3,7 @@
 //
 // It works from the right. The best way to end a row begins either with a space or with a word,
 // and goes on with the best way to end what's left, which has been worked out already.
-import ./ink { Shade, difference, space, summed_differences }
+import ./ink { Shade, darknesses, space, summed_differences }
 import ./spacing { is_made_of, is_run, room_at }
 import ./vocabulary { Word }
 
@@ -127,7 +127,7 @@ fn after_word(
 
 // The word's error on the first of these shades, if it's less than the limit. Most words are ruled
 // out by a letter or two, which is what makes the search quick.
-fn error_below(word: Word, shades: [Shade], limit: Int) -> Int? {
+pub fn error_below(word: Word, shades: [Shade], limit: Int) -> Int? {
   require word.size <= shades.size
   spec error = summed_differences(word, shades)
   claim if error < limit { result == error } else { result is none }
@@ -136,7 +136,7 @@ fn error_below(word: Word, shades: [Shade], limit: Int) -> Int? {
   for column, letter in word {
     invariant total == summed_differences(word[..column], shades) and (column == 0 or total < limit)
 
-    total += difference(letter, shades[column])
+    total += (darknesses[letter] - shades[column]).abs()
     if total >= limit { return none }
   }
 

@@ -27,6 +27,9 @@ claim every letter: u8 {
   if letter is 'A'..='Z' { 0 < darkness('I') <= darkness(letter) <= darkness('M') }
 }
 
+// The searches look a letter up here, which is quicker than asking the table.
+pub const darknesses: List<Shade> = List.filled_by(256, letter => darkness(u8(letter)))
+
 pub fn difference(letter: u8, shade: Shade) -> Int {
   claim result >= 0
   claim darkness(letter) + result == shade or darkness(letter) - result == shade

@@ -1,13 +1,14 @@
 // Words to try at the caret. There's one of each length, so the machine's benchmark can always be
 // reached with them, and the puzzle is to choose the lengths and the spaces.
+import ./benchmark
 import ./ink { Shade, summed_differences }
-import ./vocabulary { Word }
+import ./vocabulary { Word, longest_draft }
 
 // `error` is just that of the word's own cells.
 pub data Suggestion { word: Text, error: Int }
 
 // The word is in the list, fits, and begins with what's been typed, and its error is right.
-spec fn is_honest(offer: Suggestion, shades: [Shade], typed: [u8], words: [Word]) -> Bool {
+pub spec fn is_honest(offer: Suggestion, shades: [Shade], typed: [u8], words: [Word]) -> Bool {
   words.any(word => word == offer.word.bytes)
     and offer.word.size <= shades.size
     and offer.word.bytes.starts_with(typed)
@@ -15,7 +16,7 @@ spec fn is_honest(offer: Suggestion, shades: [Shade], typed: [u8], words: [Word]
 }
 
 // Any word that could go here has an offer of its length that's at least as close.
-spec fn has_rival(offers: [Suggestion], word: Word, shades: [Shade], typed: [u8]) -> Bool {
+pub spec fn has_rival(offers: [Suggestion], word: Word, shades: [Shade], typed: [u8]) -> Bool {
   if word.size <= shades.size and word.starts_with(typed) {
     any offer in offers {
       offer.word.size == word.size and offer.error <= summed_differences(word, shades)
@@ -44,29 +45,34 @@ pub fn suggest(shades: [Shade], typed: [u8], words: [Word]) -> List<Suggestion> 
   found
 }
 
-fn closest_of_each_length(shades: [Shade], typed: [u8], words: [Word]) -> List<Suggestion> {
+pub fn closest_of_each_length(shades: [Shade], typed: [u8], words: [Word]) -> List<Suggestion> {
   claim every suggestion in result { is_honest(suggestion, shades, typed, words) }
   claim every word in words { has_rival(result, word, shades, typed) }
 
-  var closest = Map<Int, Suggestion>()
+  var closest: List<Suggestion?> = List.filled(longest_draft, none)
   for at, word in words {
-    invariant every size, offer in closest {
-      offer.word.size == size and is_honest(offer, shades, typed, words)
+    invariant closest.size == longest_draft and every size, found in closest {
+      if found is some(offer) {
+        offer.word.size == size and is_honest(offer, shades, typed, words)
+      }
     }
 
     invariant every seen in words[..at] {
       if seen.size <= shades.size and seen.starts_with(typed) {
-        closest.get(seen.size) is some(offer) and offer.error <= summed_differences(seen, shades)
+        closest[seen.size] is some(offer) and offer.error <= summed_differences(seen, shades)
       }
     }
 
     if word.size > shades.size or not word.starts_with(typed) { continue }
-    error = ink.error(word, shades[..word.size])
-    if closest.get(word.size) is some(rival) and rival.error <= error { continue }
-    closest[word.size] = Suggestion { word: word.utf8_lossy(), error }
+
+    // The first word of its length has no rival, and can't be off by more than 9 a letter.
+    limit = closest[word.size]?.error else (word.size * ink.darkest + 1)
+    if benchmark.error_below(word, shades, limit) is some(error) {
+      closest[word.size] = Suggestion { word: word.utf8_lossy(), error }
+    }
   }
 
-  closest.values()
+  closest.filter_map(offer => offer)
 }
 
 fn beats_bare_paper(suggestion: Suggestion, shades: [Shade]) -> Bool {
