@@ -13,6 +13,16 @@ pub spec fn is_run(cells: [u8], start: Int, end: Int) -> Bool {
     and every column in start..end { cells[column] != space }
 }
 
+// The runs of letters, from left to right.
+pub spec fn words_in(cells: [u8]) -> List<List<u8>> {
+  decreases cells.size
+
+  if cells.size == 0 { return [] }
+  if cells[0] == space { return words_in(cells[1..]) }
+  end = cells.find(space) else cells.size
+  [cells[..end]] + words_in(cells[end..])
+}
+
 // A message word takes up its own columns, and a space on each side.
 pub fn is_reserved(fixed: [u8], column: Int) -> Bool {
   require 0 <= column < fixed.size
