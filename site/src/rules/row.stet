@@ -170,3 +170,12 @@ pub fn Row.fix(edit self, fixed: [u8]) {
   @best = best_attempt(@shades, fixed, vocabulary.words)
   @cells = if @typist == :machine { @best.cells } else { spacing.with_message(typed, fixed) }
 }
+
+// How many of the player's words `fix` would replace. The machine's don't count.
+pub fn Row.words_in_way_of(self, fixed: [u8]) -> Int {
+  require fixed.size == @shades.size
+
+  if @typist == :machine { return 0 }
+  kept = spacing.without_message(spacing.with_message(@typed(), fixed), fixed)
+  @typed().words().list().size - kept.words().list().size
+}

@@ -1,16 +1,19 @@
-// A sheet as it's kept in the browser. The benchmarks aren't kept, and the words are typed again
-// when it's read, so an edited or outdated save can't break the rules.
+// A sheet as it's kept in the browser. The benchmarks aren't kept. The words are typed again when
+// it's read, and the message is placed again, so an edited or outdated save can't break the rules.
 import json { Json }
 import ./drawing { Format }
 import ./ink { Shade, space }
+import ./message { Message, MessageWord }
+import ./placing { Survey }
 import ./row { Row }
 import ./sheet { Sheet }
 
-pub data SavedSheet { title: Text, rows: List<SavedRow> }
+pub data SavedSheet { title: Text, rows: List<SavedRow>, message: Text? = none }
 SavedSheet is Json { is_saved = true }
 
-// `shades` has a digit for each cell.
-pub data SavedRow { shades: Text, text: Text, is_machines: Bool }
+// `shades` has a digit for each cell. `text` has the typist's words and `fixed` the message's. So a
+// message is saved twice over, and damage to either copy shows.
+pub data SavedRow { shades: Text, text: Text, is_machines: Bool, fixed: Text? = none }
 SavedRow is Json
 
 pub fn encode(sheet: Sheet) -> Text { json.encode(save(sheet)) }
@@ -18,14 +21,14 @@ pub fn encode(sheet: Sheet) -> Text { json.encode(save(sheet)) }
 pub fn decode(text: Str) -> Sheet? { restore(try json.try_decode<SavedSheet>(text)) }
 
 // What can be told of a sheet without the search for its benchmarks.
-pub data Outline { title: Text, format: Format }
+pub data Outline { title: Text, format: Format, message: Message = [] }
 
 pub fn outline(text: Str) -> Outline? {
   // So the shelf calls a save unreadable exactly when it can't be opened.
   claim (result is none) == (decode(text) is none)
 
   saved = try json.try_decode<SavedSheet>(text)
-  Outline { title: saved.title, format: try saved.format() }
+  Outline { title: saved.title, format: try saved.format(), message: try saved.whole_message() }
 }
 
 fn SavedSheet.format(self) -> Format? {
@@ -34,33 +37,62 @@ fn SavedSheet.format(self) -> Format? {
   )
 }
 
+// There's none if it's damaged. The rows that hold it are proof that it fits.
+fn SavedSheet.whole_message(self) -> Message? {
+  var words = List<MessageWord>()
+  for row in @rows {
+    fixed = row.fixed else continue
+    if fixed.size > row.picture().size { return none }
+    for letters in fixed.bytes.words() { words.push(try MessageWord.of(letters)) }
+  }
+
+  found = try Message.of(words)
+  if message.text(found) != (@message else "") { return none }
+  found
+}
+
 fn SavedRow.picture(self) -> List<Shade> {
   @shades.bytes.filter_map(digit => Shade.of(Int(digit) - '0'))
 }
 
 fn save(sheet: Sheet) -> SavedSheet {
-  SavedSheet { title: sheet.title, rows: sheet.rows.map(save_row) }
+  SavedSheet {
+    title: sheet.title,
+    rows: sheet.rows.map(save_row),
+    message: unless_blank(message.text(sheet.message)),
+  }
 }
 
 fn save_row(row: Row) -> SavedRow {
   SavedRow {
     shades: row.shades.map(shade => "{shade}").join(""),
-    text: row.cells.utf8_lossy(),
+    text: row.typed().utf8_lossy(),
     is_machines: row.typist == :machine,
+    fixed: unless_blank(row.fixed.trim_end().utf8_lossy()),
   }
 }
 
-fn restore(saved: SavedSheet) -> Sheet? {
-  claim (result is none) == (saved.format() is none)
+// A sheet with no message takes no more room than it did before there were messages.
+fn unless_blank(text: Text) -> Text? {
+  if text.is_empty() { none } else { text }
+}
 
-  format = try saved.format()
+fn restore(saved: SavedSheet) -> Sheet? {
+  claim (result is none) == (saved.format() is none or saved.whole_message() is none)
+
+  (format, words) = (try saved.format(), try saved.whole_message())
   rows = saved.rows.map(restore_row)
   prove rows.size == format.rows and rows.all(row => row.shades.size == format.columns)
-  Sheet.from_rows(saved.title, rows)
+  var sheet = try Sheet.from_rows(saved.title, rows)
+  if not words.is_empty() {
+    sheet.set_message(Survey(sheet.picture()).place(words) else panic("a saved message fits"))
+  }
+
+  sheet
 }
 
 fn restore_row(saved: SavedRow) -> Row {
-  claim result.shades == saved.picture()
+  claim result.shades == saved.picture() and result.fixed == ink.blank(result.shades.size)
 
   var row = Row(saved.picture()), start = 0
   for letters in saved.text.bytes.split(space) {

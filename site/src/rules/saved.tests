@@ -47,3 +47,54 @@ test "a row that's been edited by hand keeps its picture, and gains no letters" 
   expect row.shades == [0, 1, 2, 3, 4, 5, 6, 7, 8, 9]
   for column, letter in row.cells { expect letter == space or letter == text[column] }
 }
+
+fn with_message() -> Sheet {
+  var sheet = sample()
+  words = message.read("Happy birthday to my dear Dad") catch _ { panic("not a message") }
+  sheet.set_message(Survey(sheet.picture()).place(words) else panic("it should fit"))
+  sheet
+}
+
+test "a message comes back with its sheet, and a sheet with none is saved as it used to be" {
+  sheet = with_message()
+  expect decode(encode(sheet)) == sheet and outline(encode(sheet))?.message == sheet.message
+  expect not encode(sample()).contains("message") and not encode(sample()).contains("fixed")
+}
+
+test "a save whose message is damaged isn't restored" {
+  text = encode(with_message())
+  (part, damage) = each(
+    ("HAPPY", "H4PPY"),
+    ("HAPPY", "happy"),
+    ("HAPPY", "HÄPPY"),
+    ("HAPPY", "H".repeat(31)),
+    ("TO MY DEAR DAD", "TO MY DEAR DAM"),
+    ("HAPPY BIRTHDAY TO MY DEAR DAD", "BIRTHDAY HAPPY TO MY DEAR DAD"),
+    ("HAPPY BIRTHDAY TO MY DEAR DAD", ""),
+    (`"HAPPY BIRTHDAY TO MY DEAR DAD"`, "null"),
+    (`"HAPPY BIRTHDAY TO MY DEAR DAD"`, "7"),
+    (`"message"`, `"massage"`),
+    (`"fixed"`, `"fined"`),
+  )
+
+  expect text.contains(part)
+  expect decode(text.replace(part, damage)) is none and outline(text.replace(part, damage)) is none
+}
+
+test "a save with 41 words in its message isn't restored, and one with 40 is" {
+  var saved = save(sample())
+  count = each(40, 41)
+  for at in 0..count {
+    saved.rows[at / 2].fixed = if at % 2 == 0 { "I" } else { "I I" }
+  }
+
+  saved.message = "I ".repeat(count).trim()
+  expect (restore(saved) is none) == (count == 41)
+}
+
+test "a message that's been moved by hand goes back to its best place" {
+  var saved = save(with_message())
+  for edit row in saved.rows { row.fixed = none }
+  saved.rows[20].fixed = saved.message
+  expect restore(saved) == with_message()
+}

@@ -1,8 +1,11 @@
 // The whole portrait, as it's being typed.
 import ./drawing { Drawing, Format }
-import ./ink { space, summed_differences }
+import ./ink { Shade, space, summed_differences }
+import ./message { Message }
+import ./placing { Placing }
 import ./row { Refusal, Row }
 import ./score { Score }
+import ./spacing { gives_way, words_in }
 
 // How much of a new sheet is left for the player. The machine types the rest.
 pub table Share | title: Str {
@@ -25,12 +28,15 @@ pub type Sheet {
   pub readonly title: Text,
   pub readonly format: Format,
   pub readonly rows: List<Row>,
+  pub readonly message: Message = [],
 }
   claim @rows.size == @format.rows
   claim every row in @rows { row.shades.size == @format.columns }
+  // Each word of the message is on the sheet once, whole and in reading order.
+  claim @rows.flat_map(row => words_in(row.fixed)) == @message
 
 pub fn Sheet.new(title: Str, drawing: Drawing, format: Format, share: Share) -> Sheet {
-  claim result.title == title and result.format == format
+  claim result.title == title and result.format == format and result.message.is_empty()
   claim every number, row in result.rows {
     row.shades == drawing.shades(format)[number]
       and (row.typist == :player) == share.has(number, format.rows)
@@ -50,6 +56,7 @@ pub fn Sheet.new(title: Str, drawing: Drawing, format: Format, share: Share) -> 
 
 // There's no sheet unless the rows have the size of one of the formats.
 pub fn Sheet.from_rows(title: Str, take rows: List<Row>) -> Sheet? {
+  proved require every row in rows { row.fixed == ink.blank(row.shades.size) }
   claim (result is not none) == any format: Format {
     rows.size == format.rows and rows.all(row => row.shades.size == format.columns)
   }
@@ -61,7 +68,7 @@ pub fn Sheet.from_rows(title: Str, take rows: List<Row>) -> Sheet? {
   Sheet { title, format, rows }
 }
 
-// These four are the only ways to change a sheet.
+// These five are the only ways to change a sheet.
 pub fn Sheet.type_word(edit self, number: Size, start: Size, letters: [u8]) fails Refusal {
   @rows[number].type_word(start, letters)
 }
@@ -73,6 +80,30 @@ pub fn Sheet.erase_word(edit self, number: Size, column: Size) fails Refusal {
 pub fn Sheet.clear_row(edit self, number: Size) { @rows[number].clear() }
 
 pub fn Sheet.hand_row_to_machine(edit self, number: Size) { @rows[number].hand_to_machine() }
+
+pub fn Sheet.set_message(edit self, placing: Placing) {
+  require placing.picture == @picture()
+  claim @message == placing.message and @title == old @title and @format == old @format
+  claim every number, row in @rows {
+    was = (old @rows)[number]
+    row.fixed == placing.rows[number]
+      and row.shades == was.shades
+      and row.typist == was.typist
+      and if row.typist == :player { gives_way(was.typed(), row.cells, row.fixed) }
+  }
+
+  for number in 0..@rows.size { @rows[number].fix(placing.rows[number]) }
+  @message = placing.message
+}
+
+pub fn Sheet.picture(self) -> List<List<Shade>> { @rows.map(row => row.shades) }
+
+// How many of the player's words `set_message` would replace.
+pub fn Sheet.words_in_way_of(self, placing: Placing) -> Int {
+  var count = 0
+  for number, row in @rows { count += row.words_in_way_of(placing.rows[number]) }
+  count
+}
 
 // This is for the whole portrait, whoever typed it.
 pub fn Sheet.score(self) -> Score {

@@ -1,4 +1,5 @@
 import ./drawing
+import ./placing { Survey }
 
 // The first three cells are black in the top 12 of a miniature's 27 rows.
 fn sample(share: Share) -> Sheet {
@@ -55,4 +56,38 @@ test "the player's last row makes a sheet perfect, unless it's handed to the mac
   expect sheet.progress().rows == 1 and sheet.progress().is_perfect()
   sheet.hand_row_to_machine(10)
   expect sheet.progress().rows == 0 and not sheet.progress().is_perfect()
+}
+
+fn place(sheet: Sheet, text: Str) -> Placing {
+  words = message.read(text) catch _ { panic("not a message") }
+  Survey(sheet.picture()).place(words) else panic("it should fit")
+}
+
+test "a message replaces the player's words in its way, and the machine types around it" {
+  var sheet = sample(:half)
+  for (row, start, word) in [(1, 0, "I"), (1, 3, "AM"), (1, 6, "ILL"), (3, 0, "MEW")] {
+    sheet.type_word(row, start, word)
+  }
+
+  // Only the player's I and AM count, though the machine loses its MEW in the first row.
+  placing = place(sheet, "mmm www")
+  expect sheet.words_in_way_of(placing) == 2
+  sheet.set_message(placing)
+  expect sheet.text().starts_with("MMM\nWWW   ILL\nMEW\nMEW\n")
+  expect sheet.score().lowest == placing.error
+    and players_rows(sheet) == players_rows(sample(:half))
+
+  // The message's own words aren't in the way of the next.
+  expect sheet.words_in_way_of(place(sheet, "mwm wmw")) == 0
+  sheet.set_message(place(sheet, ""))
+  expect sheet.text().starts_with("MEW\n      ILL\nMEW\nMEW\n")
+}
+
+test "a row with only its message words isn't begun" {
+  var sheet = sample(:whole)
+  sheet.set_message(place(sheet, "m"))
+
+  // On bare paper M costs 9. In the corner it would leave two black cells off by 9 and 3.
+  expect sheet.rows[0].cells.trim_end() == "    M".bytes
+  expect sheet.progress().rows == 12 and sheet.progress().begun == 0
 }

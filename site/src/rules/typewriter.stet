@@ -1,4 +1,5 @@
 // A sheet and a caret, and what each of a typewriter's keys does to them.
+import ./placing { Placing }
 import ./row { Refusal, Row }
 import ./sheet { Sheet }
 import ./spacing { is_run, makes_room }
@@ -24,6 +25,7 @@ pub spec fn Typewriter.kept_to_row(self, before: Typewriter) -> Bool {
   @row == before.row
     and @sheet.title == before.sheet.title
     and @sheet.format == before.sheet.format
+    and @sheet.message == before.sheet.message
     and @current().shades == before.current().shades
     and @current().fixed == before.current().fixed
     and @current().best == before.current().best
@@ -140,4 +142,10 @@ pub fn Typewriter.hand_row_to_machine(edit self) {
   claim @kept_to_row(old self) and @current().typist == :machine and @current().is_matched()
 
   @sheet.hand_row_to_machine(@row)
+}
+
+pub fn Typewriter.set_message(edit self, placing: Placing) {
+  claim @sheet.message == placing.message and @row == old @row and @column == old @column
+
+  @sheet.set_message(placing)
 }
