@@ -68,6 +68,13 @@ main {
   .panels > :nth-child(2) { order: -1; }
 }
 
+/* A phone's toolbar is full, so Message goes beside the title. */
+@media (max-width: 34rem) {
+  .studio > header { position: relative; }
+  .studio > header hgroup { min-height: 2.75rem; padding-inline-end: 5rem; }
+  .toolbar > .message { position: absolute; inset-block-start: 0; inset-inline-end: 0; }
+}
+
 /* The toolbar keeps to one row, even with buttons that are big enough for a finger. */
 @media (max-width: 27rem) {
   .toolbar { --gap: 0px; }

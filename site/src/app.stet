@@ -2,10 +2,12 @@ import widgets/dialog
 import widgets/toasts
 import widgets/tooltips
 import ./state/commission
+import ./state/composer
 import ./state/easel
 import ./state/shelf
 import ./state/sketchpad
 import ./state/store
+import ./views/composer as composer_view { Composer }
 import ./views/desk { Desk }
 import ./views/letter_key { LetterKey }
 import ./views/new_portrait { NewPortrait }
@@ -38,6 +40,7 @@ view Page() {
       </div>
     </main>
     if commission.is_open { <NewPortrait/> }
+    if composer.is_open { <Composer/> }
     if shelf.is_open { <Shelf/> }
     <dialog.ConfirmDialog/>
     <toasts.ToastList/>

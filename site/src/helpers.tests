@@ -62,6 +62,24 @@ pub fn saved_sheet(tab: BrowserTab) -> SavedSheet {
   json.try_decode<SavedSheet>(text else "") else panic("no sheet is saved")
 }
 
+// Opens the dialog and writes in it, but doesn't confirm.
+pub fn write_message(tab: BrowserTab, text: Str) {
+  tab.click("Message")
+  tab.type("Your words", text)
+}
+
+pub fn set_message(tab: BrowserTab, text: Str) {
+  write_message(tab, text)
+  tab.click("Confirm")
+}
+
+// The rows of the sheet as they're copied, with the message in them.
+pub fn copied_rows(tab: BrowserTab) -> List<Text> {
+  tab.click("Copy the words")
+  text = tab.copied() else panic("nothing was copied")
+  text.split('\n').list().map(row => copy row)
+}
+
 // What's saved for a row, which is counted from 1 as it is on the page.
 pub fn typed(tab: BrowserTab, row: Int) -> Text {
   sheet = saved_sheet(tab)

@@ -16,6 +16,8 @@ pub fn Survey.new(take picture: List<List<Shade>>) -> Survey {
   Survey { picture, closest }
 }
 
+pub fn Survey.columns(self) -> Size { @picture.first()?.size else 0 }
+
 fn closest_words(shades: [Shade]) -> List<List<Suggestion>> {
   List.filled_by(
     shades.size,

@@ -1,4 +1,4 @@
-.stage { display: grid; gap: 0.6rem; }
+.stage { display: grid; grid-template-columns: minmax(0, 1fr); gap: 0.6rem; }
 
 canvas {
   display: block;

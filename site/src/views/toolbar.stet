@@ -1,5 +1,6 @@
 import icons { Icon }
 import ../state/commission
+import ../state/composer
 import ../state/easel
 import ../state/keepsakes
 import ../state/shelf
@@ -19,6 +20,7 @@ pub view Toolbar() {
     <Tool label="Download the picture" on.click={keepsakes.download_picture()}>
       <Icon name={icons.download}/>
     </Tool>
+    <button class="ghost message" on.click={composer.open()}>"Message"</button>
     <button class="ghost end" on.click={shelf.open()}>"Shelf"</button>
     <button on.click={commission.open()}>
       <Icon name={icons.plus}/>"New portrait"
