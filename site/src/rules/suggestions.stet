@@ -24,7 +24,7 @@ pub spec fn has_rival(offers: [Suggestion], word: Word, shades: [Shade], typed: 
   }
 }
 
-// `shades` runs from the caret to the end of the row, and `typed` is how the word has to begin.
+// `shades` runs from the caret as far as a word could, and `typed` is how the word has to begin.
 pub fn suggest(shades: [Shade], typed: [u8], words: [Word]) -> List<Suggestion> {
   claim every suggestion in result { is_honest(suggestion, shades, typed, words) }
 

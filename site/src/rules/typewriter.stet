@@ -2,7 +2,9 @@
 import ./placing { Placing }
 import ./row { Refusal, Row }
 import ./sheet { Sheet }
-import ./spacing { is_run, makes_room }
+import ./spacing { is_clear, is_run, makes_room }
+import ./suggestions { Suggestion, suggest }
+import ./vocabulary
 
 pub type Typewriter { pub readonly sheet: Sheet, pub readonly row: Size, pub readonly column: Size }
   // The caret is on the sheet, though it may be just past a row's last cell.
@@ -102,10 +104,25 @@ pub fn Typewriter.delete(edit self) fails Refusal {
   @column = word.start
 }
 
-// The next column after the caret's that isn't bare paper in the picture.
+// The words to offer at the caret, for one that begins with these letters.
+pub fn Typewriter.offers(self, typed: [u8]) -> List<Suggestion> {
+  // No offer is refused, so none clashes with the message.
+  claim every offer in result { @current().accepts(@column, offer.word.bytes) }
+
+  row = @current()
+  if row.typist == :machine { return [] }
+  suggest(row.shades[@column..@column + row.room_at(@column)], typed, vocabulary.words)
+}
+
+// The next column after the caret's that isn't bare paper in the picture, and has room for a word.
 pub fn Typewriter.picture_ahead(self) -> Size? {
+  // So Enter always gets somewhere, and never stops on a message word.
+  claim if result is some(column) {
+    @column < column < @sheet.format.columns and is_clear(@current().fixed, column, column + 1)
+  }
+
   for column in @column + 1..@sheet.format.columns {
-    if @current().shades[column] > 0 { return column }
+    if @current().shades[column] > 0 and @current().room_at(column) > 0 { return column }
   }
 
   none

@@ -97,3 +97,13 @@ test "a hint doesn't follow Undo to another portrait of the same sitter" {
   tab.click("Undo")
   expect tab.is_visible("Row 2") and tab.attribute("Hint", "aria-pressed") == "false"
 }
+
+test "the hint follows the benchmark around the message" {
+  tab = open_sample()
+  helpers.set_message(tab, "mew mew mew")
+  tab.click("Hint")
+  expect tab.count(css(".hinted")) == 6
+  helpers.set_message(tab, "mew mewiii mew")
+  expect helpers.copied_rows(tab)[1] == "  MEWIII" and tab.count(css(".hinted")) == 6
+  expect tab.count(css(".hinted:nth-child(6)")) == 1 and tab.count(css(".hinted:nth-child(9)")) == 0
+}

@@ -59,7 +59,11 @@ view Offers() {
     } else if not typing.draft.is_empty() {
       <p>"No word that begins with {typing.draft} fits here."</p>
     } else if easel.typewriter.picture_ahead() is not none {
-      <p>"No word beats bare paper here. Enter skips ahead."</p>
+      if easel.row.room_at(easel.typewriter.column) == 0 {
+        <p>"Your message is here. Enter steps past it."</p>
+      } else {
+        <p>"No word beats bare paper here. Enter skips ahead."</p>
+      }
     } else {
       <Verdict/>
     }

@@ -1,5 +1,5 @@
 import test_tabs { BrowserTab, css, open_tab }
-import ../helpers { open_sample, row_figures, sheet_figures, typed }
+import ../helpers { copied_rows, open_sample, row_figures, set_message, sheet_figures, typed }
 
 with test_tabs
 
@@ -93,4 +93,56 @@ test "Ctrl+Z in the middle of a word drops just its letters" {
   expect tab.value("Word") == "" and typed(tab, 2) == "  WEB" and row_figures(tab)[0] == "3"
   tab.press("ctrl+z")
   expect typed(tab, 2) == "" and row_figures(tab)[0] == "28"
+}
+
+test "a message word is fixed, and the player types around it" {
+  set_time_limit(2m)
+  tab = open_sample()
+  set_message(tab, "lil")
+  expect copied_rows(tab)[1] == "      LIL" and row_figures(tab) == ["25", "0", "0%"]
+  expect offered(tab).map(word => word.size).sorted() == [1, 2, 3]
+  tab.type("Word", "webs ")
+  expect tab.is_visible("WEBS would run into your message.") and typed(tab, 2) == ""
+  tab.type("Word", "web ")
+  expect row_figures(tab) == ["0", "0", "100%"]
+
+  // The caret is at column 7, and then at column 10.
+  for key in ["delete", "backspace"] {
+    tab.press_in("Word", key)
+    expect tab.is_visible("That word is part of your message. Use Message to change it.")
+    expect copied_rows(tab)[1] == "  WEB LIL"
+    for _ in 0..3 { tab.press_in("Word", "right") }
+  }
+
+  tab.click("Clear row")
+  expect copied_rows(tab)[1] == "      LIL" and row_figures(tab)[0] == "25"
+  tab.click("Let the machine type it")
+  expect copied_rows(tab)[1] == "  WEB LIL" and row_figures(tab)[0] == "0"
+}
+
+test "at a message word nothing is offered or penciled in, and Enter steps past it" {
+  tab = open_sample()
+  set_message(tab, "mee")
+  expect offered(tab).is_empty() and tab.is_visible("Your message is here. Enter steps past it.")
+  tab.type("Word", "ow")
+  expect tab.count(css(".penciled")) == 0
+  for key in ["escape", "enter", "enter"] { tab.press(key) }
+  expect copied_rows(tab)[1] == "  MEE ILL"
+}
+
+test "Enter alone gets through a sheet that has a message, with no refusal" {
+  set_time_limit(3m)
+  rows = List.filled_by(27, row => helpers.sample_row(if row < 3 { "6".repeat(30) } else { "" }))
+  tab = helpers.open_rows(rows)
+  tab.set_reduced_motion(true)
+  set_message(tab, "ha nah anna hannah ah an han naan aha")
+  for _ in 0..60 {
+    if tab.value("Distance") != "0" { break }
+    tab.press_in("Word", "enter")
+    expect tab.texts(css("#complaint")).join("") == ""
+  }
+
+  expect tab.value("Distance") == "100"
+  expect helpers.saved_sheet(tab).rows[..3]
+    .all(row => not row.text.is_blank() or row.fixed is not none)
 }
