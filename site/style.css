@@ -7,6 +7,7 @@
   --paper: #f8f2e4;
   --ink: #1c1917;
   --ribbon: #c0271a;
+  --message-ink: rgb(126 34 230);
   --match: light-dark(#1b6b43, #6fd39d);
 
   /* The stage is square, and with the header and the slider it just fills the window. */

@@ -9,6 +9,11 @@ pub const ink_color = "#1c1917"
 pub const ribbon_color = "#c0271a"
 pub const serif = "Georgia, 'Liberation Serif', serif"
 
+// The message's ink is violet at a tint of 1, and the same as any other at 0.
+pub fn message_color(tint: F64) -> Text {
+  "rgb({28.0 + 98.0 * tint} {25.0 + 9.0 * tint} {23.0 + 207.0 * tint})"
+}
+
 pub fn fill_box(pen: Pen, box: Box, color: Str) {
   pen.fill_style = color
   pen.fill_rect(box.left, box.top, box.width, box.height)

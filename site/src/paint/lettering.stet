@@ -1,9 +1,9 @@
 // Paints rows of letters, sharply or as they look from far away.
 import browser
 import ../rules/drawing { Format }
-import ../rules/ink { darkness }
+import ../rules/ink { darkness, space }
 import ./layout
-import ./basics { Pen, faded, ink_color, wash }
+import ./basics { Pen, faded, ink_color, message_color, wash }
 import ./typeface
 
 // The browser's own form of the glyphs, which is made once for each picture.
@@ -13,6 +13,7 @@ pub fn Font.new() -> Font {
   Font { paths: typeface.glyphs.map(glyph => Path2D(glyph.path)) }
 }
 
+// A letter that's in `fixed` too is the message's, and has its ink at this tint.
 pub fn Font.write(
   self,
   pen: Pen,
@@ -21,6 +22,8 @@ pub fn Font.write(
   column: Int,
   letters: [u8],
   color: Str,
+  fixed: [u8] = [],
+  tint: F64 = 0.0,
 ) {
   first = layout.cell(format, row, column)
   pen.save()
@@ -29,7 +32,12 @@ pub fn Font.write(
   pen.stroke_style = color
   pen.line_cap = :round
   pen.line_join = :round
-  for letter in letters {
+  for at, letter in letters {
+    // The ink changes only where a message word begins or ends.
+    if fixed.get(at) is some(mark) and (at == 0 or (mark == space) != (fixed[at - 1] == space)) {
+      pen.stroke_style = if mark == space { color } else { message_color(tint) }
+    }
+
     if typeface.glyph_number(letter) is some(number) {
       pen.line_width = typeface.glyphs[number].pen_width
       pen.stroke(@paths[number])
@@ -43,9 +51,9 @@ pub fn Font.write(
 
 // With some haze, each letter melts into a smudge of its own darkness. This is never given the
 // picture, so whatever likeness appears is the letters' doing.
-pub fn Font.write_rows(self, pen: Pen, format: Format, rows: [List<u8>], haze: F64) {
-  claim before Font.write(_, _, _, number, column, letters, _) {
-    letters == rows[number] and column == 0
+pub fn Font.write_rows(self, pen: Pen, format: Format, rows: [List<u8>], haze: F64, fixed: [List<u8>] = [], tint: F64 = 0.0) {
+  claim before Font.write(_, _, _, number, column, letters, _, marks, strength) {
+    letters == rows[number] and column == 0 and marks == (fixed.get(number) else []) and identical(strength, tint)
   }
 
   claim before wash(_, _, tones, columns) {
@@ -53,7 +61,7 @@ pub fn Font.write_rows(self, pen: Pen, format: Format, rows: [List<u8>], haze: F
   }
 
   faded(pen, 1.0 - haze, () => {
-    for number, cells in rows { @write(pen, format, number, 0, cells, ink_color) }
+    for number, cells in rows { @write(pen, format, number, 0, cells, ink_color, fixed: fixed.get(number) else [], tint: tint) }
   })
 
   faded(pen, haze, () => wash(pen, layout.picture, rows.flat_map(smudged), format.columns))

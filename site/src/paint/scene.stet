@@ -54,8 +54,8 @@ fn paint_benchmark(pen: Pen, font: Font, sheet: Sheet) {
   // The machine's likeness is its letters' doing too.
   claim never uses wash except [Font.write_rows]
   claim Font.write_rows.calls.size == 1
-  claim before Font.write_rows(_, _, format, rows, _) {
-    format == sheet.format and rows == sheet.rows.map(row => row.best.cells)
+  claim before Font.write_rows(_, _, format, rows, _, fixed, _) {
+    format == sheet.format and rows == sheet.rows.map(row => row.best.cells) and fixed.is_empty()
   }
 
   claim gallery.paint_label.calls.size == 1
@@ -75,10 +75,16 @@ fn paint_sheet(pen: Pen, font: Font, scene: Scene) {
   }
 
   claim Font.write_rows.calls.size == 1
-  claim before Font.write_rows(_, _, format, rows, haze) {
+  claim before Font.write_rows(_, _, format, rows, haze, _, _) {
     format == scene.typewriter.sheet.format
       and rows == scene.typewriter.sheet.rows.map(row => row.cells)
       and identical(haze, scene.camera.haze())
+  }
+
+  // Only the message has the second ink, and that's gone from a quarter of the way back too.
+  claim before Font.write_rows(_, _, _, _, _, fixed, tint) {
+    fixed == scene.typewriter.sheet.rows.map(row => row.fixed)
+      and if scene.camera.distance >= 0.25 { tint == 0.0 }
   }
 
   claim gallery.paint_label.calls.size == 1
@@ -92,7 +98,14 @@ fn paint_sheet(pen: Pen, font: Font, scene: Scene) {
     guide.paint_margins(pen, sheet)
   })
 
-  font.write_rows(pen, sheet.format, sheet.rows.map(row => row.cells), camera.haze())
+  font.write_rows(
+    pen,
+    sheet.format,
+    sheet.rows.map(row => row.cells),
+    camera.haze(),
+    fixed: sheet.rows.map(row => row.fixed),
+    tint: camera.guide_strength(),
+  )
   faded(
     pen,
     camera.guide_strength(),
@@ -102,7 +115,9 @@ fn paint_sheet(pen: Pen, font: Font, scene: Scene) {
 
 // The paper and its letters alone, on a new canvas that's fine enough to print.
 pub fn print(sheet: Sheet) -> HTMLCanvasElement {
-  claim before Font.write_rows(_, _, _, rows, _) { rows == sheet.rows.map(row => row.cells) }
+  claim before Font.write_rows(_, _, _, rows, _, fixed, tint) {
+    rows == sheet.rows.map(row => row.cells) and fixed == sheet.rows.map(row => row.fixed) and tint == 1.0
+  }
 
   zoom = 2.5
   canvas = document.create_element("canvas")
@@ -112,7 +127,14 @@ pub fn print(sheet: Sheet) -> HTMLCanvasElement {
   pen.scale(zoom, zoom)
   pen.translate(-layout.paper.left, -layout.paper.top)
   fill_box(pen, layout.paper, paper_color)
-  Font().write_rows(pen, sheet.format, sheet.rows.map(row => row.cells), 0.0)
+  Font().write_rows(
+    pen,
+    sheet.format,
+    sheet.rows.map(row => row.cells),
+    0.0,
+    fixed: sheet.rows.map(row => row.fixed),
+    tint: 1.0,
+  )
   canvas
 }
 
@@ -123,8 +145,8 @@ pub const likeness = Box.centered(200.0, 240.0)
 pub fn paint_likeness(pen: Pen, sheet: Sheet) {
   claim never uses wash except [Font.write_rows]
   claim Font.write_rows.calls.size == 1
-  claim before Font.write_rows(_, _, format, rows, _) {
-    format == sheet.format and rows == sheet.rows.map(row => row.cells)
+  claim before Font.write_rows(_, _, format, rows, _, fixed, _) {
+    format == sheet.format and rows == sheet.rows.map(row => row.cells) and fixed.is_empty()
   }
 
   zoom = likeness.width / layout.picture.width

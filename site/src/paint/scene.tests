@@ -1,7 +1,7 @@
 // What's painted on the stage. Most of these open two sheets that differ in one way, and see which
 // pixels differ.
-import test_tabs { BrowserTab, TestColor }
-import ../helpers { open_rows, sample_row, stage }
+import test_tabs { BrowserTab, TestColor, open_tab }
+import ../helpers { open_rows, sample_row, set_message, stage }
 import ./layout { Box }
 
 with test_tabs
@@ -141,4 +141,38 @@ test "the margin's scores have the right number of digits, and a row that doesn'
   // A digit is about 8 wide, and the percent sign 15.
   expect 5 <= hundred - ten <= 12 and 5 <= ten - nine <= 12 and 15 <= nine <= 28
   expect score_width(tab, 4) == 0
+}
+
+// Neither the blue guide, the red ribbon nor the black ink has more red and blue than green.
+fn is_violet(color: TestColor) -> Bool { color.r > color.g + 20 and color.b > color.r + 20 }
+
+// Which of these cells of The Lodger have any violet along their middle.
+fn violet_cells(tab: BrowserTab, distance: Int, frame: Int, row: Int, columns: [Int]) -> List<Int> {
+  columns.filter(column => {
+    cell = in_frame(frame, layout.cell(:portrait, row - 1, column - 1))
+    look(tab, distance, cell.grown(-1.0), 9, 2).any(is_violet)
+  })
+}
+
+test "up close only the message is violet, and from afar none of it is, in either frame" {
+  set_time_limit(3m)
+  tab = open_tab("/")
+  set_message(tab, "Happy birthday, Dad!")
+  (row, start, size) = each((2, 16, 5), (4, 25, 8), (5, 11, 3))
+  word = List.filled_by(size, at => start + at)
+  expect violet_cells(tab, 0, 0, row, List.filled_by(size + 8, at => start - 4 + at)) == word
+  expect violet_cells(tab, 0, 0, row + 4, word).is_empty()
+  for frame in [0, 1] { expect violet_cells(tab, 100, frame, row, word).is_empty() }
+}
+
+test "from a quarter of the way back, a message looks just as the same words do when typed" {
+  set_time_limit(2m)
+  (typed, fixed) = (open_top([("989", "MEW")]), open_top([("989", "")]))
+  set_message(fixed, "mew")
+  word = Box { ..layout.cell(:miniature, 0, 0), width: 60.0 }
+  expect look(fixed, 0, word, 15, 3).any(is_violet)
+  for (distance, frame) in [(25, 0), (100, 0), (100, 1)] {
+    part = in_frame(frame, word)
+    expect look(fixed, distance, part, 15, 3) == look(typed, distance, part, 15, 3)
+  }
 }

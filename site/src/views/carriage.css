@@ -46,6 +46,7 @@
 
 .shade { margin-inline: 0.5px; font-size: 0.8rem; font-weight: 600; line-height: 1.5rem; }
 .letter { display: flex; justify-content: center; font-size: calc(var(--cell) * 4 / 3); }
+.fixed .letter { color: var(--message-ink); }
 .penciled .letter { color: var(--ribbon); }
 .offered .letter { opacity: 0.6; }
 

@@ -17,6 +17,7 @@ pub view Carriage() {
           <Cell
             shade={shade}
             letter={penciled else easel.row.cells[column]}
+            class.fixed={easel.row.fixed[column] != ink.space}
             class.penciled={penciled is not none}
             class.offered={penciled is not none and column >= @caret + typing.draft.size}
             class.hinted={typing.shows_hint and easel.row.best.cells[column] != ink.space}

@@ -107,3 +107,10 @@ test "the hint follows the benchmark around the message" {
   expect helpers.copied_rows(tab)[1] == "  MEWIII" and tab.count(css(".hinted")) == 6
   expect tab.count(css(".hinted:nth-child(6)")) == 1 and tab.count(css(".hinted:nth-child(9)")) == 0
 }
+
+test "the carriage marks the message's letters, and no others" {
+  tab = open_sample()
+  helpers.set_message(tab, "lil")
+  tab.type("Word", "web ")
+  expect tab.texts(css(".cell.fixed .sr-only")) == ["L", "I", "L"]
+}

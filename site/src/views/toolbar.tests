@@ -1,5 +1,5 @@
-import test_tabs { becomes_true, css }
-import ../helpers { open_sample, saved_sheet }
+import test_tabs { BrowserTab, becomes_true, css }
+import ../helpers { open_rows, open_sample, sample_row, saved_sheet }
 
 with test_tabs
 
@@ -19,19 +19,34 @@ test "the picture is downloaded as a PNG" {
   expect file.body.be32(16) == 1840 and file.body.be32(20) == 1920
 }
 
-test "the downloaded picture has the words, and none of the guide" {
-  tab = open_sample()
+// The page's own photo reader is a way to look at the downloaded picture. This gives its shades.
+fn read_download(tab: BrowserTab) -> List<Text> {
   tab.click("Download the picture")
   expect becomes_true(10s, () => tab.downloads().size == 1)
 
-  // The page's own photo reader is a way to look at it.
   tab.click("New portrait")
   tab.click("A photo")
   tab.add_file("sample.png", "image/png", tab.downloads()[0].body)
   tab.drop_files(css(".drop-zone"), ["sample.png"])
   expect becomes_true(5s, () => tab.is_enabled("Start typing"))
   tab.click("Start typing")
-  rows = saved_sheet(tab).rows
-  expect rows[1].shades[1..4].bytes.all(shade => shade >= '4')
-  expect rows[3..].all(row => row.shades == "0".repeat(40))
+  saved_sheet(tab).rows.map(row => row.shades)
+}
+
+test "the downloaded picture has the words, and none of the guide" {
+  rows = read_download(open_sample())
+  expect rows[1][1..4].bytes.all(shade => shade >= '4')
+  expect rows[3..].all(row => row == "0".repeat(40))
+}
+
+test "in the downloaded picture, the message has a lighter ink, and the other words don't" {
+  set_time_limit(2m)
+  var rows = List.filled(27, sample_row("", text: "MEW MEW MEW MEW MEW MEW MEW"))
+  rows[13] = sample_row("00000000989", text: "        MEW")
+  (typed, fixed) = (open_rows(rows, browser: "typed"), open_rows(rows, browser: "fixed"))
+  helpers.set_message(fixed, "mew")
+  (black, violet) = (read_download(typed), read_download(fixed))
+  expect black[..16] == violet[..16] and black[20..] == violet[20..]
+  expect violet[17..19].sum(row => row.bytes.sum(digit => Int(digit)))
+    < black[17..19].sum(row => row.bytes.sum(digit => Int(digit)))
 }
