@@ -48,3 +48,13 @@ fn first_flaw(written: Str) -> Flaw? {
 }
 
 pub fn text(message: Message) -> Text { message.map(word => word.utf8_lossy()).join(" ") }
+
+const opening_size = 24
+
+// How the message begins. It's cut short at a space, unless its first word is too long.
+pub fn opening(message: Message) -> Text {
+  whole = text(message)
+  if whole.size <= opening_size { return whole }
+  end = whole.bytes[..opening_size + 1].find_last(' ') else opening_size
+  "{whole[..end]}…"
+}

@@ -34,3 +34,10 @@ test "there may be 40 words, but not 41" {
 test "a message reads back from its own text" (message: Message) {
   expect read(text(message)) == message
 }
+
+test "a long message's opening stops at a word, if it can" {
+  expect opening(read("Happy birthday to us all")) == "HAPPY BIRTHDAY TO US ALL"
+  expect opening(read("Happy birthday to us all, Dad")) == "HAPPY BIRTHDAY TO US ALL…"
+  expect opening(read("Happy birthday to my dearest")) == "HAPPY BIRTHDAY TO MY…"
+  expect opening(read("a".repeat(30))) == "A".repeat(24) + "…"
+}

@@ -24,6 +24,7 @@ canvas { display: block; width: 100%; height: auto; }
 
 .about { display: flex; align-items: start; justify-content: space-between; gap: 0.25rem 1rem; }
 hgroup p { color: var(--muted-foreground); font-size: 0.85rem; }
+hgroup .message { color: light-dark(var(--message-ink), #c9a2ff); overflow-wrap: anywhere; }
 .row { --gap: 0.4rem; }
 
 @media (max-width: 34rem) {

@@ -3,6 +3,7 @@ import browser
 import icons { Icon }
 import widgets/dialog
 import ../paint/scene
+import ../rules/message
 import ../rules/saved { Outline }
 import ../rules/sheet { Sheet }
 import ../state/shelf
@@ -71,6 +72,9 @@ view Portrait(id: Str, text: Str, outline: Outline) {
     <hgroup>
       <h3>{outline.title}</h3>
       <p class="size">"{outline.format.columns} × {outline.format.rows}"</p>
+      if not outline.message.is_empty() {
+        <p class="message">"“{message.opening(outline.message)}”"</p>
+      }
     </hgroup>
     if @sheet is some(sheet) { <Figures progress={sheet.progress()}/> }
   </div>

@@ -223,3 +223,19 @@ test "the shelf fits a small phone, and its last sheet can be reached" {
   tab.tap("Open From a Photograph 29")
   expect title_in_hand(tab) == "From a Photograph 29"
 }
+
+test "the shelf shows how each message begins, and fits it on a phone" {
+  set_time_limit(2m)
+  tab = open_sample()
+  tab.resize(360, 740)
+  helpers.set_message(tab, "Happy birthday to my dearest Dad")
+  start_portrait(tab)
+  start_portrait(tab, sitter: 1)
+  helpers.set_message(tab, "w".repeat(30))
+  start_portrait(tab)
+  show_shelf(tab)
+  expect tab.texts(css("{entry(1)} .message")) == ["“{"W".repeat(24)}…”"]
+  expect tab.count(css("{entry(2)} .message")) == 0
+  expect tab.texts(css("{entry(3)} .message")) == ["“HAPPY BIRTHDAY TO MY…”"]
+  expect not tab.overflows_horizontally(css(".shelf, .shelf ul, .entry"))
+}
