@@ -105,11 +105,11 @@ pub fn type_word(letters: Str) -> ignorable Bool {
 }
 
 table explain(refusal: Refusal, letters: Str) -> Text {
-  :machines_row | _ => "The machine typed this row. Take it over to change it."
-  :unknown_word | _ => "{letters} isn’t in the word list."
-  :too_long     | _ => "{letters} doesn’t fit, and words never break across rows."
+  :machines_row  | _ => "The machine typed this row. Take it over to change it."
+  :unknown_word  | _ => "{letters} isn’t in the word list."
+  :too_long      | _ => "{letters} doesn’t fit, and words never break across rows."
   :meets_message | _ => "{letters} would run into your message."
-  :message_word | _ => "That word is part of your message. Use Message to change it."
+  :message_word  | _ => "That word is part of your message. Use Message to change it."
 }
 
 // On a touch screen the focus would bring up the keyboard, which hides the offers.

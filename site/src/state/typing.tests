@@ -3,13 +3,13 @@
 // the same sheet.
 import random
 import test_tabs { BrowserTab, css }
-import ../helpers { open_sample, row_figures, saved_sheet, sheet_figures }
+import ../helpers { open_sample, row_figures, saved_sheet, sheet_figures, write_message }
 
 with test_tabs
 
 const columns = 30
 const tried_words: List<Text> = ["I", "ME", "WEB", "ILL", "MEW", "MEMBER", "MMM"]
-const letters_by_darkness: List<Text> = [" ", "IL", "", "", "", "", "", "R", "BE", "MW"]
+const letters_by_darkness: List<Text> = [" ", "IL", "", "U", "", "", "", "R", "BE", "MW"]
 
 type Key =
   | word
@@ -23,6 +23,7 @@ type Key =
   | delete
   | clear
   | give
+  | message
   | false_start
   | undo
   | redo
@@ -31,7 +32,25 @@ type Key =
 data Placed { start: Int, word: Text }
 
 // The machine's words are worked out by hand, for the sample in helpers.tests.
-data Line { shades: Text, best: List<Placed>, words: List<Placed> = [], is_machines: Bool = false }
+// `best` and `words` leave out the message's, which are in `fixed`.
+data Line {
+  shades: Text,
+  best: List<Placed>,
+  words: List<Placed> = [],
+  fixed: List<Placed> = [],
+  is_machines: Bool = false,
+}
+
+// Each word of a message, with the row and column that it goes to, from 0. They're worked out by
+// hand too, and each takes the place of one of the machine's words.
+const messages: List<List<(Text, Int, Int)>> = [
+  [],
+  [("LIL", 1, 6)],
+  [("MEE", 1, 2)],
+  [("MUM", 0, 0)],
+  [("LIL", 1, 6), ("MEM", 2, 27)],
+  [("MEW", 0, 0), ("MEW", 1, 2), ("MEW", 2, 27)],
+]
 
 data Desk { lines: List<Line>, row: Int = 0, column: Int = 0 }
 
@@ -56,6 +75,10 @@ fn sample() -> Desk {
 
 fn Placed.end(self) -> Int { @start + @word.size }
 
+fn Placed.touches(self, others: [Placed]) -> Bool {
+  others.any(other => other.start <= @end() and @start <= other.end())
+}
+
 fn text_of(words: [Placed]) -> Text {
   var text = ""
   for placed in words.sorted_by(it => it.start) { text = text.pad_end(placed.start) + placed.word }
@@ -65,7 +88,7 @@ fn text_of(words: [Placed]) -> Text {
 fn Line.error_of(self, words: [Placed]) -> Int {
   shades = @shades.pad_end(columns, fill: '0')
   var error = 0
-  for column, letter in text_of(words).bytes {
+  for column, letter in text_of(words + @fixed).bytes {
     darkness = letters_by_darkness.find_where(it => it.bytes.has(letter)) else panic("no darkness")
     error += (darkness - (Int(shades[column]) - '0')).abs()
   }
@@ -94,7 +117,7 @@ fn Desk.go_to_row(edit self, row: Int) {
 fn Desk.type_word(edit self, word: Str) {
   new = Placed { start: @column, word }
   edit line = @lines[@row]
-  if line.is_machines or word == "MMM" or new.end() > columns { return }
+  if line.is_machines or word == "MMM" or new.end() > columns or new.touches(line.fixed) { return }
   line.words.retain(it => it.end() < new.start or new.end() < it.start)
   line.words.push(new)
   @column = min(new.end() + 1, columns)
@@ -103,13 +126,34 @@ fn Desk.type_word(edit self, word: Str) {
 // Returns false if there's no word in that column.
 fn Desk.erase(edit self, column: Int) -> ignorable Bool {
   edit line = @lines[@row]
+  if line.fixed.any(it => it.start <= column < it.end()) { return true }
   at = line.words.find_where(it => it.start <= column < it.end()) else return false
   if not line.is_machines { @column = line.words.remove(at).start }
   true
 }
 
-fn Desk.sheet(self) -> List<(Text, Bool)> {
-  @lines.map(line => (text_of(line.words), line.is_machines))
+// Returns how many of the player's words it replaced.
+fn Desk.set_message(edit self, message: [(Text, Int, Int)]) -> Int {
+  var replaced = 0
+  for number, plain in sample().lines {
+    edit line = @lines[number]
+    fixed = message.filter(it => it.1 == number).map(it => Placed { start: it.2, word: it.0 })
+    if not line.is_machines { replaced += line.words.count(it => it.touches(fixed)) }
+    line.best = plain.best.filter(it => not it.touches(fixed))
+    line.words = if line.is_machines {
+      copy line.best
+    } else {
+      line.words.filter(it => not it.touches(fixed))
+    }
+
+    line.fixed = fixed
+  }
+
+  replaced
+}
+
+fn Desk.sheet(self) -> List<(Text, Text, Bool)> {
+  @lines.map(line => (text_of(line.words), text_of(line.fixed), line.is_machines))
 }
 
 // Presses the key on the page and in the model. `pick` chooses the word or the column.
@@ -157,6 +201,14 @@ fn Model.press(edit self, tab: BrowserTab, key: Key, pick: Int) {
       edit line = now.lines[now.row]
       line = Line { ..line, words: line.best, is_machines: true }
     }
+    :message => {
+      message = messages[pick % messages.size]
+      write_message(tab, message.map(it => it.0.lower_ascii()).join(", "))
+      replaced = now.set_message(message)
+      lowest = now.lines.sum(line => line.error_of(line.best))
+      expect tab.texts(css(".forecast dd")) == ["1", "{lowest}", "{replaced}"]
+      tab.click("Confirm")
+    }
     // Letters that are taken back change nothing, even if they were refused.
     :false_start => {
       tab.paste("Word", ["w", "web", "mmm "][pick % 3])
@@ -193,6 +245,8 @@ fn Model.expect_shown(self, tab: BrowserTab) {
   score = if line.counts() { percent([line]) } else { "–" }
   expect row_figures(tab) == ["{line.error_of(line.words)}", "{line.error_of(line.best)}", score]
 
+  expect tab.texts(css(".cell.fixed .sr-only")).join("") == text_of(line.fixed).replace(" ", "")
+
   counted = @now.lines.filter(it => it.counts())
   matched = "{counted.count(it => it.is_matched())} of {counted.size}"
   expect sheet_figures(tab) == if counted.is_empty() { [] } else { [matched, percent(counted)] }
@@ -205,6 +259,7 @@ fn Model.expect_shown(self, tab: BrowserTab) {
     expect saved.is_machines == expected.is_machines
     expect saved.shades == expected.shades.pad_end(columns, fill: '0')
     expect saved.is_machines or saved.text.pad_end(columns) == text_of(expected.words)
+    expect (saved.fixed else "").pad_end(columns) == text_of(expected.fixed)
   }
 }
 
@@ -217,6 +272,27 @@ test "the page agrees with a plain model, whatever is pressed" {
   for _ in 0..60 {
     // Most keys do little until there are words.
     key = if rng.chance(0.3) { Key.word } else { Key.all[rng.below(Key.all.size)] }
+    model.press(tab, key, rng.below(1000))
+    model.expect_shown(tab)
+  }
+}
+
+test "it agrees with the model when messages come and go, in the rows that they go to" {
+  set_time_limit(5m)
+  var rng = random.new(each(5..8)), model = Model { now: sample() }
+  tab = open_sample()
+  tab.set_reduced_motion(true)
+  for step in 0..50 {
+    key = if step % 6 == 1 {
+      Key.message
+    } else if model.now.row > 2 {
+      Key.up
+    } else if rng.chance(0.3) {
+      Key.word
+    } else {
+      Key.all[rng.below(Key.all.size)]
+    }
+
     model.press(tab, key, rng.below(1000))
     model.expect_shown(tab)
   }
