@@ -21,7 +21,7 @@ pub view Carriage() {
             class.penciled={penciled is not none}
             class.offered={penciled is not none and column >= @caret + typing.draft.size}
             class.hinted={typing.shows_hint and easel.row.best.cells[column] != ink.space}
-            class.caret={column == @caret + typing.draft.size}
+            class.caret={column == @caret + min(typing.draft.size, offers.preview.size)}
             on.click={typing.go_to(easel.typewriter.row, column)}
           />
         }

@@ -125,7 +125,7 @@ test "at a message word nothing is offered or penciled in, and Enter steps past 
   set_message(tab, "mee")
   expect offered(tab).is_empty() and tab.is_visible("Your message is here. Enter steps past it.")
   tab.type("Word", "ow")
-  expect tab.count(css(".penciled")) == 0
+  expect tab.count(css(".penciled")) == 0 and tab.count(css(".caret:nth-child(3)")) == 1
   for key in ["escape", "enter", "enter"] { tab.press(key) }
   expect copied_rows(tab)[1] == "  MEE ILL"
 }
