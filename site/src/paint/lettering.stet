@@ -51,9 +51,20 @@ pub fn Font.write(
 
 // With some haze, each letter melts into a smudge of its own darkness. This is never given the
 // picture, so whatever likeness appears is the letters' doing.
-pub fn Font.write_rows(self, pen: Pen, format: Format, rows: [List<u8>], haze: F64, fixed: [List<u8>] = [], tint: F64 = 0.0) {
+pub fn Font.write_rows(
+  self,
+  pen: Pen,
+  format: Format,
+  rows: [List<u8>],
+  haze: F64,
+  fixed: [List<u8>] = [],
+  tint: F64 = 0.0,
+) {
   claim before Font.write(_, _, _, number, column, letters, _, marks, strength) {
-    letters == rows[number] and column == 0 and marks == (fixed.get(number) else []) and identical(strength, tint)
+    letters == rows[number]
+      and column == 0
+      and marks == (fixed.get(number) else [])
+      and identical(strength, tint)
   }
 
   claim before wash(_, _, tones, columns) {
@@ -61,7 +72,9 @@ pub fn Font.write_rows(self, pen: Pen, format: Format, rows: [List<u8>], haze: F
   }
 
   faded(pen, 1.0 - haze, () => {
-    for number, cells in rows { @write(pen, format, number, 0, cells, ink_color, fixed: fixed.get(number) else [], tint: tint) }
+    for number, cells in rows {
+      @write(pen, format, number, 0, cells, ink_color, fixed: fixed.get(number) else [], tint: tint)
+    }
   })
 
   faded(pen, haze, () => wash(pen, layout.picture, rows.flat_map(smudged), format.columns))

@@ -116,7 +116,9 @@ fn paint_sheet(pen: Pen, font: Font, scene: Scene) {
 // The paper and its letters alone, on a new canvas that's fine enough to print.
 pub fn print(sheet: Sheet) -> HTMLCanvasElement {
   claim before Font.write_rows(_, _, _, rows, _, fixed, tint) {
-    rows == sheet.rows.map(row => row.cells) and fixed == sheet.rows.map(row => row.fixed) and tint == 1.0
+    rows == sheet.rows.map(row => row.cells)
+      and fixed == sheet.rows.map(row => row.fixed)
+      and tint == 1.0
   }
 
   zoom = 2.5

@@ -3,8 +3,8 @@
 //
 // It works from the right. The best way to end a row begins either with a space or with a word,
 // and goes on with the best way to end what's left, which has been worked out already.
-import ./ink { Shade, darknesses, space, summed_differences }
-import ./spacing { is_made_of, is_run, room_at }
+import ./ink { Shade, darknesses, error_splits, space, summed_differences }
+import ./spacing { is_made_of, is_run, room_at, tail_is_made_of, word_in_front }
 import ./vocabulary { Word }
 
 part benchmark_lemmas
@@ -58,10 +58,11 @@ fn fixed_ending(shades: [Shade], fixed: [u8], endings: [Attempt], words: [Word])
 
   size = fixed.find(space) else fixed.size
   rest = after_word(shades, fixed, size, endings, words)
-  Attempt {
-    cells: fixed[..size] + rest.cells,
-    error: ink.error(fixed[..size], shades[..size]) + rest.error,
-  }
+  spec after = rest
+  error = ink.error(fixed[..size], shades[..size])
+  best = Attempt { cells: fixed[..size] + rest.cells, error: error + rest.error }
+  proof best_after_fixed(best, after, size, shades, fixed, words)
+  best
 }
 
 fn best_ending(shades: [Shade], fixed: [u8], endings: [Attempt], words: [Word]) -> Attempt {
@@ -121,7 +122,7 @@ fn after_word(
   if size == shades.size { return Attempt { cells: [], error: 0 } }
   ending = endings[shades.size - size - 1]
   rest = Attempt { cells: [space] + ending.cells, error: shades[size] + ending.error }
-  proof space_in_front(ending, rest, shades[size..], fixed[size..], words)
+  proof best_after_space(ending, rest, shades[size..], fixed[size..], words)
   rest
 }
 

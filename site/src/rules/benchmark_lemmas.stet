@@ -30,35 +30,7 @@ spec fn beats_words(error: Int, words: [Word], shades: [Shade], rests: [Attempt]
   }
 }
 
-proof fn error_splits(cells: [u8], shades: [Shade], at: Int) {
-  require cells.size == shades.size and 0 <= at <= cells.size
-  claim summed_differences(cells, shades)
-    == summed_differences(cells[..at], shades) + summed_differences(cells[at..], shades[at..])
-}
-
-// A row that's cut next to a space is still made of words.
-proof fn tail_is_made_of(cells: [u8], at: Int, fixed: [u8], words: [Word]) {
-  require is_made_of(cells, fixed, words) and 0 < at <= cells.size
-  require at == cells.size or cells[at] == space or cells[at - 1] == space
-  claim is_made_of(cells[at..], fixed[at..], words)
-}
-
-proof fn word_in_front(word: Word, rest: [u8], fixed: [u8], words: [Word]) {
-  require word.size <= fixed.size and spacing.is_clear(fixed, 0, word.size) and words.has(word)
-  require is_made_of(rest, fixed[word.size..], words) and can_follow_word(rest)
-  claim is_made_of(word + rest, fixed, words)
-
-  // Each run of letters is either the new word or one of the rest's.
-  prove every start in 0..word.size + rest.size {
-    every end in 0..=word.size + rest.size {
-      if is_run(word + rest, start, end) {
-        (start == 0 and end == word.size) or is_run(rest, start - word.size, end - word.size)
-      }
-    }
-  }
-}
-
-proof fn space_in_front(
+proof fn best_after_space(
   ending: Attempt,
   rest: Attempt,
   shades: [Shade],
@@ -71,12 +43,7 @@ proof fn space_in_front(
   claim is_best_rest(rest, shades, fixed, words)
 
   error_splits(rest.cells, shades, 1)
-  prove every start in 0..rest.cells.size {
-    every end in 0..=rest.cells.size {
-      if is_run(rest.cells, start, end) { is_run(ending.cells, start - 1, end - 1) }
-    }
-  }
-
+  spacing.space_in_front(ending.cells, fixed, words)
   prove every cells: List<u8> {
     if cells.size == shades.size and is_made_of(cells, fixed, words) and can_follow_word(cells) {
       rest.error <= summed_differences(cells, shades)
@@ -107,8 +74,36 @@ proof fn beats_any_row(
 
   end = cells.find(space) else cells.size
   if end > 0 {
-    prove is_run(cells, 0, end)
+    spacing.run_is_fixed_or_clear(cells, 0, end, fixed, words)
     error_splits(cells, shades, end)
     tail_is_made_of(cells, end, fixed, words)
+  }
+}
+
+// Any row that has this message word in front goes on with something that could follow a word.
+proof fn best_after_fixed(
+  best: Attempt,
+  rest: Attempt,
+  size: Int,
+  shades: [Shade],
+  fixed: [u8],
+  words: [Word],
+) {
+  require fixed.size == shades.size and is_run(fixed, 0, size)
+  require is_best_rest(rest, shades[size..], fixed[size..], words)
+  require best.cells == fixed[..size] + rest.cells
+  require best.error == summed_differences(fixed[..size], shades[..size]) + rest.error
+  claim is_best(best, shades, fixed, words)
+
+  word_in_front(fixed[..size], rest.cells, fixed, words)
+  error_splits(best.cells, shades, size)
+  prove every cells: List<u8> {
+    if cells.size == shades.size and is_made_of(cells, fixed, words) {
+      best.error <= summed_differences(cells, shades)
+    }
+  } by {
+    prove cells[..size] == fixed[..size] and can_follow_word(cells[size..])
+    error_splits(cells, shades, size)
+    tail_is_made_of(cells, size, fixed, words)
   }
 }

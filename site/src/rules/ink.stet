@@ -51,6 +51,12 @@ pub fn error(cells: [u8], shades: [Shade]) -> Int {
   total
 }
 
+pub proof fn error_splits(cells: [u8], shades: [Shade], at: Int) {
+  require cells.size == shades.size and 0 <= at <= cells.size
+  claim summed_differences(cells, shades)
+    == summed_differences(cells[..at], shades) + summed_differences(cells[at..], shades[at..])
+}
+
 pub fn blank(width: Size) -> List<u8> { List.filled(width, space) }
 
 // The letters of one darkness, in alphabetical order.

@@ -166,9 +166,12 @@ pub fn Row.fix(edit self, fixed: [u8]) {
 
   if fixed == @fixed { return }
   typed = @typed()
+  proof spacing.typed_words_are_listed(@cells, typed, @fixed, vocabulary.words)
+  kept = spacing.with_message(typed, fixed)
+  proof spacing.giving_way_leaves_words(typed, kept, fixed, vocabulary.words)
   @fixed = fixed
   @best = best_attempt(@shades, fixed, vocabulary.words)
-  @cells = if @typist == :machine { @best.cells } else { spacing.with_message(typed, fixed) }
+  @cells = if @typist == :machine { @best.cells } else { kept }
 }
 
 // How many of the player's words `fix` would replace. The machine's don't count.

@@ -5,6 +5,8 @@
 import ./ink { space }
 import ./vocabulary { Word }
 
+part spacing_lemmas
+
 // Whether start..end is all letters, with a space or the edge of the row on each side.
 pub spec fn is_run(cells: [u8], start: Int, end: Int) -> Bool {
   0 <= start < end <= cells.size
@@ -182,24 +184,4 @@ pub fn with_message(typed: [u8], fixed: [u8]) -> List<u8> {
     is_kept = typed[column] != space and word.end <= word.start + room_at(fixed, word.start)
     if is_kept { typed[column] } else { fixed[column] }
   })
-}
-
-pub proof fn erasing_leaves_words(cells: [u8], span: Span, fixed: [u8], words: [Word]) {
-  require span.end <= cells.size and is_made_of(cells, fixed, words)
-  require is_clear(fixed, span.start, span.end)
-  claim is_made_of(erased(cells, span), fixed, words)
-}
-
-pub proof fn stamping_leaves_words(
-  cells: [u8],
-  start: Size,
-  word: Word,
-  fixed: [u8],
-  words: [Word],
-) {
-  require start + word.size <= cells.size and is_made_of(cells, fixed, words) and words.has(word)
-  require is_clear(fixed, start, start + word.size)
-  claim is_made_of(stamped(cells, start, word), fixed, words)
-
-  erasing_leaves_words(cells, Span { start, end: start + word.size }, fixed, words)
 }

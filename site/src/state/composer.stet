@@ -40,15 +40,16 @@ fn propose(survey: Survey, written: Str) -> Proposal {
   if survey.place(words) is some(placing) { return :placed(placing) }
   columns = survey.columns()
   :refused(match words.first_where(word => word.size > columns) {
-    some(word) => "{word.utf8_lossy()} can’t fit. It has {word.size} letters, and a row has {columns}."
+    some(word) =>
+      "{word.utf8_lossy()} can’t fit. It has {word.size} letters, and a row has {columns}."
     none => "That can’t fit. It needs more rows than the sheet has, since words never break."
   })
 }
 
 table explain(flaw: Flaw) -> Text {
-  :digit(digit) => "“{digit}” is a digit, and the typewriter has only the letters A to Z."
+  :digit(digit)           => "“{digit}” is a digit, and the typewriter has only the letters A to Z."
   :foreign_letter(letter) => "“{letter}” isn’t one of the letters A to Z."
-  :too_many_words(count) => "That’s {count} words, and a message can have {message.most_words}."
+  :too_many_words(count)  => "That’s {count} words, and a message can have {message.most_words}."
 }
 
 pub fn open() {
