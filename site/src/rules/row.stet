@@ -63,7 +63,16 @@ pub fn Row.score(self) -> Score {
 pub fn Row.is_blank(self) -> Bool { @cells == @fixed }
 
 // The typist's words, without the message's.
-pub fn Row.typed(self) -> List<u8> { spacing.without_message(@cells, @fixed) }
+pub spec fn Row.typed_cells(self) -> List<u8> {
+  range_list(0, @cells.size)
+    .map(column => if @fixed[column] == space { @cells[column] } else { space })
+}
+
+pub fn Row.typed(self) -> List<u8> {
+  claim result == @typed_cells()
+
+  spacing.without_message(@cells, @fixed)
+}
 
 pub fn Row.is_scored(self) -> Bool {
   claim result == @counts()
@@ -137,6 +146,7 @@ pub fn Row.erase_word(edit self, column: Size) fails Refusal {
   word = @word_at(column) else return
   if @fixed[column] != space { fail Refusal.message_word }
   if @typist == :machine { fail Refusal.machines_row }
+  proof spacing.run_is_fixed_or_clear(@cells, word.start, word.end, @fixed, vocabulary.words)
   proof spacing.erasing_leaves_words(@cells, word, @fixed, vocabulary.words)
   @cells = spacing.erased(@cells, word)
 }
@@ -162,7 +172,7 @@ pub fn Row.hand_to_machine(edit self) {
 pub fn Row.fix(edit self, fixed: [u8]) {
   require fixed.size == @shades.size
   claim @fixed == fixed and @shades == old @shades and @typist == old @typist
-  claim if @typist == :player { gives_way(old @typed(), @cells, fixed) }
+  claim if @typist == :player { gives_way(old @typed_cells(), @cells, fixed) }
 
   if fixed == @fixed { return }
   typed = @typed()

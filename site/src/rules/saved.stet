@@ -25,7 +25,7 @@ pub data Outline { title: Text, format: Format, message: Message = [] }
 
 pub fn outline(text: Str) -> Outline? {
   // So the shelf calls a save unreadable exactly when it can't be opened.
-  claim (result is none) == (decode(text) is none)
+  claim if decode(text) returns sheet { (result is none) == (sheet is none) }
 
   saved = try json.try_decode<SavedSheet>(text)
   Outline { title: saved.title, format: try saved.format(), message: try saved.whole_message() }

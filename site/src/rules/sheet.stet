@@ -1,11 +1,15 @@
 // The whole portrait, as it's being typed.
+import ./benchmark { is_best }
 import ./drawing { Drawing, Format }
 import ./ink { Shade, space, summed_differences }
 import ./message { Message }
-import ./placing { Placing }
+import ./placing { Placing, Typing, error_of, is_lowest, is_typing }
 import ./row { Refusal, Row }
 import ./score { Score }
 import ./spacing { gives_way, words_in }
+import ./vocabulary { Word }
+
+part sheet_lemmas
 
 // How much of a new sheet is left for the player. The machine types the rest.
 pub table Share | title: Str {
@@ -34,6 +38,34 @@ pub type Sheet {
   claim every row in @rows { row.shades.size == @format.columns }
   // Each word of the message is on the sheet once, whole and in reading order.
   claim @rows.flat_map(row => words_in(row.fixed)) == @message
+  // It's where a Placing put it, so no other placing would let the machine do better.
+  claim @message.is_empty()
+    or any placing: Placing { placing.message == @message and follow(@rows, placing) }
+
+// These rows have the placing's picture, and its message words.
+spec fn follow(rows: [Row], placing: Placing) -> Bool {
+  rows.size == placing.rows.size == placing.picture.size and every number, row in rows {
+    row.shades == placing.picture[number] and row.fixed == placing.rows[number]
+  }
+}
+
+// However else the message were placed, and whatever listed words were typed around it, the error
+// would be no lower than the machine's.
+pub proof fn no_placing_does_better(sheet: Sheet, other: Typing, picture: [List<Shade>]) {
+  require picture == sheet.rows.map(row => row.shades) and not sheet.message.is_empty()
+  require is_typing(other, picture, sheet.message, vocabulary.words)
+  claim sheet.rows.sum(row => row.best.error) <= error_of(other.cells, picture)
+
+  prove every placing: Placing {
+    if placing.message == sheet.message and follow(sheet.rows, placing) {
+      sheet.rows.sum(row => row.best.error) <= error_of(other.cells, picture)
+    }
+  } by {
+    rows_reach_placing(sheet.rows, placing)
+    prove placing.picture == picture
+    prove is_lowest(placing.error, picture, sheet.message, vocabulary.words)
+  }
+}
 
 pub fn Sheet.new(title: Str, drawing: Drawing, format: Format, share: Share) -> Sheet {
   claim result.title == title and result.format == format and result.message.is_empty()
@@ -46,11 +78,14 @@ pub fn Sheet.new(title: Str, drawing: Drawing, format: Format, share: Share) -> 
   picture = drawing.shades(format)
   var rows = List<Row>()
   for number, shades in picture {
+    invariant every row in rows { row.fixed == ink.blank(row.shades.size) }
+
     var row = Row(shades)
     if not share.has(number, format.rows) { row.hand_to_machine() }
     rows.push(row)
   }
 
+  proof blank_rows_hold_no_words(rows)
   Sheet { title, format, rows }
 }
 
@@ -65,6 +100,7 @@ pub fn Sheet.from_rows(title: Str, take rows: List<Row>) -> Sheet? {
 
   format = try Format.all.first_where(format => format.rows == rows.size)
   if rows.any(row => row.shades.size != format.columns) { return none }
+  proof blank_rows_hold_no_words(rows)
   Sheet { title, format, rows }
 }
 
@@ -84,16 +120,42 @@ pub fn Sheet.hand_row_to_machine(edit self, number: Size) { @rows[number].hand_t
 pub fn Sheet.set_message(edit self, placing: Placing) {
   require placing.picture == @picture()
   claim @message == placing.message and @title == old @title and @format == old @format
-  claim every number, row in @rows {
-    was = (old @rows)[number]
-    row.fixed == placing.rows[number]
-      and row.shades == was.shades
-      and row.typist == was.typist
-      and if row.typist == :player { gives_way(was.typed(), row.cells, row.fixed) }
+  claim have_taken(@rows, old @rows, placing.rows)
+
+  // The error that the placing promised is the one that the machine reaches.
+  claim @rows.sum(row => row.best.error) == placing.error
+
+  @rows = fixed_rows(@rows, placing.rows)
+  @message = placing.message
+  proof rows_reach_placing(@rows, placing)
+}
+
+// Each row has these message words, and keeps its typist and the player's words that don't clash.
+spec fn have_taken(rows: [Row], before: [Row], fixed: [List<u8>]) -> Bool {
+  rows.size == before.size == fixed.size and every number, row in rows {
+    row.fixed == fixed[number]
+      and row.shades == before[number].shades
+      and row.typist == before[number].typist
+      and if row.typist == :player {
+        gives_way(before[number].typed_cells(), row.cells, row.fixed)
+      }
+  }
+}
+
+fn fixed_rows(before: [Row], fixed: [List<u8>]) -> List<Row> {
+  require fixed.size == before.size
+  claim have_taken(result, before, fixed)
+
+  var rows = List<Row>()
+  for number, was in before {
+    invariant have_taken(rows, before[..number], fixed[..number])
+
+    var row = copy was
+    row.fix(fixed[number])
+    rows.push(row)
   }
 
-  for number in 0..@rows.size { @rows[number].fix(placing.rows[number]) }
-  @message = placing.message
+  rows
 }
 
 pub fn Sheet.picture(self) -> List<List<Shade>> { @rows.map(row => row.shades) }

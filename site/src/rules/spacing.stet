@@ -26,7 +26,7 @@ pub spec fn words_in(cells: [u8]) -> List<List<u8>> {
 }
 
 // A message word takes up its own columns, and a space on each side.
-pub fn is_reserved(fixed: [u8], column: Int) -> Bool {
+pub spec fn is_reserved(fixed: [u8], column: Int) -> Bool {
   require 0 <= column < fixed.size
 
   fixed[column] != space
@@ -47,9 +47,9 @@ pub fn room_at(fixed: [u8], start: Size) -> Size {
     is_clear(fixed, start, end) == (end <= start + result)
   }
 
-  var end = start
-  while end < fixed.size and not is_reserved(fixed, end) { end += 1 }
-  end - start
+  if start > 0 and fixed[start - 1] != space { return 0 }
+  gap = fixed[start..].find_where(letter => letter != space) else return fixed.size - start
+  max(gap - 1, 0)
 }
 
 // The message words are whole and in place, and every other run of letters is one of the words. A

@@ -8,7 +8,7 @@ import ./vocabulary { Word, longest_draft }
 pub data Suggestion { word: Text, error: Int }
 
 // The word is in the list, fits, and begins with what's been typed, and its error is right.
-pub spec fn is_honest(offer: Suggestion, shades: [Shade], typed: [u8], words: [Word]) -> Bool {
+spec fn is_honest(offer: Suggestion, shades: [Shade], typed: [u8], words: [Word]) -> Bool {
   words.any(word => word == offer.word.bytes)
     and offer.word.size <= shades.size
     and offer.word.bytes.starts_with(typed)
@@ -16,7 +16,7 @@ pub spec fn is_honest(offer: Suggestion, shades: [Shade], typed: [u8], words: [W
 }
 
 // Any word that could go here has an offer of its length that's at least as close.
-pub spec fn has_rival(offers: [Suggestion], word: Word, shades: [Shade], typed: [u8]) -> Bool {
+spec fn has_rival(offers: [Suggestion], word: Word, shades: [Shade], typed: [u8]) -> Bool {
   if word.size <= shades.size and word.starts_with(typed) {
     any offer in offers {
       offer.word.size == word.size and offer.error <= summed_differences(word, shades)
