@@ -107,9 +107,3 @@ proof fn best_after_fixed(
     tail_is_made_of(cells, size, fixed, words)
   }
 }
-
-pub proof fn beats(best: Attempt, cells: [u8], shades: [Shade], fixed: [u8], words: [Word]) {
-  require is_best(best, shades, fixed, words)
-  require cells.size == shades.size and is_made_of(cells, fixed, words)
-  claim best.error <= summed_differences(cells, shades)
-}

@@ -113,13 +113,13 @@ fn best_tail(
 
   var tails = no_rows(picture[picture.size..], message, words)
   for done in 0..picture.size {
+    // `tails` has the best placings on the last `done` rows.
     invariant are_best_tails(tails, picture[picture.size - done..], message, words)
 
     number = picture.size - done - 1
     tails = best_tails(picture[number..], closest[number], message, tails, words)
   }
 
-  prove is_best_tail(tails[message.size], picture, message, words)
   tails[message.size]
 }
 

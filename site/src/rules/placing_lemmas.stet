@@ -90,19 +90,10 @@ proof fn plan_on_top(
 
   claim is_best_tail(whole, picture, to_place, words)
 
-  prove plan.is_fair(found, picture[0], to_place, errors, words)
-    and plan.is_unbeaten(found?.error, picture[0], to_place, errors, words)
-  prove whole?.error == found?.error
   if whole is some(tail) and found is some(row) and below[row.left] is some(rest) {
-    prove is_best_tail(rest, picture[1..], message[message.size - row.left..], words)
-    prove is_fair(rest, picture[1..], message[message.size - row.left..], words)
     prove tail.cells[1..] == rest.cells and tail.rows[1..] == rest.rows
-    first_row_splits(typing_of(tail), picture)
-    prove tail.rows.flat_map(it => words_in(it)) == to_place
-    prove is_typing(typing_of(tail), picture, to_place, words)
   }
 
-  prove is_fair(whole, picture, to_place, words)
   prove every typing: Typing {
     if is_typing(typing, picture, to_place, words) {
       is_at_most(found?.error, error_of(typing.cells, picture))
@@ -110,8 +101,6 @@ proof fn plan_on_top(
   } by {
     beats_typing(found?.error, typing, picture, message, left, below, errors, words)
   }
-
-  prove is_lowest(whole?.error, picture, to_place, words)
 }
 
 // A typing's first row is one of the ways that the plan beats, and the rest is no better than a
@@ -140,12 +129,7 @@ proof fn beats_typing(
   taken = words_in(typing.fixed[0]).size
   way = Way { cells: typing.cells[0], fixed: typing.fixed[0], left: left - taken }
   rest = Typing { cells: typing.cells[1..], fixed: typing.fixed[1..] }
-  prove taken <= left and words_in(way.fixed) == to_place[..taken]
   prove rest.fixed.flat_map(row => words_in(row)) == to_place[taken..]
   prove plan.is_way(way, picture[0], to_place, words)
-  prove is_typing(rest, picture[1..], message[message.size - way.left..], words)
-  prove is_best_tail(below[way.left], picture[1..], message[message.size - way.left..], words)
   prove is_lowest(errors[way.left], picture[1..], message[message.size - way.left..], words)
-  prove is_at_most(errors[way.left], error_of(rest.cells, picture[1..]))
-  prove is_at_most(error, plan.cost(way, picture[0], errors))
 }

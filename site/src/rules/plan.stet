@@ -32,10 +32,7 @@ pub fn best_plans(
 
   var plans = List<Plan?>(), endings = List<Plan?>()
   for left in 0..message.size + 1 {
-    invariant plans.size == left and every done in 0..left {
-      is_best_plan(plans[done], shades, message[message.size - done..], below, words)
-    }
-
+    // Until it's replaced, `endings` is for one word fewer.
     invariant left == 0
       or endings.size == shades.size + 1
         and are_best_endings(endings, shades, message[message.size - left + 1..], below, words)
@@ -63,8 +60,6 @@ fn best_endings(
 
   var endings: List<Plan?> = [no_cells(shades[shades.size..], message, below, words)]
   for done in 0..shades.size {
-    invariant endings.size == done + 1 and are_best_endings(endings, shades, message, below, words)
-
     start = shades.size - done - 1
     ending = best_ending(shades[start..], closest[start], message, below, endings, later, words)
     endings.push(ending)
@@ -101,7 +96,7 @@ fn best_ending(
   // A space is a word of no letters.
   var word: [u8] = [], best = rank(0, 0, shades, endings)
   for at, offer in closest {
-    invariant word.size <= shades.size and (word.is_empty() or is_listed(word, words))
+    // `best` is the rank of `word`, and no offer so far does better.
     invariant best?.error == total(word.size, summed_differences(word, shades), shades, endings)
     invariant beats_offers(best?.error, closest[..at], shades, endings)
 

@@ -156,7 +156,6 @@ proof fn error_after_word(cells: [u8], size: Int, shades: [Shade]) {
       + (if size < cells.size { shades[size] } else { 0 })
       + summed_differences(cells[next..], shades[next..])
 
-  error_splits(cells, shades, size)
   error_splits(cells[size..], shades[size..], next - size)
 }
 
@@ -173,15 +172,8 @@ proof fn row_is_made_of(cells: [u8], fixed: [u8], size: Int, words: [Word]) {
 
   claim is_made_of(cells, fixed, words)
 
-  if size < cells.size {
-    spacing.space_in_front(cells[next..], fixed[size..], words)
-    prove [space] + cells[next..] == cells[size..]
-  }
-
-  prove is_made_of(cells[size..], fixed[size..], words)
   if size > 0 {
     spacing.word_in_front(cells[..size], cells[size..], fixed, words)
-    prove cells[..size] + cells[size..] == cells
   }
 }
 
@@ -203,12 +195,7 @@ proof fn listed_word_in_front(
 
   next = min(word.size + 1, shades.size)
   if found is some(plan) and endings[shades.size - next] is some(rest) {
-    prove is_best_plan(rest, shades[next..], message, below, words)
     prove is_fair(rest, shades[next..], message, below, words)
-    prove plan.cells.size == shades.size and plan.fixed.size == shades.size
-    prove plan.cells[..word.size] == word
-      and plan.cells[next..] == rest.cells
-      and plan.fixed[next..] == rest.fixed
     row_is_made_of(plan.cells, plan.fixed, word.size, words)
     spacing.spaces_hold_no_words(plan.fixed, next)
     error_after_word(plan.cells, word.size, shades)
@@ -231,14 +218,9 @@ proof fn message_word_in_front(
   word = message[0]
   next = min(word.size + 1, shades.size)
   if found is some(plan) and later[shades.size - next] is some(rest) {
-    prove is_best_plan(rest, shades[next..], message[1..], below, words)
     prove is_fair(rest, shades[next..], message[1..], below, words)
-    prove plan.cells.size == shades.size and plan.fixed.size == shades.size
-    prove plan.cells[..word.size] == word and plan.cells[next..] == rest.cells
-    prove plan.fixed[..word.size] == word and plan.fixed[next..] == rest.fixed
     row_is_made_of(plan.cells, plan.fixed, word.size, words)
     spacing.first_word_in(plan.fixed, word.size)
-    prove words_in(plan.fixed) == message[..message.size - plan.left]
     error_after_word(plan.cells, word.size, shades)
   }
 }
@@ -300,13 +282,8 @@ proof fn beats_listed_start(
   next = min(size + 1, shades.size)
   if size > 0 {
     spacing.run_is_fixed_or_clear(way.cells, 0, size, way.fixed, words)
-    prove is_listed(way.cells[..size], words)
   }
 
-  prove is_at_most(
-    error,
-    total(size, summed_differences(way.cells[..size], shades), shades, endings),
-  )
   spacing.spaces_hold_no_words(way.fixed, next)
   goes_on_no_better(way, size, shades, message, below, endings, words)
 }
@@ -329,12 +306,8 @@ proof fn beats_message_start(
   claim is_at_most(error, cost(way, shades, below))
 
   size = way.cells.find(space) else shades.size
-  next = min(size + 1, shades.size)
   spacing.run_is_fixed_or_clear(way.cells, 0, size, way.fixed, words)
   spacing.first_word_in(way.fixed, size)
-  prove way.left < message.size and words_in(way.fixed)[0] == way.cells[..size]
-  prove message[0] == way.cells[..size]
-  prove words_in(way.fixed[next..]) == words_in(way.fixed)[1..]
   goes_on_no_better(way, size, shades, message[1..], below, later, words)
 }
 
@@ -362,9 +335,7 @@ proof fn goes_on_no_better(
   )
 
   rest = Way { cells: way.cells[next..], fixed: way.fixed[next..], left: way.left }
-  spacing.tail_is_made_of(way.cells, next, way.fixed, words)
   prove is_way(rest, shades[next..], message, words)
   prove is_best_plan(endings[shades.size - next], shades[next..], message, below, words)
-  prove is_at_most(endings[shades.size - next]?.error, cost(rest, shades[next..], below))
   error_after_word(way.cells, size, shades)
 }

@@ -78,8 +78,6 @@ pub fn Sheet.new(title: Str, drawing: Drawing, format: Format, share: Share) -> 
   picture = drawing.shades(format)
   var rows = List<Row>()
   for number, shades in picture {
-    invariant every row in rows { row.fixed == ink.blank(row.shades.size) }
-
     var row = Row(shades)
     if not share.has(number, format.rows) { row.hand_to_machine() }
     rows.push(row)
@@ -148,8 +146,6 @@ fn fixed_rows(before: [Row], fixed: [List<u8>]) -> List<Row> {
 
   var rows = List<Row>()
   for number, was in before {
-    invariant have_taken(rows, before[..number], fixed[..number])
-
     var row = copy was
     row.fix(fixed[number])
     rows.push(row)

@@ -61,16 +61,6 @@ pub proof fn typed_words_are_listed(cells: [u8], typed: [u8], fixed: [u8], words
   }
 
   claim has_only(typed, words)
-
-  prove every start in 0..cells.size {
-    every end in 0..=cells.size {
-      if is_run(typed, start, end) {
-        is_run(cells, start, end)
-          and fixed[start] == space
-          and typed[start..end] == cells[start..end]
-      }
-    }
-  }
 }
 
 proof fn letter_is_in_a_run(cells: [u8], column: Size) {
@@ -110,11 +100,6 @@ proof fn run_was_typed(typed: [u8], after: [u8], fixed: [u8], start: Size, end: 
   claim is_run(typed, start, end) and after[start..end] == typed[start..end]
 
   letter_is_in_a_run(typed, start)
-  word = widened(typed, Span { start, end: start })
-  prove is_clear(fixed, word.start, word.end)
-  prove every column in word.start..word.end { after[column] == typed[column] }
-  prove is_run(after, word.start, word.end)
-  prove word.start == start and word.end == end
 }
 
 // A row that's cut next to a space is still made of words.
@@ -145,12 +130,6 @@ pub proof fn word_in_front(word: [u8], rest: [u8], fixed: [u8], words: [Word]) {
 pub proof fn space_in_front(rest: [u8], fixed: [u8], words: [Word]) {
   require fixed.size > 0 and fixed[0] == space and is_made_of(rest, fixed[1..], words)
   claim is_made_of([space] + rest, fixed, words)
-
-  prove every start in 0..rest.size + 1 {
-    every end in 0..=rest.size + 1 {
-      if is_run([space] + rest, start, end) { is_run(rest, start - 1, end - 1) }
-    }
-  }
 }
 
 pub proof fn spaces_hold_no_words(cells: [u8], size: Int) {
@@ -164,8 +143,4 @@ pub proof fn spaces_hold_no_words(cells: [u8], size: Int) {
 pub proof fn first_word_in(cells: [u8], size: Int) {
   require is_run(cells, 0, size)
   claim words_in(cells) == [cells[..size]] + words_in(cells[min(size + 1, cells.size)..])
-
-  prove (cells.find(space) else cells.size) == size
-
-  spaces_hold_no_words(cells[size..], min(1, cells.size - size))
 }
