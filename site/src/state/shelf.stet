@@ -56,7 +56,8 @@ pub action ask_to_remove(id: Text, name: Text) {
   }
 }
 
-// Finding a sheet's benchmarks can take a fifth of a second, so only one is restored in a frame.
+// Finding a sheet's benchmarks can take a fifth of a second, and placing its message longer, so
+// only one is restored in a frame.
 pub fn restore_in_turn(text: Text) -> Sheet? {
   var frame = await Window.next_frame()
   while frame == @last_turn { frame = await Window.next_frame() }

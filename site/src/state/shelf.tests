@@ -3,14 +3,14 @@
 import random
 import test_tabs { BrowserTab, css, open_tab, wait }
 import ../helpers { on_shelf, open_sample, saved_sheet, sheet_figures, shelf_button, show_shelf }
-import ../helpers { start_portrait, title_in_hand }
+import ../helpers { set_message, start_portrait, title_in_hand }
 import ../rules/saved { SavedSheet }
 
 with test_tabs
 
-type Step = word | typist | start | open | undo | redo | remove | reload | other_tab
+type Step = word | typist | message | start | open | undo | redo | remove | reload | other_tab
 
-// The sheet has its picture, words and typists.
+// The sheet has its picture, message, words and typists.
 data Portrait { number: Int, sheet: SavedSheet, figures: List<Text> }
 
 // `past` and `future` belong to the tab that made the last change, which is `author`.
@@ -66,9 +66,15 @@ fn Model.take_step(edit self, tab: BrowserTab, step: Step, pick: Int) {
         @change_to(shown(tab, @in_hand.number))
       }
     }
+    :message => {
+      text = ["", "TO DAD", "HAPPY BIRTHDAY"][pick % 3]
+      set_message(tab, text)
+      @change_to(shown(tab, @in_hand.number))
+      expect (@in_hand.sheet.message else "") == text
+    }
     :start => {
       title = start_portrait(tab, sitter: pick % 2)
-      expect title_in_hand(tab) == title
+      expect title_in_hand(tab) == title and saved_sheet(tab).message is none
       @started += 1
       @change_to(shown(tab, @started))
     }
