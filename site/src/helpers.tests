@@ -1,6 +1,6 @@
 // What the page tests share.
 import json
-import test_tabs { BrowserTab, TestColor, becomes_true, css, open_blank_tab }
+import test_tabs { BrowserTab, TestColor, becomes_true, css, open_blank_tab, wait }
 import ./rules/saved { SavedRow, SavedSheet }
 
 pub const stage = css("#stage")
@@ -66,6 +66,7 @@ pub fn saved_sheet(tab: BrowserTab) -> SavedSheet {
 pub fn write_message(tab: BrowserTab, text: Str) {
   tab.click("Message")
   tab.type("Your words", text)
+  wait(500ms)
 }
 
 pub fn set_message(tab: BrowserTab, text: Str) {

@@ -7,6 +7,13 @@ import ./typing
 pub var is_open = false
 pub var text = ""
 
+// The text that the figures are for. A long message takes a moment to place, which would be felt at
+// each key, so it waits for a pause in the typing.
+var settled = ""
+pub live is_settled = @settled == @text
+
+const most_quick_words = 10
+
 // The portrait that the text is meant for.
 var portrait = ""
 
@@ -19,15 +26,15 @@ live survey = Survey(@picture)
 
 pub type Proposal = placed(Placing) | refused(Text)
 
-pub live proposal = propose(@survey, @text)
+pub live proposal = propose(@survey, @settled)
 
-// What the player sees before confirming. There's no more than the first figure if it's refused.
+// What the player sees before confirming. There's only the first figure until it's been placed.
 pub data Forecast { without: Int, with_it: Int? = none, replaced: Int? = none }
 
 live error_without = (@survey.place([]) else panic("no words always fit")).error
 
 pub live forecast = match @proposal {
-  :placed(placing) if @is_open => Forecast {
+  :placed(placing) if @is_open and @is_settled => Forecast {
     without: @error_without,
     with_it: placing.error,
     replaced: easel.sheet.words_in_way_of(placing),
@@ -56,22 +63,35 @@ pub fn open() {
   easel.catch_up()
   @portrait = easel.in_hand.id
   @text = message.text(easel.sheet.message)
+  settle()
   @is_overtaken = false
   @is_open = true
 }
 
 pub fn close() {
   @is_open = false
-  @text = ""
+  write("")
 }
 
 pub fn write(to: Text) {
   @text = to
   @is_overtaken = false
+  if @text.words().list().size <= most_quick_words { settle() }
+}
+
+pub fn settle() { @settled = @text }
+
+task settle_after_pause {
+  run while not @is_settled
+  restart on @text
+
+  await sleep(400ms)
+  settle()
 }
 
 // It goes ahead only on the portrait that it was written for, and with the figures that were shown.
 pub fn confirm() {
+  if not @is_settled { return }
   shown = copy @forecast
   easel.catch_up()
   @is_overtaken = easel.in_hand.id != @portrait or @forecast != shown

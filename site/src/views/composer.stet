@@ -18,6 +18,7 @@ pub view Composer() {
       autofocus
       value={composer.text}
       on.input={composer.write(value)}
+      on.blur={composer.settle()}
     ></textarea>
     <small id="message-hint">
       "Up to {most_words} words, listed or not. "
@@ -39,7 +40,7 @@ pub view Composer() {
       <button on.click={composer.close()}>"Cancel"</button>
       <button
         class="primary"
-        disabled={composer.proposal is :refused(_)}
+        disabled={not composer.is_settled or composer.proposal is :refused(_)}
         on.click={composer.confirm()}
       >
         "Confirm"
@@ -49,7 +50,7 @@ pub view Composer() {
 }
 
 view Forecast() {
-  <dl class="forecast">
+  <dl class="forecast" aria-busy={not composer.is_settled}>
     <Figure label="The machine’s error without it" number={composer.forecast.without}/>
     <Figure label="The machine’s error with it" number={composer.forecast.with_it}/>
     <Figure label="Your typed words that it replaces" number={composer.forecast.replaced}/>

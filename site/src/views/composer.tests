@@ -167,6 +167,7 @@ test "a refusal gives its reason, keeps the text and changes nothing" {
 
   for (text, reason) in refused {
     tab.type("Your words", text)
+    wait(500ms)
     expect refusal(tab) == reason
       and forecast(tab) == ["1", "–", "–"]
       and tab.is_disabled("Confirm")
@@ -258,4 +259,37 @@ test "the button and the dialog fit a small phone" {
   tab.type("Your words", "Dad")
   tab.tap("Confirm")
   expect saved_sheet(tab).message == "DAD"
+}
+
+test "forty words go on the largest sheet, in order, and come back after a reload" {
+  set_time_limit(3m)
+  tab = open_sample()
+  tab.click("New portrait")
+  tab.type("Size", "grand")
+  tab.click("Start typing")
+  text =
+    each("HAPPY BIRTHDAY TO MY DEAR OLD DAD FROM US ALL ".repeat(4), "{"W".repeat(60)} ".repeat(40))
+  write_message(tab, text)
+  promised = copy forecast(tab)[1]
+  tab.click("Confirm")
+  rows = copied_rows(tab)
+  expect rows.join(" ").words().list().join(" ") == text.trim()
+  tab.reload()
+  expect copied_rows(tab) == rows
+  expect (tab.attribute(helpers.stage, "aria-label") else "").ends_with("machine’s is {promised}.")
+}
+
+test "a long message's figures wait for a pause or for Tab, and so does Confirm" {
+  set_time_limit(2m)
+  tab = open_sample()
+  tab.click("Message")
+  tab.type("Your words", "i ".repeat(10))
+  expect tab.is_enabled("Confirm")
+  tab.press("m")
+  expect tab.is_disabled("Confirm") and forecast(tab) == ["1", "–", "–"]
+  if each(true, false) { wait(500ms) } else { tab.press("tab") }
+  promised = copy forecast(tab)[1]
+  tab.click("Confirm")
+  expect saved_sheet(tab).message == "I ".repeat(10) + "M"
+  expect (tab.attribute(helpers.stage, "aria-label") else "").ends_with("machine’s is {promised}.")
 }
