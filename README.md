@@ -34,7 +34,8 @@ The blue cells are yours to type. Each has a shade from 0 to 9, and so does each
   The machine can type some or all of the rows for you. On the pad, the arrows move the brush, and
   draw while you hold Shift. Space makes a dot.
 - **Message** works words of your own into the sheet, such as a name. Before you confirm, it shows
-  the machine's error with and without them, and how many of your typed words they'd replace.
+  the machine's error with and without them, and how many of your typed words they'd replace. Past
+  ten words, those figures wait for a pause in your typing. To remove a message, confirm an empty one.
 - **Shelf** has every sheet that New portrait has replaced, most recently shelved first. Open swaps
   one with the sheet in hand. Remove asks first, is final, and clears Undo and Redo.
 
@@ -52,15 +53,19 @@ The sheet can be downloaded as a picture or copied as text. Nothing is sent anyw
   sheets. If a change of portrait can't be saved, the page says so, and you stay on your sheet.
   Words that there's no room for wait in the tab, with a warning, until a reload.
 - A tab that missed another's change of portrait, as a frozen one can, refuses its next key and
-  shows the new portrait.
+  shows the new portrait. If another tab changes the portrait or the figures under the Message
+  dialog, Confirm does nothing the first time, says why, and keeps your text.
 - A new portrait is one step for Undo, and so is opening one. Undo and Redo swap portraits as Open
   does. Undo goes back 200 changes, or 50 on the pad, but not past a reload or another tab's change.
   A photo is kept only until a reload.
 - A save that can't be restored is kept untouched on the shelf, marked as unreadable, to download or
   remove. If it was in hand, the page says so and shows The Lodger. A save whose message is damaged
   is one of those.
-- A sheet that an earlier version of the page saved still opens. That version doesn't see newer
-  work.
+- A message is placed afresh whenever its sheet is opened, and goes where it was unless the word list
+  has changed. On the largest sheet that adds nearly a second.
+- A sheet that an earlier version of the page saved still opens. The first version doesn't see
+  newer work. A tab that still has a version from before messages doesn't show one, and drops it if
+  it saves that sheet.
 
 ## The rules
 
@@ -105,30 +110,49 @@ page runs.
 
 - A space has no darkness, and every letter's is between I's and M's.
 - A row's error is the sum of its differences from the picture.
-- The machine's attempt is a legal row, its error is right, and no legal row has a lower one.
+- The machine's attempt is a legal row, its error is right, and no legal row with the same message
+  words has a lower one. So nothing that you can type beats a benchmark.
 - A sheet has its format's number of rows and columns, and the caret is on it.
 
 **Typing (rule 3)**
 
-- Every row, yours or the machine's, holds only whole words from the list, within its own width.
-- The typewriter accepts a word exactly when it's in the list, it fits, and the row is yours. It's
-  then at the caret, the words that it overlaps or runs into are gone, and the row's other words are
-  where they were. A word that's refused changes nothing.
-- Backspace and Delete erase just the one word, and not in the machine's rows. Clearing a row leaves
-  it blank and yours, and handing it over gives it the machine's attempt.
-- No edit changes the picture or another row, and no move of the caret changes the sheet.
+- Every row, yours or the machine's, holds only its message words and whole words from the list,
+  within its own width.
+- The typewriter accepts a word exactly when it's in the list, it fits, it neither overlaps nor runs
+  into a message word, and the row is yours. It's then at the caret, the words that it overlaps or
+  runs into are gone, and the row's other words are where they were. A word that's refused changes
+  nothing.
+- Backspace and Delete erase just the one word, and not the machine's or the message's. Clearing a
+  row leaves it yours, with only its message words, and handing it over gives it the machine's
+  attempt.
+- None of those changes the picture, the message or another row, and no move of the caret changes
+  the sheet.
 - The field lets every listed word through, in either case. Each word that a space or a tab has
   ended is handed to the typewriter until one is refused, and nothing else is. A tab that finds that
   another has changed portraits refuses the key too. A refusal gets a message.
 - A change to the sheet is one step for Undo, and is handed on to be saved. A move of the caret or a
   refusal is neither. A step that's undone or redone is handed on to be saved too. While the field
   has letters, Ctrl+Z's rule empties it and undoes nothing.
-- An offer is a listed word that fits and begins with your letters, and its error is right. For any
-  such word, one of its length that's at least as close is offered, unless you've typed no letters
-  and it's no better than bare paper.
+- An offer is a word that the typewriter would accept, so it never clashes with the message. It
+  begins with your letters, and its error is right. For any such word that fits the cells that are
+  searched, one of its length that's at least as close is offered, unless you've typed no letters
+  and it's no better than bare paper. That those are all the free cells is only tested.
 
 These stop at the page's vars. That each key reaches its rule, on the sheet that you see, that
 pasted words are typed once each and in order, and the count of those that aren't, is only tested.
+
+**The message (rules 8 and 9)**
+
+- Every sheet has each word of its message once, whole and in reading order.
+- No other placing of it, with any listed words around it, has a lower error than the machine's.
+- The search finds a placing whenever there is one, and the error that it gives is the one that the
+  machine then reaches.
+- Setting a message keeps the picture and each row's typist. In your rows, just the words that it
+  overlaps or runs into are gone, and the old message leaves blank cells.
+- A new portrait has no message. When Enter skips ahead in a row, it stops clear of the message.
+
+How a tie is broken, how your text is read, the count of words that would be replaced, and that the
+dialog shows and sets the placing for your text, are only tested.
 
 **The shelf**
 
@@ -165,6 +189,9 @@ it was saved.
 - A smudge is half its own letter's darkness, and a quarter each neighbor's. At the ends of a row,
   the letter stands in for the neighbor that it lacks.
 - From a quarter of the way back, the guide, the margins and the caret aren't painted.
+- Your frame and the downloaded picture are given just the message to put in violet, and from a
+  quarter of the way back your frame is given no violet. The machine's frame and the shelf's
+  likenesses never are.
 - The label under "Yours" is given your sheet's error, and the machine's label is given its own. The
   margin is given each row's own score, for just the rows that count.
 
@@ -181,6 +208,10 @@ tested.
   it. One that isn't in capitals stops the build.
 - The keys and buttons, Undo, Redo, saving and reloading. Random sessions on the page are compared
   with a plain model of the rules, along with the figures that are shown after each key.
+- Reading a message, and each refusal. On small pictures, its placing is compared with trying every
+  one, ties included. The random sessions set, change and remove messages too. That forty words on
+  the largest sheet take under two seconds was timed by hand in Chromium: about 0.6 s to open the
+  dialog, 0.15 s to place them and up to 0.4 s to confirm.
 - The shelf as a whole. Random sessions in two tabs are compared with a plain model of it. Other
   tests fill the browser, damage saves, and open one from the earlier version.
 - That a tab takes in another's saves before it changes the sheet or the sketch.
@@ -192,15 +223,17 @@ tested.
 - All that's shown. Page tests read back the figures and the offers, and sample the canvas's pixels.
   They see that from a distance the same letters look the same whatever the picture, that each label
   follows its own sheet's error, and that a margin's score has the right number of digits. The
-  shapes of the painted digits, and whether a face looks like one, were checked by eye.
+  shapes of the painted digits, the violet in the downloaded picture, and whether a face looks like
+  one, were checked by eye. A test sees only that the message's ink is lighter there.
 
 ## The code
 
 In site/src, rules/ has the game and its claims, with no vars or views. benchmark.stet is the
-search, and row.stet, sheet.stet and typewriter.stet have the types that keep the rules. paint/
-draws the canvas, state/ has the vars, and views/ has the markup. state/store.stet says how
-portraits are saved. The claims in app.stet, paint/ and state/ are about which calls are made, and
-rely on Stet's experimental model of a page.
+search for a row's words, and placing.stet and plan.stet are the search for a message's places.
+row.stet, sheet.stet and typewriter.stet have the types that keep the rules. paint/ draws the
+canvas, state/ has the vars, and views/ has the markup. state/store.stet says how portraits are
+saved. The claims in app.stet, paint/ and state/ are about which calls are made, and rely on Stet's
+experimental model of a page.
 
 The page uses Stet's look, icons, dialog, tabs, toasts, tooltips, combobox, uploads, cropper and
 undo. It leaves three parts that might seem to fit. extra/zoomable only zooms in from the whole
