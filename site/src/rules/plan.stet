@@ -3,6 +3,8 @@
 // It works from the right, as the benchmark does. The best way to end a row begins with a space, a
 // listed word or the message's next word, and goes on with a plan that's been worked out already.
 // A plan's error takes in the rows below, which get the words that it leaves.
+//
+// Only the proofs read `words`, the whole list. The code needs just the closest of each length.
 import ./ink { Shade, error_splits, space, summed_differences }
 import ./message { MessageWord }
 import ./spacing { is_made_of, words_in }

@@ -1,4 +1,5 @@
 // A sheet and a caret, and what each of a typewriter's keys does to them.
+import ./ink { summed_differences }
 import ./placing { Placing }
 import ./row { Refusal, Row }
 import ./sheet { Sheet }
@@ -108,6 +109,10 @@ pub fn Typewriter.delete(edit self) fails Refusal {
 pub fn Typewriter.offers(self, typed: [u8]) -> List<Suggestion> {
   // No offer is refused, so none clashes with the message.
   claim every offer in result { @current().accepts(@column, offer.word.bytes) }
+  claim every offer in result {
+    offer.word.bytes.starts_with(typed)
+      and offer.error == summed_differences(offer.word.bytes, @current().shades[@column..])
+  }
 
   row = @current()
   if row.typist == :machine { return [] }
