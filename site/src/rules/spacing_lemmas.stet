@@ -63,11 +63,16 @@ pub proof fn typed_words_are_listed(cells: [u8], typed: [u8], fixed: [u8], words
   claim has_only(typed, words)
 }
 
-proof fn letter_is_in_a_run(cells: [u8], column: Size) {
-  require column < cells.size and cells[column] != space
+proof fn letter_is_in_a_run(cells: [u8], column: Int) {
+  require 0 <= column < cells.size and cells[column] != space
 
-  spec word = widened(cells, Span { start: column, end: column })
-  claim is_run(cells, word.start, word.end) and word.start <= column < word.end
+  claim any start in 0..column + 1 {
+    any end in column + 1..cells.size + 1 { is_run(cells, start, end) }
+  }
+
+  start = (cells[..column].find_last(space) else -1) + 1
+  end = column + (cells[column..].find(space) else (cells.size - column))
+  prove is_run(cells, start, end)
 }
 
 pub proof fn giving_way_leaves_words(typed: [u8], after: [u8], fixed: [u8], words: [Word]) {
@@ -91,7 +96,7 @@ pub proof fn giving_way_leaves_words(typed: [u8], after: [u8], fixed: [u8], word
   }
 }
 
-proof fn run_was_typed(typed: [u8], after: [u8], fixed: [u8], start: Size, end: Size) {
+proof fn run_was_typed(typed: [u8], after: [u8], fixed: [u8], start: Int, end: Int) {
   require gives_way(typed, after, fixed) and is_run(after, start, end) and fixed[start] == space
   require every column in 0..after.size {
     if is_reserved(fixed, column) { after[column] == fixed[column] }
