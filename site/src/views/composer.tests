@@ -269,7 +269,9 @@ test "forty words go on the largest sheet, in order, and come back after a reloa
   tab.click("Start typing")
   text =
     each("HAPPY BIRTHDAY TO MY DEAR OLD DAD FROM US ALL ".repeat(4), "{"W".repeat(60)} ".repeat(40))
-  write_message(tab, text)
+  tab.click("Message")
+  tab.paste("Your words", text)
+  wait(500ms)
   promised = copy forecast(tab)[1]
   tab.click("Confirm")
   rows = copied_rows(tab)
