@@ -30,6 +30,7 @@ The blue cells are yours to type. Each has a shade from 0 to 9, and so does each
   Backspace and Delete erase a whole word. Ctrl+Z undoes a change, even a new portrait. While the
   field has letters, it drops just those. The Undo button drops them and undoes a change too.
 - **Step back** with the slider.
+- **Lighter** and **Darker** change the picture's tone, from any distance.
 - **New portrait** gives you drawn sitters, a pad for your own sketch, or a photo, in three sizes.
   The machine can type some or all of the rows for you. On the pad, the arrows move the brush, and
   draw while you hold Shift. Space makes a dot.
@@ -44,14 +45,14 @@ The sheet can be downloaded as a picture or copied as text. Nothing is sent anyw
 ## What's kept
 
 - Each portrait that you've started is in hand or on the shelf, exactly once, until you remove it.
-  It comes back with the same picture, message, words, typists and scores, and nothing that you do
-  to one changes another. A new portrait has no message, and nor does an older save.
+  It comes back with the same picture, tone, message, words, typists and scores, and nothing that
+  you do to one changes another. A new portrait has no message and a tone of 0, as does an older save.
 - The sheet, the shelf and your sketch are saved in the browser, and every tab shares them. They
   outlast a reload, and a browser that's killed. Two saves within a few milliseconds can lose one
   change.
 - The shelf's only limit is the browser's room, about 5 MB, which holds some 580 of the largest
   sheets. If a change of portrait can't be saved, the page says so, and you stay on your sheet.
-  Words that there's no room for wait in the tab, with a warning, until a reload.
+  Words or a tone that there's no room for wait in the tab, with a warning, until a reload.
 - A tab that missed another's change of portrait, as a frozen one can, refuses its next key and
   shows the new portrait. If another tab changes the portrait or the figures under the Message
   dialog, Confirm does nothing the first time, says why, and keeps your text.
@@ -59,13 +60,13 @@ The sheet can be downloaded as a picture or copied as text. Nothing is sent anyw
   does. Undo goes back 200 changes, or 50 on the pad, but not past a reload or another tab's change.
   A photo is kept only until a reload.
 - A save that can't be restored is kept untouched on the shelf, marked as unreadable, to download or
-  remove. If it was in hand, the page says so and shows The Lodger. A save whose message is damaged
-  is one of those.
+  remove. If it was in hand, the page says so and shows The Lodger. A save whose message is damaged,
+  or whose tone is out of range, is one of those.
 - A message is placed afresh whenever its sheet is opened, and goes where it was unless the word list
   has changed. On the largest sheet that adds nearly a second.
 - A sheet that an earlier version of the page saved still opens. The first version doesn't see
   newer work. A tab that still has a version from before messages doesn't show one, and drops it if
-  it saves that sheet.
+  it saves that sheet. One from before tones shows the sheet at 0, and saves it so.
 
 ## The rules
 
@@ -91,14 +92,25 @@ The sheet can be downloaded as a picture or copied as text. Nothing is sent anyw
    word goes earliest, then the second, and so on. What you've typed has no say. Message words
    replace any of yours that they overlap or run into. Your other words stay, and so does each row's
    typist.
-9. Until you change it, the message is fixed. A word that would overlap or run into it is refused,
-   and so are Backspace and Delete on it. Clearing, taking over or handing over a row leaves it. No
-   offer clashes with it, and Enter steps past it. Its unlisted words don't join the list.
+9. Until you change it or the tone, the message is fixed. A word that would overlap or run into it is
+   refused, and so are Backspace and Delete on it. Clearing, taking over or handing over a row leaves
+   it. No offer clashes with it, and Enter steps past it. Its unlisted words don't join the list.
 10. Setting, changing or removing a message is one step for Undo. One with no words removes it, and
     the same words again change nothing. The old message leaves blank cells in your rows, and only
     Undo brings back the words that it replaced.
 11. Up close, and in the downloaded picture, the message is in violet ink. From a distance it's in
     the same ink as the rest. Copied text includes it, and the shelf shows how it begins.
+12. A portrait has a tone from −2 to +2. Lighter takes one off and Darker adds one, and each is
+    disabled at its end. A cell whose shade was 0 when the portrait was started stays 0. Any other has
+    its starting shade plus the tone, held between 1 and 9. That's then the picture, for every other
+    rule. So bare paper stays bare, no other cell becomes bare, and going back to a tone gives exactly
+    the picture that it had before, even after a reload.
+13. A change of tone is one step for Undo, and drops any letters in the field. Your words, the caret,
+    each row's typist and your distance stay as they are. The machine types its rows afresh.
+14. The message is placed afresh for the new tone, by rule 8, so it may move. If it would then overlap
+    or run into a word of yours, the press is refused, and the page names the first such word. Erase
+    those words or remove the message, and the press goes through. A refused press changes nothing,
+    not even the letters in the field, and says why.
 
 ## What's proved
 
