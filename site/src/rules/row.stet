@@ -168,27 +168,41 @@ pub fn Row.hand_to_machine(edit self) {
   @typist = :machine
 }
 
-// Puts these message words in place of the row's own. The machine types its row afresh.
-pub fn Row.fix(edit self, fixed: [u8]) {
-  require fixed.size == @shades.size
-  claim @fixed == fixed and @shades == old @shades and @typist == old @typist
+// Puts these shades and message words in place of the row's own. The machine types its row afresh.
+pub fn Row.refit(edit self, shades: [Shade], fixed: [u8]) {
+  require shades.size == fixed.size == @shades.size
+  claim @fixed == fixed and @shades == shades and @typist == old @typist
   claim if @typist == :player { gives_way(old @typed_cells(), @cells, fixed) }
 
-  if fixed == @fixed { return }
+  if shades == @shades and fixed == @fixed { return }
   typed = @typed()
   proof spacing.typed_words_are_listed(@cells, typed, @fixed, vocabulary.words)
   kept = spacing.with_message(typed, fixed)
   proof spacing.giving_way_leaves_words(typed, kept, fixed, vocabulary.words)
+  @shades = shades
   @fixed = fixed
-  @best = best_attempt(@shades, fixed, vocabulary.words)
+  @best = best_attempt(shades, fixed, vocabulary.words)
   @cells = if @typist == :machine { @best.cells } else { kept }
 }
 
-// How many of the player's words `fix` would replace. The machine's don't count.
+// How many of the player's words `refit` would replace. The machine's don't count.
 pub fn Row.words_in_way_of(self, fixed: [u8]) -> Int {
   require fixed.size == @shades.size
 
   if @typist == :machine { return 0 }
   kept = spacing.without_message(spacing.with_message(@typed(), fixed), fixed)
   @typed().words().list().size - kept.words().list().size
+}
+
+// The first of those words.
+pub fn Row.first_in_way_of(self, fixed: [u8]) -> Span? {
+  require fixed.size == @shades.size
+
+  if @typist == :machine { return none }
+  typed = @typed()
+  for column, letter in typed {
+    if letter != space and spacing.room_at(fixed, column) == 0 { return @word_at(column) }
+  }
+
+  none
 }

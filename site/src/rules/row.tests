@@ -51,6 +51,8 @@ test "the machine's row isn't scored, and can't be changed until it's cleared" {
 
 test "a row that's best left bare isn't scored" { expect not Row([0, 0, 0]).is_scored() }
 
+fn Row.fix(edit self, fixed: [u8]) { @refit(copy @shades, fixed) }
+
 fn with_lil() -> Row {
   var row = sample()
   row.fix("    LIL")

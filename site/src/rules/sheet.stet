@@ -3,10 +3,11 @@ import ./benchmark { is_best }
 import ./drawing { Drawing, Format }
 import ./ink { Shade, space, summed_differences }
 import ./message { Message }
-import ./placing { Placing, Typing, error_of, is_lowest, is_typing }
+import ./placing { Picture, Placing, Survey, Typing, error_of, is_lowest, is_typing }
 import ./row { Refusal, Row }
 import ./score { Score }
 import ./spacing { gives_way, words_in }
+import ./tone { Tone, toned }
 import ./vocabulary { Word }
 
 part sheet_lemmas
@@ -33,14 +34,24 @@ pub type Sheet {
   pub readonly format: Format,
   pub readonly rows: List<Row>,
   pub readonly message: Message = [],
+  // The picture as it was when the portrait was started.
+  pub readonly starting: Picture,
+  pub readonly tone: Tone = 0,
 }
   claim @rows.size == @format.rows
   claim every row in @rows { row.shades.size == @format.columns }
+  // The picture depends on the tone, and not on the tones that came before it.
+  claim have_tone(@rows, @starting, @tone)
   // Each word of the message is on the sheet once, whole and in reading order.
   claim @rows.flat_map(row => words_in(row.fixed)) == @message
   // It's where a Placing put it, so no other placing would let the machine do better.
   claim @message.is_empty()
     or any placing: Placing { placing.message == @message and follow(@rows, placing) }
+
+pub spec fn have_tone(rows: [Row], starting: [List<Shade>], tone: Tone) -> Bool {
+  rows.size == starting.size
+    and every number, row in rows { row.shades == toned(starting[number], tone) }
+}
 
 // These rows have the placing's picture, and its message words.
 spec fn follow(rows: [Row], placing: Placing) -> Bool {
@@ -69,6 +80,7 @@ pub proof fn no_placing_does_better(sheet: Sheet, other: Typing, picture: [List<
 
 pub fn Sheet.new(title: Str, drawing: Drawing, format: Format, share: Share) -> Sheet {
   claim result.title == title and result.format == format and result.message.is_empty()
+  claim result.tone == 0 and result.starting == drawing.shades(format)
   claim every number, row in result.rows {
     row.shades == drawing.shades(format)[number]
       and (row.typist == :player) == share.has(number, format.rows)
@@ -84,7 +96,7 @@ pub fn Sheet.new(title: Str, drawing: Drawing, format: Format, share: Share) -> 
   }
 
   proof blank_rows_hold_no_words(rows)
-  Sheet { title, format, rows }
+  Sheet { title, format, rows, starting: picture }
 }
 
 // There's no sheet unless the rows have the size of one of the formats.
@@ -99,10 +111,10 @@ pub fn Sheet.from_rows(title: Str, take rows: List<Row>) -> Sheet? {
   format = try Format.all.first_where(format => format.rows == rows.size)
   if rows.any(row => row.shades.size != format.columns) { return none }
   proof blank_rows_hold_no_words(rows)
-  Sheet { title, format, rows }
+  Sheet { title, format, rows, starting: rows.map(row => row.shades) }
 }
 
-// These five are the only ways to change a sheet.
+// These six are the only ways to change a sheet.
 pub fn Sheet.type_word(edit self, number: Size, start: Size, letters: [u8]) fails Refusal {
   @rows[number].type_word(start, letters)
 }
@@ -118,21 +130,51 @@ pub fn Sheet.hand_row_to_machine(edit self, number: Size) { @rows[number].hand_t
 pub fn Sheet.set_message(edit self, placing: Placing) {
   require placing.picture == @picture()
   claim @message == placing.message and @title == old @title and @format == old @format
-  claim have_taken(@rows, old @rows, placing.rows)
+  claim @starting == old @starting and @tone == old @tone
+  claim have_taken(@rows, old @rows, old @picture(), placing.rows)
 
   // The error that the placing promised is the one that the machine reaches.
   claim @rows.sum(row => row.best.error) == placing.error
 
-  @rows = fixed_rows(@rows, placing.rows)
+  @rows = refitted(@rows, placing.picture, placing.rows)
   @message = placing.message
   proof rows_reach_placing(@rows, placing)
 }
 
-// Each row has these message words, and keeps its typist and the player's words that don't clash.
-spec fn have_taken(rows: [Row], before: [Row], fixed: [List<u8>]) -> Bool {
-  rows.size == before.size == fixed.size and every number, row in rows {
+// The first of the player's words that the message would replace, and how many it would in all.
+pub data InTheWay { word: Text, row: Size, count: Int }
+
+// The message moves to its best placing for the new picture, but never at the cost of a typed word.
+pub fn Sheet.set_tone(edit self, tone: Tone) fails InTheWay {
+  picture = @starting.map(shades => toned(shades, tone))
+  if @message.is_empty() {
+    @rows = refitted(@rows, picture, @rows.map(row => row.fixed))
+  } else {
+    placing = Survey(picture).place(@message) else panic("a message fits at any tone")
+    if @first_in_way_of(placing) is some(obstacle) { fail obstacle }
+    @rows = refitted(@rows, picture, placing.rows)
+    proof rows_reach_placing(@rows, placing)
+  }
+
+  @tone = tone
+}
+
+fn Sheet.first_in_way_of(self, placing: Placing) -> InTheWay? {
+  for number, row in @rows {
+    span = row.first_in_way_of(placing.rows[number]) else continue
+    word = row.cells[span.start..span.end].utf8_lossy()
+    return InTheWay { word, row: number, count: @words_in_way_of(placing) }
+  }
+
+  none
+}
+
+// Each row has these shades and message words, and keeps its typist and the player's words that
+// don't clash.
+spec fn have_taken(rows: [Row], before: [Row], picture: [List<Shade>], fixed: [List<u8>]) -> Bool {
+  rows.size == before.size == picture.size == fixed.size and every number, row in rows {
     row.fixed == fixed[number]
-      and row.shades == before[number].shades
+      and row.shades == picture[number]
       and row.typist == before[number].typist
       and if row.typist == :player {
         gives_way(before[number].typed_cells(), row.cells, row.fixed)
@@ -140,14 +182,14 @@ spec fn have_taken(rows: [Row], before: [Row], fixed: [List<u8>]) -> Bool {
   }
 }
 
-fn fixed_rows(before: [Row], fixed: [List<u8>]) -> List<Row> {
-  require fixed.size == before.size
-  claim have_taken(result, before, fixed)
+fn refitted(before: [Row], picture: [List<Shade>], fixed: [List<u8>]) -> List<Row> {
+  require picture.size == fixed.size == before.size
+  claim have_taken(result, before, picture, fixed)
 
   var rows = List<Row>()
   for number, was in before {
     var row = copy was
-    row.fix(fixed[number])
+    row.refit(picture[number], fixed[number])
     rows.push(row)
   }
 

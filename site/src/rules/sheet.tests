@@ -91,3 +91,52 @@ test "a row with only its message words isn't begun" {
   expect sheet.rows[0].cells.trim_end() == "    M".bytes
   expect sheet.progress().rows == 12 and sheet.progress().begun == 0
 }
+
+test "a tone keeps the player's words, and the machine types its rows afresh" {
+  var sheet = sample(:half)
+  sheet.type_word(1, 0, "MEW")
+  before = copy sheet
+  sheet.set_tone(-2)
+  expect sheet.rows[0].shades[..4] == [7, 7, 7, 0] and sheet.rows[0].score().error == 1
+  expect sheet.rows[1].cells == before.rows[1].cells and sheet.rows[1].score().error == 5
+  expect players_rows(sheet) == players_rows(before)
+
+  // Black can get no darker, and that isn't held against it on the way back.
+  for tone in [Tone(2), 0] { sheet.set_tone(tone) }
+  expect sheet == before
+}
+
+// Row 1 begins 999 and row 2 begins 777. So RAG, which is 767, suits row 2 until the tone is -2.
+fn two_patches() -> Sheet {
+  patches = Drawing.of((x, y) => if x >= 18 or y >= 16 { 0.0 } else if y < 8 { 1.0 } else { 0.78 })
+  var sheet = Sheet("Patches", patches, :miniature, :whole)
+  sheet.set_message(place(sheet, "rag"))
+  sheet
+}
+
+test "the message moves to its best place for the tone, and back again" {
+  var sheet = two_patches()
+  sheet.type_word(0, 4, "OWL")
+  sheet.type_word(1, 4, "I")
+  before = copy sheet
+  expect sheet.text().starts_with("    OWL\nRAG I\n")
+  sheet.set_tone(-2)
+  expect sheet.text().starts_with("RAG OWL\n    I\n")
+  expect sheet.score().lowest == place(sheet, "rag").error
+  sheet.set_tone(0)
+  expect sheet == before
+}
+
+test "a tone is refused if the message would overlap or run into a word of the player's" {
+  var sheet = two_patches()
+  (start, word) = each((0, "RAG"), (0, "I"), (2, "OWL"), (3, "OWL"))
+  sheet.type_word(0, start, word)
+  before = copy sheet
+  expect sheet.set_tone(-2) fails InTheWay { word, row: 0, count: 1 }
+  expect sheet == before
+
+  // The machine's words are never in the way.
+  sheet.hand_row_to_machine(0)
+  sheet.set_tone(-2)
+  expect sheet.text().starts_with("RAG\n\n")
+}
