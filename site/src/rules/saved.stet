@@ -7,12 +7,13 @@ import ./message { Message, MessageWord }
 import ./placing { Survey }
 import ./row { Row }
 import ./sheet { Sheet }
+import ./tone { Tone, toned }
 
-pub data SavedSheet { title: Text, rows: List<SavedRow>, message: Text? = none }
+pub data SavedSheet { title: Text, rows: List<SavedRow>, message: Text? = none, tone: Int? = none }
 SavedSheet is Json { is_saved = true }
 
-// `shades` has a digit for each cell. `text` has the typist's words and `fixed` the message's. So a
-// message is saved twice over, and damage to either copy shows.
+// `shades` has a digit for each cell, as it is at tone 0. `text` has the typist's words and `fixed`
+// the message's. So a message is saved twice over, and damage to either copy shows.
 pub data SavedRow { shades: Text, text: Text, is_machines: Bool, fixed: Text? = none }
 SavedRow is Json
 
@@ -28,6 +29,7 @@ pub fn outline(text: Str) -> Outline? {
   claim if decode(text) returns sheet { (result is none) == (sheet is none) }
 
   saved = try json.try_decode<SavedSheet>(text)
+  if saved.checked_tone() is none { return none }
   Outline { title: saved.title, format: try saved.format(), message: try saved.whole_message() }
 }
 
@@ -36,6 +38,9 @@ fn SavedSheet.format(self) -> Format? {
     format => format.rows == @rows.size and @rows.all(row => row.picture().size == format.columns)
   )
 }
+
+// There's none if it's out of range.
+fn SavedSheet.checked_tone(self) -> Tone? { Tone.of(@tone else 0) }
 
 // There's none if it's damaged. The rows that hold it are proof that it fits.
 fn SavedSheet.whole_message(self) -> Message? {
@@ -58,14 +63,18 @@ fn SavedRow.picture(self) -> List<Shade> {
 fn save(sheet: Sheet) -> SavedSheet {
   SavedSheet {
     title: sheet.title,
-    rows: sheet.rows.map(save_row),
+    rows: List.filled_by(
+      sheet.rows.size,
+      number => save_row(sheet.rows[number], sheet.starting[number]),
+    ),
     message: unless_blank(message.text(sheet.message)),
+    tone: if sheet.tone == 0 { none } else { sheet.tone },
   }
 }
 
-fn save_row(row: Row) -> SavedRow {
+fn save_row(row: Row, starting: [Shade]) -> SavedRow {
   SavedRow {
-    shades: row.shades.map(shade => "{shade}").join(""),
+    shades: starting.map(shade => "{shade}").join(""),
     text: row.typed().utf8_lossy(),
     is_machines: row.typist == :machine,
     fixed: unless_blank(row.fixed.trim_end().utf8_lossy()),
@@ -78,12 +87,13 @@ fn unless_blank(text: Text) -> Text? {
 }
 
 fn restore(saved: SavedSheet) -> Sheet? {
-  claim (result is none) == (saved.format() is none or saved.whole_message() is none)
+  claim (result is none)
+    == (saved.format() is none or saved.whole_message() is none or saved.checked_tone() is none)
 
-  (format, words) = (try saved.format(), try saved.whole_message())
-  rows = saved.rows.map(restore_row)
+  (format, words, tone) = (try saved.format(), try saved.whole_message(), try saved.checked_tone())
+  rows = saved.rows.map(row => restore_row(row, tone))
   prove rows.size == format.rows and rows.all(row => row.shades.size == format.columns)
-  var sheet = try Sheet.from_rows(saved.title, rows)
+  var sheet = try Sheet.from_rows(saved.title, rows, saved.rows.map(row => row.picture()), tone)
   if not words.is_empty() {
     sheet.set_message(Survey(sheet.picture()).place(words) else panic("a saved message fits"))
   }
@@ -91,10 +101,11 @@ fn restore(saved: SavedSheet) -> Sheet? {
   sheet
 }
 
-fn restore_row(saved: SavedRow) -> Row {
-  claim result.shades == saved.picture() and result.fixed == ink.blank(result.shades.size)
+fn restore_row(saved: SavedRow, tone: Tone) -> Row {
+  claim result.shades == toned(saved.picture(), tone)
+    and result.fixed == ink.blank(result.shades.size)
 
-  var row = Row(saved.picture()), start = 0
+  var row = Row(toned(saved.picture(), tone)), start = 0
   for letters in saved.text.bytes.split(space) {
     // A word that's no longer allowed is left out, which is kinder than losing the sheet.
     if not letters.is_empty() {

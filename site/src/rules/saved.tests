@@ -31,19 +31,25 @@ test "a picture of the wrong shape isn't restored" {
 type Column = Int where 0 <= it < 12
 type Edits = List<(Column, u16)> where it.size <= 6
 
-test "any row comes back as it was" (picture: List<Shade>, edits: Edits, is_machines: Bool) {
-  var row = Row(List.filled_by(12, column => picture.get(column) else 0))
+test "any row comes back as it was" (
+  picture: List<Shade>,
+  tone: Tone,
+  edits: Edits,
+  is_machines: Bool,
+) {
+  starting: List<Shade> = List.filled_by(12, column => picture.get(column) else 0)
+  var row = Row(toned(starting, tone))
   for (start, pick) in edits {
     word = vocabulary.words[pick % vocabulary.words.size]
     if start + word.size <= 12 { row.type_word(start, word) }
   }
 
   if is_machines { row.hand_to_machine() }
-  expect restore_row(save_row(row)) == row
+  expect restore_row(save_row(row, starting), tone) == row
 }
 
 test "a row that's been edited by hand keeps its picture, and gains no letters" (text: Text) {
-  row = restore_row(SavedRow { shades: "0123456789", text, is_machines: false })
+  row = restore_row(SavedRow { shades: "0123456789", text, is_machines: false }, 0)
   expect row.shades == [0, 1, 2, 3, 4, 5, 6, 7, 8, 9]
   for column, letter in row.cells { expect letter == space or letter == text[column] }
 }
@@ -97,4 +103,26 @@ test "a message that's been moved by hand goes back to its best place" {
   for edit row in saved.rows { row.fixed = none }
   saved.rows[20].fixed = saved.message
   expect restore(saved) == with_message()
+}
+
+test "a tone comes back with its sheet, and so do the shades that it held at 1 or 9" {
+  var before = each(sample(), with_message())
+
+  // MEMBER would be in the message's way at -2.
+  before.erase_word(1, 24)
+  var sheet = copy before
+  sheet.set_tone(each(-2, 2))
+  var restored = decode(encode(sheet)) else panic("it should be restored")
+  expect restored == sheet
+  restored.set_tone(0)
+  expect restored == before
+}
+
+test "a sheet at tone 0 is saved as it used to be" { expect not encode(sample()).contains("tone") }
+
+test "a save whose tone is out of range, or isn't a whole number, isn't restored" {
+  text = json.encode(SavedSheet { ..save(sample()), tone: 2 })
+  tone = each("3", "-3", "258", "1.5", "99999999999999999999", `"dark"`)
+  damaged = text.replace(`"tone":2`, `"tone":` + tone)
+  expect outline(text) is not none and decode(damaged) is none and outline(damaged) is none
 }

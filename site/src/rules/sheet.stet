@@ -100,18 +100,29 @@ pub fn Sheet.new(title: Str, drawing: Drawing, format: Format, share: Share) -> 
 }
 
 // There's no sheet unless the rows have the size of one of the formats.
-pub fn Sheet.from_rows(title: Str, take rows: List<Row>) -> Sheet? {
+pub fn Sheet.from_rows(
+  title: Str,
+  take rows: List<Row>,
+  take starting: Picture,
+  tone: Tone,
+) -> Sheet? {
+  proved require have_tone(rows, starting, tone)
   proved require every row in rows { row.fixed == ink.blank(row.shades.size) }
   claim (result is not none) == any format: Format {
     rows.size == format.rows and rows.all(row => row.shades.size == format.columns)
   }
 
-  claim if result is some(sheet) { sheet.title == title and sheet.rows == rows }
+  claim if result is some(sheet) {
+    sheet.title == title
+      and sheet.rows == rows
+      and sheet.starting == starting
+      and sheet.tone == tone
+  }
 
   format = try Format.all.first_where(format => format.rows == rows.size)
   if rows.any(row => row.shades.size != format.columns) { return none }
   proof blank_rows_hold_no_words(rows)
-  Sheet { title, format, rows, starting: rows.map(row => row.shades) }
+  Sheet { title, format, rows, starting, tone }
 }
 
 // These six are the only ways to change a sheet.
