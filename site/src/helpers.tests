@@ -47,6 +47,13 @@ pub fn row_figures(tab: BrowserTab) -> List<Text> { tab.texts(css(".desk .figure
 // The rows matched and the player's score.
 pub fn sheet_figures(tab: BrowserTab) -> List<Text> { tab.texts(css(".progress dd")) }
 
+pub fn has_errors(tab: BrowserTab, yours: Int, machines: Int) -> Bool {
+  tab.attribute(stage, "aria-label")
+    == "Your sheet, whose error is {yours}. The machine’s is {machines}."
+}
+
+pub fn shown_tone(tab: BrowserTab) -> Text { tab.texts(css(".tone output")).join("") }
+
 // Where the portrait in hand is saved. There's none until the page has saved something.
 pub fn key_in_hand(tab: BrowserTab) -> Text? {
   order = json.parse(try tab.stored(:unsent, "portraits"))

@@ -1,10 +1,15 @@
 // How much lighter or darker a portrait's picture is than when it was started.
 import ./ink { Shade, darkest }
 
-pub const lightest_tone = -2
-pub const darkest_tone = 2
+pub type Tone = Int where -2 <= it <= 2
 
-pub type Tone = Int where lightest_tone <= it <= darkest_tone
+pub table Shift | title: Str | step: Int {
+  lighter       | "Lighter"  | -1
+  darker        | "Darker"   | 1
+}
+
+// There's none past either end.
+pub fn Shift.applied_to(self, tone: Tone) -> Tone? { Tone.of(tone + @step) }
 
 // One row of the picture, at this tone.
 pub fn toned(starting: [Shade], tone: Tone) -> List<Shade> {

@@ -2,9 +2,10 @@
 import ./ink { summed_differences }
 import ./placing { Placing }
 import ./row { Refusal, Row }
-import ./sheet { Sheet }
+import ./sheet { InTheWay, Sheet }
 import ./spacing { is_clear, is_run, makes_room }
 import ./suggestions { Suggestion, suggest }
+import ./tone { Shift }
 import ./vocabulary
 
 pub type Typewriter { pub readonly sheet: Sheet, pub readonly row: Size, pub readonly column: Size }
@@ -170,4 +171,11 @@ pub fn Typewriter.set_message(edit self, placing: Placing) {
   claim @sheet.message == placing.message and @row == old @row and @column == old @column
 
   @sheet.set_message(placing)
+}
+
+// The picture is as light, or as dark, as it goes.
+pub data AtEnd {}
+
+pub fn Typewriter.shift_tone(edit self, shift: Shift) fails AtEnd | InTheWay {
+  @sheet.set_tone(shift.applied_to(@sheet.tone) else fail AtEnd {})
 }

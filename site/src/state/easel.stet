@@ -4,7 +4,6 @@ import storage
 import extra/undo { History }
 import widgets/toasts
 import ../rules/face
-import ../rules/row { Refusal }
 import ../rules/saved
 import ../rules/sheet { Sheet }
 import ../rules/sitter { Sitter }
@@ -56,7 +55,7 @@ pub fn catch_up() -> ignorable Bool {
 // Another tab has put a different portrait in hand, which this one hadn't yet shown.
 pub data Swapped {}
 
-pub fn change(make_change: fn(edit Typewriter) fails Refusal) {
+pub fn change<E: Copy>(make_change: fn(edit Typewriter) fails E) fails E | Swapped {
   // Every change to the sheet is saved. Nothing else is, since that could erase another tab's work.
   claim (save called) == (steps.make returned true)
 

@@ -2,7 +2,9 @@
 import widgets/toasts
 import ../rules/draft { letters_in }
 import ../rules/row { Refusal }
-import ../rules/typewriter { Typewriter }
+import ../rules/sheet { InTheWay }
+import ../rules/tone { Shift }
+import ../rules/typewriter { AtEnd, Typewriter }
 import ./easel { Swapped }
 import ./viewpoint
 
@@ -161,6 +163,33 @@ pub fn delete() { operate((edit it) => it.delete()) }
 pub fn clear_row() { operate((edit it) => it.clear_row()) }
 
 pub fn hand_row_to_machine() { operate((edit it) => it.hand_row_to_machine()) }
+
+// A refusal is a toast, since on a phone the field may be out of sight of these buttons.
+pub fn shift_tone(shift: Shift) {
+  easel.change((edit it) => it.shift_tone(shift)) catch e {
+    reason = match e {
+      InTheWay(words) => explain_clash(words, shift)
+      AtEnd(_) => "Another tab has changed the tone, and the picture can’t go any {shift.name}."
+      Swapped(_) => swapped_message
+    }
+
+    toasts.show(reason, kind: :warning, duration: 10s)
+    return
+  }
+
+  forget_draft()
+}
+
+fn explain_clash(words: InTheWay, shift: Shift) -> Text {
+  (others, them) = if words.count == 1 {
+    ("", "that word")
+  } else {
+    (" and {words.count - 1} more of your words", "those words")
+  }
+
+  "{shift.title} would move your message into {words.word} in row {words.row + 1}{others}, so nothing was done. "
+    + "First erase {them}, or remove the message."
+}
 
 // After the last row, it's time to look at the result.
 pub fn carriage_return() {

@@ -2,6 +2,7 @@ import json
 import test_tabs { BrowserTab, css, open_blank_tab, open_tab, wait }
 import ../helpers { copied_rows, key_in_hand, open_sample, row_figures, saved_sheet, set_message }
 import ../helpers { on_shelf, sheet_figures, start_portrait, title_in_hand, typed, write_message }
+import ../helpers { has_errors }
 
 with test_tabs
 
@@ -22,11 +23,6 @@ fn places(tab: BrowserTab) -> List<Text> {
   }
 
   found
-}
-
-fn has_errors(tab: BrowserTab, yours: Int, machines: Int) -> Bool {
-  tab.attribute(helpers.stage, "aria-label")
-    == "Your sheet, whose error is {yours}. The machine’s is {machines}."
 }
 
 fn go_to(tab: BrowserTab, row: Int, column: Int = 1) {

@@ -9,5 +9,8 @@ canvas {
   background: #24423b;
 }
 
-.distance { display: flex; align-items: center; gap: 0.75rem; }
+/* The tone goes under the slider where there's no room beside it. */
+.controls { display: flex; flex-wrap: wrap; gap: 0.5rem 1rem; }
+
+.distance { display: flex; flex: 100 1 17rem; min-width: 0; align-items: center; gap: 0.75rem; }
 .distance input { flex: 1; min-width: 0; }

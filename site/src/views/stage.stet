@@ -1,4 +1,4 @@
-// The canvas, and the slider that backs away from it.
+// The canvas, and under it the slider that backs away from it and the buttons for its tone.
 import browser
 import ../paint/layout
 import ../paint/scene { Scene }
@@ -7,6 +7,7 @@ import ../state/easel
 import ../state/offers
 import ../state/typing
 import ../state/viewpoint { farthest }
+import ./tone { ToneButtons }
 
 pub view Stage() {
   var pixels = 800
@@ -43,7 +44,10 @@ pub view Stage() {
         on.mount={ResizeObserver(_ => measure(element)).observe(element)}
       ></canvas>
     </div>
-    <Distance/>
+    <div class="controls">
+      <Distance/>
+      <ToneButtons/>
+    </div>
   </div>
 }
 

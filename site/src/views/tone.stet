@@ -1,0 +1,29 @@
+// The buttons that make the picture lighter or darker.
+import ../rules/tone { Shift }
+import ../state/easel
+import ../state/typing
+
+pub view ToneButtons() {
+  live tone = easel.sheet.tone
+
+  <div class="tone" role="group" aria-label="Tone">
+    <ShiftButton shift={:lighter}/>
+    <output>
+      if @tone > 0 { "Tone +{@tone}" } else if @tone < 0 { "Tone −{-@tone}" } else { "Tone 0" }
+    </output>
+    <ShiftButton shift={:darker}/>
+  </div>
+}
+
+// After a click, the keys go on typing. A button pressed by key keeps the focus.
+view ShiftButton(shift: Shift) {
+  <button
+    disabled={shift.applied_to(easel.sheet.tone) is none}
+    on.click={
+      typing.shift_tone(shift)
+      if event.click_count > 0 { typing.focus_field() }
+    }
+  >
+    {shift.title}
+  </button>
+}

@@ -1,0 +1,166 @@
+import test_tabs { BrowserTab, css, open_blank_tab, open_tab }
+import ../helpers { copied_rows, has_errors, key_in_hand, lightness, on_shelf, open_sample }
+import ../helpers { row_figures, shelf_button, show_shelf, shown_tone, stage_color }
+import ../helpers { start_portrait, title_in_hand, typed }
+
+with test_tabs
+
+// The picture in the caret's row.
+fn shades(tab: BrowserTab) -> Text { tab.texts(css(".cell .shade")).join("") }
+
+fn click_twice(tab: BrowserTab, button: Str) {
+  for _ in 0..2 { tab.click(button) }
+}
+
+test "Darker adds one to the tone, up to +2" {
+  set_time_limit(2m)
+  tab = open_tab("/")
+  expect shown_tone(tab) == "Tone 0"
+  tab.click("Darker")
+  expect shown_tone(tab) == "Tone +1" and shades(tab).starts_with("0048777765")
+  expect row_figures(tab)[..2] == ["167", "28"] and has_errors(tab, 1884, 1044)
+  tab.click("Darker")
+  expect row_figures(tab)[..2] == ["203", "36"] and has_errors(tab, 2234, 1266)
+  expect shown_tone(tab) == "Tone +2" and tab.is_disabled("Darker") and tab.is_enabled("Lighter")
+}
+
+test "Lighter takes one off, down to −2, and Darker brings the picture back" {
+  set_time_limit(2m)
+  tab = open_tab("/")
+  click_twice(tab, "Lighter")
+  expect shown_tone(tab) == "Tone −2" and shades(tab).starts_with("0015444432")
+  expect row_figures(tab)[..2] == ["72", "16"] and has_errors(tab, 1126, 695)
+  expect tab.is_disabled("Lighter")
+  click_twice(tab, "Darker")
+  expect row_figures(tab)[..2] == ["131", "26"] and has_errors(tab, 1596, 901)
+}
+
+test "typed words stay and are scored afresh, and the old picture comes back after a reload" {
+  set_time_limit(2m)
+  tab = open_sample()
+  tab.type("Word", "web ill ")
+  expect row_figures(tab)[2] == "100%"
+  tab.click("Darker")
+  expect shades(tab).starts_with("009990222") and typed(tab, 2) == "  WEB ILL"
+  expect row_figures(tab) == ["5", "2", "90%"]
+  tab.click("Row above")
+  expect tab.is_visible("Take over this row") and row_figures(tab) == ["1", "1", "–"]
+  tab.click("Row below")
+  tab.click("Darker")
+  expect shades(tab).starts_with("009990333") and row_figures(tab) == ["8", "2", "82%"]
+  tab.reload()
+  click_twice(tab, "Lighter")
+  expect shades(tab).starts_with("009880111") and row_figures(tab) == ["0", "0", "100%"]
+}
+
+test "a lighter picture keeps its lightest cells" {
+  tab = open_sample()
+  tab.type("Word", "web ill ")
+  tab.click("Lighter")
+  expect shades(tab).starts_with("008770111") and row_figures(tab) == ["3", "0", "88%"]
+  expect has_errors(tab, 3 + 24, 0)
+  tab.click("Row above")
+  expect shades(tab) == "878".pad_end(30, fill: '0')
+  click_twice(tab, "Row below")
+  expect shades(tab) == "888".pad_start(30, fill: '0')
+}
+
+test "each press is one step for Undo" {
+  tab = open_sample()
+  tab.type("Word", "web ")
+  tab.click("Darker")
+  tab.type("Word", "ill ")
+  expect row_figures(tab)[0] == "5"
+  tab.click("Undo")
+  expect row_figures(tab)[0] == "8" and shown_tone(tab) == "Tone +1"
+  tab.click("Undo")
+  expect row_figures(tab)[0] == "3" and shown_tone(tab) == "Tone 0" and typed(tab, 2) == "  WEB"
+  tab.click("Redo")
+  expect row_figures(tab)[0] == "8" and shown_tone(tab) == "Tone +1"
+}
+
+test "the tone stays with its portrait, and one that's out of range can't be read" {
+  set_time_limit(3m)
+  tab = open_tab("/")
+  click_twice(tab, "Darker")
+  name = key_in_hand(tab) else panic("nothing has been saved")
+  start_portrait(tab)
+  expect shown_tone(tab) == "Tone 0"
+  tab.reload()
+  show_shelf(tab)
+  tab.click(shelf_button(1, "Open"))
+  other = open_tab("/")
+  for it in [tab, other] {
+    expect title_in_hand(it) == "The Lodger" and shown_tone(it) == "Tone +2"
+    expect has_errors(it, 2234, 1266)
+  }
+
+  other.close()
+  text = (tab.stored(:unsent, name) else "").replace(`"tone":2`, `"tone":3`)
+  tab.store(:unsent, name, text, is_heard: false)
+  tab.reload()
+  expect on_shelf(tab)[0] == "Unreadable save" and tab.stored(:unsent, name) == text
+}
+
+test "on a phone, Darker darkens the picture's frame and the machine's from across the room" {
+  set_time_limit(2m)
+  tab = open_blank_tab()
+  tab.add_touch_screen()
+  width = each(320, 360)
+  tab.resize(width, 740)
+  tab.visit("/")
+  for part in ["Lighter", css(".tone output"), "Darker"] {
+    box = tab.bounding_box(part)
+    expect box.x >= 0.0 and box.x + box.width <= F64(width) and box.y + box.height <= 740.0
+  }
+
+  // These are on the cheek.
+  tab.type("Distance", "100")
+  (picture, machines) = (lightness(tab, 112.0, 345.0), lightness(tab, 628.0, 345.0))
+  tab.tap("Darker")
+  expect lightness(tab, 112.0, 345.0) < picture - 10
+    and lightness(tab, 628.0, 345.0) < machines - 10
+  expect tab.value("Distance") == "100" and shown_tone(tab) == "Tone +1"
+  tab.tap("Lighter")
+  expect shown_tone(tab) == "Tone 0" and not tab.overflows_horizontally(css("html"))
+}
+
+test "the blue guide, the offers and the hint follow the tone" {
+  set_time_limit(2m)
+  tab = open_sample()
+  tab.type("Word", "web ")
+  tab.click("Hint")
+
+  // This is in row 3's last cell.
+  guide = stage_color(tab, 692.0, 106.0)
+  expect tab.texts(css("[role=option]"))[0].starts_with("ILL")
+  click_twice(tab, "Darker")
+  expect not tab.texts(css("[role=option]"))[0].starts_with("ILL")
+  for _ in 0..4 { tab.click("Lighter") }
+  expect stage_color(tab, 692.0, 106.0).r > guide.r + 20
+  tab.click("Let the machine type it")
+  words = copied_rows(tab)[1]
+  tab.click("Undo")
+  for column, letter in words.pad_end(30).bytes {
+    expect (tab.count(css(".cell.hinted:nth-child({column + 1})")) == 1) == (letter != ' ')
+  }
+}
+
+test "a press drops the letters in the field, and leaves the caret" {
+  tab = open_sample()
+  tab.type("Word", "web il")
+  tab.click("Lighter")
+  expect tab.value("Word") == "" and tab.is_focused("Word") and typed(tab, 2) == "  WEB"
+  expect tab.is_visible("Row 2") and tab.count(css(".cell.caret:nth-child(7)")) == 1
+}
+
+test "the buttons work from the keyboard, even once one of them is disabled" {
+  tab = open_sample()
+  tab.focus("Step back")
+  for key in ["tab", "tab", "enter"] { tab.press(key) }
+  expect shown_tone(tab) == "Tone +1" and tab.is_focused("Darker")
+  for key in ["space", "enter"] { tab.press(key) }
+  expect shown_tone(tab) == "Tone +2"
+  for key in ["shift+tab", "enter"] { tab.press(key) }
+  expect shown_tone(tab) == "Tone +1" and tab.is_focused("Lighter")
+}
