@@ -1,7 +1,9 @@
-import test_tabs { BrowserTab, css, open_blank_tab, open_tab }
+import json
+import test_tabs { BrowserTab, css, open_blank_tab, open_tab, wait }
 import ../helpers { copied_rows, has_errors, key_in_hand, lightness, on_shelf, open_sample }
 import ../helpers { row_figures, shelf_button, show_shelf, shown_tone, stage_color }
-import ../helpers { start_portrait, title_in_hand, typed }
+import ../helpers { saved_sheet, set_message, start_portrait, title_in_hand, typed, write_message }
+import ../rules/saved { SavedSheet }
 
 with test_tabs
 
@@ -163,4 +165,115 @@ test "the buttons work from the keyboard, even once one of them is disabled" {
   expect shown_tone(tab) == "Tone +2"
   for key in ["shift+tab", "enter"] { tab.press(key) }
   expect shown_tone(tab) == "Tone +1" and tab.is_focused("Lighter")
+}
+
+// MEE is exact in row 2 at tone 0. At +1 the three rows tie, so it goes to the first.
+test "the message moves to its best place, and a reload or Undo finds it where it was" {
+  set_time_limit(2m)
+  tab = open_sample()
+  set_message(tab, "mee")
+  expect copied_rows(tab)[..2] == ["MEW", "  MEE"]
+  tab.click("Darker")
+  expect copied_rows(tab)[..2] == ["MEE", ""] and has_errors(tab, 2 + 33 + 27, 2 + 2 + 1)
+  tab.click("Undo")
+  expect copied_rows(tab)[..2] == ["MEW", "  MEE"]
+  tab.click("Redo")
+  tab.reload()
+  expect copied_rows(tab)[..2] == ["MEE", ""]
+}
+
+test "a press that would move the message into a typed word changes nothing, and says why" {
+  set_time_limit(2m)
+  tab = open_sample()
+  set_message(tab, "mee")
+  tab.click("Darker")
+  (words, named, advice) = each(
+    ("web ", "WEB in row 2", "that word"),
+    ("i me ", "I in row 2 and 1 more of your words", "those words"),
+  )
+  tab.type("Word", words)
+  tab.reload()
+  tab.type("Word", "il")
+  before = saved_sheet(tab)
+  tab.click("Lighter")
+  expect tab.is_visible(
+    "Lighter would move your message into {named}, so nothing was done. First erase {advice}, or remove the message."
+  )
+  expect saved_sheet(tab) == before and shown_tone(tab) == "Tone +1"
+  expect tab.value("Word") == "IL" and tab.is_disabled("Undo")
+  tab.click("Clear row")
+  tab.click("Lighter")
+  expect shown_tone(tab) == "Tone 0" and copied_rows(tab)[..2] == ["MEW", "  MEE"]
+}
+
+// Another tab changes the tone of the sheet in hand.
+fn store_tone(tab: BrowserTab, tone: Int, is_heard: Bool) {
+  name = key_in_hand(tab) else panic("nothing has been saved")
+  tab.store(:unsent, name, json.encode(SavedSheet { ..saved_sheet(tab), tone }), is_heard: is_heard)
+}
+
+test "a frozen tab's press starts from the newest tone, and says so if that's the end" {
+  set_time_limit(2m)
+  tab = open_sample()
+  tab.type("Word", "web ")
+  theirs = each(1, 2)
+  store_tone(tab, theirs, false)
+  tab.click("Darker")
+  expect shown_tone(tab) == "Tone +2" and tab.is_enabled("Undo") == (theirs == 1)
+  expect tab.screen().contains("the picture can’t go any darker") == (theirs == 2)
+}
+
+test "a frozen tab's press never lands on another portrait" {
+  tab = open_sample()
+  tab.type("Word", "web ")
+  ours = key_in_hand(tab) else panic("nothing has been saved")
+  text = tab.stored(:unsent, ours)
+  tab.store(:unsent, "portrait/theirs", text, is_heard: false)
+  tab.store(:unsent, "portraits", `{"recent":["theirs"]}`, is_heard: false)
+  tab.click("Darker")
+  expect tab.stored(:unsent, "portrait/theirs") == text and tab.stored(:unsent, ours) == text
+  expect tab.screen().contains("Another tab has changed portraits")
+}
+
+test "a message is placed for the new tone if another tab changes it under the dialog" {
+  set_time_limit(2m)
+  tab = open_sample()
+  tab.type("Word", "web ")
+  write_message(tab, "mee")
+  is_heard = each(true, false)
+  store_tone(tab, 1, is_heard)
+  wait(50ms)
+  if not is_heard { tab.click("Confirm") }
+  expect tab.texts(css(".forecast dd")) == ["4", "5", "0"]
+  tab.click("Confirm")
+  expect copied_rows(tab)[..2] == ["MEE", "  WEB"] and shown_tone(tab) == "Tone +1"
+}
+
+test "with no room to save, a tone waits in the tab with a warning, as words do" {
+  tab = open_sample()
+  tab.set_storage_full(true)
+  tab.click("Darker")
+  expect shown_tone(tab) == "Tone +1" and saved_sheet(tab).tone is none
+  expect tab.is_visible("Your changes couldn't be saved on this device.")
+  tab.set_storage_full(false)
+  tab.click("Try again")
+  expect saved_sheet(tab).tone == 1
+}
+
+test "the largest sheet changes tone with forty words on it, and comes back after a reload" {
+  set_time_limit(3m)
+  tab = open_sample()
+  tab.click("New portrait")
+  tab.type("Size", "grand")
+  tab.click("Start typing")
+  text = "HAPPY BIRTHDAY TO MY DEAR OLD DAD FROM US ALL ".repeat(4)
+  tab.click("Message")
+  tab.paste("Your words", text)
+  wait(500ms)
+  tab.click("Confirm")
+  tab.click("Darker")
+  (rows, errors) = (copied_rows(tab), tab.name_of(helpers.stage))
+  expect shown_tone(tab) == "Tone +1" and rows.join(" ").words().list().join(" ") == text.trim()
+  tab.reload()
+  expect copied_rows(tab) == rows and tab.name_of(helpers.stage) == errors
 }
