@@ -3,15 +3,26 @@
 import random
 import test_tabs { BrowserTab, css, open_tab, wait }
 import ../helpers { on_shelf, open_sample, saved_sheet, sheet_figures, shelf_button, show_shelf }
-import ../helpers { set_message, start_portrait, title_in_hand }
+import ../helpers { set_message, shown_tone, start_portrait, title_in_hand }
 import ../rules/saved { SavedSheet }
 
 with test_tabs
 
-type Step = word | typist | message | start | open | undo | redo | remove | reload | other_tab
+type Step =
+  | word
+  | typist
+  | message
+  | tone
+  | start
+  | open
+  | undo
+  | redo
+  | remove
+  | reload
+  | other_tab
 
-// The sheet has its picture, message, words and typists.
-data Portrait { number: Int, sheet: SavedSheet, figures: List<Text> }
+// The sheet has its picture, tone, message, words and typists.
+data Portrait { number: Int, sheet: SavedSheet, figures: List<Text>, tone: Text }
 
 // `past` and `future` belong to the tab that made the last change, which is `author`.
 data Model {
@@ -25,7 +36,7 @@ data Model {
 }
 
 fn shown(tab: BrowserTab, number: Int) -> Portrait {
-  Portrait { number, sheet: saved_sheet(tab), figures: sheet_figures(tab) }
+  Portrait { number, sheet: saved_sheet(tab), figures: sheet_figures(tab), tone: shown_tone(tab) }
 }
 
 // Returns the portrait that was in hand.
@@ -72,9 +83,20 @@ fn Model.take_step(edit self, tab: BrowserTab, step: Step, pick: Int) {
       @change_to(shown(tab, @in_hand.number))
       expect (@in_hand.sheet.message else "") == text
     }
+    :tone => {
+      tab.click(
+        if tab.is_enabled("Darker") and pick % 3 > 0 or tab.is_disabled("Lighter") {
+          "Darker"
+        } else {
+          "Lighter"
+        }
+      )
+      @change_to(shown(tab, @in_hand.number))
+    }
     :start => {
       title = start_portrait(tab, sitter: pick % 2)
       expect title_in_hand(tab) == title and saved_sheet(tab).message is none
+      expect shown_tone(tab) == "Tone 0"
       @started += 1
       @change_to(shown(tab, @started))
     }

@@ -2,14 +2,16 @@
 // what no claim reaches: that each key is wired to its rule, and that Undo and a reload give back
 // the same sheet.
 import random
-import test_tabs { BrowserTab, css }
-import ../helpers { open_sample, row_figures, saved_sheet, sheet_figures, write_message }
+import test_tabs { BrowserTab, css, wait }
+import ../helpers {
+  open_sample, row_figures, saved_sheet, sheet_figures, shown_tone, write_message,
+}
 
 with test_tabs
 
 const columns = 30
 const tried_words: List<Text> = ["I", "ME", "WEB", "ILL", "MEW", "MEMBER", "MMM"]
-const letters_by_darkness: List<Text> = [" ", "IL", "", "U", "", "", "", "R", "BE", "MW"]
+const letters_by_darkness: List<Text> = [" ", "IL", "JT", "CU", "", "", "AN", "DGR", "BE", "MW"]
 
 type Key =
   | word
@@ -24,6 +26,7 @@ type Key =
   | clear
   | give
   | message
+  | tone
   | false_start
   | undo
   | redo
@@ -52,25 +55,52 @@ const messages: List<List<(Text, Int, Int)>> = [
   [("MEW", 0, 0), ("MEW", 1, 2), ("MEW", 2, 27)],
 ]
 
-data Desk { lines: List<Line>, row: Int = 0, column: Int = 0 }
+// The messages that go somewhere else at another tone. A separate search of every placing found
+// these.
+table places(message: Size, tone: Int) -> List<(Text, Int, Int)> {
+  1 | 2        => [("LIL", 0, 4)]
+  2 | -2 or -1 => [("MEE", 2, 27)]
+  2 | 1 or 2   => [("MEE", 0, 0)]
+  4 | 2        => [("LIL", 0, 4), ("MEM", 1, 2)]
+  _ | _        => messages[message]
+}
 
-data Model { now: Desk, past: List<Desk> = [], future: List<Desk> = [] }
+// The machine's four words, from that search too.
+table machines_words(tone: Int) -> List<Text> {
+  -2   => ["GAD", "RAN", "ILL", "ADD"]
+  -1   => ["ERE", "EGG", "ILL", "BEE"]
+  0    => ["MEW", "WEB", "ILL", "MEW"]
+  1    => ["MEW", "MEW", "JUT", "MEW"]
+  else => ["MEW", "MEW", "CUT", "MEW"]
+}
 
-fn sample() -> Desk {
-  mew = Placed { start: 0, word: "MEW" }
+// `message` is its place in `messages`.
+data Desk { lines: List<Line>, row: Int = 0, column: Int = 0, message: Size = 0, tone: Int = 0 }
+
+data Model { now: Desk, past: List<Desk> = [], future: List<Desk> = [], refused_tones: Int = 0 }
+
+fn sample(tone: Int = 0) -> Desk {
+  words = machines_words(tone)
+  first = Placed { start: 0, word: words[0] }
   var lines = List.filled(27, Line { shades: "", best: [] })
-  lines[0] = Line { shades: "989", best: [mew], words: [mew], is_machines: true }
+  lines[0] = Line { shades: at_tone("989", tone), best: [first], words: [first], is_machines: true }
   lines[1] = Line {
-    shades: "009880111",
-    best: [Placed { start: 2, word: "WEB" }, Placed { start: 6, word: "ILL" }],
+    shades: at_tone("009880111", tone),
+    best: [Placed { start: 2, word: words[1] }, Placed { start: 6, word: words[2] }],
   }
 
   lines[2] = Line {
-    shades: "999".pad_start(columns, fill: '0'),
-    best: [Placed { ..mew, start: 27 }],
+    shades: at_tone("999", tone).pad_start(columns, fill: '0'),
+    best: [Placed { start: 27, word: words[3] }],
   }
 
-  Desk { lines, row: 1, column: 2 }
+  Desk { lines, row: 1, column: 2, tone }
+}
+
+fn at_tone(shades: Str, tone: Int) -> Text {
+  shades.bytes
+    .map(digit => if digit == '0' { "0" } else { "{min(max(Int(digit) - '0' + tone, 1), 9)}" })
+    .join("")
 }
 
 fn Placed.end(self) -> Int { @start + @word.size }
@@ -133,10 +163,12 @@ fn Desk.erase(edit self, column: Int) -> ignorable Bool {
 }
 
 // Returns how many of the player's words it replaced.
-fn Desk.set_message(edit self, message: [(Text, Int, Int)]) -> Int {
+fn Desk.follow_message_and_tone(edit self) -> Int {
+  message = places(@message, @tone)
   var replaced = 0
-  for number, plain in sample().lines {
+  for number, plain in sample(tone: @tone).lines {
     edit line = @lines[number]
+    line.shades = plain.shades
     fixed = message.filter(it => it.1 == number).map(it => Placed { start: it.2, word: it.0 })
     if not line.is_machines { replaced += line.words.count(it => it.touches(fixed)) }
     line.best = plain.best.filter(it => not it.touches(fixed))
@@ -202,12 +234,25 @@ fn Model.press(edit self, tab: BrowserTab, key: Key, pick: Int) {
       line = Line { ..line, words: line.best, is_machines: true }
     }
     :message => {
-      message = messages[pick % messages.size]
-      write_message(tab, message.map(it => it.0.lower_ascii()).join(", "))
-      replaced = now.set_message(message)
+      now.message = pick % messages.size
+      write_message(tab, messages[now.message].map(it => it.0.lower_ascii()).join(", "))
+      replaced = now.follow_message_and_tone()
+      without = sample(tone: now.tone).lines.sum(line => line.error_of(line.best))
       lowest = now.lines.sum(line => line.error_of(line.best))
-      expect tab.texts(css(".forecast dd")) == ["1", "{lowest}", "{replaced}"]
+      expect tab.texts(css(".forecast dd")) == ["{without}", "{lowest}", "{replaced}"]
       tab.click("Confirm")
+    }
+    // A press that would cost a typed word is refused.
+    :tone => {
+      is_darker = now.tone == -2 or (now.tone < 2 and pick % 2 == 0)
+      tab.click(if is_darker { "Darker" } else { "Lighter" })
+      now.tone += if is_darker { 1 } else { -1 }
+      if now.follow_message_and_tone() > 0 {
+        now = before
+        expect tab.screen().contains("would move your message")
+        wait(11s)
+        @refused_tones += 1
+      }
     }
     // Letters that are taken back change nothing, even if they were refused.
     :false_start => {
@@ -231,7 +276,7 @@ fn Model.press(edit self, tab: BrowserTab, key: Key, pick: Int) {
     }
   }
 
-  if key is not :undo | :redo and @now.sheet() != before.sheet() {
+  if key is not :undo | :redo and (@now.sheet() != before.sheet() or @now.tone != before.tone) {
     @past.push(before)
     @future.clear()
   }
@@ -247,6 +292,9 @@ fn Model.expect_shown(self, tab: BrowserTab) {
 
   expect tab.texts(css(".cell.fixed .sr-only")).join("") == text_of(line.fixed).replace(" ", "")
 
+  expect tab.texts(css(".cell .shade")).join("") == line.shades.pad_end(columns, fill: '0')
+  expect shown_tone(tab) == "Tone " + ["−2", "−1", "0", "+1", "+2"][@now.tone + 2]
+
   counted = @now.lines.filter(it => it.counts())
   matched = "{counted.count(it => it.is_matched())} of {counted.size}"
   expect sheet_figures(tab) == if counted.is_empty() { [] } else { [matched, percent(counted)] }
@@ -254,10 +302,11 @@ fn Model.expect_shown(self, tab: BrowserTab) {
   expect tab.is_enabled("Redo") == not @future.is_empty()
 
   // The sample is stored without the machine's words.
+  starting = sample().lines
   for number, saved in saved_sheet(tab).rows {
     expected = @now.lines[number]
     expect saved.is_machines == expected.is_machines
-    expect saved.shades == expected.shades.pad_end(columns, fill: '0')
+    expect saved.shades == starting[number].shades.pad_end(columns, fill: '0')
     expect saved.is_machines or saved.text.pad_end(columns) == text_of(expected.words)
     expect (saved.fixed else "").pad_end(columns) == text_of(expected.fixed)
   }
@@ -289,6 +338,34 @@ test "it agrees with the model when messages come and go, in the rows that they 
       Key.up
     } else if rng.chance(0.3) {
       Key.word
+    } else {
+      Key.all[rng.below(Key.all.size)]
+    }
+
+    model.press(tab, key, rng.below(1000))
+    model.expect_shown(tab)
+  }
+}
+
+test "it agrees with the model when the tone moves a message about, among typed words" {
+  set_time_limit(5m)
+  var rng = random.new(each(8..11)), model = Model { now: sample() }
+  tab = open_sample()
+  tab.set_reduced_motion(true)
+
+  // MEE leaves row 2 at any tone but 0, and WEB takes its place, so the way back is refused.
+  way = rng.below(2)
+  for (key, pick) in [(Key.message, 2), (Key.tone, way), (Key.word, 2), (Key.tone, 1 - way)] {
+    model.press(tab, key, pick)
+    model.expect_shown(tab)
+  }
+
+  expect model.refused_tones == 1
+  for _ in 0..40 {
+    key = if model.now.row > 2 {
+      Key.up
+    } else if rng.chance(0.4) {
+      Key.tone
     } else {
       Key.all[rng.below(Key.all.size)]
     }
