@@ -2,7 +2,7 @@
 import ./benchmark { Attempt, best_attempt, is_best }
 import ./ink { Shade, space, summed_differences }
 import ./score { Score }
-import ./spacing { Span, gives_way, is_clear, is_made_of, is_run, makes_room }
+import ./spacing { Span, gives_way, has_clash, is_clear, is_made_of, is_run, makes_room }
 import ./vocabulary
 
 pub type Typist = player | machine
@@ -194,9 +194,14 @@ pub fn Row.words_in_way_of(self, fixed: [u8]) -> Int {
   @typed().words().list().size - kept.words().list().size
 }
 
-// The first of those words.
+// A word of the player's overlaps or runs into one of these message words.
+pub spec fn Row.is_in_way_of(self, fixed: [u8]) -> Bool {
+  @typist == :player and has_clash(@typed_cells(), fixed)
+}
+
 pub fn Row.first_in_way_of(self, fixed: [u8]) -> Span? {
   require fixed.size == @shades.size
+  claim (result is not none) == @is_in_way_of(fixed)
 
   if @typist == :machine { return none }
   typed = @typed()

@@ -4,7 +4,7 @@ import json { Json }
 import ./drawing { Format }
 import ./ink { Shade, space }
 import ./message { Message, MessageWord }
-import ./placing { Survey }
+import ./placing { Picture, Survey }
 import ./row { Row }
 import ./sheet { Sheet }
 import ./tone { Tone, toned }
@@ -20,6 +20,13 @@ SavedRow is Json
 pub fn encode(sheet: Sheet) -> Text { json.encode(save(sheet)) }
 
 pub fn decode(text: Str) -> Sheet? { restore(try json.try_decode<SavedSheet>(text)) }
+
+// So after a reload, every tone still gives the picture that it did.
+pub proof fn tone_comes_back(sheet: Sheet) {
+  claim if decode(encode(sheet)) returns some(restored) {
+    restored.starting == sheet.starting and restored.tone == sheet.tone
+  }
+}
 
 // What can be told of a sheet without the search for its benchmarks.
 pub data Outline { title: Text, format: Format, message: Message = [] }
@@ -60,7 +67,11 @@ fn SavedRow.picture(self) -> List<Shade> {
   @shades.bytes.filter_map(digit => Shade.of(Int(digit) - '0'))
 }
 
+fn SavedSheet.starting(self) -> Picture { @rows.map(row => row.picture()) }
+
 fn save(sheet: Sheet) -> SavedSheet {
+  claim result.starting() == sheet.starting and result.checked_tone() == sheet.tone
+
   SavedSheet {
     title: sheet.title,
     rows: List.filled_by(
@@ -73,12 +84,22 @@ fn save(sheet: Sheet) -> SavedSheet {
 }
 
 fn save_row(row: Row, starting: [Shade]) -> SavedRow {
+  claim result.picture() == starting
+
   SavedRow {
-    shades: starting.map(shade => "{shade}").join(""),
+    shades: digits(starting),
     text: row.typed().utf8_lossy(),
     is_machines: row.typist == :machine,
     fixed: unless_blank(row.fixed.trim_end().utf8_lossy()),
   }
+}
+
+fn digits(shades: [Shade]) -> Text {
+  claim result.bytes.filter_map(digit => Shade.of(Int(digit) - '0')) == shades
+
+  var text = ""
+  for shade in shades { text.push('0' + u8(shade)) }
+  text
 }
 
 // A sheet with no message takes no more room than it did before there were messages.
@@ -89,11 +110,14 @@ fn unless_blank(text: Text) -> Text? {
 fn restore(saved: SavedSheet) -> Sheet? {
   claim (result is none)
     == (saved.format() is none or saved.whole_message() is none or saved.checked_tone() is none)
+  claim if result is some(sheet) {
+    sheet.starting == saved.starting() and sheet.tone == saved.checked_tone()
+  }
 
   (format, words, tone) = (try saved.format(), try saved.whole_message(), try saved.checked_tone())
   rows = saved.rows.map(row => restore_row(row, tone))
   prove rows.size == format.rows and rows.all(row => row.shades.size == format.columns)
-  var sheet = try Sheet.from_rows(saved.title, rows, saved.rows.map(row => row.picture()), tone)
+  var sheet = try Sheet.from_rows(saved.title, rows, saved.starting(), tone)
   if not words.is_empty() {
     sheet.set_message(Survey(sheet.picture()).place(words) else panic("a saved message fits"))
   }

@@ -78,6 +78,21 @@ pub proof fn no_placing_does_better(sheet: Sheet, other: Typing, picture: [List<
   }
 }
 
+// Bare paper stays bare, and no other cell becomes bare.
+pub proof fn outline_is_kept(sheet: Sheet) {
+  claim every number, row in sheet.rows {
+    every column, shade in row.shades { (shade == 0) == (sheet.starting[number][column] == 0) }
+  }
+}
+
+// Nothing changes a sheet's starting picture, so going back to a tone gives the picture that it
+// had.
+pub proof fn same_tone_same_picture(earlier: Sheet, later: Sheet) {
+  require earlier.starting == later.starting
+  claim if earlier.tone == later.tone { earlier.picture() == later.picture() }
+  claim if later.tone == 0 { later.picture() == earlier.starting }
+}
+
 pub fn Sheet.new(title: Str, drawing: Drawing, format: Format, share: Share) -> Sheet {
   claim result.title == title and result.format == format and result.message.is_empty()
   claim result.tone == 0 and result.starting == drawing.shades(format)
@@ -157,20 +172,54 @@ pub data InTheWay { word: Text, row: Size, count: Int }
 
 // The message moves to its best placing for the new picture, but never at the cost of a typed word.
 pub fn Sheet.set_tone(edit self, tone: Tone) fails InTheWay {
+  claim if fails { identical(self, old self) } else { @tone == tone }
+  claim @starting == old @starting and @message == old @message
+  claim @title == old @title and @format == old @format
+  claim have_same_words(@rows, old @rows)
+
+  // It's refused only if a word of the player's is where the message would go.
+  claim if fails {
+    any placing: Placing {
+      placing.message == @message
+        and placing.picture == @starting.map(shades => toned(shades, tone))
+        and are_in_way_of(@rows, placing.rows)
+    }
+  }
+
+  claim if @message.is_empty() { succeeds }
+
+  spec before = @rows
   picture = @starting.map(shades => toned(shades, tone))
   if @message.is_empty() {
     @rows = refitted(@rows, picture, @rows.map(row => row.fixed))
+    proof rows_keep_words(@rows, before, picture, before.map(row => row.fixed))
   } else {
     placing = Survey(picture).place(@message) else panic("a message fits at any tone")
     if @first_in_way_of(placing) is some(obstacle) { fail obstacle }
     @rows = refitted(@rows, picture, placing.rows)
     proof rows_reach_placing(@rows, placing)
+    proof rows_keep_words(@rows, before, picture, placing.rows)
   }
 
   @tone = tone
 }
 
+// Each row has the same typist, and the player's have the same words in the same columns.
+pub spec fn have_same_words(rows: [Row], before: [Row]) -> Bool {
+  rows.size == before.size and every number, row in rows {
+    row.typist == before[number].typist
+      and if row.typist == :player { row.typed_cells() == before[number].typed_cells() }
+  }
+}
+
+spec fn are_in_way_of(rows: [Row], fixed: [List<u8>]) -> Bool {
+  rows.size == fixed.size and any number, row in rows { row.is_in_way_of(fixed[number]) }
+}
+
 fn Sheet.first_in_way_of(self, placing: Placing) -> InTheWay? {
+  require placing.rows.size == @rows.size
+  claim (result is not none) == are_in_way_of(@rows, placing.rows)
+
   for number, row in @rows {
     span = row.first_in_way_of(placing.rows[number]) else continue
     word = row.cells[span.start..span.end].utf8_lossy()

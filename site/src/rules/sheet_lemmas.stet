@@ -61,3 +61,14 @@ proof fn errors_add_up(rows: [Row], cells: [List<u8>], picture: [List<Shade>]) {
 
   if rows.size > 0 { errors_add_up(rows[1..], cells[1..], picture[1..]) }
 }
+
+proof fn rows_keep_words(rows: [Row], before: [Row], picture: [List<Shade>], fixed: [List<u8>]) {
+  require have_taken(rows, before, picture, fixed) and not are_in_way_of(before, fixed)
+  claim have_same_words(rows, before)
+
+  prove every number, row in rows {
+    if row.typist == :player { row.typed_cells() == before[number].typed_cells() }
+  } by {
+    spacing.no_clash_keeps_words(before[number].typed_cells(), row.cells, row.fixed)
+  }
+}

@@ -175,6 +175,13 @@ pub spec fn gives_way(typed: [u8], after: [u8], fixed: [u8]) -> Bool {
     }
 }
 
+// A typed letter is on a message word, or right beside one.
+pub spec fn has_clash(typed: [u8], fixed: [u8]) -> Bool {
+  any column in 0..min(typed.size, fixed.size) {
+    typed[column] != space and is_reserved(fixed, column)
+  }
+}
+
 pub fn with_message(typed: [u8], fixed: [u8]) -> List<u8> {
   require typed.size == fixed.size
   claim gives_way(typed, result, fixed)

@@ -96,6 +96,19 @@ pub proof fn giving_way_leaves_words(typed: [u8], after: [u8], fixed: [u8], word
   }
 }
 
+pub proof fn no_clash_keeps_words(typed: [u8], after: [u8], fixed: [u8]) {
+  require gives_way(typed, after, fixed) and not has_clash(typed, fixed)
+  claim every column in 0..typed.size {
+    typed[column] == if fixed[column] == space { after[column] } else { space }
+  }
+
+  prove every column in 0..typed.size {
+    if typed[column] != space { after[column] == typed[column] }
+  } by {
+    letter_is_in_a_run(typed, column)
+  }
+}
+
 proof fn run_was_typed(typed: [u8], after: [u8], fixed: [u8], start: Int, end: Int) {
   require gives_way(typed, after, fixed) and is_run(after, start, end) and fixed[start] == space
   require every column in 0..after.size {

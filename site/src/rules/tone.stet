@@ -9,7 +9,14 @@ pub table Shift | title: Str | step: Int {
 }
 
 // There's none past either end.
-pub fn Shift.applied_to(self, tone: Tone) -> Tone? { Tone.of(tone + @step) }
+pub fn Shift.applied_to(self, tone: Tone) -> Tone? {
+  claim (result is none) == (tone == if self == :darker { 2 } else { -2 })
+  claim if result is some(next) {
+    next == if self == :darker { tone + 1 } else { tone - 1 }
+  }
+
+  Tone.of(tone + @step)
+}
 
 // One row of the picture, at this tone.
 pub fn toned(starting: [Shade], tone: Tone) -> List<Shade> {

@@ -2,7 +2,7 @@
 import ./ink { summed_differences }
 import ./placing { Placing }
 import ./row { Refusal, Row }
-import ./sheet { InTheWay, Sheet }
+import ./sheet { InTheWay, Sheet, have_same_words }
 import ./spacing { is_clear, is_run, makes_room }
 import ./suggestions { Suggestion, suggest }
 import ./tone { Shift }
@@ -24,12 +24,15 @@ pub fn Typewriter.current(self) -> read Row { @sheet.rows[@row] }
 
 pub spec fn Typewriter.cells(self) -> [u8] { @sheet.rows[@row].cells }
 
-// The caret has stayed in its row, and the picture, the message and the other rows haven't changed.
+// The caret has stayed in its row, and the picture, its tone, the message and the other rows
+// haven't changed.
 pub spec fn Typewriter.kept_to_row(self, before: Typewriter) -> Bool {
   @row == before.row
     and @sheet.title == before.sheet.title
     and @sheet.format == before.sheet.format
     and @sheet.message == before.sheet.message
+    and @sheet.starting == before.sheet.starting
+    and @sheet.tone == before.sheet.tone
     and @current().shades == before.current().shades
     and @current().fixed == before.current().fixed
     and @current().best == before.current().best
@@ -169,6 +172,7 @@ pub fn Typewriter.hand_row_to_machine(edit self) {
 
 pub fn Typewriter.set_message(edit self, placing: Placing) {
   claim @sheet.message == placing.message and @row == old @row and @column == old @column
+  claim @sheet.starting == old @sheet.starting and @sheet.tone == old @sheet.tone
 
   @sheet.set_message(placing)
 }
@@ -177,5 +181,12 @@ pub fn Typewriter.set_message(edit self, placing: Placing) {
 pub data AtEnd {}
 
 pub fn Typewriter.shift_tone(edit self, shift: Shift) fails AtEnd | InTheWay {
+  spec next = shift.applied_to(old @sheet.tone)
+  claim if fails { identical(self, old self) } else { @sheet.tone == next }
+  claim if @sheet.message.is_empty() { fails == (next is none) }
+  claim @row == old @row and @column == old @column
+  claim @sheet.starting == old @sheet.starting and @sheet.message == old @sheet.message
+  claim have_same_words(@sheet.rows, old @sheet.rows)
+
   @sheet.set_tone(shift.applied_to(@sheet.tone) else fail AtEnd {})
 }

@@ -166,6 +166,12 @@ pub fn hand_row_to_machine() { operate((edit it) => it.hand_row_to_machine()) }
 
 // A refusal is a toast, since on a phone the field may be out of sight of these buttons.
 pub fn shift_tone(shift: Shift) {
+  claim Typewriter.shift_tone.calls.size == if easel.catch_up returned false { 0 } else { 1 }
+  claim before Typewriter.shift_tone(_, asked) { asked == shift }
+
+  // No press is refused in silence.
+  claim Typewriter.shift_tone returned _ or toasts.show called
+
   easel.change((edit it) => it.shift_tone(shift)) catch e {
     reason = match e {
       InTheWay(words) => explain_clash(words, shift)
