@@ -164,13 +164,12 @@ pub fn clear_row() { operate((edit it) => it.clear_row()) }
 
 pub fn hand_row_to_machine() { operate((edit it) => it.hand_row_to_machine()) }
 
-// A refusal is a toast, since on a phone the field may be out of sight of these buttons.
 pub fn shift_tone(shift: Shift) {
   claim Typewriter.shift_tone.calls.size == if easel.catch_up returned false { 0 } else { 1 }
   claim before Typewriter.shift_tone(_, asked) { asked == shift }
 
   // No press is refused in silence.
-  claim Typewriter.shift_tone returned _ or toasts.show called
+  claim Typewriter.shift_tone returned _ or refuse_tone called
 
   easel.change((edit it) => it.shift_tone(shift)) catch e {
     reason = match e {
@@ -179,11 +178,20 @@ pub fn shift_tone(shift: Shift) {
       Swapped(_) => swapped_message
     }
 
-    toasts.show(reason, kind: :warning, duration: 10s)
+    refuse_tone(reason)
     return
   }
 
+  refuse_tone.stop()
   forget_draft()
+}
+
+// On a phone the field may be out of sight, so this is a toast. Each replaces the last, since two
+// would cover the buttons.
+action refuse_tone(reason: Text) {
+  restart if running
+
+  _ = await toasts.show_with_button(reason, "OK", kind: :warning)
 }
 
 fn explain_clash(words: InTheWay, shift: Shift) -> Text {
@@ -193,7 +201,7 @@ fn explain_clash(words: InTheWay, shift: Shift) -> Text {
     (" and {words.count - 1} more of your words", "those words")
   }
 
-  "{shift.title} would move your message into {words.word} in row {words.row + 1}{others}, so nothing was done. "
+  "{shift.title} would move your message into {words.word} in row {words.row + 1}{others}. "
     + "First erase {them}, or remove the message."
 }
 

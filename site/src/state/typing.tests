@@ -2,7 +2,7 @@
 // what no claim reaches: that each key is wired to its rule, and that Undo and a reload give back
 // the same sheet.
 import random
-import test_tabs { BrowserTab, css, wait }
+import test_tabs { BrowserTab, css }
 import ../helpers {
   open_sample, row_figures, saved_sheet, sheet_figures, shown_tone, write_message,
 }
@@ -250,7 +250,7 @@ fn Model.press(edit self, tab: BrowserTab, key: Key, pick: Int) {
       if now.follow_message_and_tone() > 0 {
         now = before
         expect tab.screen().contains("would move your message")
-        wait(11s)
+        tab.click("OK")
         @refused_tones += 1
       }
     }

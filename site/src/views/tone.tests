@@ -195,14 +195,18 @@ test "a press that would move the message into a typed word changes nothing, and
   tab.reload()
   tab.type("Word", "il")
   before = saved_sheet(tab)
-  tab.click("Lighter")
-  expect tab.is_visible(
-    "Lighter would move your message into {named}, so nothing was done. First erase {advice}, or remove the message."
-  )
+  click_twice(tab, "Lighter")
+  wait(1s)
+  expect tab.count("OK") == 1
+    and tab.is_visible(
+      "Lighter would move your message into {named}. First erase {advice}, or remove the message."
+    )
   expect saved_sheet(tab) == before and shown_tone(tab) == "Tone +1"
   expect tab.value("Word") == "IL" and tab.is_disabled("Undo")
-  tab.click("Clear row")
+  tab.press_in("Clear row", "enter")
   tab.click("Lighter")
+  wait(1s)
+  expect tab.count("OK") == 0
   expect shown_tone(tab) == "Tone 0" and copied_rows(tab)[..2] == ["MEW", "  MEE"]
 }
 
