@@ -36,7 +36,8 @@ The blue cells are yours to type. Each has a shade from 0 to 9, and so does each
   draw while you hold Shift. Space makes a dot.
 - **Message** works words of your own into the sheet, such as a name. Before you confirm, it shows
   the machine's error with and without them, and how many of your typed words they'd replace. Past
-  ten words, those figures wait for a pause in your typing. To remove a message, confirm an empty one.
+  ten words, those figures wait for a pause in your typing. To remove a message, confirm an empty
+  one.
 - **Shelf** has every sheet that New portrait has replaced, most recently shelved first. Open swaps
   one with the sheet in hand. Remove asks first, is final, and clears Undo and Redo.
 
@@ -46,7 +47,8 @@ The sheet can be downloaded as a picture or copied as text. Nothing is sent anyw
 
 - Each portrait that you've started is in hand or on the shelf, exactly once, until you remove it.
   It comes back with the same picture, tone, message, words, typists and scores, and nothing that
-  you do to one changes another. A new portrait has no message and a tone of 0, as does an older save.
+  you do to one changes another. A new portrait has no message and a tone of 0, and so does a save
+  from before those.
 - The sheet, the shelf and your sketch are saved in the browser, and every tab shares them. They
   outlast a reload, and a browser that's killed. Two saves within a few milliseconds can lose one
   change.
@@ -66,7 +68,8 @@ The sheet can be downloaded as a picture or copied as text. Nothing is sent anyw
   has changed. On the largest sheet that adds nearly a second.
 - A sheet that an earlier version of the page saved still opens. The first version doesn't see
   newer work. A tab that still has a version from before messages doesn't show one, and drops it if
-  it saves that sheet. One from before tones shows the sheet at 0, and saves it so.
+  it saves that sheet. One from before tones shows the sheet at 0, with its message placed for that,
+  and keeps it so if it saves.
 
 ## The rules
 
@@ -101,16 +104,16 @@ The sheet can be downloaded as a picture or copied as text. Nothing is sent anyw
 11. Up close, and in the downloaded picture, the message is in violet ink. From a distance it's in
     the same ink as the rest. Copied text includes it, and the shelf shows how it begins.
 12. A portrait has a tone from −2 to +2. Lighter takes one off and Darker adds one, and each is
-    disabled at its end. A cell whose shade was 0 when the portrait was started stays 0. Any other has
-    its starting shade plus the tone, held between 1 and 9. That's then the picture, for every other
-    rule. So bare paper stays bare, no other cell becomes bare, and going back to a tone gives exactly
-    the picture that it had before, even after a reload.
+    disabled at its end. A cell whose shade was 0 when the portrait was started stays 0. Any other
+    has its starting shade plus the tone, held between 1 and 9. That's then the picture, for every
+    other rule. So bare paper stays bare, no other cell becomes bare, and going back to a tone gives
+    exactly the picture that it had before, even after a reload.
 13. A change of tone is one step for Undo, and drops any letters in the field. Your words, the caret,
     each row's typist and your distance stay as they are. The machine types its rows afresh.
-14. The message is placed afresh for the new tone, by rule 8, so it may move. If it would then overlap
-    or run into a word of yours, the press is refused, and the page names the first such word. Erase
-    those words or remove the message, and the press goes through. A refused press changes nothing,
-    not even the letters in the field, and says why.
+14. The message is placed afresh for the new tone, by rule 8, so it may move. If it would then
+    overlap or run into a word of yours, the press is refused, and the page names the first such
+    word. Erase those words or remove the message, and the press goes through. A refused press
+    changes nothing, not even the letters in the field, and says why.
 
 ## What's proved
 
@@ -137,8 +140,8 @@ page runs.
 - Backspace and Delete erase just the one word, and not the machine's or the message's. Clearing a
   row leaves it yours, with only its message words, and handing it over gives it the machine's
   attempt.
-- None of those changes the picture, the message or another row, and no move of the caret changes
-  the sheet.
+- None of those changes the picture, its tone, the message or another row, and no move of the caret
+  changes the sheet.
 - The field lets every listed word through, in either case. Each word that a space or a tab has
   ended is handed to the typewriter until one is refused, and nothing else is. A tab that finds that
   another has changed portraits refuses the key too. A refusal gets a message.
@@ -166,6 +169,22 @@ pasted words are typed once each and in order, and the count of those that aren'
 How a tie is broken, how your text is read, the count of words that would be replaced, and that the
 dialog shows and sets the placing for your text, are only tested.
 
+**The tone (rules 12 to 14)**
+
+- A sheet's picture is always its starting picture at its tone, by rule 12's formula, and no edit
+  changes the starting picture. So the same tone always gives the same picture. Bare paper stays
+  bare, and no other cell becomes bare. All that's proved above holds at every tone.
+- A sheet that's restored from its save has the same starting picture and tone. A save whose tone is
+  out of range isn't restored. A new portrait is at 0.
+- Lighter takes one off and Darker adds one. Your words, the caret and each row's typist stay as they
+  were, and so do the message's words. A refusal leaves the sheet and the caret as they were, and
+  gets a message.
+- With no message, the typewriter refuses a press only at the end of the range. A sheet that has one
+  refuses a tone only if a word of yours is in the way of a best placing for that tone.
+
+Which word a refusal names, that the buttons show the tone and are disabled at its ends, and what
+happens to the letters in the field and to your distance, are only tested.
+
 **The shelf**
 
 - The shelf's list has each portrait that was read from the browser exactly once, except the one in
@@ -181,8 +200,8 @@ dialog shows and sets the placing for your text, are only tested.
 - The shelf's test for an unreadable save is true exactly when it can't be restored.
 
 Reading the browser's storage, the shelf's order, and which portrait a button acts on are only
-tested. So are that the first of those two saves is the old sheet's, and that a sheet comes back as
-it was saved.
+tested. So are that the first of those two saves is the old sheet's, that a sheet's save can be
+restored, and that its words come back as they were saved.
 
 **Scores (rule 5)**
 
@@ -224,6 +243,9 @@ tested.
   one, ties included. The random sessions set, change and remove messages too. That forty words on
   the largest sheet take under two seconds was timed by hand in Chromium: about 0.6 s to open the
   dialog, 0.15 s to place them and up to 0.4 s to confirm.
+- Changing the tone on the page. The random sessions press both buttons, with and without a message.
+  A press on the largest sheet was timed by hand in Chromium: about 0.3 s, or 0.8 s with a message of
+  forty words.
 - The shelf as a whole. Random sessions in two tabs are compared with a plain model of it. Other
   tests fill the browser, damage saves, and open one from the earlier version.
 - That a tab takes in another's saves before it changes the sheet or the sketch.
