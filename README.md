@@ -182,8 +182,8 @@ dialog shows and sets the placing for your text, are only tested.
 - With no message, the typewriter refuses a press only at the end of the range. A sheet that has one
   refuses a tone only if a word of yours is in the way of a best placing for that tone.
 
-Which word a refusal names, that the buttons show the tone and are disabled at its ends, and what
-happens to the letters in the field and to your distance, are only tested.
+What a refusal says and that it's shown, that the buttons show the tone and are disabled at its
+ends, and what happens to the letters in the field and to your distance, are only tested.
 
 **The shelf**
 

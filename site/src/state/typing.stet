@@ -14,6 +14,9 @@ pub var draft = ""
 // Why the last key did nothing.
 pub var complaint: Text? = none
 
+// Why the last press of Lighter or Darker did nothing, until that's been said.
+var tone_refusal: Text? = none
+
 const swapped_message =
   "Another tab has changed portraits, so nothing was done. This is the new one."
 
@@ -169,29 +172,30 @@ pub fn shift_tone(shift: Shift) {
   claim before Typewriter.shift_tone(_, asked) { asked == shift }
 
   // No press is refused in silence.
-  claim Typewriter.shift_tone returned _ or refuse_tone called
+  claim Typewriter.shift_tone returned _ or @tone_refusal is not none
 
   easel.change((edit it) => it.shift_tone(shift)) catch e {
-    reason = match e {
+    @tone_refusal = match e {
       InTheWay(words) => explain_clash(words, shift)
       AtEnd(_) => "Another tab has changed the tone, and the picture can’t go any {shift.name}."
       Swapped(_) => swapped_message
     }
 
-    refuse_tone(reason)
     return
   }
 
-  refuse_tone.stop()
+  @tone_refusal = none
   forget_draft()
 }
 
 // On a phone the field may be out of sight, so this is a toast. Each replaces the last, since two
 // would cover the buttons.
-action refuse_tone(reason: Text) {
-  restart if running
+task tell_of_refused_tone {
+  restart on @tone_refusal
 
+  reason = copy @tone_refusal else return
   _ = await toasts.show_with_button(reason, "OK", kind: :warning)
+  @tone_refusal = none
 }
 
 fn explain_clash(words: InTheWay, shift: Shift) -> Text {
