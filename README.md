@@ -117,9 +117,14 @@ The sheet can be downloaded as a picture or copied as text. Nothing is sent anyw
 
 ## What's proved
 
-These hold for every picture and every sequence of edits, undos and reloads. A proof is about calls
-that return. It doesn't rule out a panic: an index or a sum that isn't proved safe is checked as the
-page runs.
+These hold for every picture, at every tone, after any edits. They all have four limits.
+
+- They're about the game's rules. That each key, button and dialog uses its rule on the sheet that
+  you see, and that the page shows the answer, is only tested.
+- Nothing proves that your work is kept. No proof covers what a tab does when another tab saves, or
+  what becomes of changes that there's no room for.
+- A proof can't see the canvas, so those about painting say only what the painting code is given.
+- They don't rule out a panic. An index or a sum that isn't proved safe is checked as the page runs.
 
 **The sheet (rules 1, 2 and 4)**
 
@@ -127,34 +132,34 @@ page runs.
 - A row's error is the sum of its differences from the picture.
 - The machine's attempt is a legal row, its error is right, and no legal row with the same message
   words has a lower one. So nothing that you can type beats a benchmark.
-- A sheet has its format's number of rows and columns, and the caret is on it.
+- A sheet has the rows and columns of one of the three sizes, and the caret is on it.
 
 **Typing (rule 3)**
 
 - Every row, yours or the machine's, holds only its message words and whole words from the list,
   within its own width.
-- The typewriter accepts a word exactly when it's in the list, it fits, it neither overlaps nor runs
-  into a message word, and the row is yours. It's then at the caret, the words that it overlaps or
-  runs into are gone, and the row's other words are where they were. A word that's refused changes
-  nothing.
+- A word is accepted exactly when it's in the list, it fits, it neither overlaps nor runs into a
+  message word, and the row is yours. It's then at the caret, the words that it overlaps or runs into
+  are gone, and the row's other words are where they were. A word that's refused changes nothing.
 - Backspace and Delete erase just the one word, and not the machine's or the message's. Clearing a
   row leaves it yours, with only its message words, and handing it over gives it the machine's
   attempt.
 - None of those changes the picture, its tone, the message or another row, and no move of the caret
   changes the sheet.
-- The field lets every listed word through, in either case. Each word that a space or a tab has
-  ended is handed to the typewriter until one is refused, and nothing else is. A tab that finds that
-  another has changed portraits refuses the key too. A refusal gets a message.
-- A change to the sheet is one step for Undo, and is handed on to be saved. A move of the caret or a
-  refusal is neither. A step that's undone or redone is handed on to be saved too. While the field
-  has letters, Ctrl+Z's rule empties it and undoes nothing.
-- An offer is a word that the typewriter would accept, so it never clashes with the message. It
-  begins with your letters, and its error is right. For any such word that fits the cells that are
-  searched, one of its length that's at least as close is offered, unless you've typed no letters
-  and it's no better than bare paper. That those are all the free cells is only tested.
+- The field lets every listed word through, in capitals or not. Each word that a space or a tab has
+  ended is tried on the sheet, until one is refused. A key is also refused if the page finds that
+  another tab has changed portraits. A refusal has a reason.
+- A change to the sheet is one step for Undo, and a move of the caret or a refusal isn't. The page
+  tries to save after each change, Undo and Redo.
+- While the field has letters, Ctrl+Z empties it and undoes nothing.
+- An offer is a word that would be accepted, so it never clashes with the message. It begins with
+  your letters, and its error is right.
+- The search for offers finds the closest word of each length that begins with your letters. If
+  you've typed none, it may leave out those that are no better than bare paper.
 
-These stop at the page's vars. That each key reaches its rule, on the sheet that you see, that
-pasted words are typed once each and in order, and the count of those that aren't, is only tested.
+That the search is run on all the free cells at the caret, and that all it finds is offered, is only
+tested. So are that pasted words are typed once each and in order, and the count of those that
+aren't.
 
 **The message (rules 8 and 9)**
 
@@ -166,42 +171,39 @@ pasted words are typed once each and in order, and the count of those that aren'
   overlaps or runs into are gone, and the old message leaves blank cells.
 - A new portrait has no message. When Enter skips ahead in a row, it stops clear of the message.
 
-How a tie is broken, how your text is read, the count of words that would be replaced, and that the
-dialog shows and sets the placing for your text, are only tested.
+How a tie is broken, how your text is read, and the count of words that would be replaced are only
+tested.
 
 **The tone (rules 12 to 14)**
 
 - A sheet's picture is always its starting picture at its tone, by rule 12's formula, and no edit
   changes the starting picture. So the same tone always gives the same picture. Bare paper stays
-  bare, and no other cell becomes bare. All that's proved above holds at every tone.
-- A sheet that's restored from its save has the same starting picture and tone. A save whose tone is
-  out of range isn't restored. A new portrait is at 0.
+  bare, and no other cell becomes bare.
+- A new portrait is at 0. If a sheet is restored from its save, it has the same starting picture and
+  tone.
 - Lighter takes one off and Darker adds one. Your words, the caret and each row's typist stay as they
-  were, and so do the message's words. A refusal leaves the sheet and the caret as they were, and
-  gets a message.
-- With no message, the typewriter refuses a press only at the end of the range. A sheet that has one
-  refuses a tone only if a word of yours is in the way of a best placing for that tone.
+  were. The message keeps its words, but they may move.
+- A refused press leaves the sheet and the caret as they were, and has a reason. With no message, a
+  press is refused only at the end of the range, or because another tab has changed portraits.
 
-What a refusal says and that it's shown, that the buttons show the tone and are disabled at its
-ends, and what happens to the letters in the field and to your distance, are only tested.
+With a message, it's only tested that a press goes through whenever rule 14 allows it. So are that
+a save whose tone is out of range is unreadable, and what happens to the letters in the field and to
+your distance.
 
 **The shelf**
 
-- The shelf's list has each portrait that was read from the browser exactly once, except the one in
-  hand.
-- The sheet that's chosen to open the page with is what's saved under its id, and The Lodger only
-  stands in under an id that has no save. The last portrait is passed over only if it can't be
-  restored.
-- A sheet is saved only under its own portrait's id, in the sketch's storage area. Saving it writes
-  over no other portrait.
-- A change of portrait succeeds exactly when two saves do, of which the new sheet's is the second,
-  and otherwise gets a message. Starting or opening one is then one step for Undo.
+- Each portrait that was read from the browser is on the shelf exactly once, unless it's in hand.
+- The page opens with the portrait that was last in hand, unless that can't be restored. The sheet
+  that stands in for it is kept apart, so typing there can't write over the unreadable save.
+- Saving one portrait never writes over another.
+- A change of portrait goes through exactly when two saves succeed, and the second is the new
+  sheet's. Otherwise the page says so. Starting or opening a portrait is one step for Undo.
 - A saved portrait is removed only after a question has been answered yes.
-- The shelf's test for an unreadable save is true exactly when it can't be restored.
+- The shelf calls a save unreadable exactly when it can't be restored.
 
 Reading the browser's storage, the shelf's order, and which portrait a button acts on are only
 tested. So are that the first of those two saves is the old sheet's, that a sheet's save can be
-restored, and that its words come back as they were saved.
+restored, and that its words, message and typists come back as they were.
 
 **Scores (rule 5)**
 
@@ -212,23 +214,18 @@ restored, and that its words come back as they were saved.
 - A sheet is called a perfect likeness exactly when some row counts and every row has the lowest
   possible error.
 
-**The canvas (rule 6)**
+**The canvas (rules 6 and 11)**
 
-- Your frame's lettering is given your sheet's letters, and the machine's is given its own. So is a
-  likeness on the shelf. The code for those lays no wash of ink but the one that's made from their
-  letters.
+- Your frame, the machine's frame and each likeness on the shelf are lettered with their own
+  letters. Their smudges are made from those letters, and never from the picture.
 - A smudge is half its own letter's darkness, and a quarter each neighbor's. At the ends of a row,
   the letter stands in for the neighbor that it lacks.
-- From a quarter of the way back, the guide, the margins and the caret aren't painted.
-- Your frame and the downloaded picture are given just the message to put in violet, and from a
-  quarter of the way back your frame is given no violet. The machine's frame and the shelf's
-  likenesses never are.
-- The label under "Yours" is given your sheet's error, and the machine's label is given its own. The
-  margin is given each row's own score, for just the rows that count.
+- Only the message is marked for violet ink, and only in your frame and the downloaded picture.
+- From a quarter of the way back, your frame has no guide, margins, caret or violet.
+- The label under "Yours" has your sheet's error, and the machine's label has its own. The margin
+  has each row's own score, for just the rows that count.
 
-These are about what the painting functions are given, since a claim can't see the browser's canvas.
-That those functions put it in the right frame, and that nothing else is painted there, is only
-tested.
+That each of these lands in the right frame, and that nothing else is painted there, is only tested.
 
 ## What's only tested
 
