@@ -1,5 +1,5 @@
-import test_tabs { BrowserTab, becomes_true, css }
-import ../helpers { open_rows, open_sample, sample_row, saved_sheet }
+import test_tabs { BrowserTab, becomes_true, css, open_tab, role }
+import ../helpers { open_rows, open_sample, row_figures, sample_row, saved_sheet, typed }
 
 with test_tabs
 
@@ -49,4 +49,38 @@ test "in the downloaded picture, the message has a lighter ink, and the other wo
   expect black[..16] == violet[..16] and black[20..] == violet[20..]
   expect violet[17..19].sum(row => row.bytes.sum(digit => Int(digit)))
     < black[17..19].sum(row => row.bytes.sum(digit => Int(digit)))
+}
+
+fn open_with_five_words() -> BrowserTab {
+  tab = open_tab("/")
+  for _ in 0..5 { tab.press("enter") }
+  expect row_15(tab) == ("CHANGES FUSSY JUT FITFULLY IT", "59")
+  tab
+}
+
+// Its words and its error.
+fn row_15(tab: BrowserTab) -> (Text, Text) { (typed(tab, 15).trim(), row_figures(tab)[0]) }
+
+test "after a click on Undo or Up close, Enter and Backspace go on playing" {
+  set_time_limit(2m)
+  tab = open_with_five_words()
+  tab.click("Undo")
+  expect row_15(tab) == ("CHANGES FUSSY JUT FITFULLY", "62")
+  tab.press("enter")
+  expect row_15(tab) == ("CHANGES FUSSY JUT FITFULLY IT", "59")
+  tab.click("Up close")
+  for _ in 0..2 { tab.press("backspace") }
+  expect row_15(tab) == ("CHANGES FUSSY JUT FITFULLY", "62")
+}
+
+test "Undo keeps the focus when it's pressed from the keyboard" {
+  set_time_limit(2m)
+  tab = open_with_five_words()
+  undo = role(:button, "Undo")
+  for _ in 0..20 {
+    if not tab.is_focused(undo) { tab.press("shift+tab") }
+  }
+
+  for _ in 0..2 { tab.press("enter") }
+  expect row_15(tab) == ("CHANGES FUSSY JUT", "76") and tab.is_focused(undo)
 }
