@@ -29,6 +29,9 @@ The blue cells are yours to type. Each has a shade from 0 to 9, and so does each
 - **Move** with a click, ← and →, Page Up and Page Down, or Shift+Enter for the next unfinished row.
   Backspace and Delete erase a whole word. Ctrl+Z undoes a change, even a new portrait. While the
   field has letters, it drops just those. The Undo button drops them and undoes a change too.
+- **The keys go on playing** after a click with the mouse, unless it opens a dialog or selects text.
+  The slider keeps the arrows. A button that's pressed from the keyboard keeps the focus, and a tap
+  on one brings up no keyboard.
 - **Step back** with the slider.
 - **Lighter** and **Darker** change the picture's tone, from any distance.
 - **New portrait** gives you drawn sitters, a pad for your own sketch, or a photo, in three sizes.

@@ -15,7 +15,7 @@ import ./views/progress { Progress }
 import ./views/shelf as shelf_view { Shelf }
 import ./views/stage { Stage }
 import ./views/toolbar { Toolbar }
-import ./views/word_field { press_anywhere }
+import ./views/word_field { press_anywhere, release_anywhere }
 
 // No portrait is removed until the player has said yes, and nothing goes around the store.
 claim before store.remove(_) { dialog.confirm returned true }
@@ -23,7 +23,7 @@ claim never uses store.save except [easel.keep]
 claim never uses Storage.set except [store.save, store.remove, sketchpad.save]
 
 view Page() {
-  <div class="studio" on.keydown={press_anywhere(event)}>
+  <div class="studio" on.keydown={press_anywhere(event)} on.pointerup={release_anywhere(event)}>
     <header>
       <hgroup>
         <h1>"A Portrait in Words"</h1>

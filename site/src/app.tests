@@ -44,18 +44,16 @@ fn open_busy_page(has_touch_screen: Bool = false) -> BrowserTab {
 }
 
 // This fails if it misses any, so a button that's added later is tried too.
-fn button_names(tab: BrowserTab) -> List<Text> {
-  var names = List<Text>()
-  for place in 1..=9 {
-    for parent in [".toolbar", ".distance", ".tone", ".row-number", ".keys", ".desk > .row"] {
-      button = css("{parent} > button:nth-of-type({place})")
-      if tab.count(button) == 1 { names.push(tab.name_of(button)) }
+fn buttons_with_no_dialog(tab: BrowserTab) -> List<Text> {
+  var buttons: List<Text> = [role(:button, "Try again"), role(:button, "Dismiss")]
+  for parent in [".toolbar", ".distance", ".tone", ".row-number", ".keys", ".desk > .row"] {
+    for place in 1..=tab.count(css("{parent} > button")) {
+      buttons.push(css("{parent} > button:nth-of-type({place})"))
     }
   }
 
-  names += ["Try again", "Dismiss"]
-  expect names.size == tab.count(css("button:not([role=option])"))
-  names.filter(name => name is not "Message" | "Shelf" | "New portrait")
+  expect buttons.size == tab.count(css("button:not([role=option])"))
+  buttons.filter(button => tab.name_of(button) is not "Message" | "Shelf" | "New portrait")
 }
 
 // Unlike `click`, this presses a disabled button too, as a person may.
@@ -69,11 +67,11 @@ fn press_mouse_on(tab: BrowserTab, target: Str) {
 test "after a mouse click on any button that opens no dialog, the field has the keys" {
   set_time_limit(3m)
   tab = open_busy_page()
-  for name in button_names(tab) {
+  for button in buttons_with_no_dialog(tab) {
     wait(600ms)
     tab.focus("Shelf")
-    press_mouse_on(tab, role(:button, name))
-    expect (name, tab.is_focused("Word")) == (name, true)
+    press_mouse_on(tab, button)
+    expect (button, tab.is_focused("Word")) == (button, true)
   }
 }
 
@@ -81,13 +79,12 @@ test "no tap on a button brings up the keyboard, and no key takes the focus from
   set_time_limit(3m)
   way = each("tap on a phone", "tap on a laptop", "enter", "space")
   tab = open_busy_page(has_touch_screen: way == "tap on a phone")
-  for name in button_names(tab) {
+  for button in buttons_with_no_dialog(tab) {
     wait(600ms)
-    button = role(:button, name)
-    if tab.count(button) != 1 or tab.is_disabled(button) { continue }
+    if tab.is_disabled(button) { continue }
     tab.focus("Shelf")
     if way.starts_with("tap") { tab.tap(button) } else { tab.press_in(button, way) }
-    expect (name, tab.is_focused("Word")) == (name, false)
+    expect (button, tab.is_focused("Word")) == (button, false)
   }
 }
 
@@ -101,4 +98,14 @@ test "Enter takes the marked word after a click on the slider, the sheet or plai
   expect tab.is_focused("Distance") == (target == "Distance")
   tab.press("enter")
   expect typed(tab, 2) == "  WEB ILL"
+}
+
+test "a click leaves a narrow window where it is, and selected text stays selected" {
+  tab = open_sample()
+  tab.resize(700, 900)
+  before = tab.bounding_box(stage)
+  tab.click("Step back")
+  expect tab.is_focused("Word") and tab.bounding_box(stage) == before
+  tab.double_click(css("h1"))
+  expect not tab.is_focused("Word")
 }

@@ -41,7 +41,9 @@ pub action sit_down() {
 
   // The dialog gives the focus back to its button as it closes, so this waits for that.
   await next_draw()
-  focus_field()
+
+  // On a touch screen the focus would bring up the keyboard, which hides the offers.
+  if not Window.matches_media("(pointer: coarse)") { Window.focus("word") }
 }
 
 // Takes all that's in the field. A space or a tab ends a word, so several can be pasted at once.
@@ -115,11 +117,6 @@ table explain(refusal: Refusal, letters: Str) -> Text {
   :too_long      | _ => "{letters} doesn’t fit, and words never break across rows."
   :meets_message | _ => "{letters} would run into your message."
   :message_word  | _ => "That word is part of your message. Use Message to change it."
-}
-
-// On a touch screen the focus would bring up the keyboard, which hides the offers.
-pub fn focus_field() {
-  if not Window.matches_media("(pointer: coarse)") { Window.focus("word") }
 }
 
 pub fn forget_draft() {

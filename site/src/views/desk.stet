@@ -6,12 +6,7 @@ import ./carriage { Carriage }
 import ./word_field { WordField }
 
 pub view Desk() {
-  // After a click on anything here, the keys go on typing. A button pressed by key keeps the focus.
-  <div
-    class="desk"
-    role="presentation"
-    on.click={if event.click_count > 0 { typing.focus_field() }}
-  >
+  <div class="desk">
     <RowHeading/>
     <Carriage/>
     <WordField/>

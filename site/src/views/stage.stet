@@ -62,7 +62,6 @@ fn point_at(event: PointerEvent) {
   point = viewpoint.camera.to_wall(Point { x: event.x * zoom, y: event.y * zoom })
   (row, column) = layout.place_at(easel.sheet.format, point)
   typing.go_to(row, column)
-  typing.focus_field()
 }
 
 view Distance() {

@@ -15,15 +15,8 @@ pub view ToneButtons() {
   </div>
 }
 
-// After a click, the keys go on typing. A button pressed by key keeps the focus.
 view ShiftButton(shift: Shift) {
-  <button
-    disabled={shift.applied_to(easel.sheet.tone) is none}
-    on.click={
-      typing.shift_tone(shift)
-      if event.click_count > 0 { typing.focus_field() }
-    }
-  >
+  <button disabled={shift.applied_to(easel.sheet.tone) is none} on.click={typing.shift_tone(shift)}>
     {shift.title}
   </button>
 }

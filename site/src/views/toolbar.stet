@@ -20,9 +20,11 @@ pub view Toolbar() {
     <Tool label="Download the picture" on.click={keepsakes.download_picture()}>
       <Icon name={icons.download}/>
     </Tool>
-    <button class="ghost message" on.click={composer.open()}>"Message"</button>
-    <button class="ghost end" on.click={shelf.open()}>"Shelf"</button>
-    <button on.click={commission.open()}>
+    <button class="ghost message" aria-haspopup="dialog" on.click={composer.open()}>
+      "Message"
+    </button>
+    <button class="ghost end" aria-haspopup="dialog" on.click={shelf.open()}>"Shelf"</button>
+    <button aria-haspopup="dialog" on.click={commission.open()}>
       <Icon name={icons.plus}/>"New portrait"
     </button>
   </div>

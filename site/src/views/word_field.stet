@@ -1,4 +1,5 @@
 // Where words are typed.
+import browser
 import icons { Icon }
 import widgets/combobox
 import ../state/easel
@@ -123,10 +124,36 @@ pub fn press_anywhere(event: KeyEvent) {
       else => return
     }
   } else {
-    if event.in_text_field or key.size != 1 or key[0] is not 'A'..='Z' { return }
-    typing.enter(typing.draft + key)
+    if event.in_text_field { return }
+    if key.size == 1 and key[0] is 'A'..='Z' {
+      typing.enter(typing.draft + key)
+    } else if key is "ENTER" | "BACKSPACE" and is_on(event.handle, "input[type=range]") {
+      // The slider keeps the focus for its arrows, but has no use for these.
+      _ = press(event)
+    } else {
+      return
+    }
+
     Window.focus("word")
   }
 
   event.prevent_default()
+}
+
+// After a click with the mouse, the keys go on playing. This hears the mouse's release, since a
+// disabled button has no click, and a key or a finger has one. A finger mustn't bring up the
+// keyboard, and a dialog gives the focus back to the button that opened it.
+pub fn release_anywhere(event: PointerEvent) {
+  if event.touch or event.pen or event.button != 0 { return }
+  if is_on(event.handle, "input, dialog, [aria-haspopup=dialog]") { return }
+  has_selected_text = document.get_selection()?.is_collapsed == false
+  if has_selected_text and not is_on(event.handle, "button, canvas") { return }
+
+  // In a narrow window, scrolling to the field would hide the portrait.
+  document.element("input#word").focus(prevent_scroll: true)
+}
+
+// Whether the event happened on, or inside, an element that matches.
+fn is_on(event: EventHandle, selector: Literal) -> Bool {
+  browser.event_of(event)?.target?.as<Element>()?.closest(selector) is not none
 }
