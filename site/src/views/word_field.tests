@@ -146,3 +146,10 @@ test "Enter alone gets through a sheet that has a message, with no refusal" {
   expect helpers.saved_sheet(tab).rows[..3]
     .all(row => not row.text.is_blank() or row.fixed is not none)
 }
+
+test "a pasted no-break space or em space ends a word" {
+  tab = open_tab("/")
+  tab.paste("Word", "fuss{each("\u{a0}", "\u{2003}")}ill ")
+  expect typed(tab, 15).trim() == "FUSS ILL" and row_figures(tab)[0] == "114"
+  expect tab.texts(css("#complaint")).join("") == ""
+}
