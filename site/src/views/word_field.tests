@@ -153,3 +153,19 @@ test "a pasted no-break space or em space ends a word" {
   expect typed(tab, 15).trim() == "FUSS ILL" and row_figures(tab)[0] == "114"
   expect tab.texts(css("#complaint")).join("") == ""
 }
+
+test "each kind of white space does what a space does, before, between and after words" {
+  set_time_limit(3m)
+  tab = open_sample()
+  var spaces: List<Text> = ["\r\n"]
+  for code in 0..=0x3000 {
+    if Char.of(code) is some(character) and character.is_space() { spaces.push("{character}") }
+  }
+
+  expect spaces.size == 26
+  for space in spaces {
+    tab.paste("Word", "{space}we{space}{space}i{space}")
+    expect (space, typed(tab, 2), tab.value("Word")) == (space, "   WE  I", "")
+    tab.click("Clear row")
+  }
+}
