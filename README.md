@@ -23,8 +23,8 @@ The blue cells are yours to type. Each has a shade from 0 to 9, and so does each
   the closest word of each length, if it beats bare paper or you've begun to type it. Taking the
   first one each time gets close, but to match the machine you often have to plan where the spaces
   fall. **Hint** underlines where its words are.
-- **Paste** several words at once. A tab acts as a space. Anything but those and the letters A to Z
-  is ignored, punctuation too, so "we'll" is WELL and "web,ill" is WEBILL. A paste stops at a
+- **Paste** several words at once. Any white space acts as a space. Anything but that and the letters
+  A to Z is ignored, punctuation too, so "we'll" is WELL and "web,ill" is WEBILL. A paste stops at a
   refused word, and the message says how many words after it weren't typed.
 - **Move** with a click, ← and →, Page Up and Page Down, or Shift+Enter for the next unfinished row.
   Backspace and Delete erase a whole word. Ctrl+Z undoes a change, even a new portrait. While the
@@ -149,7 +149,7 @@ These hold for every picture, at every tone, after any edits. They all have four
   attempt.
 - None of those changes the picture, its tone, the message or another row, and no move of the caret
   changes the sheet.
-- The field lets every listed word through, in capitals or not. Each word that a space or a tab has
+- The field lets every listed word through, in capitals or not. Each word that white space has
   ended is tried on the sheet, until one is refused. A key is also refused if the page finds that
   another tab has changed portraits. A refusal has a reason.
 - A change to the sheet is one step for Undo, and a move of the caret or a refusal isn't. The page

@@ -1,6 +1,16 @@
 // What the word field keeps of whatever is typed or pasted into it.
 import ./vocabulary { Word, longest_draft }
 
+// Each white space character becomes one space.
+pub fn with_plain_spaces(typed: Str) -> List<u8> {
+  var spaced = ""
+  for character in typed.chars {
+    spaced.push_char(if character.is_space() { ' ' } else { character })
+  }
+
+  spaced.into_bytes()
+}
+
 // The letters, in capitals. Anything else is ignored.
 spec fn spelled(typed: [u8]) -> [u8] { typed.upper_ascii().filter(letter => letter is 'A'..='Z') }
 

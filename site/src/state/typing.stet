@@ -1,6 +1,6 @@
 // The word that's being typed, and what the page's keys and buttons do.
 import widgets/toasts
-import ../rules/draft { letters_in }
+import ../rules/draft { letters_in, with_plain_spaces }
 import ../rules/row { Refusal }
 import ../rules/sheet { InTheWay }
 import ../rules/tone { Shift }
@@ -46,9 +46,9 @@ pub action sit_down() {
   if not Window.matches_media("(pointer: coarse)") { Window.focus("word") }
 }
 
-// Takes all that's in the field. A space or a tab ends a word, so several can be pasted at once.
+// Takes all that's in the field. Any white space ends a word, so several can be pasted at once.
 pub fn enter(text: Str) {
-  spec parts = text.bytes.replace("\t", " ").split(' ').list()
+  spec parts = with_plain_spaces(text).split(' ').list()
   spec ended = parts[..parts.size - 1]
 
   // Only what a space has ended is tried on the sheet, and all of that is, until one is refused.
@@ -61,7 +61,7 @@ pub fn enter(text: Str) {
   }
 
   forget_draft()
-  spaced = text.bytes.replace("\t", " ")
+  spaced = with_plain_spaces(text)
   pieces = spaced.split(' ').list()
   for at, piece in pieces {
     letters = letters_in(piece)

@@ -74,9 +74,7 @@ test "each word of any paste is on the sheet, in the field or counted in the mes
     gaps = [" ", "\t", "\n", ",\t", " - "]
     text = words.map(word => word + gaps[rng.below(gaps.size)]).join("")
     tab.press_in("Word", "pagedown")
-
-    // The browser drops a line break at the very end, which would leave the last word in the field.
-    tab.paste("Word", if text.ends_with("\n") { text + " " } else { text })
+    tab.paste("Word", text)
 
     refused_at = words.find("qx")
     expect typed(tab, row).bytes.words().list().map(word => word.utf8_lossy())

@@ -28,6 +28,7 @@ pub view WordField() {
       autofocus={@is_wide}
       value={typing.draft}
       on.input={typing.enter(value)}
+      on.paste={paste(event)}
       on.keydown={if press(event) { event.prevent_default() }}
     />
     <button class="icon" aria-label="Left" data-tip="Left" on.click={typing.move_by(-1)}>
@@ -87,6 +88,15 @@ view Verdict() {
     if not @score.is_perfect() { "Try other lengths of word, or ask for a hint. " }
     if @is_last { "Enter steps back to look." } else { "Enter goes on to the next row." }
   </p>
+}
+
+// The browser would drop a line break at the end, and so leave the last word in the field.
+fn paste(event: TextEvent) {
+  if not (event.text.ends_with("\n") or event.text.ends_with("\r")) { return }
+  field = document.element("input#word").value
+  (start, end) = event.selection else return
+  event.prevent_default()
+  typing.enter(field[..start] + event.text.replace("\r\n", "\n") + field[end..])
 }
 
 // Returns false to leave the key to the field, which has the arrows while there are letters in it.
