@@ -1,4 +1,4 @@
-import test_tabs { BrowserTab, TestColor, open_tab, wait }
+import test_tabs { BrowserTab, TestColor, css, open_blank_tab, open_tab, wait }
 import ../helpers { lightness, open_sample, stage, stage_color }
 
 with test_tabs
@@ -85,4 +85,41 @@ test "a row's score turns green in the margin when it matches the machine" {
   expect not has_green_score(tab, 80.0)
   tab.type("Word", "ill ")
   expect has_green_score(tab, 80.0) and not has_green_score(tab, 106.7)
+}
+
+fn open_on_touch_screen(width: Int, height: Int) -> BrowserTab {
+  tab = open_blank_tab()
+  tab.add_touch_screen()
+  tab.resize(width, height)
+  tab.visit("/")
+  tab
+}
+
+fn bottom_of(tab: BrowserTab, target: Str) -> F64 {
+  box = tab.bounding_box(target)
+  box.y + box.height
+}
+
+fn expect_on_screen(tab: BrowserTab, targets: [Str], height: Int) {
+  for target in targets {
+    is_on_screen = tab.bounding_box(target).y >= 0.0 and bottom_of(tab, target) <= F64(height) + 0.5
+    expect (target, is_on_screen) == (target, true)
+  }
+
+  expect not tab.overflows_horizontally(css("html"))
+}
+
+test "on a phone that's held sideways, Step back shows the frames with the slider and the tone" {
+  set_time_limit(2m)
+  (width, height) = each((844, 390), (740, 360))
+  tab = open_on_touch_screen(width, height)
+  tab.scroll_by(css("h1"), 0.0, max(bottom_of(tab, "Step back") - F64(height), 0.0))
+  tab.tap("Step back")
+  wait(2s)
+  expect tab.value("Distance") == "100"
+  expect_on_screen(tab, [stage, "Distance", "Lighter", "Darker"], height)
+}
+
+test "on an upright phone, the first screen has the sheet and the word field" {
+  expect_on_screen(open_on_touch_screen(360, 740), [stage, "Word"], 740)
 }
