@@ -123,3 +123,19 @@ test "on a phone that's held sideways, Step back shows the frames with the slide
 test "on an upright phone, the first screen has the sheet and the word field" {
   expect_on_screen(open_on_touch_screen(360, 740), [stage, "Word"], 740)
 }
+
+test "on a screen of any shape, the whole picture, the slider and the tone fit together" {
+  set_time_limit(3m)
+  tab = open_on_touch_screen(360, 740)
+  for width in [320, 480, 568, 667, 800, 864, 865, 932, 1280] {
+    for height in [320, 375, 430, 544, 545, 600, 900] {
+      tab.resize(width, height)
+      boxes = [stage, "Step back", "Distance", "Lighter", "Darker"].map(it => tab.bounding_box(it))
+      top = boxes[0].y
+      fits = boxes.all(box => top <= box.y and box.y + box.height <= top + F64(height))
+        and boxes[1..].all(box => not box.overlaps(boxes[0]))
+        and not tab.overflows_horizontally(css("html"))
+      expect ("{width} × {height}", fits) == ("{width} × {height}", true)
+    }
+  }
+}
