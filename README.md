@@ -32,7 +32,8 @@ The blue cells are yours to type. Each has a shade from 0 to 9, and so does each
 - **The keys go on playing** after a click with the mouse, unless it opens a dialog or selects text.
   The slider keeps the arrows. A button that's pressed from the keyboard keeps the focus, and a tap
   on one brings up no keyboard.
-- **Step back** with the slider.
+- **Step back** with the slider. The whole picture, the slider and the tone's buttons fit on the
+  screen together. On a phone that's held sideways, the controls are beside the picture.
 - **Lighter** and **Darker** change the picture's tone, from any distance.
 - **New portrait** gives you drawn sitters, a pad for your own sketch, or a photo, in three sizes.
   The machine can type some or all of the rows for you. On the pad, the arrows move the brush, and

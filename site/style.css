@@ -69,9 +69,23 @@ main {
   .panels > :nth-child(2) { order: -1; }
 }
 
-/* A phone's toolbar is full, so Message goes beside the title. */
+/* On a phone that's held sideways, the sheet stays in sight, and all else goes beside it. */
+@media (min-width: 35rem) and (max-height: 34rem) {
+  :root { --stage: min(100svh - 4rem, 48vw); }
+  .studio { padding: 0.25rem 0.6rem 0.5rem; }
+  .studio > header { min-height: 3rem; padding-bottom: 0.25rem; }
+  .studio > header h1 { font-size: 1.4rem; }
+  .studio > header p { display: none; }
+  main { grid-template-columns: var(--stage) minmax(0, 1fr); gap: 0.5rem 0.75rem; }
+  .panels > :nth-child(2) { order: -1; }
+}
+
+/* A phone's toolbar is full, so Message goes beside the title. The gaps are small, so that the word
+   field is on the first screen. */
 @media (max-width: 34rem) {
-  .studio > header { position: relative; }
+  .studio { padding-top: 0.25rem; }
+  .studio > header { position: relative; row-gap: 0; padding-bottom: 0.25rem; }
+  main { gap: 0.25rem; }
   .studio > header hgroup { min-height: 2.75rem; padding-inline-end: 5rem; }
   .toolbar > .message { position: absolute; inset-block-start: 0; inset-inline-end: 0; }
 }

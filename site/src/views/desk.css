@@ -16,7 +16,7 @@ h2 { margin: 0; min-width: 3.6em; font-size: 1.35rem; white-space: nowrap; }
 .row button[aria-pressed="true"] { background: #1f7a4d; color: white; }
 
 @container (max-width: 27rem) {
-  .desk { padding: 0.5rem 0.6rem 0.7rem; }
+  .desk { gap: 0.3rem; padding: 0.25rem 0.6rem 0.7rem; }
   h2 { font-size: 1.15rem; }
   .figures { gap: 0.7rem; }
   .row button { flex: 1 0 40%; }

@@ -14,3 +14,18 @@ canvas {
 
 .distance { display: flex; flex: 100 1 17rem; min-width: 0; align-items: center; gap: 0.75rem; }
 .distance input { flex: 1; min-width: 0; }
+
+/* In one column, the canvas leaves room on the screen for its controls. */
+@media (max-width: 54rem) {
+  .easel { width: min(100%, 100svh - 7rem); margin-inline: auto; }
+}
+
+@media (max-width: 34rem) {
+  .stage, .controls { row-gap: 0.25rem; }
+}
+
+/* On a phone that's held sideways, the canvas and the controls each join one of the page's columns. */
+@media (min-width: 35rem) and (max-height: 34rem) {
+  .stage { display: contents; }
+  .easel { position: sticky; top: 0.5rem; grid-row: span 2; width: 100%; }
+}

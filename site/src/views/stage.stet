@@ -34,7 +34,7 @@ pub view Stage() {
   }
 
   <div class="stage">
-    <div role="presentation" on.click={point_at(event)}>
+    <div class="easel" role="presentation" on.click={point_at(event)}>
       <canvas
         id="stage"
         width={@pixels}
