@@ -54,6 +54,12 @@ pub fn has_errors(tab: BrowserTab, yours: Int, machines: Int) -> Bool {
 
 pub fn shown_tone(tab: BrowserTab) -> Text { tab.texts(css(".tone output")).join("") }
 
+pub fn is_warning(tab: BrowserTab) -> Bool {
+  tab.is_visible("Your changes couldn't be saved on this device.")
+}
+
+pub fn says_separate(tab: BrowserTab) -> Bool { tab.screen().contains("a separate portrait") }
+
 // Where the portrait in hand is saved. There's none until the page has saved something.
 pub fn key_in_hand(tab: BrowserTab) -> Text? {
   order = json.parse(try tab.stored(:unsent, "portraits"))

@@ -1,7 +1,8 @@
 import json
-import test_tabs { BrowserTab, css }
+import test_tabs { BrowserTab, css, open_tab, wait }
 import ../helpers {
   key_in_hand, on_shelf, open_sample, row_figures, sheet_figures, start_portrait, typed,
+  shelf_button, show_shelf, shown_tone, title_in_hand, is_warning, says_separate,
 }
 
 with test_tabs
@@ -86,6 +87,68 @@ test "with no room to save, the page says so, and keeps the words until there is
   tab.set_storage_full(false)
   tab.type("Word", "owl ")
   expect typed(tab, 2) == "  WEB ILL OWL"
+}
+
+test "a tone and words that are waiting for room stay when another tab opens a portrait" {
+  set_time_limit(3m)
+  first = open_tab("/")
+  first.type("Word", "changes ")
+  title = start_portrait(first)
+  second = open_tab("/")
+  first.set_storage_full(true)
+  first.click("Darker")
+  first.type("Word", "web ill mew ")
+  first.set_storage_full(false)
+  show_shelf(second)
+  second.click("Open The Lodger")
+  wait(1s)
+  expect title_in_hand(second) == "The Lodger"
+  expect title_in_hand(first) == title and shown_tone(first) == "Tone +1" and is_warning(first)
+  expect shown_row(first) == "WEBILLMEW" and not first.screen().contains("couldn’t be opened")
+
+  first.click("Try again")
+  expect not says_separate(first)
+  first.reload()
+  expect title_in_hand(first) == title and shown_tone(first) == "Tone +1"
+  expect typed(first, 1).trim() == "WEB ILL MEW" and on_shelf(first) == ["The Lodger"]
+  open_first_on_shelf(first)
+  expect typed(first, 15).trim() == "CHANGES"
+}
+
+test "waiting words become a separate portrait if another tab has typed on theirs" {
+  set_time_limit(3m)
+  first = open_tab("/")
+  first.type("Word", "changes ")
+  second = open_tab("/")
+  second.press("pagedown")
+  first.set_storage_full(true)
+  first.type("Word", "fussy jut ")
+  first.set_storage_full(false)
+  second.type("Word", "shrank ")
+  wait(1s)
+  expect typed(second, 16).trim() == "SHRANK" and is_warning(first) and not says_separate(first)
+  expect shown_row(first) == "CHANGESFUSSYJUT" and row_figures(first)[0] == "76"
+
+  first.click("Try again")
+  wait(1s)
+  expect says_separate(first) and not is_warning(first)
+  first.reload()
+  expect typed(first, 15).trim() == "CHANGES FUSSY JUT" and typed(first, 16) == ""
+  expect on_shelf(first) == ["The Lodger"]
+  open_first_on_shelf(first)
+  expect typed(first, 15).trim() == "CHANGES" and row_figures(first)[0] == "97"
+  first.click("Row below")
+  expect typed(first, 16).trim() == "SHRANK" and row_figures(first)[0] == "164"
+}
+
+// The letters that are on the caret's row, whether or not they're saved.
+fn shown_row(tab: BrowserTab) -> Text {
+  tab.texts(css(".cell:not(.penciled) .letter .sr-only")).join("")
+}
+
+fn open_first_on_shelf(tab: BrowserTab) {
+  show_shelf(tab)
+  tab.click(shelf_button(1, "Open"))
 }
 
 // No test can kill the browser. This puts the one area that a crash can set back as it was before.
