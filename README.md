@@ -58,7 +58,11 @@ The sheet can be downloaded as a picture or copied as text. Nothing is sent anyw
   change.
 - The shelf's only limit is the browser's room, about 5 MB, which holds some 580 of the largest
   sheets. If a change of portrait can't be saved, the page says so, and you stay on your sheet.
-  Words or a tone that there's no room for wait in the tab, with a warning, until a reload.
+- Words, a tone or a message that there's no room for wait in the tab, with a warning. Whatever other
+  tabs do, that tab stays on its sheet until it's saved or reloaded. It tries again at each change,
+  at Try again and when a portrait is removed, and once it's saved, every tab has that sheet in hand.
+  If another tab has meanwhile changed or removed the portrait, the waiting sheet is saved as a
+  separate one, and the page says so. The portrait that other tabs have in hand can't be removed.
 - A tab that missed another's change of portrait, as a frozen one can, refuses its next key and
   shows the new portrait. If another tab changes the portrait or the figures under the Message
   dialog, Confirm does nothing the first time, says why, and keeps your text.

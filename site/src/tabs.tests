@@ -97,9 +97,11 @@ test "words that had no room stay, with a warning, until they're saved, and eras
     for at, tab in tabs {
       if waiting[at].is_empty() { continue }
       if waiting[at].all(it => is_saved(tab, it)) {
-        // This step may itself have removed the portrait.
-        is_gone = tab.stored(:unsent, typed_on[at].0) is none
-        expect not is_warning(tab) and says_separate(tab) == (is_changed[at] or is_gone)
+        // They're apart only if their portrait has changed, as it may have in this very step.
+        (name, text) = typed_on[at]
+        is_apart = saved_words(tab).get(name)?.has(waiting[at][0]) != true
+        expect if is_apart { tab.stored(:unsent, name) != text } else { not is_changed[at] }
+        expect not is_warning(tab) and says_separate(tab) == is_apart
         if says_separate(tab) { tab.click("OK") }
         waiting[at].clear()
       } else {

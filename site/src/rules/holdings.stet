@@ -9,6 +9,11 @@ pub data Holdings { texts: Map<Text, Text>, recent: List<Text> }
 
 pub fn Holdings.last_in_hand(self) -> Text { @recent.first() else "first" }
 
+// Whether every tab has this portrait in hand, other than one whose work is waiting for room.
+pub fn Holdings.is_open(self, id: Str) -> Bool {
+  id == @last_in_hand() and @texts.get(id) is some(text) and saved.outline(text) is not none
+}
+
 // With no sheet, the id is for the first sitter.
 pub data Opened { id: Text, sheet: Sheet? }
 

@@ -3,53 +3,36 @@ import page
 import storage
 import extra/undo { History }
 import widgets/toasts
-import ../rules/face
+import ../rules/hand { Hand }
 import ../rules/saved
 import ../rules/sheet { Sheet }
-import ../rules/sitter { Sitter }
 import ../rules/steps { Portrait }
 import ../rules/typewriter { Typewriter }
 import ./store
 
 live other_tabs = storage.watch("", on.outside_change: catch_up())
 
-pub var in_hand = saved_portrait()
+var held = Hand.open(store.holdings)
 pub var history = History<Portrait>.new(max_steps: 200)
 
-// Whether the sheet has changes that there was no room to save.
-var is_unsaved = false
+// What became of the player's changes, until that's been said.
+var notice: Text? = none
 
+pub live in_hand = @held.portrait
 pub live typewriter = @in_hand.typewriter
 pub live sheet = @typewriter.sheet
 pub live row = @typewriter.current()
 pub live progress = @sheet.progress()
 
-fn saved_portrait() -> Portrait {
-  opened = store.holdings.open()
-  Portrait { id: opened.id, typewriter: Typewriter(opened.sheet else first_sheet()) }
-}
-
-// Everyone begins with the same sitter, and only a few rows to type.
-fn first_sheet() -> Sheet {
-  sitter = Sitter.numbered(30)
-  Sheet(sitter.title, face.draw(sitter), :portrait, :eyes)
-}
-
 // Takes in another tab's saves, even those that this tab missed while it was frozen. Undoing past
 // them would erase its work. Returns whether the same portrait is still in hand.
 pub fn catch_up() -> ignorable Bool {
-  seen = copy store.holdings.texts.get(@in_hand.id)
+  (id, was_waiting) = (copy @in_hand.id, @held.is_waiting())
+  seen = copy store.holdings.texts.get(id)
   if not store.read_again() { return true }
   @history.clear()
-
-  // If only the shelf has changed, any words that are waiting for room stay.
-  var found = saved_portrait()
-  is_same = found.id == @in_hand.id
-  if is_same and store.holdings.texts.get(found.id) == seen { return true }
-  found.typewriter.go_to(@typewriter.row, @typewriter.column)
-  @in_hand = found
-  @is_unsaved = false
-  is_same
+  @held.catch_up(seen, store.holdings, page.uuid())
+  was_waiting or @in_hand.id == id
 }
 
 // Another tab has put a different portrait in hand, which this one hadn't yet shown.
@@ -64,7 +47,7 @@ pub fn change<E: Copy>(make_change: fn(edit Typewriter) fails E) fails E | Swapp
   claim before steps.make(_, _, _) { catch_up returned true }
 
   if not catch_up() { fail Swapped {} }
-  if steps.make(edit @in_hand, edit @history, make_change) { save() }
+  if steps.make(edit @held.portrait, edit @history, make_change) { save() }
 }
 
 // Returns false if the sheet in hand couldn't be kept, and so is still in hand.
@@ -81,10 +64,10 @@ pub fn take_down(id: Str) -> Bool {
   take_up(Portrait { id, typewriter: Typewriter(found) })
 }
 
-// Returns false, and removes nothing, if another tab has just put that portrait in hand.
+// Returns false, and removes nothing, if another tab has that portrait in hand.
 pub fn remove(id: Str) -> Bool {
   catch_up()
-  if id == @in_hand.id { return false }
+  if id == @in_hand.id or store.holdings.is_open(id) { return false }
   store.remove(id)
   @history.clear()
   true
@@ -123,7 +106,7 @@ pub fn redo() {
 
 fn go_to(step: Portrait) -> Bool {
   if step.id != @in_hand.id { return swap_for(step) }
-  @in_hand = step
+  @held.portrait = step
   save()
   true
 }
@@ -139,7 +122,7 @@ fn swap_for(portrait: Portrait) -> Bool {
   claim result or toasts.show called
 
   is_kept = keep(@in_hand)
-  if is_kept { @is_unsaved = false }
+  if is_kept { mark_saved() }
   if not (is_kept and keep(portrait)) {
     toasts.show(
       "Your sheet couldn’t be kept on the shelf, so you’re still on it. The browser has no room.",
@@ -150,11 +133,22 @@ fn swap_for(portrait: Portrait) -> Bool {
     return false
   }
 
-  @in_hand = portrait
+  @held = Hand(portrait)
   true
 }
 
-fn save() { @is_unsaved = not keep(@in_hand) }
+fn save() {
+  if keep(@in_hand) { mark_saved() } else if not @held.is_waiting() { @held.saving = :waiting }
+}
+
+fn mark_saved() {
+  if @held.saving == :waiting_apart {
+    @notice = "Another tab changed or removed {@sheet.title} while your changes were waiting, so "
+      + "your sheet has been saved as a separate portrait."
+  }
+
+  @held = Hand(@in_hand)
+}
 
 fn keep(portrait: Portrait) -> Bool {
   // A sheet is only ever saved under its own portrait's id.
@@ -168,21 +162,34 @@ fn keep(portrait: Portrait) -> Bool {
 }
 
 task warn_while_unsaved {
-  run while @is_unsaved
+  run while @held.is_waiting()
   restart on @sheet
 
   warning = "Your changes couldn't be saved on this device."
   while await toasts.show_with_button(warning, "Try again", kind: :error, duration: 0s) { retry() }
 }
 
-// Removing a portrait, in this tab or another, may make room.
+task give_notice {
+  restart on @notice
+
+  text = copy @notice else return
+  _ = await toasts.show_with_button(text, "OK", kind: :warning, duration: 0s)
+  @notice = none
+}
+
+var portraits_counted = 0
+
+// Removing a portrait, in this tab or another, may make room. Starting one can't, and a save would
+// take the other tab off it.
 task retry_after_removal {
   restart on store.holdings.texts.size
 
-  if @is_unsaved { retry() }
+  is_fewer = store.holdings.texts.size < @portraits_counted
+  @portraits_counted = store.holdings.texts.size
+  if is_fewer and @held.is_waiting() { retry() }
 }
 
 action retry() {
   catch_up()
-  if @is_unsaved { save() }
+  if @held.is_waiting() { save() }
 }

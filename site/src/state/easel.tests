@@ -110,7 +110,7 @@ test "a tone and words that are waiting for room stay when another tab opens a p
   expect not says_separate(first)
   first.reload()
   expect title_in_hand(first) == title and shown_tone(first) == "Tone +1"
-  expect typed(first, 1).trim() == "WEB ILL MEW" and on_shelf(first) == ["The Lodger"]
+  expect typed(first, 2).trim() == "WEB ILL MEW" and on_shelf(first) == ["The Lodger"]
   open_first_on_shelf(first)
   expect typed(first, 15).trim() == "CHANGES"
 }
@@ -139,6 +139,42 @@ test "waiting words become a separate portrait if another tab has typed on their
   expect typed(first, 15).trim() == "CHANGES" and row_figures(first)[0] == "97"
   first.click("Row below")
   expect typed(first, 16).trim() == "SHRANK" and row_figures(first)[0] == "164"
+}
+
+test "a waiting message is saved as a separate portrait when another tab removes its own" {
+  set_time_limit(3m)
+  first = open_sample()
+  first.type("Word", "web ")
+  second = open_tab("/")
+  first.set_storage_full(true)
+  helpers.set_message(first, "lil")
+  first.set_storage_full(false)
+  theirs = start_portrait(second)
+  wait(1s)
+  expect title_in_hand(second) == theirs and is_warning(first)
+
+  // The first tab has the other's portrait on its shelf, but can't pull it from under that tab.
+  show_shelf(first)
+  for button in ["Remove {theirs}", "Remove for good", "Close"] { first.click(button) }
+  expect first.is_visible("Another tab has opened {theirs}, so it wasn’t removed.")
+
+  show_shelf(second)
+  for button in ["Remove Sample", "Remove for good"] { second.click(button) }
+  wait(1s)
+  expect says_separate(first) and not is_warning(first) and on_shelf(first) == [theirs]
+  expect helpers.saved_sheet(first).message == "LIL" and typed(first, 2) == "  WEB"
+}
+
+test "a first sheet that another tab only shelves isn't doubled by the words that were waiting" {
+  set_time_limit(2m)
+  (first, second) = (open_tab("/"), open_tab("/"))
+  first.set_storage_full(true)
+  first.type("Word", "changes ")
+  first.set_storage_full(false)
+  theirs = start_portrait(second)
+  first.click("Try again")
+  expect typed(first, 15).trim() == "CHANGES" and on_shelf(first) == [theirs]
+  expect not says_separate(first)
 }
 
 // The letters that are on the caret's row, whether or not they're saved.

@@ -12,8 +12,10 @@ pub var is_open = false
 
 pub live shelved = store.holdings.shelf(easel.in_hand.id)
 
-// The portrait that was last in hand is on the shelf only if it couldn't be restored.
-live has_unopened_save = @shelved.has(store.holdings.last_in_hand())
+// The portrait that was last in hand is on the shelf if it couldn't be restored, or if this tab has
+// stayed with work that's waiting for room.
+live last_in_hand = store.holdings.last_in_hand()
+live has_unopened_save = @shelved.has(@last_in_hand) and not store.holdings.is_open(@last_in_hand)
 
 task tell_of_unopened_save {
   run while @has_unopened_save

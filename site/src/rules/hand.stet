@@ -1,0 +1,64 @@
+// What a tab has in hand, and what becomes of that when it finds that another tab has saved.
+import ./face
+import ./holdings { Holdings }
+import ./saved
+import ./sheet { Sheet }
+import ./sitter { Sitter }
+import ./steps { Portrait }
+import ./typewriter { Typewriter }
+
+// Changes wait when there's no room for them. They wait apart, under a new id, once another tab has
+// changed or removed their portrait.
+pub type Saving = done | waiting | waiting_apart
+
+// `last_saved` is the sheet as it was when this tab last read or saved it.
+pub data Hand { portrait: Portrait, last_saved: Sheet, saving: Saving = :done }
+
+pub fn Hand.new(portrait: Portrait) -> Hand {
+  Hand { portrait, last_saved: portrait.typewriter.sheet }
+}
+
+pub fn Hand.open(holdings: Holdings) -> Hand {
+  opened = holdings.open()
+  Hand(Portrait { id: opened.id, typewriter: Typewriter(opened.sheet else first_sheet()) })
+}
+
+// Everyone begins with the same sitter, and only a few rows to type.
+fn first_sheet() -> Sheet {
+  sitter = Sitter.numbered(30)
+  Sheet(sitter.title, face.draw(sitter), :portrait, :eyes)
+}
+
+pub fn Hand.is_waiting(self) -> Bool { @saving is :waiting | :waiting_apart }
+
+// `seen` is what was saved for this portrait when the tab last looked.
+pub fn Hand.catch_up(edit self, seen: Text?, holdings: Holdings, spare_id: Text) {
+  spec stored = holdings.texts.get(old @portrait.id)
+
+  // Nothing that another tab does takes away work that's waiting for room.
+  claim if old @is_waiting() {
+    @is_waiting() and identical(@portrait.typewriter, old @portrait.typewriter)
+  }
+
+  // It keeps its id only if saving it there would erase nothing new, and bring back nothing removed.
+  claim if old @is_waiting() {
+    if stored == seen or stored is some(text) and saved.decode(text) == old @last_saved {
+      identical(self, old self)
+    } else {
+      @portrait.id == spare_id and @saving == :waiting_apart
+    }
+  }
+
+  now = holdings.texts.get(@portrait.id)
+  if @is_waiting() {
+    if now == seen or now is some(text) and saved.decode(text) == @last_saved { return }
+    @portrait.id = spare_id
+    @saving = :waiting_apart
+    return
+  }
+
+  var found = Hand.open(holdings)
+  if found.portrait.id == @portrait.id and now == seen { return }
+  found.portrait.typewriter.go_to(@portrait.typewriter.row, @portrait.typewriter.column)
+  self = found
+}
