@@ -1,0 +1,46 @@
+#!/usr/bin/env node
+// A word in one window never erases what another has just saved, though the sheet is slow to open.
+import assert from "node:assert/strict"
+import { Browser, serve, sleep } from "./lib/chromium.mjs"
+import { free_rows, go_to_row, saved_sheet, says_refused } from "./lib/portrait.mjs"
+import { short_message, start_grand, words_in } from "./lib/portrait.mjs"
+
+const address = await serve(process.env.SITE)
+const browser = new Browser()
+const [first, second] = [await browser.window(), await browser.window()]
+await first.visit(address)
+await start_grand(first, short_message)
+await second.visit(address)
+const settle = () => Promise.all([first.settle(), second.settle()])
+
+for (const gap of [100, 300, 600, 1000]) {
+  const [ours, theirs] = await free_rows(first)
+  await Promise.all([go_to_row(first, ours), go_to_row(second, theirs)])
+  await settle()
+  first.press("Enter")
+  await sleep(250)
+  first.press("Enter")
+  await sleep(gap)
+  await second.press("Enter")
+  await settle()
+
+  const is_refused = await says_refused(second)
+  await first.visit(address)
+  const { rows } = await saved_sheet(first)
+  assert.equal(words_in(rows[ours]).length, 2, `the first window's words, after ${gap} ms`)
+  assert.equal(words_in(rows[theirs]).length, is_refused ? 0 : 1, `the second's, after ${gap} ms`)
+}
+
+const [row] = await free_rows(first)
+await go_to_row(second, row)
+await settle()
+first.click("Darker")
+await sleep(200)
+await second.press("Enter")
+await settle()
+
+const refused = [await says_refused(first), await says_refused(second)]
+const sheet = await saved_sheet(first)
+assert.equal(sheet.tone ?? 0, refused[0] ? 0 : 1, "the tone")
+assert.equal(words_in(sheet.rows[row]).length, refused[1] ? 0 : 1, "the word after Darker")
+await browser.quit()
