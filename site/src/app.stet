@@ -4,6 +4,7 @@ import widgets/tooltips
 import ./state/commission
 import ./state/composer
 import ./state/easel
+import ./state/news { BrowserNews, News }
 import ./state/shelf
 import ./state/sketchpad
 import ./state/store
@@ -17,9 +18,11 @@ import ./views/stage { Stage }
 import ./views/toolbar { Toolbar }
 import ./views/word_field { press_anywhere, release_anywhere }
 
+with News = BrowserNews {}
+
 // No portrait is removed until the player has said yes, and nothing goes around the store.
 claim before store.remove(_) { dialog.confirm returned true }
-claim never uses store.save except [easel.keep]
+claim never uses store.save except [easel.write, easel.swap_for]
 claim never uses Storage.set except [store.save, store.remove, sketchpad.save]
 
 view Page() {

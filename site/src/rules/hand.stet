@@ -7,9 +7,10 @@ import ./sitter { Sitter }
 import ./steps { Portrait }
 import ./typewriter { Typewriter }
 
-// Changes wait when there's no room for them. They wait apart, under a new id, once another tab has
-// changed or removed their portrait.
-pub type Saving = done | waiting | waiting_apart
+// A change is due for the moment that it takes to hear of other tabs' saves. It waits if there's
+// then no room. It waits apart, under a new id, once another tab has changed or removed its
+// portrait.
+pub type Saving = done | due | waiting | waiting_apart
 
 // `last_saved` is the sheet as it was when this tab last read or saved it.
 pub data Hand { portrait: Portrait, last_saved: Sheet, saving: Saving = :done }
@@ -31,8 +32,9 @@ fn first_sheet() -> Sheet {
 
 pub fn Hand.is_waiting(self) -> Bool { @saving is :waiting | :waiting_apart }
 
-// `seen` is what was saved for this portrait when the tab last looked.
-pub fn Hand.catch_up(edit self, seen: Text?, holdings: Holdings, spare_id: Text) {
+// `seen` is what was saved for this portrait when the tab last looked. Returns false if changes
+// that were due have had to give way.
+pub fn Hand.catch_up(edit self, seen: Text?, holdings: Holdings, spare_id: Text) -> Bool {
   spec stored = holdings.texts.get(old @portrait.id)
 
   // Nothing that another tab does takes away work that's waiting for room.
@@ -40,7 +42,8 @@ pub fn Hand.catch_up(edit self, seen: Text?, holdings: Holdings, spare_id: Text)
     @is_waiting() and identical(@portrait.typewriter, old @portrait.typewriter)
   }
 
-  // It keeps its id only if saving it there would erase nothing new, and bring back nothing removed.
+  // It keeps its id only if saving it there would erase nothing new, and bring back nothing
+  // removed.
   claim if old @is_waiting() {
     if stored == seen or stored is some(text) and saved.decode(text) == old @last_saved {
       identical(self, old self)
@@ -51,14 +54,14 @@ pub fn Hand.catch_up(edit self, seen: Text?, holdings: Holdings, spare_id: Text)
 
   now = holdings.texts.get(@portrait.id)
   if @is_waiting() {
-    if now == seen or now is some(text) and saved.decode(text) == @last_saved { return }
+    if now == seen or now is some(text) and saved.decode(text) == @last_saved { return true }
     @portrait.id = spare_id
     @saving = :waiting_apart
-    return
+    return true
   }
 
   var found = Hand.open(holdings)
-  if found.portrait.id == @portrait.id and now == seen { return }
+  if found.portrait.id == @portrait.id and now == seen { return true }
   found.portrait.typewriter.go_to(@portrait.typewriter.row, @portrait.typewriter.column)
-  self = found
+  replace(edit self, found).saving == :done
 }

@@ -69,7 +69,11 @@ pub fn invite_sitters() {
 }
 
 // The sheet that this replaces goes on the shelf.
-pub fn begin() {
+pub action begin() {
+  skip if running
+
+  await easel.keep()
+  if not @is_open { return }
   chosen = @subject else return
   close()
   if not easel.start(Sheet(chosen.title, chosen.drawing, @format, @share)) { return }

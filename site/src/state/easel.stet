@@ -8,6 +8,7 @@ import ../rules/saved
 import ../rules/sheet { Sheet }
 import ../rules/steps { Portrait }
 import ../rules/typewriter { Typewriter }
+import ./news
 import ./store
 
 live other_tabs = storage.watch("", on.outside_change: catch_up())
@@ -31,7 +32,10 @@ pub fn catch_up() -> ignorable Bool {
   seen = copy store.holdings.texts.get(id)
   if not store.read_again() { return true }
   @history.clear()
-  @held.catch_up(seen, store.holdings, page.uuid())
+  if not @held.catch_up(seen, store.holdings, page.uuid()) {
+    @notice = "Your last change was refused, since another tab saved first."
+  }
+
   was_waiting or @in_hand.id == id
 }
 
@@ -50,7 +54,8 @@ pub fn change<E: Copy>(make_change: fn(edit Typewriter) fails E) fails E | Swapp
   if steps.make(edit @held.portrait, edit @history, make_change) { save() }
 }
 
-// Returns false if the sheet in hand couldn't be kept, and so is still in hand.
+// Returns false if the sheet in hand couldn't be kept, and so is still in hand. Await `keep` first,
+// here and for `take_down`.
 pub fn start(new_sheet: Sheet) -> Bool {
   catch_up()
   take_up(Portrait { id: page.uuid(), typewriter: Typewriter(new_sheet) })
@@ -66,7 +71,12 @@ pub fn take_down(id: Str) -> Bool {
 
 // Returns false, and removes nothing, if another tab has that portrait in hand.
 pub fn remove(id: Str) -> Bool {
-  catch_up()
+  loop {
+    catch_up()
+    await news.wait_until_heard()
+    if store.is_as_read(id) { break }
+  }
+
   if id == @in_hand.id or store.holdings.is_open(id) { return false }
   store.remove(id)
   @history.clear()
@@ -84,20 +94,42 @@ fn take_up(portrait: Portrait) -> Bool {
   true
 }
 
-pub fn undo() {
+pub type Way = back | forward
+
+// Only a step to another portrait has to wait, for the one in hand to be saved.
+pub action retrace(way: Way) {
+  queue if running
+
+  if not is_kept() and leads_to_another(way) { await keep() }
+  if way == :back { undo() } else { redo() }
+}
+
+// This takes the step and takes it back, since a history can't be looked into.
+fn leads_to_another(way: Way) -> Bool {
+  var step = copy @in_hand
+  if not (if way == :back { @history.undo(edit step) } else { @history.redo(edit step) }) {
+    return false
+  }
+
+  is_another = step.id != @in_hand.id
+  if way == :back { @history.redo(edit step) } else { @history.undo(edit step) }
+  is_another
+}
+
+fn undo() {
   claim History<Portrait>.undo.calls.size == 1
   claim before History<Portrait>.undo(_, _) { catch_up called }
-  claim (keep called) == (History<Portrait>.undo returned true)
+  claim (save called or swap_for called) == (History<Portrait>.undo returned true)
 
   catch_up()
   var step = copy @in_hand
   if @history.undo(edit step) and not go_to(step) { @history.redo(edit step) }
 }
 
-pub fn redo() {
+fn redo() {
   claim History<Portrait>.redo.calls.size == 1
   claim before History<Portrait>.redo(_, _) { catch_up called }
-  claim (keep called) == (History<Portrait>.redo returned true)
+  claim (save called or swap_for called) == (History<Portrait>.redo returned true)
 
   catch_up()
   var step = copy @in_hand
@@ -114,16 +146,13 @@ fn go_to(step: Portrait) -> Bool {
 // The portrait that's in hand goes on the shelf, or stays in hand if it can't be kept there.
 fn swap_for(portrait: Portrait) -> Bool {
   // It's swapped exactly when both are saved, and the new one waits until the old one is safe.
-  claim result == (keep.calls.size == 2 and keep never returned false)
-  claim before keep(kept) {
-    keep never returned false and (keep never called or kept == portrait)
-  }
-
+  claim result == (is_kept returned true and store.save returned true)
+  claim before store.save(id, _) { id == portrait.id and is_kept returned true }
   claim result or toasts.show called
 
-  is_kept = keep(@in_hand)
-  if is_kept { mark_saved() }
-  if not (is_kept and keep(portrait)) {
+  // A sheet from the shelf keeps the text that it has, so nothing is written over.
+  text = store.holdings.texts.get(portrait.id) else saved.encode(portrait.typewriter.sheet)
+  if not (is_kept() and store.save(portrait.id, text)) {
     toasts.show(
       "Your sheet couldn’t be kept on the shelf, so you’re still on it. The browser has no room.",
       kind: :error,
@@ -137,8 +166,57 @@ fn swap_for(portrait: Portrait) -> Bool {
   true
 }
 
+fn is_kept() -> Bool {
+  @held.saving == :done and store.holdings.texts.has(@in_hand.id)
+}
+
 fn save() {
-  if keep(@in_hand) { mark_saved() } else if not @held.is_waiting() { @held.saving = :waiting }
+  if @held.saving == :done { @held.saving = :due }
+  keep_soon()
+}
+
+action keep_soon() {
+  restart if running
+
+  await keep()
+}
+
+// Saves the portrait in hand, if that's needed and there's room.
+pub fn keep() {
+  // All the slow work comes before the wait, so that the save follows it at once.
+  claim before write(_) {
+    after catch_up returned _ { news.wait_until_heard called }
+      and after saved.encode(_) returned _ { news.wait_until_heard called }
+  }
+
+  loop {
+    catch_up()
+    if is_kept() { return }
+    meant = copy @held
+    text = saved.encode(@sheet)
+    await news.wait_until_heard()
+    if @held == meant and write(text) { return }
+  }
+}
+
+// A page that's closing can't wait, so it goes by what it has heard so far.
+task keep_on_leaving {
+  loop {
+    await Window.wait_for(["pagehide"])
+    if keep_soon.running { _ = write(saved.encode(@sheet)) }
+  }
+}
+
+// Returns false, and does nothing, if another tab has saved since this one last caught up.
+fn write(text: Text) -> Bool {
+  claim before store.save(id, written) { written == text and last store.is_as_read(id) returned true }
+  claim result == (store.save called)
+  claim (mark_saved called) == (store.save returned true)
+
+  id = copy @in_hand.id
+  if not store.is_as_read(id) { return false }
+  if store.save(id, text) { mark_saved() } else if @held.saving == :due { @held.saving = :waiting }
+  true
 }
 
 fn mark_saved() {
@@ -150,23 +228,14 @@ fn mark_saved() {
   @held = Hand(@in_hand)
 }
 
-fn keep(portrait: Portrait) -> Bool {
-  // A sheet is only ever saved under its own portrait's id.
-  claim before store.save(id, text) {
-    id == portrait.id and saved.encode(portrait.typewriter.sheet) returned text
-  }
-
-  claim result == (store.save returned true)
-
-  store.save(portrait.id, saved.encode(portrait.typewriter.sheet))
-}
-
 task warn_while_unsaved {
   run while @held.is_waiting()
   restart on @sheet
 
   warning = "Your changes couldn't be saved on this device."
-  while await toasts.show_with_button(warning, "Try again", kind: :error, duration: 0s) { retry() }
+  while await toasts.show_with_button(warning, "Try again", kind: :error, duration: 0s) {
+    keep_soon()
+  }
 }
 
 task give_notice {
@@ -186,10 +255,5 @@ task retry_after_removal {
 
   is_fewer = store.holdings.texts.size < @portraits_counted
   @portraits_counted = store.holdings.texts.size
-  if is_fewer and @held.is_waiting() { retry() }
-}
-
-action retry() {
-  catch_up()
-  if @held.is_waiting() { save() }
+  if is_fewer and @held.is_waiting() { keep_soon() }
 }

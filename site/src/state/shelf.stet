@@ -34,8 +34,11 @@ pub fn open() {
 
 pub fn close() { @is_open = false }
 
-pub fn take_down(id: Str) {
-  if easel.take_down(id) {
+pub action take_down(id: Text) {
+  skip if running
+
+  await easel.keep()
+  if @is_open and easel.take_down(id) {
     close()
     typing.sit_down()
   }
@@ -53,7 +56,7 @@ pub action ask_to_remove(id: Text, name: Text) {
     is_destructive: true,
   )
 
-  if is_sure and not easel.remove(id) {
+  if is_sure and not await easel.remove(id) {
     toasts.show("Another tab has opened {name}, so it wasn’t removed.", kind: :warning)
   }
 }

@@ -24,14 +24,34 @@ fn read() -> Holdings {
     texts[id] = Storage.get(:unsent, name) else continue
   }
 
-  var recent = json.try_decode<SavedOrder>(Storage.get(:unsent, order_key) else "")?.recent else []
-  if Storage.get(:local, old_key) is some(text) {
-    id = old_id(text)
-    if not texts.has(id) { texts[id] = text }
-    if recent.is_empty() { recent.push(id) }
+  if Storage.get(:local, old_key) is some(text) and not texts.has(old_id(text)) {
+    texts[old_id(text)] = text
   }
 
-  Holdings { texts, recent }
+  Holdings { texts, recent: read_order() }
+}
+
+fn read_order() -> List<Text> {
+  recent = json.try_decode<SavedOrder>(Storage.get(:unsent, order_key) else "")?.recent else []
+  if recent.is_empty() and Storage.get(:local, old_key) is some(text) { return [old_id(text)] }
+  recent
+}
+
+fn read_old_save(id: Str) -> Text? {
+  text = try Storage.get(:local, old_key)
+  if old_id(text) == id { text } else { none }
+}
+
+// Whether this portrait and the order are as this tab last read them. It's quick, however full the
+// shelf is, so that little time passes between this and a save.
+pub fn is_as_read(id: Str) -> Bool {
+  text = if Storage.get(:unsent, sheet_prefix + id) is some(text) {
+    text
+  } else {
+    read_old_save(id)
+  }
+
+  text == @holdings.texts.get(id) and read_order() == @holdings.recent
 }
 
 // The id follows from the text, so an old save that a crash brings back isn't taken for another.
@@ -59,8 +79,8 @@ pub fn save(id: Text, text: Text) -> Bool {
   // The only portrait that's erased is this one, if it's new and couldn't be put in the order.
   claim before erase(erased) { erased == id and not old @holdings.texts.has(id) }
 
-  recent = @holdings.led_by(id)
   if not put(sheet_prefix + id, text) { return false }
+  recent = @holdings.led_by(id)
   if not put(order_key, json.encode(SavedOrder { recent: copy recent })) {
     if @holdings.texts.has(id) { @holdings.texts[id] = text } else { erase(id) }
     return false
@@ -80,9 +100,9 @@ pub fn remove(id: Str) {
 
   claim erase(id) called
 
-  if Storage.get(:local, old_key).map(text => old_id(text)) == id { erase_old_save() }
+  if read_old_save(id) is not none { erase_old_save() }
   erase(id)
-  @holdings = read()
+  @holdings.texts.retain((other, _) => other != id)
 }
 
 // If there's no room for it, it stays where it is, and is still read from there.

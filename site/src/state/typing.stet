@@ -223,18 +223,18 @@ pub fn skip_ahead() {
 
 // In the middle of a word, only its letters are taken back.
 pub fn take_back() {
-  claim (easel.undo called) == old @draft.is_empty()
-  claim easel.undo called or @draft.is_empty()
+  claim (easel.retrace called) == old @draft.is_empty()
+  claim easel.retrace called or @draft.is_empty()
 
   if @draft.is_empty() { undo() } else { forget_draft() }
 }
 
 pub fn undo() {
   forget_draft()
-  easel.undo()
+  easel.retrace(:back)
 }
 
 pub fn redo() {
   forget_draft()
-  easel.redo()
+  easel.retrace(:forward)
 }

@@ -1,0 +1,98 @@
+// The page in a browser that's slow to tell it of other saves, so that a test can act meanwhile.
+import json
+import test_tabs { BrowserTab, css, wait }
+import ../helpers { key_in_hand, open_sample, row_figures, saved_sheet, show_shelf }
+import ../helpers { start_portrait, title_in_hand, typed }
+import ../rules/saved { SavedSheet }
+
+type SlowNews { is_busy: Bool = false }
+
+// To a test, :timed_out means "not yet".
+SlowNews is News {
+  fn lull(self) -> News.lull {
+    if @is_busy { :timed_out } else { :ok }
+  }
+}
+
+with test_tabs, News = SlowNews {}
+
+fn says_refused(tab: BrowserTab) -> Bool { tab.screen().contains("Your last change was refused") }
+
+// Another tab changes the sheet in hand.
+fn store_change(tab: BrowserTab, is_heard: Bool, change: fn(edit SavedSheet)) {
+  var sheet = saved_sheet(tab)
+  change(edit sheet)
+  name = key_in_hand(tab) else panic("nothing has been saved")
+  tab.store(:unsent, name, json.encode(sheet), is_heard: is_heard)
+}
+
+test "a word shows at once, and is saved even if the page is reloaded straight away" {
+  tab = open_sample()
+  News.is_busy = true
+  tab.type("Word", "web ")
+  expect row_figures(tab)[0] == "3" and typed(tab, 2) == ""
+  tab.reload()
+  expect row_figures(tab)[0] == "3" and typed(tab, 2) == "  WEB"
+}
+
+test "a word is refused if another tab saves one in the same row first" {
+  set_time_limit(2m)
+  tab = open_sample()
+  tab.type("Word", "web ")
+  News.is_busy = true
+  tab.type("Word", "ill ")
+  store_change(tab, each(true, false), (edit sheet) => sheet.rows[1].text = "  WEB LIT")
+  News.is_busy = false
+  wait(1s)
+  expect typed(tab, 2) == "  WEB LIT" and row_figures(tab)[0] == "1" and says_refused(tab)
+}
+
+test "a word is refused if another tab changes portraits first" {
+  set_time_limit(2m)
+  tab = open_sample()
+  tab.type("Word", "web ")
+  ours = key_in_hand(tab) else panic("nothing has been saved")
+  (text, is_heard) = (tab.stored(:unsent, ours), each(true, false))
+  News.is_busy = true
+  tab.type("Word", "ill ")
+  tab.store(:unsent, "portrait/theirs", text, is_heard: is_heard)
+  tab.store(:unsent, "portraits", `{"recent":["theirs"]}`, is_heard: is_heard)
+  News.is_busy = false
+  wait(1s)
+  expect tab.stored(:unsent, "portrait/theirs") == text and tab.stored(:unsent, ours) == text
+  expect key_in_hand(tab) == "portrait/theirs" and says_refused(tab)
+}
+
+test "a page that's closing doesn't save over what it knows another tab has saved" {
+  tab = open_sample()
+  tab.type("Word", "web ")
+  News.is_busy = true
+  tab.type("Word", "ill ")
+  store_change(tab, false, (edit sheet) => sheet.rows[5].text = "OWL")
+  tab.reload()
+  expect typed(tab, 6) == "OWL"
+}
+
+test "a change of portrait waits for the word before it to be saved" {
+  set_time_limit(3m)
+  tab = open_sample()
+  title = start_portrait(tab)
+  name = key_in_hand(tab) else panic("nothing has been saved")
+  (blank, way) = (tab.stored(:unsent, name), each("Undo", "Open", "New portrait"))
+  News.is_busy = true
+  tab.press_in("Word", "enter")
+  match way {
+    "Undo" => for _ in 0..2 { tab.press("ctrl+z") }
+    "Open" => {
+      show_shelf(tab)
+      tab.click("Open Sample")
+    }
+    else => start_portrait(tab, sitter: 1)
+  }
+
+  expect title_in_hand(tab) == title
+  News.is_busy = false
+  wait(1s)
+  expect title_in_hand(tab) != title and tab.count(css(".toasts button")) == 0
+  expect (tab.stored(:unsent, name) == blank) == (way == "Undo")
+}
