@@ -1,6 +1,7 @@
 // What a tab has in hand, and what becomes of that when it finds that another tab has saved.
 import ./face
 import ./holdings { Holdings }
+import ./merge { merged }
 import ./saved
 import ./sheet { Sheet }
 import ./sitter { Sitter }
@@ -52,6 +53,9 @@ pub fn Hand.catch_up(edit self, seen: Text?, holdings: Holdings, spare_id: Text)
     }
   }
 
+  // Changes that are due stay due, on top of what the other tab saved, or else they're refused.
+  claim if old @saving == :due { result == (@saving == :due) }
+
   now = holdings.texts.get(@portrait.id)
   if @is_waiting() {
     if now == seen or now is some(text) and saved.decode(text) == @last_saved { return true }
@@ -61,7 +65,17 @@ pub fn Hand.catch_up(edit self, seen: Text?, holdings: Holdings, spare_id: Text)
   }
 
   var found = Hand.open(holdings)
-  if found.portrait.id == @portrait.id and now == seen { return true }
+  if found.portrait.id == @portrait.id {
+    if now == seen { return true }
+    if @saving == :due
+        and merged(@last_saved, @portrait.typewriter.sheet, found.last_saved) is some(both) {
+      found.portrait.typewriter = Typewriter(both)
+      found.saving = :due
+    }
+  }
+
   found.portrait.typewriter.go_to(@portrait.typewriter.row, @portrait.typewriter.column)
-  replace(edit self, found).saving == :done
+  is_kept = found.saving == @saving
+  self = found
+  is_kept
 }

@@ -140,7 +140,7 @@ pub fn Sheet.from_rows(
   Sheet { title, format, rows, starting, tone }
 }
 
-// These six are the only ways to change a sheet.
+// These seven are the only ways to change a sheet.
 pub fn Sheet.type_word(edit self, number: Size, start: Size, letters: [u8]) fails Refusal {
   @rows[number].type_word(start, letters)
 }
@@ -202,6 +202,22 @@ pub fn Sheet.set_tone(edit self, tone: Tone) fails InTheWay {
   }
 
   @tone = tone
+}
+
+// Takes the typists and the player's words from these rows, unless the message is in the way.
+pub fn Sheet.take_words(edit self, rows: [Row]) -> Bool {
+  require rows.size == @rows.size
+  claim if result { have_same_words(@rows, rows) } else { identical(self, old self) }
+  claim @starting == old @starting and @tone == old @tone and @message == old @message
+
+  (picture, fixed) = (@picture(), @rows.map(row => row.fixed))
+  for number, row in rows {
+    if row.first_in_way_of(fixed[number]) is not none { return false }
+  }
+
+  @rows = refitted(rows, picture, fixed)
+  proof rows_keep_words(@rows, rows, picture, fixed)
+  true
 }
 
 // Each row has the same typist, and the player's have the same words in the same columns.

@@ -33,7 +33,7 @@ pub fn catch_up() -> ignorable Bool {
   if not store.read_again() { return true }
   @history.clear()
   if not @held.catch_up(seen, store.holdings, page.uuid()) {
-    @notice = "Your last change was refused, since another tab saved first."
+    @notice = "Your last change was refused, since it clashes with what another tab saved first."
   }
 
   was_waiting or @in_hand.id == id
@@ -209,7 +209,10 @@ task keep_on_leaving {
 
 // Returns false, and does nothing, if another tab has saved since this one last caught up.
 fn write(text: Text) -> Bool {
-  claim before store.save(id, written) { written == text and last store.is_as_read(id) returned true }
+  claim before store.save(id, written) {
+    written == text and last store.is_as_read(id) returned true
+  }
+
   claim result == (store.save called)
   claim (mark_saved called) == (store.save returned true)
 

@@ -2,7 +2,7 @@
 import json
 import test_tabs { BrowserTab, css, wait }
 import ../helpers { key_in_hand, open_sample, row_figures, saved_sheet, show_shelf }
-import ../helpers { start_portrait, title_in_hand, typed }
+import ../helpers { shown_tone, start_portrait, title_in_hand, typed }
 import ../rules/saved { SavedSheet }
 
 type SlowNews { is_busy: Bool = false }
@@ -45,6 +45,24 @@ test "a word is refused if another tab saves one in the same row first" {
   News.is_busy = false
   wait(1s)
   expect typed(tab, 2) == "  WEB LIT" and row_figures(tab)[0] == "1" and says_refused(tab)
+}
+
+test "a word and a tone are both kept if another tab saves the one while the other is due" {
+  set_time_limit(2m)
+  tab = open_sample()
+  tab.type("Word", "web ")
+  (ours, is_heard) = (each("word", "tone"), each(true, false))
+  News.is_busy = true
+  if ours == "word" { tab.type("Word", "ill ") } else { tab.click("Darker") }
+  store_change(tab, is_heard, (edit sheet) => {
+    sheet.rows[5].text = "OWL"
+    if ours == "word" { sheet.tone = 1 } else { sheet.rows[1].text = "  WEB ILL" }
+  })
+
+  News.is_busy = false
+  wait(1s)
+  expect typed(tab, 2) == "  WEB ILL" and typed(tab, 6) == "OWL" and saved_sheet(tab).tone == 1
+  expect shown_tone(tab) == "Tone +1" and tab.is_visible("Row 2") and not says_refused(tab)
 }
 
 test "a word is refused if another tab changes portraits first" {

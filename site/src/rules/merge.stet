@@ -1,0 +1,51 @@
+// How the changes that two tabs made to one sheet at nearly the same time are put together.
+import ./row { Row }
+import ./sheet { Sheet }
+
+// The player's words, or none if the row is the machine's.
+fn work_on(row: Row) -> List<u8>? {
+  if row.typist == :player { row.typed() } else { none }
+}
+
+fn have_same_setting(one: Sheet, other: Sheet) -> Bool {
+  one.tone == other.tone and one.message == other.message
+}
+
+// Whatever `changed` did to `base` is in `sheet` too.
+spec fn has_changes(sheet: Sheet, base: Sheet, changed: Sheet) -> Bool {
+  (have_same_setting(changed, base) or have_same_setting(sheet, changed))
+    and sheet.rows.size == base.rows.size == changed.rows.size
+    and every number, row in changed.rows {
+      work_on(row) == work_on(base.rows[number]) or work_on(sheet.rows[number]) == work_on(row)
+    }
+}
+
+// There's none if both changed the same row, if both changed the tone or the message, or if one's
+// word is where the other's message goes.
+pub fn merged(base: Sheet, ours: Sheet, theirs: Sheet) -> Sheet? {
+  // Neither tab loses anything.
+  claim if result is some(both) {
+    has_changes(both, base, ours) and has_changes(both, base, theirs)
+  }
+
+  if ours.starting != base.starting or theirs.starting != base.starting { return none }
+  if have_same_setting(ours, base) { return with_rows_of(theirs, base, ours) }
+  if have_same_setting(theirs, base) { return with_rows_of(ours, base, theirs) }
+  none
+}
+
+// `sheet` with the rows that `other` has changed.
+fn with_rows_of(take sheet: Sheet, base: Sheet, other: Sheet) -> Sheet? {
+  var rows = List<Row>(), both = sheet
+  for number, was in base.rows {
+    if work_on(other.rows[number]) == work_on(was) {
+      rows.push(both.rows[number])
+    } else if work_on(both.rows[number]) == work_on(was) {
+      rows.push(other.rows[number])
+    } else {
+      return none
+    }
+  }
+
+  if both.take_words(rows) { both } else { none }
+}
