@@ -65,6 +65,23 @@ test "a word and a tone are both kept if another tab saves the one while the oth
   expect shown_tone(tab) == "Tone +1" and tab.is_visible("Row 2") and not says_refused(tab)
 }
 
+test "no key erases a word that another tab saved before this one could show it" {
+  set_time_limit(3m)
+  tab = open_sample()
+  tab.type("Word", "web ")
+  (key, is_heard) = (each("enter", "delete", "Clear row"), each(true, false))
+
+  // A busy tab hears of the word, but has the key before it has drawn anything.
+  News.is_busy = true
+  store_change(tab, is_heard, (edit sheet) => sheet.rows[1].text = "  WEB LIT")
+  if key == "Clear row" { tab.click(key) } else { tab.press(key) }
+  News.is_busy = false
+  wait(1s)
+  expect typed(tab, 2) == "  WEB LIT" and tab.has_text(css("#complaint"), "nothing was done")
+  tab.press("delete")
+  expect typed(tab, 2) == "  WEB"
+}
+
 test "a word is refused if another tab changes portraits first" {
   set_time_limit(2m)
   tab = open_sample()
