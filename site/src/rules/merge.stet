@@ -7,6 +7,18 @@ fn work_on(row: Row) -> List<u8>? {
   if row.typist == :player { row.typed() } else { none }
 }
 
+// The rows of `after` whose typist or words aren't as they were.
+pub fn changed_rows(before: Sheet, after: Sheet) -> List<Size> {
+  var changed = List<Size>()
+  for number, row in after.rows {
+    if number >= before.rows.size or work_on(row) != work_on(before.rows[number]) {
+      changed.push(number)
+    }
+  }
+
+  changed
+}
+
 fn have_same_setting(one: Sheet, other: Sheet) -> Bool {
   one.tone == other.tone and one.message == other.message
 }

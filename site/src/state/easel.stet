@@ -4,6 +4,7 @@ import storage
 import extra/undo { History }
 import widgets/toasts
 import ../rules/hand { Hand }
+import ../rules/merge
 import ../rules/saved
 import ../rules/sheet { Sheet }
 import ../rules/steps { Portrait }
@@ -16,6 +17,10 @@ live other_tabs = storage.watch("", on.outside_change: catch_up())
 var held = Hand.open(store.holdings)
 pub var history = History<Portrait>.new(max_steps: 200)
 
+// The rows that another tab has changed, until the keys that were pressed meanwhile have been
+// heard.
+var unseen_rows = List<Size>()
+
 // What became of the player's changes, until that's been said.
 var notice: Text? = none
 
@@ -26,31 +31,47 @@ pub live row = @typewriter.current()
 pub live progress = @sheet.progress()
 
 // Takes in another tab's saves, even those that this tab missed while it was frozen. Undoing past
-// them would erase its work. Returns whether the same portrait is still in hand.
+// them would erase its work. Returns whether the player has seen the portrait and the caret's row.
 pub fn catch_up() -> ignorable Bool {
-  (id, was_waiting) = (copy @in_hand.id, @held.is_waiting())
-  seen = copy store.holdings.texts.get(id)
-  if not store.read_again() { return true }
-  @history.clear()
-  if not @held.catch_up(seen, store.holdings, page.uuid()) {
-    @notice = "Your last change was refused, since it clashes with what another tab saved first."
+  seen = copy store.holdings.texts.get(@in_hand.id)
+  if store.read_again() {
+    before = copy @held
+    @history.clear()
+    if not @held.catch_up(seen, store.holdings, page.uuid()) {
+      @notice = "Your last change was refused, since it clashes with what another tab saved first."
+    }
+
+    @unseen_rows += merge.changed_rows(before.portrait.typewriter.sheet, @sheet)
+    if @in_hand.id != before.portrait.id and not before.is_waiting() { return false }
   }
 
-  was_waiting or @in_hand.id == id
+  not @unseen_rows.has(@typewriter.row)
 }
 
-// Another tab has put a different portrait in hand, which this one hadn't yet shown.
-pub data Swapped {}
+task show_changed_rows {
+  restart on @unseen_rows
 
-pub fn change<E: Copy>(make_change: fn(edit Typewriter) fails E) fails E | Swapped {
+  if @unseen_rows.is_empty() { return }
+  await news.wait_until_heard()
+  @unseen_rows.clear()
+}
+
+// Another tab has changed what a key was meant for, and this one hadn't yet shown that.
+pub type Overtaken = swapped | row_changed
+
+pub fn change<E: Copy>(make_change: fn(edit Typewriter) fails E) fails E | Overtaken {
   // Every change to the sheet is saved. Nothing else is, since that could erase another tab's work.
   claim (save called) == (steps.make returned true)
 
-  // The change is tried once, on the newest sheet, unless that's not the portrait it was meant for.
+  // The change is tried once, on the newest sheet, unless that's not what it was meant for.
   claim steps.make.calls.size == if catch_up returned false { 0 } else { 1 }
   claim before steps.make(_, _, _) { catch_up returned true }
 
-  if not catch_up() { fail Swapped {} }
+  meant_for = copy @in_hand.id
+  if not catch_up() {
+    fail if @in_hand.id == meant_for { Overtaken.row_changed } else { Overtaken.swapped }
+  }
+
   if steps.make(edit @held.portrait, edit @history, make_change) { save() }
 }
 

@@ -5,7 +5,7 @@ import ../rules/row { Refusal }
 import ../rules/sheet { InTheWay }
 import ../rules/tone { Shift }
 import ../rules/typewriter { AtEnd, Typewriter }
-import ./easel { Swapped }
+import ./easel { Overtaken }
 import ./viewpoint
 
 // These letters aren't on the sheet until they make a word.
@@ -16,9 +16,6 @@ pub var complaint: Text? = none
 
 // Why the last press of Lighter or Darker did nothing, until that's been said.
 var tone_refusal: Text? = none
-
-const swapped_message =
-  "Another tab has changed portraits, so nothing was done. This is the new one."
 
 data RowId { portrait: Text, number: Size }
 
@@ -84,7 +81,7 @@ fn mention_untyped(words: Int) {
 // Returns false if the word is refused.
 pub fn type_word(letters: Str) -> ignorable Bool {
   // The typewriter is given these very letters, once, and it alone decides, unless they were meant
-  // for another portrait.
+  // for a portrait or a row that another tab has changed.
   claim Typewriter.type_word.calls.size == if easel.catch_up returned false { 0 } else { 1 }
   claim before Typewriter.type_word(_, word) { word == letters.bytes }
   claim result == (Typewriter.type_word returned _)
@@ -96,7 +93,7 @@ pub fn type_word(letters: Str) -> ignorable Bool {
   easel.change((edit typewriter) => typewriter.type_word(letters)) catch e {
     @complaint = match e {
       Refusal(refusal) => explain(refusal, letters)
-      Swapped(_) => swapped_message
+      Overtaken(how) => explain_overtaken(how)
     }
 
     return false
@@ -119,6 +116,11 @@ table explain(refusal: Refusal, letters: Str) -> Text {
   :message_word  | _ => "That word is part of your message. Use Message to change it."
 }
 
+table explain_overtaken(how: Overtaken) -> Text {
+  :swapped     => "Another tab has changed portraits, so nothing was done. This is the new one."
+  :row_changed => "Another tab has just changed this row, so nothing was done."
+}
+
 pub fn forget_draft() {
   @draft = ""
   @complaint = none
@@ -133,7 +135,7 @@ fn operate(key: fn(edit Typewriter) fails Refusal) -> ignorable Bool {
   easel.change(key) catch e {
     @complaint = match e {
       Refusal(refusal) => explain(refusal, "")
-      Swapped(_) => swapped_message
+      Overtaken(how) => explain_overtaken(how)
     }
 
     return false
@@ -175,7 +177,7 @@ pub fn shift_tone(shift: Shift) {
     @tone_refusal = match e {
       InTheWay(words) => explain_clash(words, shift)
       AtEnd(_) => "Another tab has changed the tone, and the picture can’t go any {shift.name}."
-      Swapped(_) => swapped_message
+      Overtaken(how) => explain_overtaken(how)
     }
 
     return
