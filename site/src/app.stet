@@ -20,8 +20,14 @@ import ./views/word_field { press_anywhere, release_anywhere }
 
 with News = BrowserNews {}
 
-// No portrait is removed until the player has said yes, and nothing goes around the store.
+// No portrait is removed until the player has said yes.
 claim before store.remove(_) { dialog.confirm returned true }
+
+// No portrait is saved or removed until all that a crash took is back.
+claim before store.save(_, _) { news.has_recovered returned true }
+claim before store.remove(_) { news.has_recovered returned true }
+
+// Nothing goes around the store.
 claim never uses store.save except [easel.write, easel.swap_for]
 claim never uses Storage.set except [store.save, store.remove, sketchpad.save]
 

@@ -2,7 +2,18 @@
 import browser
 
 pub port News {
+  recovery() within forever
   lull() within forever
+}
+
+var is_recovered = false
+
+// Whether the browser has put back all that a crash took. A save before that would erase it.
+pub fn has_recovered() -> Bool { @is_recovered }
+
+task recover {
+  :ok = await News.recovery() else panic("nothing cuts this wait short")
+  @is_recovered = true
 }
 
 // Returns once the tab has heard of all that other tabs saved, up to a few milliseconds ago.
@@ -12,11 +23,18 @@ pub fn wait_until_heard() {
 
 pub data BrowserNews {}
 
-// Each tab has its own copy of the storage, which the browser updates only between events. So it
-// goes stale during any slow work, and a key can get in ahead of the update. This lets the waiting
-// events through until there are no slow ones. It sends itself messages, since a hidden tab's
-// timers are held back.
 pub BrowserNews is News {
+  // The lost saves are read back from the browser's database, whose calls are answered in order. So
+  // they're back once a later one has been answered, whatever it was for.
+  fn recovery(self) -> News.recovery {
+    _ = await Storage.get_file("none")
+    :ok
+  }
+
+  // Each tab has its own copy of the storage, which the browser updates only between events. So it
+  // goes stale during any slow work, and a key can get in ahead of the update. This lets the
+  // waiting events through until there are no slow ones. It sends itself messages, since a hidden
+  // tab's timers are held back.
   fn lull(self) -> News.lull {
     channel = MessageChannel()
     channel.port1.start()

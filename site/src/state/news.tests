@@ -2,13 +2,17 @@
 import json
 import test_tabs { BrowserTab, css, wait }
 import ../helpers { key_in_hand, open_sample, row_figures, saved_sheet, show_shelf }
-import ../helpers { shown_tone, start_portrait, title_in_hand, typed }
+import ../helpers { set_message, shelf_button, shown_tone, start_portrait, title_in_hand, typed }
 import ../rules/saved { SavedSheet }
 
-type SlowNews { is_busy: Bool = false }
+type SlowNews { is_recovering: Bool = false, is_busy: Bool = false }
 
 // To a test, :timed_out means "not yet".
 SlowNews is News {
+  fn recovery(self) -> News.recovery {
+    if @is_recovering { :timed_out } else { :ok }
+  }
+
   fn lull(self) -> News.lull {
     if @is_busy { :timed_out } else { :ok }
   }
@@ -130,4 +134,74 @@ test "a change of portrait waits for the word before it to be saved" {
   wait(1s)
   expect title_in_hand(tab) != title and tab.count(css(".toasts button")) == 0
   expect (tab.stored(:unsent, name) == blank) == (way == "Undo")
+}
+
+fn all_stored(tab: BrowserTab) -> List<(Text, Text?)> {
+  tab.stored_keys(:unsent).map(name => (name, tab.stored(:unsent, name)))
+}
+
+fn make_early_change(tab: BrowserTab, way: Str) {
+  match way {
+    "word" => tab.type("Word", "    ill ")
+    "message" => set_message(tab, "lil")
+    "Open" | "Remove" => {
+      show_shelf(tab)
+      tab.click(shelf_button(1, way))
+      if way == "Remove" { tab.click("Remove for good") }
+    }
+    "New portrait" => {
+      tab.click(way)
+      if tab.count("Start typing") == 0 { return }
+      for button in ["Your sketch", "Wipe", "A sitter", "Start typing"] { tab.click(button) }
+    }
+    button => tab.click(button)
+  }
+}
+
+test "no change is saved until what a crash took is back, and none then erases that" {
+  set_time_limit(5m)
+  tab = open_sample()
+  tab.type("Word", "web ")
+  start_portrait(tab)
+  tab.click("Undo")
+  name = key_in_hand(tab) else panic("nothing has been saved")
+  before = all_stored(tab)
+  News.is_recovering = true
+  tab.reload()
+  way = each("word", "Darker", "Clear row", "message", "Open", "Remove", "New portrait")
+  make_early_change(tab, way)
+  wait(30s)
+  expect all_stored(tab) == before
+
+  store_change(tab, true, (edit sheet) => sheet.rows[5].text = "OWL")
+  News.is_recovering = false
+  wait(1s)
+  text = tab.stored(:unsent, name) else ""
+  expect text.contains("OWL") and not says_refused(tab)
+  expect match way {
+    "word" => text.contains("WEB ILL")
+    "Darker" => text.contains(`"tone":1`)
+    "Clear row" => not text.contains("WEB")
+    "message" => text.contains("LIL")
+    "Open" => key_in_hand(tab) != name
+    "Remove" => all_stored(tab).size == before.size - 1
+    else => tab.is_visible("Start typing")
+  }
+}
+
+test "an early word is refused if the crash took words from its row, and isn't saved by a reload" {
+  set_time_limit(2m)
+  tab = open_sample()
+  tab.type("Word", "web ")
+  News.is_recovering = true
+  for _ in 0..2 {
+    tab.reload()
+    tab.type("Word", "    ill ")
+    expect typed(tab, 2) == "  WEB"
+  }
+
+  store_change(tab, true, (edit sheet) => sheet.rows[1].text = "  WEB LIT")
+  News.is_recovering = false
+  wait(1s)
+  expect typed(tab, 2) == "  WEB LIT" and says_refused(tab)
 }
