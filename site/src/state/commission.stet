@@ -6,6 +6,7 @@ import ../rules/sheet { Share, Sheet }
 import ../rules/sitter { Hair, Sitter }
 import ./darkroom
 import ./easel
+import ./news
 import ./sketchpad
 import ./typing
 import ./viewpoint
@@ -36,7 +37,11 @@ live subject: Subject? = match @source {
 
 pub live can_begin = @subject is some(subject) and subject.drawing.shows_up(@format)
 
-pub fn open() {
+// The dialog has the sketch, which mustn't be saved until all that a crash took is back.
+pub action open() {
+  skip if running
+
+  await news.wait_for_recovery()
   if @sitters.is_empty() { invite_sitters() }
   @is_open = true
 }

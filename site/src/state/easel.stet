@@ -38,7 +38,8 @@ pub fn catch_up() -> ignorable Bool {
     before = copy @held
     @history.clear()
     if not @held.catch_up(seen, store.holdings, page.uuid()) {
-      @notice = "Your last change was refused, since it clashes with what another tab saved first."
+      @notice = "What you just did was refused, since it clashes with work that was saved first, in "
+        + "another tab or before a crash."
     }
 
     @unseen_rows += merge.changed_rows(before.portrait.typewriter.sheet, @sheet)
@@ -95,7 +96,7 @@ pub fn remove(id: Str) -> Bool {
   loop {
     catch_up()
     await news.wait_until_heard()
-    if store.is_as_read(id) { break }
+    if is_current(id) { break }
   }
 
   if id == @in_hand.id or store.holdings.is_open(id) { return false }
@@ -187,8 +188,11 @@ fn swap_for(portrait: Portrait) -> Bool {
   true
 }
 
+// Whether this tab knows all that's been saved for that portrait.
+fn is_current(id: Str) -> Bool { news.has_recovered() and store.is_as_read(id) }
+
 fn is_kept() -> Bool {
-  @held.saving == :done and store.holdings.texts.has(@in_hand.id)
+  news.has_recovered() and @held.saving == :done and store.holdings.texts.has(@in_hand.id)
 }
 
 fn save() {
@@ -228,7 +232,7 @@ task keep_on_leaving {
   }
 }
 
-// Returns false, and does nothing, if another tab has saved since this one last caught up.
+// Returns false, and does nothing, if there may be saves that this tab has yet to take in.
 fn write(text: Text) -> Bool {
   claim before store.save(id, written) {
     written == text and last store.is_as_read(id) returned true
@@ -238,7 +242,7 @@ fn write(text: Text) -> Bool {
   claim (mark_saved called) == (store.save returned true)
 
   id = copy @in_hand.id
-  if not store.is_as_read(id) { return false }
+  if not is_current(id) { return false }
   if store.save(id, text) { mark_saved() } else if @held.saving == :due { @held.saving = :waiting }
   true
 }

@@ -16,8 +16,11 @@ task recover {
   @is_recovered = true
 }
 
-// Returns once the tab has heard of all that other tabs saved, up to a few milliseconds ago.
+pub fn wait_for_recovery() { await until @is_recovered }
+
+// Returns once the tab has heard of all that was saved, up to a few milliseconds ago.
 pub fn wait_until_heard() {
+  await wait_for_recovery()
   :ok = await News.lull() else panic("nothing cuts this wait short")
 }
 

@@ -20,7 +20,7 @@ SlowNews is News {
 
 with test_tabs, News = SlowNews {}
 
-fn says_refused(tab: BrowserTab) -> Bool { tab.screen().contains("Your last change was refused") }
+fn says_refused(tab: BrowserTab) -> Bool { tab.screen().contains("What you just did was refused") }
 
 // Another tab changes the sheet in hand.
 fn store_change(tab: BrowserTab, is_heard: Bool, change: fn(edit SavedSheet)) {

@@ -118,7 +118,7 @@ table explain(refusal: Refusal, letters: Str) -> Text {
 
 table explain_overtaken(how: Overtaken) -> Text {
   :swapped     => "Another tab has changed portraits, so nothing was done. This is the new one."
-  :row_changed => "Another tab has just changed this row, so nothing was done."
+  :row_changed => "Another tab or a recovered save has just changed this row, so nothing was done."
 }
 
 pub fn forget_draft() {
