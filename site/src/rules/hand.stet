@@ -1,7 +1,7 @@
 // What a tab has in hand, and what becomes of that when it finds that another tab has saved.
 import ./face
 import ./holdings { Holdings }
-import ./merge { merged }
+import ./merge { has_changes, merged }
 import ./saved
 import ./sheet { Sheet }
 import ./sitter { Sitter }
@@ -55,6 +55,16 @@ pub fn Hand.catch_up(edit self, seen: Text?, holdings: Holdings, spare_id: Text)
 
   // Changes that are due stay due, on top of what the other tab saved, or else they're refused.
   claim if old @saving == :due { result == (@saving == :due) }
+  claim if old @saving == :due and result {
+    if stored == seen {
+      identical(self, old self)
+    } else {
+      @portrait.id == old @portrait.id
+        and (if stored is some(text) { saved.decode(text) == @last_saved })
+        and has_changes(@portrait.typewriter.sheet, old @last_saved, @last_saved)
+        and has_changes(@portrait.typewriter.sheet, old @last_saved, old @portrait.typewriter.sheet)
+    }
+  }
 
   now = holdings.texts.get(@portrait.id)
   if @is_waiting() {

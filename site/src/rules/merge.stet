@@ -24,12 +24,15 @@ fn have_same_setting(one: Sheet, other: Sheet) -> Bool {
 }
 
 // Whatever `changed` did to `base` is in `sheet` too.
-spec fn has_changes(sheet: Sheet, base: Sheet, changed: Sheet) -> Bool {
+pub spec fn has_changes(sheet: Sheet, base: Sheet, changed: Sheet) -> Bool {
   (have_same_setting(changed, base) or have_same_setting(sheet, changed))
-    and sheet.rows.size == base.rows.size == changed.rows.size
-    and every number, row in changed.rows {
-      work_on(row) == work_on(base.rows[number]) or work_on(sheet.rows[number]) == work_on(row)
-    }
+    and has_rows(sheet.rows, base, changed)
+}
+
+spec fn has_rows(rows: [Row], base: Sheet, changed: Sheet) -> Bool {
+  rows.size == base.rows.size == changed.rows.size and every number, row in changed.rows {
+    work_on(row) == work_on(base.rows[number]) or work_on(rows[number]) == work_on(row)
+  }
 }
 
 // There's none if both changed the same row, if both changed the tone or the message, or if one's
@@ -47,17 +50,32 @@ pub fn merged(base: Sheet, ours: Sheet, theirs: Sheet) -> Sheet? {
 }
 
 // `sheet` with the rows that `other` has changed.
-fn with_rows_of(take sheet: Sheet, base: Sheet, other: Sheet) -> Sheet? {
-  var rows = List<Row>(), both = sheet
+fn with_rows_of(sheet: Sheet, base: Sheet, other: Sheet) -> Sheet? {
+  require sheet.rows.size == base.rows.size == other.rows.size
+  claim if result is some(both) {
+    have_same_setting(both, sheet)
+      and has_rows(both.rows, base, sheet)
+      and has_rows(both.rows, base, other)
+  }
+
+  var rows = List<Row>(), both = copy sheet
   for number, was in base.rows {
+    invariant rows.size == number and every at, row in rows {
+      (work_on(sheet.rows[at]) == work_on(base.rows[at]) or work_on(row) == work_on(sheet.rows[at]))
+        and (work_on(other.rows[at]) == work_on(base.rows[at])
+          or work_on(row) == work_on(other.rows[at]))
+    }
+
     if work_on(other.rows[number]) == work_on(was) {
-      rows.push(both.rows[number])
-    } else if work_on(both.rows[number]) == work_on(was) {
+      rows.push(sheet.rows[number])
+    } else if work_on(sheet.rows[number]) == work_on(was) {
       rows.push(other.rows[number])
     } else {
       return none
     }
   }
 
-  if both.take_words(rows) { both } else { none }
+  if not both.take_words(rows) { return none }
+  prove every at, row in rows { work_on(both.rows[at]) == work_on(row) }
+  both
 }

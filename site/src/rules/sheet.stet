@@ -215,7 +215,9 @@ pub fn Sheet.take_words(edit self, rows: [Row]) -> Bool {
     if row.first_in_way_of(fixed[number]) is not none { return false }
   }
 
+  spec before = @rows
   @rows = refitted(rows, picture, fixed)
+  proof flat_map_same(@rows, row => words_in(row.fixed), before, row => words_in(row.fixed))
   proof rows_keep_words(@rows, rows, picture, fixed)
   true
 }

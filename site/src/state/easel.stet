@@ -17,8 +17,7 @@ live other_tabs = storage.watch("", on.outside_change: catch_up())
 var held = Hand.open(store.holdings)
 pub var history = History<Portrait>.new(max_steps: 200)
 
-// The rows that another tab has changed, until the keys that were pressed meanwhile have been
-// heard.
+// The rows that another tab has changed, until any keys that were pressed meanwhile have come in.
 var unseen_rows = List<Size>()
 
 // What became of the player's changes, until that's been said.
@@ -38,8 +37,9 @@ pub fn catch_up() -> ignorable Bool {
     before = copy @held
     @history.clear()
     if not @held.catch_up(seen, store.holdings, page.uuid()) {
-      @notice = "What you just did was refused, since it clashes with work that was saved first, in "
-        + "another tab or before a crash."
+      @notice =
+        "What you just did was refused, since it clashes with work that was saved first, in "
+          + "another tab or before a crash."
     }
 
     @unseen_rows += merge.changed_rows(before.portrait.typewriter.sheet, @sheet)
@@ -126,16 +126,10 @@ pub action retrace(way: Way) {
   if way == :back { undo() } else { redo() }
 }
 
-// This takes the step and takes it back, since a history can't be looked into.
 fn leads_to_another(way: Way) -> Bool {
-  var step = copy @in_hand
-  if not (if way == :back { @history.undo(edit step) } else { @history.redo(edit step) }) {
-    return false
-  }
-
-  is_another = step.id != @in_hand.id
-  if way == :back { @history.redo(edit step) } else { @history.undo(edit step) }
-  is_another
+  var trial = copy @history, step = copy @in_hand
+  if way == :back { trial.undo(edit step) } else { trial.redo(edit step) }
+  step.id != @in_hand.id
 }
 
 fn undo() {
@@ -173,6 +167,12 @@ fn swap_for(portrait: Portrait) -> Bool {
   claim result or toasts.show called
 
   // A sheet from the shelf keeps the text that it has, so nothing is written over.
+  claim before store.save(_, text) {
+    text == old store.holdings.texts.get(portrait.id)
+      or not old store.holdings.texts.has(portrait.id)
+        and saved.encode(portrait.typewriter.sheet) returned text
+  }
+
   text = store.holdings.texts.get(portrait.id) else saved.encode(portrait.typewriter.sheet)
   if not (is_kept() and store.save(portrait.id, text)) {
     toasts.show(
@@ -197,6 +197,12 @@ fn is_kept() -> Bool {
 
 fn save() {
   if @held.saving == :done { @held.saving = :due }
+}
+
+task keep_each_change {
+  run while @held.saving != :done
+  restart on @sheet
+
   keep_soon()
 }
 
@@ -209,8 +215,9 @@ action keep_soon() {
 // Saves the portrait in hand, if that's needed and there's room.
 pub fn keep() {
   // All the slow work comes before the wait, so that the save follows it at once.
-  claim before write(_) {
-    after catch_up returned _ { news.wait_until_heard called }
+  claim before write(text) {
+    last saved.encode(_) returned text
+      and after catch_up returned _ { news.wait_until_heard called }
       and after saved.encode(_) returned _ { news.wait_until_heard called }
   }
 
