@@ -29,7 +29,7 @@ claim before store.remove(_) { news.has_recovered returned true }
 
 // Nothing goes around the store.
 claim never uses store.save except [easel.write, easel.swap_for]
-claim never uses Storage.set except [store.save, store.remove, sketchpad.save]
+claim never uses Storage.set except [store.save, store.remove, store.swap_parting, sketchpad.save]
 
 view Page() {
   <div class="studio" on.keydown={press_anywhere(event)} on.pointerup={release_anywhere(event)}>

@@ -1,4 +1,5 @@
 // What a tab has in hand, and what becomes of that when it finds that another tab has saved.
+import json { Json }
 import ./face
 import ./holdings { Holdings }
 import ./merge { has_changes, merged }
@@ -12,6 +13,7 @@ import ./typewriter { Typewriter }
 // then no room. It waits apart, under a new id, once another tab has changed or removed its
 // portrait.
 pub type Saving = done | due | waiting | waiting_apart
+Saving is Json
 
 // `last_saved` is the sheet as it was when this tab last read or saved it.
 pub data Hand { portrait: Portrait, last_saved: Sheet, saving: Saving = :done }
@@ -29,6 +31,19 @@ pub fn Hand.open(holdings: Holdings) -> Hand {
 fn first_sheet() -> Sheet {
   sitter = Sitter.numbered(30)
   Sheet(sitter.title, face.draw(sitter), :portrait, :eyes)
+}
+
+// What a page had in hand as it closed, if it hadn't had time to save that. `seen` is what had been
+// saved for the portrait.
+pub data Parting { id: Text, text: Text, seen: Text?, saving: Saving }
+Parting is Json { is_saved = true }
+
+pub fn Hand.resume(parting: Parting) -> Hand? {
+  Hand {
+    portrait: Portrait { id: parting.id, typewriter: Typewriter(try saved.decode(parting.text)) },
+    last_saved: if parting.seen is some(text) { try saved.decode(text) } else { first_sheet() },
+    saving: parting.saving,
+  }
 }
 
 pub fn Hand.is_waiting(self) -> Bool { @saving is :waiting | :waiting_apart }
@@ -74,6 +89,8 @@ pub fn Hand.catch_up(edit self, seen: Text?, holdings: Holdings, spare_id: Text)
     return true
   }
 
+  // Opening a sheet is slow, so it's spared if only the shelf has changed.
+  if now == seen and holdings.last_in_hand() == @portrait.id { return true }
   var found = Hand.open(holdings)
   if found.portrait.id == @portrait.id {
     if now == seen { return true }

@@ -3,7 +3,7 @@ import page
 import storage
 import extra/undo { History }
 import widgets/toasts
-import ../rules/hand { Hand }
+import ../rules/hand { Hand, Parting }
 import ../rules/merge
 import ../rules/saved
 import ../rules/sheet { Sheet }
@@ -36,17 +36,22 @@ pub fn catch_up() -> ignorable Bool {
   if store.read_again() {
     before = copy @held
     @history.clear()
-    if not @held.catch_up(seen, store.holdings, page.uuid()) {
-      @notice =
-        "What you just did was refused, since it clashes with work that was saved first, in "
-          + "another tab or before a crash."
-    }
-
+    follow_store(seen)
     @unseen_rows += merge.changed_rows(before.portrait.typewriter.sheet, @sheet)
     if @in_hand.id != before.portrait.id and not before.is_waiting() { return false }
   }
 
   not @unseen_rows.has(@typewriter.row)
+}
+
+fn follow_store(seen: Text?) {
+  // No change is dropped in silence.
+  claim Hand.catch_up returned true or @notice is not none
+
+  if not @held.catch_up(seen, store.holdings, page.uuid()) {
+    @notice = "Your last change was refused, since it clashes with work that was saved first, in "
+      + "another tab or before a crash."
+  }
 }
 
 task show_changed_rows {
@@ -231,12 +236,23 @@ pub fn keep() {
   }
 }
 
-// A page that's closing can't wait, so it goes by what it has heard so far.
-task keep_on_leaving {
+// A page that's closing can't wait to hear of other tabs' saves, so it can't save. The next page to
+// open does that for it, unless Back brings this one back first.
+task hand_over_on_leaving {
   loop {
     await Window.wait_for(["pagehide"])
-    if keep_soon.running { _ = write(saved.encode(@sheet)) }
+    if not keep_soon.running { continue }
+    (id, text) = (copy @in_hand.id, saved.encode(@sheet))
+    store.swap_parting(Parting { id, text, seen: store.holdings.texts.get(id), saving: @held.saving })
+    await Window.wait_for(["pageshow"])
+    store.swap_parting(none)
   }
+}
+
+task take_over_on_opening {
+  parting = store.swap_parting(none) else return
+  @held = Hand.resume(parting) else return
+  follow_store(parting.seen)
 }
 
 // Returns false, and does nothing, if there may be saves that this tab has yet to take in.

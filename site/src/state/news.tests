@@ -1,6 +1,6 @@
 // The page in a browser that's slow to tell it of other saves, so that a test can act meanwhile.
 import json
-import test_tabs { BrowserTab, css, wait }
+import test_tabs { BrowserTab, css, open_tab, wait }
 import ../helpers { key_in_hand, open_sample, row_figures, saved_sheet, show_shelf }
 import ../helpers { set_message, shelf_button, shown_tone, start_portrait, title_in_hand, typed }
 import ../rules/saved { SavedSheet }
@@ -20,7 +20,7 @@ SlowNews is News {
 
 with test_tabs, News = SlowNews {}
 
-fn says_refused(tab: BrowserTab) -> Bool { tab.screen().contains("What you just did was refused") }
+fn says_refused(tab: BrowserTab) -> Bool { tab.screen().contains("Your last change was refused") }
 
 // Another tab changes the sheet in hand.
 fn store_change(tab: BrowserTab, is_heard: Bool, change: fn(edit SavedSheet)) {
@@ -35,7 +35,9 @@ test "a word shows at once, and is saved even if the page is reloaded straight a
   News.is_busy = true
   tab.type("Word", "web ")
   expect row_figures(tab)[0] == "3" and typed(tab, 2) == ""
-  tab.reload()
+  for _ in 0..2 { tab.reload() }
+  News.is_busy = false
+  wait(1s)
   expect row_figures(tab)[0] == "3" and typed(tab, 2) == "  WEB"
 }
 
@@ -102,14 +104,21 @@ test "a word is refused if another tab changes portraits first" {
   expect key_in_hand(tab) == "portrait/theirs" and says_refused(tab)
 }
 
-test "a page that's closing doesn't save over what it knows another tab has saved" {
+test "a word that a closing page had no time to save is kept beside another tab's, or refused" {
+  set_time_limit(2m)
   tab = open_sample()
   tab.type("Word", "web ")
   News.is_busy = true
   tab.type("Word", "ill ")
-  store_change(tab, false, (edit sheet) => sheet.rows[5].text = "OWL")
-  tab.reload()
-  expect typed(tab, 6) == "OWL"
+  row = each(2, 6)
+  store_change(tab, false, (edit sheet) => sheet.rows[row - 1].text = "OWL")
+  tab.close()
+  News.is_busy = false
+  next = open_tab("/")
+  expect typed(next, row) == "OWL" and says_refused(next) == (row == 2)
+  expect row == 2 or typed(next, 2) == "  WEB ILL"
+  next.reload()
+  expect not says_refused(next)
 }
 
 test "a change of portrait waits for the word before it to be saved" {
@@ -189,7 +198,7 @@ test "no change is saved until what a crash took is back, and none then erases t
   }
 }
 
-test "an early word is refused if the crash took words from its row, and isn't saved by a reload" {
+test "an early word is refused if the crash took words from its row, even after a reload" {
   set_time_limit(2m)
   tab = open_sample()
   tab.type("Word", "web ")

@@ -2,6 +2,7 @@
 // word rewrites only its own sheet, and a save that's damaged can't take another with it.
 import fnv
 import json { Json }
+import ../rules/hand { Parting }
 import ../rules/holdings { Holdings }
 
 const sheet_prefix = "portrait/"
@@ -9,6 +10,9 @@ const order_key = "portraits"
 
 // Earlier versions of the page saved their one sheet here, in :local.
 const old_key = "sheet"
+
+// This is in :local too, since :unsent can't be written until a crash's losses are back.
+const parting_key = "parting"
 
 data SavedOrder { recent: List<Text> }
 SavedOrder is Json { is_saved = true }
@@ -103,6 +107,15 @@ pub fn remove(id: Str) {
   if read_old_save(id) is not none { erase_old_save() }
   erase(id)
   @holdings.texts.retain((other, _) => other != id)
+}
+
+// Leaves this for the next page that opens, and returns what the last one left.
+pub fn swap_parting(parting: Parting?) -> ignorable Parting? {
+  claim before Storage.set(area, name, _) { area == :local and name == parting_key }
+
+  left = Storage.get(:local, parting_key)
+  _ = Storage.set(:local, parting_key, parting.map(it => json.encode(it)))
+  json.try_decode<Parting>(try left)
 }
 
 // If there's no room for it, it stays where it is, and is still read from there.
