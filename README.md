@@ -10,6 +10,7 @@ It's written in Stet, whose web pages are experimental. It has only been tried i
     stet prove --thorough              # proves the claims
     stet test --thorough --scripts     # runs the tests (needs Chromium)
     stet release                       # writes the site to site/dist
+    SITE=site/dist slow/races.mjs      # races two real windows at random, for about three minutes
 
 ## How to play
 
@@ -54,8 +55,16 @@ The sheet can be downloaded as a picture or copied as text. Nothing is sent anyw
   you do to one changes another. A new portrait has no message and a tone of 0, and so does a save
   from before those.
 - The sheet, the shelf and your sketch are saved in the browser, and every tab shares them. They
-  outlast a reload, and a browser that's killed. Two saves within a few milliseconds can lose one
-  change.
+  outlast a reload, and a browser that's killed.
+- A change shows at once, and is saved as soon as the tab has heard of what other tabs have saved.
+  If one of them has just changed the same sheet, both changes are kept. The one that comes to be
+  saved later is refused, with a notice, if both changed the same row, if both changed the tone or
+  the message, if a word is where the message now goes, or if the other tab has changed portraits.
+- A page saves nothing until the browser's database has answered it, by when Chromium has put back
+  all that a crash took. An earlier change waits, and is then kept or refused in the same way. New
+  portrait, Open and Remove wait too.
+- If a page is closed or reloaded before it could save a change, the next page to open saves it, or
+  refuses it, in the same way.
 - The shelf's only limit is the browser's room, about 5 MB, which holds some 580 of the largest
   sheets. If a change of portrait can't be saved, the page says so, and you stay on your sheet.
 - Words, a tone or a message that there's no room for wait in the tab, with a warning. Whatever other
@@ -64,8 +73,9 @@ The sheet can be downloaded as a picture or copied as text. Nothing is sent anyw
   If another tab has meanwhile changed or removed the portrait, the waiting sheet is saved as a
   separate one, and the page says so. The portrait that other tabs have in hand can't be removed.
 - A tab that missed another's change of portrait, as a frozen one can, refuses its next key and
-  shows the new portrait. If another tab changes the portrait or the figures under the Message
-  dialog, Confirm does nothing the first time, says why, and keeps your text.
+  shows the new portrait. A key is also refused in a row that another tab has changed, until this one
+  has shown that. If another tab changes the portrait or the figures under the Message dialog,
+  Confirm does nothing the first time, says why, and keeps your text.
 - A new portrait is one step for Undo, and so is opening one. Undo and Redo swap portraits as Open
   does. Undo goes back 200 changes, or 50 on the pad, but not past a reload or another tab's change.
   A photo is kept only until a reload.
@@ -74,10 +84,30 @@ The sheet can be downloaded as a picture or copied as text. Nothing is sent anyw
   or whose tone is out of range, is one of those.
 - A message is placed afresh whenever its sheet is opened, and goes where it was unless the word list
   has changed. On the largest sheet that adds nearly a second.
-- A sheet that an earlier version of the page saved still opens. The first version doesn't see
-  newer work. A tab that still has a version from before messages doesn't show one, and drops it if
-  it saves that sheet. One from before tones shows the sheet at 0, with its message placed for that,
-  and keeps it so if it saves.
+- A sheet that an earlier version of the page saved still opens.
+
+### Where work can still be lost
+
+- Two saves within a few milliseconds can lose one change. That's 4 ms, and one more for each time in
+  a row that the tab has tried to save and found itself busy.
+- A change isn't safe from a crash until it's saved. On the largest sheet that takes about 0.04 s,
+  and longer while keys come faster than the page can draw them. A page that's closed while it's
+  stuck on a slow change, or while the browser is full, may not get to pass that change on.
+- If the browser's database fails to answer as the page opens, the page goes on to save without it,
+  and may then erase the last minute before a crash.
+- Work that's waiting for room goes when its tab is closed or reloaded. With site data blocked,
+  nothing is saved, no new portrait can be started, and the page blames a lack of room.
+- If a message is refused for another tab's save just after Confirm, its text has to be written
+  again. Escape drops a message that's being written, without asking.
+- A sketch that had no room isn't saved when room is made, until the next stroke. Wipe and "Draw on
+  …" replace the saved sketch without asking, and after a reload Undo stroke can't bring it back.
+  Two windows that draw at nearly the same time can lose a stroke.
+- A saved word that's damaged, or no longer in the list, is left out when its sheet is opened, with
+  no warning. So are any words in the way of a message that a change to the list has moved.
+- A tab that still has an earlier version of the page can save over newer work. The first version
+  doesn't see that at all. One from before messages doesn't show a message, and drops it if it saves
+  that sheet. One from before tones shows the sheet at 0, with its message placed for that and
+  without any words that are then in its way, and keeps it so if it saves.
 
 ## The rules
 
@@ -129,8 +159,8 @@ These hold for every picture, at every tone, after any edits. They all have four
 
 - They're about the game's rules. That each key, button and dialog uses its rule on the sheet that
   you see, and that the page shows the answer, is only tested.
-- Nothing proves that your work is kept. No proof covers what a tab does when another tab saves, or
-  what becomes of changes that there's no room for.
+- Nothing proves that your work is kept. The proofs say what a tab does with the saves that it has
+  heard of. That the browser has told it of them all by then is only tested.
 - A proof can't see the canvas, so those about painting say only what the painting code is given.
 - They don't rule out a panic. An index or a sum that isn't proved safe is checked as the page runs.
 
@@ -156,9 +186,9 @@ These hold for every picture, at every tone, after any edits. They all have four
   changes the sheet.
 - The field lets every listed word through, in capitals or not. Each word that white space has
   ended is tried on the sheet, until one is refused. A key is also refused if the page finds that
-  another tab has changed portraits. A refusal has a reason.
-- A change to the sheet is one step for Undo, and a move of the caret or a refusal isn't. The page
-  tries to save after each change, Undo and Redo.
+  another tab has changed portraits, or the caret's row. A refusal has a reason.
+- A change to the sheet is one step for Undo, and a move of the caret or a refusal isn't. Each
+  change, Undo and Redo is handed on to be saved.
 - While the field has letters, Ctrl+Z empties it and undoes nothing.
 - An offer is a word that would be accepted, so it never clashes with the message. It begins with
   your letters, and its error is right.
@@ -166,8 +196,8 @@ These hold for every picture, at every tone, after any edits. They all have four
   you've typed none, it may leave out those that are no better than bare paper.
 
 That the search is run on all the free cells at the caret, and that all it finds is offered, is only
-tested. So are that pasted words are typed once each and in order, and the count of those that
-aren't.
+tested. So are which characters are white space, that pasted words are typed once each and in order,
+and the count of those that aren't.
 
 **The message (rules 8 and 9)**
 
@@ -192,7 +222,8 @@ tested.
 - Lighter takes one off and Darker adds one. Your words, the caret and each row's typist stay as they
   were. The message keeps its words, but they may move.
 - A refused press leaves the sheet and the caret as they were, and has a reason. With no message, a
-  press is refused only at the end of the range, or because another tab has changed portraits.
+  press is refused only at the end of the range, or because another tab has changed portraits or the
+  caret's row.
 
 With a message, it's only tested that a press goes through whenever rule 14 allows it. So are that
 a save whose tone is out of range is unreadable, and what happens to the letters in the field and to
@@ -204,14 +235,29 @@ your distance.
 - The page opens with the portrait that was last in hand, unless that can't be restored. The sheet
   that stands in for it is kept apart, so typing there can't write over the unreadable save.
 - Saving one portrait never writes over another.
-- A change of portrait goes through exactly when two saves succeed, and the second is the new
-  sheet's. Otherwise the page says so. Starting or opening a portrait is one step for Undo.
+- A change of portrait goes through exactly when the tab finds that the old sheet is saved, and the
+  new one's save succeeds. Otherwise the page says so. A sheet from the shelf is saved with the text
+  that it had. Starting or opening a portrait is one step for Undo.
 - A saved portrait is removed only after a question has been answered yes.
 - The shelf calls a save unreadable exactly when it can't be restored.
 
 Reading the browser's storage, the shelf's order, and which portrait a button acts on are only
-tested. So are that the first of those two saves is the old sheet's, that a sheet's save can be
-restored, and that its words, message and typists come back as they were.
+tested. So are how a tab knows that its sheet is saved, that a sheet's save can be restored, and that
+its words, message and typists come back as they were.
+
+**Other tabs, and crashes**
+
+- When a tab takes in other saves, a sheet that's waiting for room stays as it is, and goes on
+  waiting. If its portrait has been changed or removed, it takes a new id.
+- A change that's yet to be saved is either kept or refused with a notice. If it's kept, the sheet
+  has every row, tone and message that either tab changed.
+- A change is saved only after a wait for other tabs' saves, which follows the tab's work of opening
+  theirs, and only once a check of the stored portrait has passed.
+- No portrait is saved or removed until the page has found that a crash's losses are back.
+
+That the waits are long enough, that the check sees every change, and that two changes are kept
+whenever they don't clash are only tested. So are which rows count as not yet shown, the warning, the
+notice of a separate portrait, and what a closing page passes on.
 
 **Scores (rule 5)**
 
@@ -254,8 +300,13 @@ That each of these lands in the right frame, and that nothing else is painted th
 - The shelf as a whole. Random sessions in two tabs are compared with a plain model of it. Other
   tests fill the browser, damage saves, and open one from the earlier version.
 - That a tab takes in another's saves before it changes the sheet or the sketch.
-- A killed browser. The tests only set back the storage area that a crash can. Killing Chromium was
-  tried by hand, and so was a browser filled with 580 grand sheets.
+- Several tabs at once. Random sessions in two tabs of a browser that's sometimes full check that no
+  word is lost. Scripts race two real windows on the largest sheet, and kill Chromium and press a key
+  as the page loads again. Both were also tried by hand with the processor slowed, and the kill with
+  a full shelf. That Chromium answers the page only after it has put back a crash's losses is
+  something that the script sees, and not a promise of Stet's.
+- Where the keys go after each button, by mouse, finger and key, and the layout on 63 shapes of
+  screen. The phones were emulated.
 - The order of the offers, the hint, where the caret starts in a row, and which rows of a new sheet
   are yours.
 - Drawing and saving a sketch, framing a photo, and turning those or a sitter into shades.
@@ -271,6 +322,7 @@ In site/src, rules/ has the game and its claims, with no vars or views. benchmar
 search for a row's words, and placing.stet and plan.stet are the search for a message's places.
 row.stet, sheet.stet and typewriter.stet have the types that keep the rules. paint/ draws the
 canvas, state/ has the vars, and views/ has the markup. state/store.stet says how portraits are
+saved, state/news.stet when that's safe, and rules/hand.stet what becomes of a change that isn't yet
 saved. The claims in app.stet, paint/ and state/ are about which calls are made, and rely on Stet's
 experimental model of a page.
 
