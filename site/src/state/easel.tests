@@ -110,7 +110,8 @@ test "a tone and words that are waiting for room stay when another tab opens a p
   expect not says_separate(first)
   first.reload()
   expect title_in_hand(first) == title and shown_tone(first) == "Tone +1"
-  expect typed(first, 2).trim() == "WEB ILL MEW" and on_shelf(first) == ["The Lodger"]
+  words = helpers.saved_sheet(first).rows.map(row => row.text).join("")
+  expect words.trim() == "WEB ILL MEW" and on_shelf(first) == ["The Lodger"]
   open_first_on_shelf(first)
   expect typed(first, 15).trim() == "CHANGES"
 }
