@@ -251,8 +251,8 @@ its words, message and typists come back as they were.
   waiting. If its portrait has been changed or removed, it takes a new id.
 - A change that's yet to be saved is either kept or refused with a notice. If it's kept, the sheet
   has every row, tone and message that either tab changed.
-- A change is saved only after a wait for other tabs' saves, which follows the tab's work of opening
-  theirs, and only once a check of the stored portrait has passed.
+- A change is saved under its own portrait's id, and only after a wait for other tabs' saves and then
+  a check of the stored portrait.
 - No portrait is saved or removed until the page has found that a crash's losses are back.
 
 That the waits are long enough, that the check sees every change, and that two changes are kept

@@ -219,21 +219,33 @@ action keep_soon() {
 
 // Saves the portrait in hand, if that's needed and there's room.
 pub fn keep() {
-  // All the slow work comes before the wait, so that the save follows it at once.
-  claim before write(text) {
-    last saved.encode(_) returned text
-      and after catch_up returned _ { news.wait_until_heard called }
-      and after saved.encode(_) returned _ { news.wait_until_heard called }
-  }
-
   loop {
     catch_up()
-    if is_kept() { return }
-    meant = copy @held
-    text = saved.encode(@sheet)
-    await news.wait_until_heard()
-    if @held == meant and write(text) { return }
+    if is_kept() or await write(copy @held) { return }
   }
+}
+
+// Returns false, and does nothing, if this tab or another has changed the portrait meanwhile.
+fn write(meant: Hand) -> Bool {
+  // A sheet is only ever saved under its own portrait's id.
+  claim before store.save(id, text) {
+    id == meant.portrait.id and saved.encode(meant.portrait.typewriter.sheet) returned text
+  }
+
+  // The slow work comes before the wait, and the check after it, so that the save follows at once.
+  claim before store.save(id, _) {
+    after saved.encode(_) returned _ { news.wait_until_heard called }
+      and after news.wait_until_heard returned _ { store.is_as_read(id) returned true }
+  }
+
+  claim result == (store.save called)
+  claim (mark_saved called) == (store.save returned true)
+
+  (id, text) = (meant.portrait.id, saved.encode(meant.portrait.typewriter.sheet))
+  await news.wait_until_heard()
+  if @held != meant or not is_current(id) { return false }
+  if store.save(id, text) { mark_saved() } else if @held.saving == :due { @held.saving = :waiting }
+  true
 }
 
 // A page that's closing can't wait to hear of other tabs' saves, so it can't save. The next page to
@@ -243,7 +255,13 @@ task hand_over_on_leaving {
     await Window.wait_for(["pagehide"])
     if not keep_soon.running { continue }
     (id, text) = (copy @in_hand.id, saved.encode(@sheet))
-    store.swap_parting(Parting { id, text, seen: store.holdings.texts.get(id), saving: @held.saving })
+    store.swap_parting(Parting {
+      id,
+      text,
+      seen: store.holdings.texts.get(id),
+      saving: @held.saving,
+    })
+
     await Window.wait_for(["pageshow"])
     store.swap_parting(none)
   }
@@ -253,21 +271,6 @@ task take_over_on_opening {
   parting = store.swap_parting(none) else return
   @held = Hand.resume(parting) else return
   follow_store(parting.seen)
-}
-
-// Returns false, and does nothing, if there may be saves that this tab has yet to take in.
-fn write(text: Text) -> Bool {
-  claim before store.save(id, written) {
-    written == text and last store.is_as_read(id) returned true
-  }
-
-  claim result == (store.save called)
-  claim (mark_saved called) == (store.save returned true)
-
-  id = copy @in_hand.id
-  if not is_current(id) { return false }
-  if store.save(id, text) { mark_saved() } else if @held.saving == :due { @held.saving = :waiting }
-  true
 }
 
 fn mark_saved() {
