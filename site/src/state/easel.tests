@@ -219,3 +219,62 @@ test "whatever is changed, a crash leaves it as a reload would" {
 
   expect tab.screen() == reloaded
 }
+
+test "Undo goes back 200 changes, and no further" {
+  set_time_limit(10m)
+  tab = open_tab("/")
+  tab.type("Word", "changes ")
+  for _ in 0..100 {
+    for _ in 0..2 { tab.press("backspace") }
+    tab.paste("Word", "changes ")
+  }
+
+  for _ in 0..199 { tab.press("ctrl+z") }
+  expect typed(tab, 15) == "" and tab.is_enabled("Undo")
+  tab.press("ctrl+z")
+  expect typed(tab, 15).trim() == "CHANGES" and row_figures(tab)[0] == "97"
+  expect tab.is_disabled("Undo")
+}
+
+test "Undo and Redo work on words that had no room, and the portrait stays one" {
+  set_time_limit(2m)
+  tab = open_tab("/")
+  tab.type("Word", "changes ")
+  tab.set_storage_full(true)
+  tab.type("Word", "fussy jut ")
+  tab.click("Undo")
+  expect row_figures(tab)[0] == "81" and is_warning(tab)
+  tab.set_storage_full(false)
+  tab.click("Try again")
+  expect not is_warning(tab) and not says_separate(tab) and tab.is_enabled("Redo")
+  tab.click("Redo")
+  tab.reload()
+  expect row_figures(tab)[0] == "76" and on_shelf(tab).is_empty()
+}
+
+test "a new portrait first saves waiting words, apart from those that another tab typed" {
+  set_time_limit(3m)
+  first = open_tab("/")
+  first.type("Word", "changes ")
+  second = open_tab("/")
+  second.press("pagedown")
+  first.set_storage_full(true)
+  first.type("Word", "fussy ")
+  first.set_storage_full(false)
+  second.type("Word", "shrank ")
+  wait(1s)
+  expect is_warning(first)
+
+  title = start_portrait(first)
+  wait(1s)
+  expect says_separate(first) and not is_warning(first)
+  for tab in [first, second] {
+    expect title_in_hand(tab) == title
+    expect on_shelf(tab, parts: "h3, dd")
+      == ["The Lodger", "0 of 5", "7%", "The Lodger", "0 of 5", "9%"]
+  }
+
+  first.click("Undo")
+  expect shown_row(first) == "CHANGESFUSSY" and row_figures(first)[0] == "81"
+  expect helpers.has_errors(first, 1546, 901)
+}

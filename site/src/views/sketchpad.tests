@@ -209,3 +209,17 @@ test "with no room to save, the pad keeps its strokes" {
   expect inked_rows(tab) == [5, 12, 20]
   expect tab.is_visible("Your changes couldn't be saved on this device.")
 }
+
+test "Undo stroke goes back 50 strokes, and no further" {
+  set_time_limit(3m)
+  tab = open_tab("/")
+  go_to_pad(tab)
+  tab.focus(pad_area)
+  press_times(tab, "space", 51)
+  for _ in 0..50 {
+    expect tab.is_enabled("Undo stroke")
+    tab.click("Undo stroke")
+  }
+
+  expect tab.is_disabled("Undo stroke") and tab.is_enabled("Start typing")
+}

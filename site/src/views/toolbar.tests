@@ -84,3 +84,12 @@ test "Undo keeps the focus when it's pressed from the keyboard" {
   for _ in 0..2 { tab.press("enter") }
   expect row_15(tab) == ("CHANGES FUSSY JUT", "76") and tab.is_focused(undo)
 }
+
+test "the Undo button drops the letters and undoes a word, and Redo brings back only the word" {
+  tab = open_tab("/")
+  tab.type("Word", "changes fussy ju")
+  tab.click("Undo")
+  expect tab.value("Word") == "" and row_15(tab) == ("CHANGES", "97")
+  tab.press("ctrl+shift+z")
+  expect tab.value("Word") == "" and row_15(tab) == ("CHANGES FUSSY", "81")
+}

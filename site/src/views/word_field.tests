@@ -169,3 +169,25 @@ test "each kind of white space does what a space does, before, between and after
     tab.click("Clear row")
   }
 }
+
+test "a paste's punctuation is ignored, and ends no word" {
+  tab = open_tab("/")
+  tab.paste("Word", "we'll web,ill jut ")
+  expect typed(tab, 15).trim() == "WELL" and row_figures(tab) == ["126", "26", "4%"]
+  expect tab.value("Word") == "WEBILL"
+  expect tab.is_visible("WEBILL isn’t in the word list. 1 more word wasn’t typed.")
+}
+
+test "Shift+Enter drops the letters, skips the machine's row, and steps back after the last" {
+  set_time_limit(2m)
+  tab = open_tab("/")
+  tab.set_reduced_motion(true)
+  for button in ["Row below", "Let the machine type it", "Row above"] { tab.click(button) }
+  tab.type("Word", "ch")
+  tab.press("shift+enter")
+  expect tab.is_visible("Row 17") and tab.value("Word") == ""
+  for _ in 0..2 { tab.press("shift+enter") }
+  expect tab.is_visible("Row 19") and tab.value("Distance") == "0"
+  tab.press("shift+enter")
+  expect tab.is_visible("Row 19") and tab.value("Distance") == "100"
+}
