@@ -1,5 +1,5 @@
-import test_tabs { BrowserTab, css, open_blank_tab, open_tab, role, wait }
-import ./helpers { open_sample, stage, typed }
+import test_tabs { BrowserTab, css, open_tab, role, wait }
+import ./helpers { open_on_touch_screen, open_sample, stage, typed }
 
 with test_tabs
 
@@ -30,10 +30,8 @@ test "nothing that's pressed at random breaks the page" {
 // Every kind of button has something to do here, and a toast's are among them. Undo and Redo are
 // enabled, and Darker is disabled.
 fn open_busy_page(has_touch_screen: Bool = false) -> BrowserTab {
-  tab = open_blank_tab()
-  if has_touch_screen { tab.add_touch_screen() }
   open_sample().close()
-  tab.visit("/")
+  tab = if has_touch_screen { open_on_touch_screen(1280, 800) } else { open_tab("/") }
   tab.set_reduced_motion(true)
   for _ in 0..2 { tab.click("Darker") }
   tab.set_storage_full(true)

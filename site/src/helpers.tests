@@ -37,6 +37,14 @@ pub fn open_rows(rows: [SavedRow], browser: Str = "tab") -> BrowserTab {
   tab
 }
 
+pub fn open_on_touch_screen(width: Int, height: Int) -> BrowserTab {
+  tab = open_blank_tab()
+  tab.add_touch_screen()
+  tab.resize(width, height)
+  tab.visit("/")
+  tab
+}
+
 pub fn sample_row(shades: Str, text: Str = "") -> SavedRow {
   SavedRow { shades: shades.pad_end(30, fill: '0'), text, is_machines: false }
 }
@@ -60,19 +68,61 @@ pub fn is_warning(tab: BrowserTab) -> Bool {
 
 pub fn says_separate(tab: BrowserTab) -> Bool { tab.screen().contains("a separate portrait") }
 
-// Where the portrait in hand is saved. There's none until the page has saved something.
-pub fn key_in_hand(tab: BrowserTab) -> Text? {
-  order = json.parse(try tab.stored(:unsent, "portraits"))
+pub fn stored_text(tab: BrowserTab, name: Str) -> Text {
+  tab.stored(:unsent, name) else panic("nothing has been saved as {name}")
+}
+
+// Where the portrait in hand is saved.
+pub fn key_in_hand(tab: BrowserTab) -> Text {
+  order = json.parse(stored_text(tab, "portraits"))
   "portrait/{order.at("recent").item(0).text()}"
 }
 
+pub fn decoded(text: Str) -> SavedSheet {
+  json.try_decode<SavedSheet>(text) else panic("that isn't a saved sheet")
+}
+
+// Until the page has saved something, this is the sheet that `open_rows` stored.
 pub fn saved_sheet(tab: BrowserTab) -> SavedSheet {
-  text = match key_in_hand(tab) {
-    some(name) => tab.stored(:unsent, name)
-    none => tab.stored(:local, "sheet")
+  if tab.stored(:unsent, "portraits") is none {
+    return decoded(tab.stored(:local, "sheet") else "")
   }
 
-  json.try_decode<SavedSheet>(text else "") else panic("no sheet is saved")
+  decoded(stored_text(tab, key_in_hand(tab)))
+}
+
+// Fakes another tab's change to the sheet in hand, or to the one that's saved under `name`. A tab
+// that's frozen doesn't hear of it. This returns the text that it saved.
+pub fn save_elsewhere(
+  tab: BrowserTab,
+  change: fn(edit SavedSheet),
+  is_heard: Bool = true,
+  name: Text? = none,
+) -> ignorable Text {
+  saved_as = name else key_in_hand(tab)
+  var sheet = decoded(stored_text(tab, saved_as))
+  change(edit sheet)
+  text = json.encode(sheet)
+  tab.store(:unsent, saved_as, text, is_heard: is_heard)
+  text
+}
+
+// Where the portrait that was in hand is saved, and the text that both portraits had at the swap.
+pub data Swap { ours: Text, text: Text }
+
+pub const their_key = "portrait/theirs"
+
+// Fakes another tab's starting a portrait that has the same title, picture and words as this one's.
+pub fn swap_elsewhere(tab: BrowserTab, is_heard: Bool = true) -> Swap {
+  ours = key_in_hand(tab)
+  text = stored_text(tab, ours)
+  tab.store(:unsent, their_key, text, is_heard: is_heard)
+  tab.store(:unsent, "portraits", `{"recent":["theirs"]}`, is_heard: is_heard)
+  Swap { ours, text }
+}
+
+pub fn Swap.are_both_unchanged(self, tab: BrowserTab) -> Bool {
+  stored_text(tab, their_key) == @text and stored_text(tab, @ours) == @text
 }
 
 // Opens the dialog and writes in it, but doesn't confirm.
@@ -130,3 +180,15 @@ pub fn on_shelf(tab: BrowserTab, parts: Str = "h3") -> List<Text> {
 pub fn entry(place: Int) -> Text { ".shelf :nth-child({place} of .entry)" }
 
 pub fn shelf_button(place: Int, label: Str) -> Text { css("{entry(place)} button", text: label) }
+
+pub fn open_from_shelf(tab: BrowserTab, place: Int) {
+  show_shelf(tab)
+  tab.click(shelf_button(place, "Open"))
+}
+
+pub fn remove_from_shelf(tab: BrowserTab, place: Int) {
+  show_shelf(tab)
+  tab.click(shelf_button(place, "Remove"))
+  tab.click("Remove for good")
+  tab.click("Close")
+}

@@ -1,11 +1,11 @@
 // Random sessions in two tabs, judged only by whether work is lost. Each word goes in a row that no
 // other word has had, so the row's number tells it from the rest, whichever portrait it ends up on.
-import json
 import random
-import test_tabs { BrowserTab, css, open_tab, wait }
-import ./helpers { copied_rows, is_warning, open_sample, says_separate, shelf_button, show_shelf }
-import ./helpers { stage, start_portrait }
-import ./rules/saved { SavedSheet }
+import test_tabs { BrowserTab, open_tab, wait }
+import ./helpers {
+  copied_rows, decoded, is_warning, key_in_hand, on_shelf, open_from_shelf, open_sample,
+  remove_from_shelf, says_separate, stage, start_portrait, stored_text,
+}
 
 with test_tabs
 
@@ -21,9 +21,8 @@ fn type_in_row(tab: BrowserTab, row: Int) {
 fn saved_words(tab: BrowserTab) -> Map<Text, List<Int>> {
   var words = Map<Text, List<Int>>()
   for name in tab.stored_keys(:unsent).filter(name => name.starts_with("portrait/")) {
-    sheet = json.try_decode<SavedSheet>(tab.stored(:unsent, name) else "") else panic("unreadable")
     words[name] = []
-    for row, saved in sheet.rows {
+    for row, saved in decoded(stored_text(tab, name)).rows {
       if saved.text.contains("OWL") { words[name].push(row) }
     }
   }
@@ -51,15 +50,8 @@ fn take_step(tab: BrowserTab, step: Step, row: Int) {
       tab.set_storage_full(false)
     }
     :start => start_portrait(tab)
-    :open | :remove => {
-      show_shelf(tab)
-      if tab.count(css(".shelf .entry")) > 0 {
-        tab.click(shelf_button(1, if step == :open { "Open" } else { "Remove" }))
-        if step == :remove { tab.click("Remove for good") }
-      }
-
-      if tab.count(css(".shelf")) > 0 { tab.click("Close") }
-    }
+    :open => if not on_shelf(tab).is_empty() { open_from_shelf(tab, 1) }
+    :remove => if not on_shelf(tab).is_empty() { remove_from_shelf(tab, 1) }
     :try_again => if is_warning(tab) { tab.click("Try again") }
   }
 
@@ -80,10 +72,8 @@ test "words that had no room stay, with a warning, until they're saved, and eras
     who = rng.below(2)
     step = if rng.chance(0.3) { Step.word_with_no_room } else { Step.all[rng.below(Step.all.size)] }
     if step == :word_with_no_room {
-      name = helpers.key_in_hand(tabs[who]) else panic("nothing has been saved")
-      if waiting[who].is_empty() {
-        typed_on[who] = (name, tabs[who].stored(:unsent, name) else "")
-      }
+      name = key_in_hand(tabs[who])
+      if waiting[who].is_empty() { typed_on[who] = (name, stored_text(tabs[who], name)) }
 
       waiting[who].push(row)
     }

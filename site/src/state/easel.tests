@@ -1,19 +1,16 @@
-import json
 import test_tabs { BrowserTab, css, open_tab, wait }
 import ../helpers {
-  key_in_hand, on_shelf, open_sample, row_figures, sheet_figures, start_portrait, typed,
-  shelf_button, show_shelf, shown_tone, title_in_hand, is_warning, says_separate,
+  has_errors, is_warning, key_in_hand, on_shelf, open_from_shelf, open_sample, remove_from_shelf,
+  row_figures, save_elsewhere, saved_sheet, says_separate, set_message, sheet_figures, shown_tone,
+  start_portrait, swap_elsewhere, title_in_hand, typed,
 }
 
 with test_tabs
 
 // Another tab types OWL in row 6 while this one is frozen, so that it isn't told.
 fn miss_a_word(tab: BrowserTab) {
-  var theirs = helpers.saved_sheet(tab)
-  theirs.rows[5].text = "OWL"
-  name = key_in_hand(tab) else panic("nothing has been saved")
   tab.hide()
-  tab.store(:unsent, name, json.encode(theirs), is_heard: false)
+  save_elsewhere(tab, (edit sheet) => sheet.rows[5].text = "OWL", is_heard: false)
   tab.show()
 }
 
@@ -46,12 +43,7 @@ test "what a frozen tab does to the portrait that it shows never lands on anothe
   tab = open_sample()
   tab.type("Word", "web ill ")
   tab.click("Left")
-
-  // Another tab starts a portrait that has the same title, picture and words.
-  ours = key_in_hand(tab) else panic("nothing has been saved")
-  text = tab.stored(:unsent, ours)
-  tab.store(:unsent, "portrait/theirs", text, is_heard: false)
-  tab.store(:unsent, "portraits", `{"recent":["theirs"]}`, is_heard: false)
+  swap = swap_elsewhere(tab, is_heard: false)
   way = each("owl ", " owl ", "offer", "Backspace", "Clear row", "Let the machine type it", "Undo")
   match way {
     "owl " => tab.type("Word", "owl ")
@@ -63,17 +55,21 @@ test "what a frozen tab does to the portrait that it shows never lands on anothe
     button => tab.click(button)
   }
 
-  expect tab.stored(:unsent, "portrait/theirs") == text and tab.stored(:unsent, ours) == text
+  expect swap.are_both_unchanged(tab)
   expect way == "Undo" or tab.has_text(css("#complaint"), "Another tab has changed portraits")
 }
 
 test "a frozen tab's Undo doesn't erase a word that another tab left on the shelf" {
   tab = open_sample()
   tab.type("Word", "web ")
-  (name, left) = (key_in_hand(tab) else panic("nothing has been saved"), helpers.saved_sheet(tab))
+  name = key_in_hand(tab)
   start_portrait(tab)
-  theirs = json.encode(left).replace("WEB    ", "WEB ILL")
-  tab.store(:unsent, name, theirs, is_heard: false)
+  theirs = save_elsewhere(
+    tab,
+    (edit sheet) => sheet.rows[1].text = "  WEB ILL",
+    is_heard: false,
+    name: name,
+  )
   tab.click("Undo")
   expect tab.stored(:unsent, name) == theirs and on_shelf(tab, parts: "dd") == ["1 of 2", "51%"]
 }
@@ -83,7 +79,7 @@ test "with no room to save, the page says so, and keeps the words until there is
   tab.set_storage_full(true)
   tab.type("Word", "web ill ")
   expect row_figures(tab)[0] == "0" and typed(tab, 2) == ""
-  expect tab.is_visible("Your changes couldn't be saved on this device.")
+  expect is_warning(tab)
   tab.set_storage_full(false)
   tab.type("Word", "owl ")
   expect typed(tab, 2) == "  WEB ILL OWL"
@@ -99,8 +95,7 @@ test "a tone and words that are waiting for room stay when another tab opens a p
   first.click("Darker")
   first.type("Word", "web ill mew ")
   first.set_storage_full(false)
-  show_shelf(second)
-  second.click("Open The Lodger")
+  open_from_shelf(second, 1)
   wait(1s)
   expect title_in_hand(second) == "The Lodger"
   expect title_in_hand(first) == title and shown_tone(first) == "Tone +1" and is_warning(first)
@@ -110,9 +105,9 @@ test "a tone and words that are waiting for room stay when another tab opens a p
   expect not says_separate(first)
   first.reload()
   expect title_in_hand(first) == title and shown_tone(first) == "Tone +1"
-  words = helpers.saved_sheet(first).rows.map(row => row.text).join("")
+  words = saved_sheet(first).rows.map(row => row.text).join("")
   expect words.trim() == "WEB ILL MEW" and on_shelf(first) == ["The Lodger"]
-  open_first_on_shelf(first)
+  open_from_shelf(first, 1)
   expect typed(first, 15).trim() == "CHANGES"
 }
 
@@ -136,7 +131,7 @@ test "waiting words become a separate portrait if another tab has typed on their
   first.reload()
   expect typed(first, 15).trim() == "CHANGES FUSSY JUT" and typed(first, 16) == ""
   expect on_shelf(first) == ["The Lodger"]
-  open_first_on_shelf(first)
+  open_from_shelf(first, 1)
   expect typed(first, 15).trim() == "CHANGES" and row_figures(first)[0] == "97"
   first.click("Row below")
   expect typed(first, 16).trim() == "SHRANK" and row_figures(first)[0] == "164"
@@ -148,22 +143,20 @@ test "a waiting message is saved as a separate portrait when another tab removes
   first.type("Word", "web ")
   second = open_tab("/")
   first.set_storage_full(true)
-  helpers.set_message(first, "lil")
+  set_message(first, "lil")
   first.set_storage_full(false)
   theirs = start_portrait(second)
   wait(1s)
   expect title_in_hand(second) == theirs and is_warning(first)
 
   // The first tab has the other's portrait on its shelf, but can't pull it from under that tab.
-  show_shelf(first)
-  for button in ["Remove {theirs}", "Remove for good", "Close"] { first.click(button) }
+  remove_from_shelf(first, 1)
   expect first.is_visible("Another tab has opened {theirs}, so it wasn’t removed.")
 
-  show_shelf(second)
-  for button in ["Remove Sample", "Remove for good"] { second.click(button) }
+  remove_from_shelf(second, 1)
   wait(1s)
   expect says_separate(first) and not is_warning(first) and on_shelf(first) == [theirs]
-  expect helpers.saved_sheet(first).message == "LIL" and typed(first, 2) == "  WEB"
+  expect saved_sheet(first).message == "LIL" and typed(first, 2) == "  WEB"
 }
 
 test "a first sheet that another tab only shelves isn't doubled by the words that were waiting" {
@@ -183,12 +176,8 @@ fn shown_row(tab: BrowserTab) -> Text {
   tab.texts(css(".cell:not(.penciled) .letter .sr-only")).join("")
 }
 
-fn open_first_on_shelf(tab: BrowserTab) {
-  show_shelf(tab)
-  tab.click(shelf_button(1, "Open"))
-}
-
-// No test can kill the browser. This puts the one area that a crash can set back as it was before.
+// This fakes a crash, by putting the one area that it can set back as it was before.
+// test/killed_browser.mjs kills a real browser.
 fn crash_after(tab: BrowserTab, steps: fn()) {
   before = tab.stored_keys(:local).map(name => (name, tab.stored(:local, name)))
   steps()
@@ -276,5 +265,5 @@ test "a new portrait first saves waiting words, apart from those that another ta
 
   first.click("Undo")
   expect shown_row(first) == "CHANGESFUSSY" and row_figures(first)[0] == "81"
-  expect helpers.has_errors(first, 1546, 901)
+  expect has_errors(first, 1546, 901)
 }

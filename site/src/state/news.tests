@@ -1,9 +1,10 @@
 // The page in a browser that's slow to tell it of other saves, so that a test can act meanwhile.
-import json
 import test_tabs { BrowserTab, css, open_tab, wait }
-import ../helpers { key_in_hand, open_sample, row_figures, saved_sheet, show_shelf }
-import ../helpers { set_message, shelf_button, shown_tone, start_portrait, title_in_hand, typed }
-import ../rules/saved { SavedSheet }
+import ../helpers {
+  key_in_hand, open_from_shelf, open_sample, remove_from_shelf, row_figures, save_elsewhere,
+  saved_sheet, set_message, shown_tone, start_portrait, stored_text, swap_elsewhere, their_key,
+  title_in_hand, typed,
+}
 
 type SlowNews { is_recovering: Bool = false, is_busy: Bool = false }
 
@@ -22,14 +23,6 @@ with test_tabs, News = SlowNews {}
 
 fn says_refused(tab: BrowserTab) -> Bool { tab.screen().contains("Your last change was refused") }
 
-// Another tab changes the sheet in hand.
-fn store_change(tab: BrowserTab, is_heard: Bool, change: fn(edit SavedSheet)) {
-  var sheet = saved_sheet(tab)
-  change(edit sheet)
-  name = key_in_hand(tab) else panic("nothing has been saved")
-  tab.store(:unsent, name, json.encode(sheet), is_heard: is_heard)
-}
-
 test "a word shows at once, and is saved even if the page is reloaded straight away" {
   tab = open_sample()
   News.is_busy = true
@@ -47,7 +40,7 @@ test "a word is refused if another tab saves one in the same row first" {
   tab.type("Word", "web ")
   News.is_busy = true
   tab.type("Word", "ill ")
-  store_change(tab, each(true, false), (edit sheet) => sheet.rows[1].text = "  WEB LIT")
+  save_elsewhere(tab, (edit sheet) => sheet.rows[1].text = "  WEB LIT", is_heard: each(true, false))
   News.is_busy = false
   wait(1s)
   expect typed(tab, 2) == "  WEB LIT" and row_figures(tab)[0] == "1" and says_refused(tab)
@@ -60,10 +53,10 @@ test "a word and a tone are both kept if another tab saves the one while the oth
   (ours, is_heard) = (each("word", "tone"), each(true, false))
   News.is_busy = true
   if ours == "word" { tab.type("Word", "ill ") } else { tab.click("Darker") }
-  store_change(tab, is_heard, (edit sheet) => {
+  save_elsewhere(tab, (edit sheet) => {
     sheet.rows[5].text = "OWL"
     if ours == "word" { sheet.tone = 1 } else { sheet.rows[1].text = "  WEB ILL" }
-  })
+  }, is_heard: is_heard)
 
   News.is_busy = false
   wait(1s)
@@ -79,7 +72,7 @@ test "no key erases a word that another tab saved before this one could show it"
 
   // A busy tab hears of the word, but has the key before it has drawn anything.
   News.is_busy = true
-  store_change(tab, is_heard, (edit sheet) => sheet.rows[1].text = "  WEB LIT")
+  save_elsewhere(tab, (edit sheet) => sheet.rows[1].text = "  WEB LIT", is_heard: is_heard)
   if key == "Clear row" { tab.click(key) } else { tab.press(key) }
   News.is_busy = false
   wait(1s)
@@ -92,16 +85,13 @@ test "a word is refused if another tab changes portraits first" {
   set_time_limit(2m)
   tab = open_sample()
   tab.type("Word", "web ")
-  ours = key_in_hand(tab) else panic("nothing has been saved")
-  (text, is_heard) = (tab.stored(:unsent, ours), each(true, false))
   News.is_busy = true
   tab.type("Word", "ill ")
-  tab.store(:unsent, "portrait/theirs", text, is_heard: is_heard)
-  tab.store(:unsent, "portraits", `{"recent":["theirs"]}`, is_heard: is_heard)
+  swap = swap_elsewhere(tab, is_heard: each(true, false))
   News.is_busy = false
   wait(1s)
-  expect tab.stored(:unsent, "portrait/theirs") == text and tab.stored(:unsent, ours) == text
-  expect key_in_hand(tab) == "portrait/theirs" and says_refused(tab)
+  expect swap.are_both_unchanged(tab)
+  expect key_in_hand(tab) == their_key and says_refused(tab)
 }
 
 test "a word that a closing page had no time to save is kept beside another tab's, or refused" {
@@ -111,7 +101,7 @@ test "a word that a closing page had no time to save is kept beside another tab'
   News.is_busy = true
   tab.type("Word", "ill ")
   row = each(2, 6)
-  store_change(tab, false, (edit sheet) => sheet.rows[row - 1].text = "OWL")
+  save_elsewhere(tab, (edit sheet) => sheet.rows[row - 1].text = "OWL", is_heard: false)
   tab.close()
   News.is_busy = false
   next = open_tab("/")
@@ -125,16 +115,13 @@ test "a change of portrait waits for the word before it to be saved" {
   set_time_limit(3m)
   tab = open_sample()
   title = start_portrait(tab)
-  name = key_in_hand(tab) else panic("nothing has been saved")
+  name = key_in_hand(tab)
   (blank, way) = (tab.stored(:unsent, name), each("Undo", "Open", "New portrait"))
   News.is_busy = true
   tab.press_in("Word", "enter")
   match way {
     "Undo" => for _ in 0..2 { tab.press("ctrl+z") }
-    "Open" => {
-      show_shelf(tab)
-      tab.click("Open Sample")
-    }
+    "Open" => open_from_shelf(tab, 1)
     else => start_portrait(tab, sitter: 1)
   }
 
@@ -153,11 +140,8 @@ fn make_early_change(tab: BrowserTab, way: Str) {
   match way {
     "word" => tab.type("Word", "    ill ")
     "message" => set_message(tab, "lil")
-    "Open" | "Remove" => {
-      show_shelf(tab)
-      tab.click(shelf_button(1, way))
-      if way == "Remove" { tab.click("Remove for good") }
-    }
+    "Open" => open_from_shelf(tab, 1)
+    "Remove" => remove_from_shelf(tab, 1)
     "New portrait" => {
       tab.click(way)
       if tab.count("Start typing") == 0 { return }
@@ -173,7 +157,7 @@ test "no change is saved until what a crash took is back, and none then erases t
   tab.type("Word", "web ")
   start_portrait(tab)
   tab.click("Undo")
-  name = key_in_hand(tab) else panic("nothing has been saved")
+  name = key_in_hand(tab)
   before = all_stored(tab)
   News.is_recovering = true
   tab.reload()
@@ -182,10 +166,10 @@ test "no change is saved until what a crash took is back, and none then erases t
   wait(30s)
   expect all_stored(tab) == before
 
-  store_change(tab, true, (edit sheet) => sheet.rows[5].text = "OWL")
+  save_elsewhere(tab, (edit sheet) => sheet.rows[5].text = "OWL")
   News.is_recovering = false
   wait(1s)
-  text = tab.stored(:unsent, name) else ""
+  text = stored_text(tab, name)
   expect text.contains("OWL") and not says_refused(tab)
   expect match way {
     "word" => text.contains("WEB ILL")
@@ -209,7 +193,7 @@ test "an early word is refused if the crash took words from its row, even after 
     expect typed(tab, 2) == "  WEB"
   }
 
-  store_change(tab, true, (edit sheet) => sheet.rows[1].text = "  WEB LIT")
+  save_elsewhere(tab, (edit sheet) => sheet.rows[1].text = "  WEB LIT")
   News.is_recovering = false
   wait(1s)
   expect typed(tab, 2) == "  WEB LIT" and says_refused(tab)

@@ -1,9 +1,11 @@
 // The page against a plain model of the shelf, in two tabs. Each portrait that's been started is in
 // hand or on the shelf exactly once until it's removed, and is always as it was last left.
 import random
-import test_tabs { BrowserTab, css, open_tab, wait }
-import ../helpers { on_shelf, open_sample, saved_sheet, sheet_figures, shelf_button, show_shelf }
-import ../helpers { set_message, shown_tone, start_portrait, title_in_hand }
+import test_tabs { BrowserTab, open_tab, wait }
+import ../helpers {
+  on_shelf, open_from_shelf, open_sample, remove_from_shelf, saved_sheet, set_message,
+  sheet_figures, shown_tone, start_portrait, title_in_hand,
+}
 import ../rules/saved { SavedSheet }
 
 with test_tabs
@@ -101,8 +103,7 @@ fn Model.take_step(edit self, tab: BrowserTab, step: Step, pick: Int) {
       @change_to(shown(tab, @started))
     }
     :open => if not @shelf.is_empty() {
-      show_shelf(tab)
-      tab.click(shelf_button(pick % @shelf.size + 1, "Open"))
+      open_from_shelf(tab, pick % @shelf.size + 1)
       @change_to(copy @shelf[pick % @shelf.size])
     }
     :undo => {
@@ -114,10 +115,7 @@ fn Model.take_step(edit self, tab: BrowserTab, step: Step, pick: Int) {
       if @author == @active and @future.pop() is some(later) { @past.push(@take_up(later)) }
     }
     :remove => if not @shelf.is_empty() {
-      show_shelf(tab)
-      tab.click(shelf_button(pick % @shelf.size + 1, "Remove"))
-      tab.click("Remove for good")
-      tab.click("Close")
+      remove_from_shelf(tab, pick % @shelf.size + 1)
       _ = @shelf.remove(pick % @shelf.size)
       @forget_steps()
     }

@@ -1,6 +1,8 @@
-import test_tabs { BrowserTab, css, open_tab }
-import ../helpers { on_shelf, open_rows, open_sample, row_figures, sample_row, shelf_button }
-import ../helpers { key_in_hand, start_portrait, title_in_hand, typed }
+import test_tabs { BrowserTab, open_tab }
+import ../helpers {
+  key_in_hand, on_shelf, open_rows, open_sample, remove_from_shelf, row_figures, sample_row,
+  shelf_button, start_portrait, stored_text, their_key, title_in_hand, typed,
+}
 
 with test_tabs
 
@@ -42,7 +44,7 @@ test "words that had no room are saved once another tab makes some" {
   set_time_limit(2m)
   tab = open_sample()
   start_portrait(tab)
-  name = key_in_hand(tab) else panic("nothing has been saved")
+  name = key_in_hand(tab)
   tab.click("Undo")
   tab.set_storage_full(true)
   tab.type("Word", "web ")
@@ -70,12 +72,11 @@ test "when two tabs start portraits at the same moment, both are kept" {
   set_time_limit(2m)
   tab = open_sample()
   tab.type("Word", "web ")
-  text = tab.stored(:unsent, key_in_hand(tab) else "") else panic("nothing has been saved")
-  order = tab.stored(:unsent, "portraits") else panic("nothing has been saved")
+  (text, order) = (stored_text(tab, key_in_hand(tab)), stored_text(tab, "portraits"))
   ours = start_portrait(tab)
 
   // The other's order is written last, and doesn't know of ours.
-  tab.store(:unsent, "portrait/theirs", text.replace("Sample", "Theirs"))
+  tab.store(:unsent, their_key, text.replace("Sample", "Theirs"))
   tab.store(:unsent, "portraits", order.replace("[", `["theirs",`))
   expect title_in_hand(tab) == "Theirs" and on_shelf(tab) == [ours, "Sample"]
 }
@@ -120,8 +121,8 @@ test "any damaged save is kept as it was until it's removed, and hides no other"
   (place, way) = each(("in hand", 0), ("in hand", 1), ("heard", 2), ("shelved", 3), ("shelved", 4))
   tab = open_sample()
   tab.type("Word", "web ")
-  name = key_in_hand(tab) else panic("nothing has been saved")
-  text = damaged(tab.stored(:unsent, name) else "", way)
+  name = key_in_hand(tab)
+  text = damaged(stored_text(tab, name), way)
   other = start_portrait(tab)
   if place != "shelved" { tab.click("Undo") }
   tab.store(:unsent, name, text, is_heard: place == "heard")
@@ -139,9 +140,7 @@ test "any damaged save is kept as it was until it's removed, and hides no other"
   tab.reload()
   expect title_in_hand(tab) == newest and on_shelf(tab) == expected and downloaded(tab, 2) == text
 
-  tab.click("Shelf")
-  tab.click(shelf_button(2, "Remove"))
-  tab.click("Remove for good")
+  remove_from_shelf(tab, 2)
   tab.reload()
   expect on_shelf(tab) == expected.filter(title => title != unreadable)
 }

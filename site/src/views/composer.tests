@@ -1,8 +1,9 @@
-import json
-import test_tabs { BrowserTab, css, open_blank_tab, open_tab, wait }
-import ../helpers { copied_rows, key_in_hand, open_sample, row_figures, saved_sheet, set_message }
-import ../helpers { on_shelf, sheet_figures, start_portrait, title_in_hand, typed, write_message }
-import ../helpers { has_errors }
+import test_tabs { BrowserTab, css, open_tab, wait }
+import ../helpers {
+  copied_rows, has_errors, key_in_hand, on_shelf, open_from_shelf, open_on_touch_screen,
+  open_sample, row_figures, save_elsewhere, saved_sheet, set_message, sheet_figures, stage,
+  start_portrait, stored_text, swap_elsewhere, title_in_hand, typed, write_message,
+}
 
 with test_tabs
 
@@ -64,8 +65,7 @@ test "a birthday message is worked into The Lodger, and stays with it" {
   expect tab.value("Your words") == "" and places(tab).is_empty()
   tab.reload()
   other = open_tab("/")
-  tab.click("Shelf")
-  tab.click("Open The Lodger")
+  open_from_shelf(tab, 1)
   wait(100ms)
   for each_tab in [tab, other] {
     expect_birthday(each_tab)
@@ -180,16 +180,13 @@ test "a message isn't put on a portrait that another tab has swapped in meanwhil
   set_time_limit(2m)
   tab = open_sample()
   tab.type("Word", "i ")
-  ours = key_in_hand(tab) else panic("nothing has been saved")
-  (text, is_heard) = (tab.stored(:unsent, ours), each(true, false))
   write_message(tab, "lil")
-  tab.store(:unsent, "portrait/theirs", text, is_heard: is_heard)
-  tab.store(:unsent, "portraits", `{"recent":["theirs"]}`, is_heard: is_heard)
+  swap = swap_elsewhere(tab, is_heard: each(true, false))
   tab.click("Confirm")
   expect refusal(tab).starts_with("Another tab has changed") and tab.value("Your words") == "lil"
-  expect tab.stored(:unsent, "portrait/theirs") == text and tab.stored(:unsent, ours) == text
+  expect swap.are_both_unchanged(tab)
   tab.click("Confirm")
-  expect places(tab) == ["LIL 2 7"] and tab.stored(:unsent, ours) == text
+  expect places(tab) == ["LIL 2 7"] and stored_text(tab, swap.ours) == swap.text
 }
 
 test "a message doesn't replace a word that this tab hadn't heard of, until it has said so" {
@@ -197,8 +194,7 @@ test "a message doesn't replace a word that this tab hadn't heard of, until it h
   tab = open_sample()
   tab.type("Word", "web ")
   write_message(tab, "lil")
-  theirs = json.encode(saved_sheet(tab)).replace("WEB    ", "WEB ILL")
-  tab.store(:unsent, key_in_hand(tab) else panic("nothing has been saved"), theirs, is_heard: false)
+  save_elsewhere(tab, (edit sheet) => sheet.rows[1].text = "  WEB ILL", is_heard: false)
   expect forecast(tab)[2] == "0"
   tab.click("Confirm")
   expect forecast(tab)[2] == "1" and typed(tab, 2) == "  WEB ILL"
@@ -210,8 +206,8 @@ test "a save whose message is damaged is reported, and kept on the shelf" {
   set_time_limit(2m)
   tab = open_sample()
   set_message(tab, "lil")
-  name = key_in_hand(tab) else panic("nothing has been saved")
-  text = (tab.stored(:unsent, name) else "").replace(`"LIL"`, `"LOL"`)
+  name = key_in_hand(tab)
+  text = stored_text(tab, name).replace(`"LIL"`, `"LOL"`)
   tab.store(:unsent, name, text, is_heard: false)
   tab.reload()
   expect title_in_hand(tab) == "The Lodger" and on_shelf(tab) == ["Unreadable save"]
@@ -235,11 +231,8 @@ test "the dialog works from the keyboard, and its keys don't reach the sheet" {
 
 test "the button and the dialog fit a small phone" {
   set_time_limit(2m)
-  tab = open_blank_tab()
-  tab.add_touch_screen()
   width = each(320, 360)
-  tab.resize(width, 740)
-  tab.visit("/")
+  tab = open_on_touch_screen(width, 740)
   (title, button) = (tab.bounding_box(css("h1")), tab.bounding_box("Message"))
   expect title.x + title.width <= button.x
     and button.y + button.height <= tab.bounding_box("Shelf").y
@@ -274,7 +267,7 @@ test "forty words go on the largest sheet, in order, and come back after a reloa
   expect rows.join(" ").words().list().join(" ") == text.trim()
   tab.reload()
   expect copied_rows(tab) == rows
-  expect (tab.attribute(helpers.stage, "aria-label") else "").ends_with("machine’s is {promised}.")
+  expect (tab.attribute(stage, "aria-label") else "").ends_with("machine’s is {promised}.")
 }
 
 test "a long message's figures wait for a pause or for Tab, and so does Confirm" {
@@ -289,5 +282,5 @@ test "a long message's figures wait for a pause or for Tab, and so does Confirm"
   promised = copy forecast(tab)[1]
   tab.click("Confirm")
   expect saved_sheet(tab).message == "I ".repeat(10) + "M"
-  expect (tab.attribute(helpers.stage, "aria-label") else "").ends_with("machine’s is {promised}.")
+  expect (tab.attribute(stage, "aria-label") else "").ends_with("machine’s is {promised}.")
 }

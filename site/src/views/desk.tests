@@ -1,6 +1,8 @@
 import random
-import test_tabs { BrowserTab, css, open_blank_tab, open_tab, wait }
-import ../helpers { open_sample, row_figures, sheet_figures, stage, stage_color, typed }
+import test_tabs { BrowserTab, css, open_tab, wait }
+import ../helpers {
+  open_on_touch_screen, open_sample, row_figures, sheet_figures, stage, stage_color, typed,
+}
 
 with test_tabs
 
@@ -216,10 +218,7 @@ fn expect_figures_inside(tab: BrowserTab) {
 
 test "on a narrow touch screen, the row's figures stay inside their card" {
   set_time_limit(2m)
-  tab = open_blank_tab()
-  tab.add_touch_screen()
-  tab.resize(each(320, 360, 390), 740)
-  tab.visit("/")
+  tab = open_on_touch_screen(each(320, 360, 390), 740)
   expect row_figures(tab) == ["131", "26", "0%"]
   expect_figures_inside(tab)
   tab.paste("Word", " bananas costly jut cuff jut changes ")

@@ -1,5 +1,5 @@
-import test_tabs { BrowserTab, css, open_blank_tab }
-import ../helpers { on_shelf, open_sample, saved_sheet, sheet_figures, typed }
+import test_tabs { BrowserTab, css }
+import ../helpers { on_shelf, open_on_touch_screen, open_sample, saved_sheet, sheet_figures, typed }
 
 with test_tabs
 
@@ -98,10 +98,7 @@ test "on any screen, every name is whole, and the menus are hidden by no gap" {
 }
 
 test "with a finger's bigger controls, the menus are still in sight and wide enough" {
-  tab = open_blank_tab()
-  tab.add_touch_screen()
-  tab.resize(360, 740)
-  tab.visit("/")
+  tab = open_on_touch_screen(360, 740)
   tab.tap("New portrait")
   footer = tab.bounding_box(css("footer"))
   for menu in tab.bounding_boxes(css("select")) {

@@ -1,7 +1,10 @@
 import json
-import test_tabs { BrowserTab, css, open_blank_tab, open_tab, wait }
-import ../helpers { on_shelf, open_rows, open_sample, row_figures, sample_row, sheet_figures }
-import ../helpers { entry, shelf_button, show_shelf, start_portrait, title_in_hand, typed }
+import test_tabs { BrowserTab, css, open_tab, wait }
+import ../helpers {
+  entry, on_shelf, open_from_shelf, open_on_touch_screen, open_rows, open_sample, remove_from_shelf,
+  row_figures, sample_row, saved_sheet, set_message, sheet_figures, show_shelf, start_portrait,
+  title_in_hand, typed,
+}
 import ../rules/saved { SavedRow, SavedSheet }
 
 with test_tabs
@@ -24,24 +27,12 @@ test "a portrait that's replaced is on the shelf after a reload, and opens as it
 // The title in hand, and then the shelf's.
 fn titles(tab: BrowserTab) -> List<Text> { [title_in_hand(tab)] + on_shelf(tab) }
 
-fn open_from_shelf(tab: BrowserTab, place: Int) {
-  show_shelf(tab)
-  tab.click(shelf_button(place, "Open"))
-}
-
-fn remove_from_shelf(tab: BrowserTab, place: Int) {
-  show_shelf(tab)
-  tab.click(shelf_button(place, "Remove"))
-  tab.click("Remove for good")
-  tab.click("Close")
-}
-
 test "Open, Undo and Redo swap a portrait with the one in hand, and Remove is final" {
   set_time_limit(2m)
   tab = open_sample()
   (a, b) = ("Sample", start_portrait(tab))
   tab.type("Word", "owl ")
-  with_word = helpers.saved_sheet(tab)
+  with_word = saved_sheet(tab)
   c = start_portrait(tab, sitter: 1)
   expect titles(tab) == [c, b, a]
   open_from_shelf(tab, 2)
@@ -49,7 +40,7 @@ test "Open, Undo and Redo swap a portrait with the one in hand, and Remove is fi
   tab.click("Undo")
   expect titles(tab) == [c, a, b]
   tab.click("Undo")
-  expect titles(tab) == [b, c, a] and helpers.saved_sheet(tab) == with_word
+  expect titles(tab) == [b, c, a] and saved_sheet(tab) == with_word
   expect with_word.rows.any(row => row.text.contains("OWL"))
   tab.click("Redo")
   expect titles(tab) == [c, b, a]
@@ -87,9 +78,9 @@ test "sheets with the same title and picture stay separate" {
   start_portrait(tab)
   expect titles(tab) == [title, title, title, "Sample"]
   open_from_shelf(tab, 2)
-  expect helpers.saved_sheet(tab).rows.count(row => row.is_machines) == 0
+  expect saved_sheet(tab).rows.count(row => row.is_machines) == 0
   open_from_shelf(tab, 2)
-  expect helpers.saved_sheet(tab).rows.count(row => row.is_machines) == 1
+  expect saved_sheet(tab).rows.count(row => row.is_machines) == 1
 }
 
 test "an empty shelf says what it's for" {
@@ -198,10 +189,7 @@ test "the shelf works from the keyboard" {
 
 test "the shelf fits a small phone, and its last sheet can be reached" {
   set_time_limit(2m)
-  tab = open_blank_tab()
-  tab.add_touch_screen()
-  tab.resize(360, 740)
-  tab.visit("/")
+  tab = open_on_touch_screen(360, 740)
   for number in 0..30 {
     sheet = SavedSheet {
       title: "From a Photograph {number}",
@@ -228,10 +216,10 @@ test "the shelf shows how each message begins, and fits it on a phone" {
   set_time_limit(2m)
   tab = open_sample()
   tab.resize(360, 740)
-  helpers.set_message(tab, "Happy birthday to my dearest Dad")
+  set_message(tab, "Happy birthday to my dearest Dad")
   start_portrait(tab)
   start_portrait(tab, sitter: 1)
-  helpers.set_message(tab, "w".repeat(30))
+  set_message(tab, "w".repeat(30))
   start_portrait(tab)
   show_shelf(tab)
   expect tab.texts(css("{entry(1)} .message")) == ["“{"W".repeat(24)}…”"]

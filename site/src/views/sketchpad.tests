@@ -1,5 +1,5 @@
 import test_tabs { BrowserTab, css, open_tab }
-import ../helpers { open_sample, saved_sheet }
+import ../helpers { is_warning, open_sample, saved_sheet }
 
 with test_tabs
 
@@ -207,7 +207,7 @@ test "with no room to save, the pad keeps its strokes" {
   draw_across(tab, 12, 5, 14)
   draw_across(tab, 20, 5, 14)
   expect inked_rows(tab) == [5, 12, 20]
-  expect tab.is_visible("Your changes couldn't be saved on this device.")
+  expect is_warning(tab)
 }
 
 test "Undo stroke goes back 50 strokes, and no further" {

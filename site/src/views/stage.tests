@@ -1,5 +1,5 @@
-import test_tabs { BrowserTab, TestColor, css, open_blank_tab, open_tab, wait }
-import ../helpers { lightness, open_sample, stage, stage_color }
+import test_tabs { BrowserTab, TestColor, css, open_tab, wait }
+import ../helpers { lightness, open_on_touch_screen, open_sample, stage, stage_color }
 
 with test_tabs
 
@@ -85,14 +85,6 @@ test "a row's score turns green in the margin when it matches the machine" {
   expect not has_green_score(tab, 80.0)
   tab.type("Word", "ill ")
   expect has_green_score(tab, 80.0) and not has_green_score(tab, 106.7)
-}
-
-fn open_on_touch_screen(width: Int, height: Int) -> BrowserTab {
-  tab = open_blank_tab()
-  tab.add_touch_screen()
-  tab.resize(width, height)
-  tab.visit("/")
-  tab
 }
 
 fn bottom_of(tab: BrowserTab, target: Str) -> F64 {

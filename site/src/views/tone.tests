@@ -1,9 +1,10 @@
-import json
-import test_tabs { BrowserTab, css, open_blank_tab, open_tab, wait }
-import ../helpers { copied_rows, has_errors, key_in_hand, lightness, on_shelf, open_sample }
-import ../helpers { row_figures, shelf_button, show_shelf, shown_tone, stage_color }
-import ../helpers { saved_sheet, set_message, start_portrait, title_in_hand, typed, write_message }
-import ../rules/saved { SavedSheet }
+import test_tabs { BrowserTab, css, open_tab, wait }
+import ../helpers {
+  copied_rows, has_errors, is_warning, key_in_hand, lightness, on_shelf, open_from_shelf,
+  open_on_touch_screen, open_sample, row_figures, save_elsewhere, saved_sheet, set_message,
+  shown_tone, stage, stage_color, start_portrait, stored_text, swap_elsewhere, title_in_hand, typed,
+  write_message,
+}
 
 with test_tabs
 
@@ -85,12 +86,11 @@ test "the tone stays with its portrait, and one that's out of range can't be rea
   set_time_limit(3m)
   tab = open_tab("/")
   click_twice(tab, "Darker")
-  name = key_in_hand(tab) else panic("nothing has been saved")
+  name = key_in_hand(tab)
   start_portrait(tab)
   expect shown_tone(tab) == "Tone 0"
   tab.reload()
-  show_shelf(tab)
-  tab.click(shelf_button(1, "Open"))
+  open_from_shelf(tab, 1)
   other = open_tab("/")
   for it in [tab, other] {
     expect title_in_hand(it) == "The Lodger" and shown_tone(it) == "Tone +2"
@@ -98,7 +98,7 @@ test "the tone stays with its portrait, and one that's out of range can't be rea
   }
 
   other.close()
-  text = (tab.stored(:unsent, name) else "").replace(`"tone":2`, `"tone":3`)
+  text = stored_text(tab, name).replace(`"tone":2`, `"tone":3`)
   tab.store(:unsent, name, text, is_heard: false)
   tab.reload()
   expect on_shelf(tab)[0] == "Unreadable save" and tab.stored(:unsent, name) == text
@@ -106,11 +106,8 @@ test "the tone stays with its portrait, and one that's out of range can't be rea
 
 test "on a phone, Darker darkens the picture's frame and the machine's from across the room" {
   set_time_limit(2m)
-  tab = open_blank_tab()
-  tab.add_touch_screen()
   width = each(320, 360)
-  tab.resize(width, 740)
-  tab.visit("/")
+  tab = open_on_touch_screen(width, 740)
   for part in ["Lighter", css(".tone output"), "Darker"] {
     box = tab.bounding_box(part)
     expect box.x >= 0.0 and box.x + box.width <= F64(width) and box.y + box.height <= 740.0
@@ -210,18 +207,12 @@ test "a press that would move the message into a typed word changes nothing, and
   expect shown_tone(tab) == "Tone 0" and copied_rows(tab)[..2] == ["MEW", "  MEE"]
 }
 
-// Another tab changes the tone of the sheet in hand.
-fn store_tone(tab: BrowserTab, tone: Int, is_heard: Bool) {
-  name = key_in_hand(tab) else panic("nothing has been saved")
-  tab.store(:unsent, name, json.encode(SavedSheet { ..saved_sheet(tab), tone }), is_heard: is_heard)
-}
-
 test "a frozen tab's press starts from the newest tone, and says so if that's the end" {
   set_time_limit(2m)
   tab = open_sample()
   tab.type("Word", "web ")
   theirs = each(1, 2)
-  store_tone(tab, theirs, false)
+  save_elsewhere(tab, (edit sheet) => sheet.tone = theirs, is_heard: false)
   tab.click("Darker")
   expect shown_tone(tab) == "Tone +2" and tab.is_enabled("Undo") == (theirs == 1)
   expect tab.screen().contains("the picture can’t go any darker") == (theirs == 2)
@@ -230,12 +221,9 @@ test "a frozen tab's press starts from the newest tone, and says so if that's th
 test "a frozen tab's press never lands on another portrait" {
   tab = open_sample()
   tab.type("Word", "web ")
-  ours = key_in_hand(tab) else panic("nothing has been saved")
-  text = tab.stored(:unsent, ours)
-  tab.store(:unsent, "portrait/theirs", text, is_heard: false)
-  tab.store(:unsent, "portraits", `{"recent":["theirs"]}`, is_heard: false)
+  swap = swap_elsewhere(tab, is_heard: false)
   tab.click("Darker")
-  expect tab.stored(:unsent, "portrait/theirs") == text and tab.stored(:unsent, ours) == text
+  expect swap.are_both_unchanged(tab)
   expect tab.screen().contains("Another tab has changed portraits")
 }
 
@@ -245,7 +233,7 @@ test "a message is placed for the new tone if another tab changes it under the d
   tab.type("Word", "web ")
   write_message(tab, "mee")
   is_heard = each(true, false)
-  store_tone(tab, 1, is_heard)
+  save_elsewhere(tab, (edit sheet) => sheet.tone = 1, is_heard: is_heard)
   wait(50ms)
   if not is_heard { tab.click("Confirm") }
   expect tab.texts(css(".forecast dd")) == ["4", "5", "0"]
@@ -258,7 +246,7 @@ test "with no room to save, a tone waits in the tab with a warning, as words do"
   tab.set_storage_full(true)
   tab.click("Darker")
   expect shown_tone(tab) == "Tone +1" and saved_sheet(tab).tone is none
-  expect tab.is_visible("Your changes couldn't be saved on this device.")
+  expect is_warning(tab)
   tab.set_storage_full(false)
   tab.click("Try again")
   expect saved_sheet(tab).tone == 1
@@ -276,8 +264,8 @@ test "the largest sheet changes tone with forty words on it, and comes back afte
   wait(500ms)
   tab.click("Confirm")
   tab.click("Darker")
-  (rows, errors) = (copied_rows(tab), tab.name_of(helpers.stage))
+  (rows, errors) = (copied_rows(tab), tab.name_of(stage))
   expect shown_tone(tab) == "Tone +1" and rows.join(" ").words().list().join(" ") == text.trim()
   tab.reload()
-  expect copied_rows(tab) == rows and tab.name_of(helpers.stage) == errors
+  expect copied_rows(tab) == rows and tab.name_of(stage) == errors
 }
