@@ -1,4 +1,5 @@
-// What the page tests share.
+// What the page tests share. A test that has a second tab, real or faked, goes in tabs/. Any other
+// goes beside the file that it's about.
 import json
 import test_tabs { BrowserTab, TestColor, becomes_true, css, open_blank_tab, wait }
 import ./rules/saved { SavedRow, SavedSheet }
@@ -91,8 +92,8 @@ pub fn saved_sheet(tab: BrowserTab) -> SavedSheet {
   decoded(stored_text(tab, key_in_hand(tab)))
 }
 
-// Fakes another tab's change to the sheet in hand, or to the one that's saved under `name`. A tab
-// that's frozen doesn't hear of it. This returns the text that it saved.
+// Fakes a save that this tab didn't make: another tab's, or one that comes back after a crash. It's
+// of the sheet in hand, unless `name` is another's. This returns the text that it saved.
 pub fn save_elsewhere(
   tab: BrowserTab,
   change: fn(edit SavedSheet),

@@ -1,7 +1,7 @@
 import test_tabs { BrowserTab, open_tab }
 import ../helpers {
   key_in_hand, on_shelf, open_rows, open_sample, remove_from_shelf, row_figures, sample_row,
-  shelf_button, start_portrait, stored_text, their_key, title_in_hand, typed,
+  shelf_button, start_portrait, stored_text, title_in_hand, typed,
 }
 
 with test_tabs
@@ -38,47 +38,6 @@ test "words that had no room are saved by Try again" {
   tab.set_storage_full(false)
   tab.click("Try again")
   expect typed(tab, 2) == "  WEB" and not tab.is_visible("Try again")
-}
-
-test "words that had no room are saved once another tab makes some" {
-  set_time_limit(2m)
-  tab = open_sample()
-  start_portrait(tab)
-  name = key_in_hand(tab)
-  tab.click("Undo")
-  tab.set_storage_full(true)
-  tab.type("Word", "web ")
-  tab.set_storage_full(false)
-  tab.store(:unsent, name, none)
-  expect typed(tab, 2) == "  WEB" and not tab.is_visible("Try again")
-}
-
-test "an old save that a crash brings back isn't doubled, but a later one is shelved" {
-  set_time_limit(2m)
-  tab = open_sample()
-  text = tab.stored(:local, "sheet") else panic("the sample isn't stored")
-  tab.type("Word", "web ")
-  tab.store(:local, "sheet", text)
-  expect on_shelf(tab).is_empty() and row_figures(tab)[0] == "3"
-
-  // A tab that still has the earlier version open goes on saving.
-  tab.store(:local, "sheet", text.replace("Sample", "Later"))
-  tab.type("Word", "ill ")
-  tab.reload()
-  expect on_shelf(tab) == ["Later"] and typed(tab, 2) == "  WEB ILL"
-}
-
-test "when two tabs start portraits at the same moment, both are kept" {
-  set_time_limit(2m)
-  tab = open_sample()
-  tab.type("Word", "web ")
-  (text, order) = (stored_text(tab, key_in_hand(tab)), stored_text(tab, "portraits"))
-  ours = start_portrait(tab)
-
-  // The other's order is written last, and doesn't know of ours.
-  tab.store(:unsent, their_key, text.replace("Sample", "Theirs"))
-  tab.store(:unsent, "portraits", order.replace("[", `["theirs",`))
-  expect title_in_hand(tab) == "Theirs" and on_shelf(tab) == [ours, "Sample"]
 }
 
 const unreadable = "Unreadable save"

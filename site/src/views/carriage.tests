@@ -1,5 +1,5 @@
-import test_tabs { BrowserTab, css, open_tab, wait }
-import ../helpers { open_sample, row_figures, typed }
+import test_tabs { BrowserTab, css, wait }
+import ../helpers { copied_rows, open_sample, row_figures, set_message, typed }
 
 with test_tabs
 
@@ -58,7 +58,7 @@ test "a hint underlines the machine's words, in that row only" {
 }
 
 // Leaves the caret on row 2, which is where the sample's starts.
-fn start_new_portrait(tab: BrowserTab) {
+pub fn start_new_portrait(tab: BrowserTab) {
   tab.click("New portrait")
   tab.click("Start typing")
   while tab.is_enabled("Row above") { tab.click("Row above") }
@@ -73,20 +73,15 @@ test "undoing a new portrait doesn't give away the old one's row" {
   expect tab.is_visible("Sample") and tab.count(css(".hinted")) == 0
 }
 
-test "however another portrait arrives, its hint is off" {
+test "however the player changes portraits, the hint is off" {
   set_time_limit(2m)
   tab = open_sample()
   start_new_portrait(tab)
-  way = each("Undo", "Redo", "new", "another tab")
+  way = each("Undo", "Redo", "new")
   if way != "Undo" { tab.click("Undo") }
   tab.click("Hint")
   expect tab.attribute("Hint", "aria-pressed") == "true"
-  match way {
-    "new" => start_new_portrait(tab)
-    "another tab" => start_new_portrait(open_tab("/"))
-    button => tab.click(button)
-  }
-
+  if way == "new" { start_new_portrait(tab) } else { tab.click(way) }
   expect tab.is_visible("Row 2") and tab.attribute("Hint", "aria-pressed") == "false"
 }
 
@@ -100,17 +95,17 @@ test "a hint doesn't follow Undo to another portrait of the same sitter" {
 
 test "the hint follows the benchmark around the message" {
   tab = open_sample()
-  helpers.set_message(tab, "mew mew mew")
+  set_message(tab, "mew mew mew")
   tab.click("Hint")
   expect tab.count(css(".hinted")) == 6
-  helpers.set_message(tab, "mew mewiii mew")
-  expect helpers.copied_rows(tab)[1] == "  MEWIII" and tab.count(css(".hinted")) == 6
+  set_message(tab, "mew mewiii mew")
+  expect copied_rows(tab)[1] == "  MEWIII" and tab.count(css(".hinted")) == 6
   expect tab.count(css(".hinted:nth-child(6)")) == 1 and tab.count(css(".hinted:nth-child(9)")) == 0
 }
 
 test "the carriage marks the message's letters, and no others" {
   tab = open_sample()
-  helpers.set_message(tab, "lil")
+  set_message(tab, "lil")
   tab.type("Word", "web ")
   expect tab.texts(css(".cell.fixed .sr-only")) == ["L", "I", "L"]
 }

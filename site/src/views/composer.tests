@@ -1,19 +1,19 @@
 import test_tabs { BrowserTab, css, open_tab, wait }
 import ../helpers {
   copied_rows, has_errors, key_in_hand, on_shelf, open_from_shelf, open_on_touch_screen,
-  open_sample, row_figures, save_elsewhere, saved_sheet, set_message, sheet_figures, stage,
-  start_portrait, stored_text, swap_elsewhere, title_in_hand, typed, write_message,
+  open_sample, row_figures, saved_sheet, set_message, sheet_figures, stage, start_portrait,
+  stored_text, title_in_hand, typed, write_message,
 }
 
 with test_tabs
 
 // The machine's error without the message and with it, and the words that it would replace.
-fn forecast(tab: BrowserTab) -> List<Text> { tab.texts(css(".forecast dd")) }
+pub fn forecast(tab: BrowserTab) -> List<Text> { tab.texts(css(".forecast dd")) }
 
-fn refusal(tab: BrowserTab) -> Text { tab.texts(css("#message-refusal")).join("") }
+pub fn refusal(tab: BrowserTab) -> Text { tab.texts(css("#message-refusal")).join("") }
 
 // Each message word that's saved, with its row and column.
-fn places(tab: BrowserTab) -> List<Text> {
+pub fn places(tab: BrowserTab) -> List<Text> {
   var found = List<Text>()
   for number, row in saved_sheet(tab).rows {
     var column = 1
@@ -39,7 +39,7 @@ fn go_to(tab: BrowserTab, row: Int, column: Int = 1) {
   for _ in 1..column { tab.press_in("Word", "right") }
 }
 
-fn expect_birthday(tab: BrowserTab) {
+pub fn expect_birthday(tab: BrowserTab) {
   rows = copied_rows(tab)
   expect rows[1][15..].starts_with("HAPPY") and rows[3][24..].starts_with("BIRTHDAY")
   expect rows[4][10..].starts_with("DAD") and has_errors(tab, 1610, 915)
@@ -64,15 +64,10 @@ test "a birthday message is worked into The Lodger, and stays with it" {
   tab.click("Message")
   expect tab.value("Your words") == "" and places(tab).is_empty()
   tab.reload()
-  other = open_tab("/")
   open_from_shelf(tab, 1)
-  wait(100ms)
-  for each_tab in [tab, other] {
-    expect_birthday(each_tab)
-    each_tab.click("Message")
-    expect each_tab.value("Your words") == "HAPPY BIRTHDAY DAD"
-    expect forecast(each_tab) == ["901", "915", "0"]
-  }
+  expect_birthday(tab)
+  tab.click("Message")
+  expect tab.value("Your words") == "HAPPY BIRTHDAY DAD" and forecast(tab) == ["901", "915", "0"]
 }
 
 test "the words go where the machine does best, and in a tie the earliest" {
@@ -174,32 +169,6 @@ test "a refusal gives its reason, keeps the text and changes nothing" {
   expect saved_sheet(tab) == before and tab.is_disabled("Undo") and has_errors(tab, 55, 1)
   set_message(tab, word.repeat(27))
   expect saved_sheet(tab).rows.all(row => row.fixed?.trim() == "ABCDEFGHIJKLMNO")
-}
-
-test "a message isn't put on a portrait that another tab has swapped in meanwhile" {
-  set_time_limit(2m)
-  tab = open_sample()
-  tab.type("Word", "i ")
-  write_message(tab, "lil")
-  swap = swap_elsewhere(tab, is_heard: each(true, false))
-  tab.click("Confirm")
-  expect refusal(tab).starts_with("Another tab has changed") and tab.value("Your words") == "lil"
-  expect swap.are_both_unchanged(tab)
-  tab.click("Confirm")
-  expect places(tab) == ["LIL 2 7"] and stored_text(tab, swap.ours) == swap.text
-}
-
-test "a message doesn't replace a word that this tab hadn't heard of, until it has said so" {
-  set_time_limit(2m)
-  tab = open_sample()
-  tab.type("Word", "web ")
-  write_message(tab, "lil")
-  save_elsewhere(tab, (edit sheet) => sheet.rows[1].text = "  WEB ILL", is_heard: false)
-  expect forecast(tab)[2] == "0"
-  tab.click("Confirm")
-  expect forecast(tab)[2] == "1" and typed(tab, 2) == "  WEB ILL"
-  tab.click("Confirm")
-  expect copied_rows(tab)[1] == "  WEB LIL"
 }
 
 test "a save whose message is damaged is reported, and kept on the shelf" {

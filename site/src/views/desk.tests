@@ -1,5 +1,5 @@
 import random
-import test_tabs { BrowserTab, css, open_tab, wait }
+import test_tabs { BrowserTab, css }
 import ../helpers {
   open_on_touch_screen, open_sample, row_figures, sheet_figures, stage, stage_color, typed,
 }
@@ -179,17 +179,13 @@ test "Undo and Redo go by words, and skip moves of the caret" {
   expect typed(tab, 2) == "  WEB ILL"
 }
 
-test "the sheet outlasts a reload, and follows another tab" {
+test "the sheet outlasts a reload" {
   tab = open_sample()
   tab.type("Word", "wet ")
   tab.reload()
   expect row_figures(tab) == ["9", "0", "67%"]
   tab.type("Word", "web ")
-
-  other = open_tab("/")
-  other.type("Word", "    ill ")
-  wait(100ms)
-  expect row_figures(tab) == ["0", "0", "100%"] and tab.is_disabled("Undo")
+  expect typed(tab, 2) == "  WEB"
 }
 
 test "a save that can't be read gives the first sitter" {

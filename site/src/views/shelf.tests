@@ -1,5 +1,5 @@
 import json
-import test_tabs { BrowserTab, css, open_tab, wait }
+import test_tabs { BrowserTab, css, open_tab }
 import ../helpers {
   entry, on_shelf, open_from_shelf, open_on_touch_screen, open_rows, open_sample, remove_from_shelf,
   row_figures, sample_row, saved_sheet, set_message, sheet_figures, show_shelf, start_portrait,
@@ -25,7 +25,7 @@ test "a portrait that's replaced is on the shelf after a reload, and opens as it
 }
 
 // The title in hand, and then the shelf's.
-fn titles(tab: BrowserTab) -> List<Text> { [title_in_hand(tab)] + on_shelf(tab) }
+pub fn titles(tab: BrowserTab) -> List<Text> { [title_in_hand(tab)] + on_shelf(tab) }
 
 test "Open, Undo and Redo swap a portrait with the one in hand, and Remove is final" {
   set_time_limit(2m)
@@ -56,17 +56,6 @@ test "Open, Undo and Redo swap a portrait with the one in hand, and Remove is fi
     expect titles(tab) == [c, b] and tab.is_disabled("Undo") and tab.is_disabled("Redo")
     tab.reload()
   }
-}
-
-test "every tab shares the shelf" {
-  set_time_limit(2m)
-  (first, second) = (open_sample(), open_tab("/"))
-  b = start_portrait(first)
-  wait(100ms)
-  expect titles(second) == [b, "Sample"]
-  c = start_portrait(second, sitter: 1)
-  wait(100ms)
-  expect titles(first) == [c, b, "Sample"] and titles(second) == [c, b, "Sample"]
 }
 
 test "sheets with the same title and picture stay separate" {
@@ -152,19 +141,6 @@ test "a portrait can be removed when there's no room, which keeps the words that
   tab.type("Word", "web ")
   remove_from_shelf(tab, 1)
   expect titles(tab) == ["Sample"] and row_figures(tab)[0] == "3"
-}
-
-test "a portrait that another tab opens while the question is up isn't removed" {
-  set_time_limit(2m)
-  (first, second) = (open_sample(), open_tab("/"))
-  other_title = start_portrait(first)
-  show_shelf(first)
-  first.click("Remove Sample")
-  open_from_shelf(second, 1)
-  first.click("Remove for good")
-  expect first.is_visible("Another tab has opened Sample, so it wasn’t removed.")
-  first.reload()
-  expect titles(first) == ["Sample", other_title]
 }
 
 test "the shelf works from the keyboard" {

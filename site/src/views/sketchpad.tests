@@ -5,13 +5,13 @@ with test_tabs
 
 const pad_area = css(".pad")
 
-fn open_pad() -> BrowserTab {
+pub fn open_pad() -> BrowserTab {
   tab = open_sample()
   go_to_pad(tab)
   tab
 }
 
-fn go_to_pad(tab: BrowserTab) {
+pub fn go_to_pad(tab: BrowserTab) {
   tab.click("New portrait")
   tab.type("Size", "miniature")
   tab.click("Your sketch")
@@ -27,7 +27,7 @@ fn point_at_cell(tab: BrowserTab, row: Int, column: Int) {
   )
 }
 
-fn draw_across(tab: BrowserTab, row: Int, from: Int, to: Int) {
+pub fn draw_across(tab: BrowserTab, row: Int, from: Int, to: Int) {
   point_at_cell(tab, row, from)
   tab.pointer_down()
   point_at_cell(tab, row, to)
@@ -99,7 +99,7 @@ test "a sketch outlasts a reload" {
 }
 
 // Which of the rows that these tests draw across have ink on the pad.
-fn inked_rows(tab: BrowserTab) -> List<Int> {
+pub fn inked_rows(tab: BrowserTab) -> List<Int> {
   box = tab.bounding_box(pad_area)
   [5, 12, 20].filter(row => {
     tab.color_at(css(".pad canvas"), box.width / 3.0, (F64(row) + 0.5) / 27.0 * box.height).r < 240
@@ -128,25 +128,6 @@ test "whatever was last done to the pad, a reload shows it as it was" {
   tab.reload()
   go_to_pad(tab)
   expect inked_rows(tab) == shown
-}
-
-test "two tabs draw on one sketch, and neither can undo the other's strokes" {
-  set_time_limit(2m)
-  (tab, other) = (open_pad(), open_tab("/"))
-  go_to_pad(other)
-  draw_across(tab, 5, 5, 14)
-  draw_across(other, 12, 5, 14)
-  expect inked_rows(tab) == [5, 12] and tab.is_disabled("Undo stroke")
-}
-
-test "a stroke doesn't erase one that this tab hasn't heard of" {
-  tab = open_pad()
-  draw_across(tab, 5, 5, 14)
-  theirs = tab.stored(:unsent, "sketch")
-  tab.click("Wipe")
-  tab.store(:unsent, "sketch", theirs, is_heard: false)
-  draw_across(tab, 20, 5, 14)
-  expect inked_rows(tab) == [5, 20]
 }
 
 fn press_times(tab: BrowserTab, key: Str, times: Int) {

@@ -1,9 +1,8 @@
 import test_tabs { BrowserTab, css, open_tab, wait }
 import ../helpers {
   copied_rows, has_errors, is_warning, key_in_hand, lightness, on_shelf, open_from_shelf,
-  open_on_touch_screen, open_sample, row_figures, save_elsewhere, saved_sheet, set_message,
-  shown_tone, stage, stage_color, start_portrait, stored_text, swap_elsewhere, title_in_hand, typed,
-  write_message,
+  open_on_touch_screen, open_sample, row_figures, saved_sheet, set_message, shown_tone, stage,
+  stage_color, start_portrait, stored_text, title_in_hand, typed,
 }
 
 with test_tabs
@@ -91,13 +90,9 @@ test "the tone stays with its portrait, and one that's out of range can't be rea
   expect shown_tone(tab) == "Tone 0"
   tab.reload()
   open_from_shelf(tab, 1)
-  other = open_tab("/")
-  for it in [tab, other] {
-    expect title_in_hand(it) == "The Lodger" and shown_tone(it) == "Tone +2"
-    expect has_errors(it, 2234, 1266)
-  }
+  expect title_in_hand(tab) == "The Lodger" and shown_tone(tab) == "Tone +2"
+  expect has_errors(tab, 2234, 1266)
 
-  other.close()
   text = stored_text(tab, name).replace(`"tone":2`, `"tone":3`)
   tab.store(:unsent, name, text, is_heard: false)
   tab.reload()
@@ -205,40 +200,6 @@ test "a press that would move the message into a typed word changes nothing, and
   wait(1s)
   expect tab.count("OK") == 0
   expect shown_tone(tab) == "Tone 0" and copied_rows(tab)[..2] == ["MEW", "  MEE"]
-}
-
-test "a frozen tab's press starts from the newest tone, and says so if that's the end" {
-  set_time_limit(2m)
-  tab = open_sample()
-  tab.type("Word", "web ")
-  theirs = each(1, 2)
-  save_elsewhere(tab, (edit sheet) => sheet.tone = theirs, is_heard: false)
-  tab.click("Darker")
-  expect shown_tone(tab) == "Tone +2" and tab.is_enabled("Undo") == (theirs == 1)
-  expect tab.screen().contains("the picture can’t go any darker") == (theirs == 2)
-}
-
-test "a frozen tab's press never lands on another portrait" {
-  tab = open_sample()
-  tab.type("Word", "web ")
-  swap = swap_elsewhere(tab, is_heard: false)
-  tab.click("Darker")
-  expect swap.are_both_unchanged(tab)
-  expect tab.screen().contains("Another tab has changed portraits")
-}
-
-test "a message is placed for the new tone if another tab changes it under the dialog" {
-  set_time_limit(2m)
-  tab = open_sample()
-  tab.type("Word", "web ")
-  write_message(tab, "mee")
-  is_heard = each(true, false)
-  save_elsewhere(tab, (edit sheet) => sheet.tone = 1, is_heard: is_heard)
-  wait(50ms)
-  if not is_heard { tab.click("Confirm") }
-  expect tab.texts(css(".forecast dd")) == ["4", "5", "0"]
-  tab.click("Confirm")
-  expect copied_rows(tab)[..2] == ["MEE", "  WEB"] and shown_tone(tab) == "Tone +1"
 }
 
 test "with no room to save, a tone waits in the tab with a warning, as words do" {

@@ -2,7 +2,7 @@
 // other word has had, so the row's number tells it from the rest, whichever portrait it ends up on.
 import random
 import test_tabs { BrowserTab, open_tab, wait }
-import ./helpers {
+import ../helpers {
   copied_rows, decoded, is_warning, key_in_hand, on_shelf, open_from_shelf, open_sample,
   remove_from_shelf, says_separate, stage, start_portrait, stored_text,
 }
