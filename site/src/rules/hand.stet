@@ -48,9 +48,24 @@ pub fn Hand.resume(parting: Parting) -> Hand? {
 
 pub fn Hand.is_waiting(self) -> Bool { @saving is :waiting | :waiting_apart }
 
-// `seen` is what was saved for this portrait when the tab last looked. Returns false if changes
-// that were due have had to give way.
-pub fn Hand.catch_up(edit self, seen: Text?, holdings: Holdings, spare_id: Text) -> Bool {
+// What a tab finds as it takes in other tabs' saves.
+pub type Finding =
+  // Nothing that was saved touches the portrait in hand.
+  | unchanged
+  // The work that's waiting for room now has an id of its own.
+  | set_apart
+  // Another tab's sheet is now in hand.
+  | updated(Due)
+  // Another tab's portrait is now in hand.
+  | swapped(Due)
+
+// What became of a change that was due to be saved.
+pub type Due = nothing_due | merged | refused
+
+pub fn Finding.refuses_change(self) -> Bool { self is :updated(:refused) | :swapped(:refused) }
+
+// `seen` is what was saved for this portrait when the tab last looked.
+pub fn Hand.catch_up(edit self, seen: Text?, holdings: Holdings, spare_id: Text) -> Finding {
   spec stored = holdings.texts.get(old @portrait.id)
 
   // Nothing that another tab does takes away work that's waiting for room.
@@ -69,8 +84,8 @@ pub fn Hand.catch_up(edit self, seen: Text?, holdings: Holdings, spare_id: Text)
   }
 
   // Changes that are due stay due, on top of what the other tab saved, or else they're refused.
-  claim if old @saving == :due { result == (@saving == :due) }
-  claim if old @saving == :due and result {
+  claim result.refuses_change() == (old @saving == :due and @saving != :due)
+  claim if old @saving == :due and @saving == :due {
     if stored == seen {
       identical(self, old self)
     } else {
@@ -81,28 +96,41 @@ pub fn Hand.catch_up(edit self, seen: Text?, holdings: Holdings, spare_id: Text)
     }
   }
 
+  // The player is never left on another portrait unawares.
+  claim (result is :swapped(_)) == (not old @is_waiting() and @portrait.id != old @portrait.id)
+
   now = holdings.texts.get(@portrait.id)
-  if @is_waiting() {
-    if now == seen or now is some(text) and saved.decode(text) == @last_saved { return true }
-    @portrait.id = spare_id
-    @saving = :waiting_apart
-    return true
-  }
+  if @is_waiting() { @go_on_waiting(seen, now, spare_id) } else { @follow(holdings, now == seen) }
+}
 
+fn Hand.go_on_waiting(edit self, seen: Text?, now: Text?, spare_id: Text) -> Finding {
+  if now == seen or now is some(text) and saved.decode(text) == @last_saved { return :unchanged }
+  @portrait.id = spare_id
+  @saving = :waiting_apart
+  :set_apart
+}
+
+// Takes up the portrait that the other tabs have in hand, with the caret where it was.
+fn Hand.follow(edit self, holdings: Holdings, is_as_seen: Bool) -> Finding {
   // Opening a sheet is slow, so it's spared if only the shelf has changed.
-  if now == seen and holdings.last_in_hand() == @portrait.id { return true }
-  var found = Hand.open(holdings)
-  if found.portrait.id == @portrait.id {
-    if now == seen { return true }
-    if @saving == :due
-        and merged(@last_saved, @portrait.typewriter.sheet, found.last_saved) is some(both) {
-      found.portrait.typewriter = Typewriter(both)
-      found.saving = :due
-    }
-  }
+  if is_as_seen and holdings.last_in_hand() == @portrait.id { return :unchanged }
+  var theirs = Hand.open(holdings)
+  is_same_portrait = theirs.portrait.id == @portrait.id
+  if is_as_seen and is_same_portrait { return :unchanged }
 
-  found.portrait.typewriter.go_to(@portrait.typewriter.row, @portrait.typewriter.column)
-  is_kept = found.saving == @saving
-  self = found
-  is_kept
+  due = theirs.take_change_from(self)
+  theirs.portrait.typewriter.go_to(@portrait.typewriter.row, @portrait.typewriter.column)
+  self = theirs
+  if is_same_portrait { :updated(due) } else { :swapped(due) }
+}
+
+// Puts the change that was due in the `earlier` hand on top of this one's sheet, unless they clash.
+fn Hand.take_change_from(edit self, earlier: Hand) -> Due {
+  if earlier.saving != :due { return :nothing_due }
+  if earlier.portrait.id != @portrait.id { return :refused }
+  ours = earlier.portrait.typewriter.sheet
+  both = merged(earlier.last_saved, ours, @last_saved) else return :refused
+  @portrait.typewriter = Typewriter(both)
+  @saving = :due
+  :merged
 }

@@ -3,7 +3,7 @@ import page
 import storage
 import extra/undo { History }
 import widgets/toasts
-import ../rules/hand { Hand, Parting }
+import ../rules/hand { Finding, Hand, Parting }
 import ../rules/merge
 import ../rules/saved
 import ../rules/sheet { Sheet }
@@ -29,29 +29,45 @@ pub live sheet = @typewriter.sheet
 pub live row = @typewriter.current()
 pub live progress = @sheet.progress()
 
+// Another tab has changed what a key was meant for, and this one hadn't yet shown that.
+pub type Overtaken = swapped | row_changed
+
 // Takes in another tab's saves, even those that this tab missed while it was frozen. Undoing past
-// them would erase its work. Returns whether the player has seen the portrait and the caret's row.
-pub fn catch_up() -> ignorable Bool {
+// them would erase its work. Returns none if the player has seen the portrait and the caret's row.
+pub fn catch_up() -> ignorable Overtaken? {
   seen = copy store.holdings.texts.get(@in_hand.id)
+  var finding = Finding.unchanged
   if store.read_again() {
-    before = copy @held
+    before = copy @sheet
     @history.clear()
-    follow_store(seen)
-    @unseen_rows += merge.changed_rows(before.portrait.typewriter.sheet, @sheet)
-    if @in_hand.id != before.portrait.id and not before.is_waiting() { return false }
+    finding = follow_store(seen)
+    @unseen_rows += merge.changed_rows(before, @sheet)
   }
 
-  not @unseen_rows.has(@typewriter.row)
+  overtaken(finding, @unseen_rows.has(@typewriter.row))
 }
 
-fn follow_store(seen: Text?) {
-  // No change is dropped in silence.
-  claim Hand.catch_up returned true or @notice is not none
+// Work that's been set apart is another portrait too, but it looks the same, so that alone refuses
+// no key.
+table overtaken(finding: Finding, is_row_unseen: Bool) -> Overtaken? {
+  :swapped(_) | _     => :swapped
+  :set_apart  | true  => :swapped
+  _           | true  => :row_changed
+  _           | false => none
+}
 
-  if not @held.catch_up(seen, store.holdings, page.uuid()) {
+fn follow_store(seen: Text?) -> ignorable Finding {
+  // No change is dropped in silence.
+  claim Hand.catch_up returned result
+  claim not result.refuses_change() or @notice is not none
+
+  finding = @held.catch_up(seen, store.holdings, page.uuid())
+  if finding.refuses_change() {
     @notice = "Your last change was refused, since it clashes with work that was saved first, in "
       + "another tab or before a crash."
   }
+
+  finding
 }
 
 task show_changed_rows {
@@ -62,22 +78,15 @@ task show_changed_rows {
   @unseen_rows.clear()
 }
 
-// Another tab has changed what a key was meant for, and this one hadn't yet shown that.
-pub type Overtaken = swapped | row_changed
-
 pub fn change<E: Copy>(make_change: fn(edit Typewriter) fails E) fails E | Overtaken {
   // Every change to the sheet is saved. Nothing else is, since that could erase another tab's work.
   claim (save called) == (steps.make returned true)
 
   // The change is tried once, on the newest sheet, unless that's not what it was meant for.
-  claim steps.make.calls.size == if catch_up returned false { 0 } else { 1 }
-  claim before steps.make(_, _, _) { catch_up returned true }
+  claim steps.make.calls.size == if catch_up returned some(_) { 0 } else { 1 }
+  claim before steps.make(_, _, _) { catch_up returned none }
 
-  meant_for = copy @in_hand.id
-  if not catch_up() {
-    fail if @in_hand.id == meant_for { Overtaken.row_changed } else { Overtaken.swapped }
-  }
-
+  if catch_up() is some(how) { fail how }
   if steps.make(edit @held.portrait, edit @history, make_change) { save() }
 }
 

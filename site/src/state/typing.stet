@@ -82,7 +82,7 @@ fn mention_untyped(words: Int) {
 pub fn type_word(letters: Str) -> ignorable Bool {
   // The typewriter is given these very letters, once, and it alone decides, unless they were meant
   // for a portrait or a row that another tab has changed.
-  claim Typewriter.type_word.calls.size == if easel.catch_up returned false { 0 } else { 1 }
+  claim Typewriter.type_word.calls.size == if easel.catch_up returned some(_) { 0 } else { 1 }
   claim before Typewriter.type_word(_, word) { word == letters.bytes }
   claim result == (Typewriter.type_word returned _)
 
@@ -167,7 +167,7 @@ pub fn clear_row() { operate((edit it) => it.clear_row()) }
 pub fn hand_row_to_machine() { operate((edit it) => it.hand_row_to_machine()) }
 
 pub fn shift_tone(shift: Shift) {
-  claim Typewriter.shift_tone.calls.size == if easel.catch_up returned false { 0 } else { 1 }
+  claim Typewriter.shift_tone.calls.size == if easel.catch_up returned some(_) { 0 } else { 1 }
   claim before Typewriter.shift_tone(_, asked) { asked == shift }
 
   // No press is refused in silence.
