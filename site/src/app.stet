@@ -8,6 +8,7 @@ import ./state/news { BrowserNews, News }
 import ./state/shelf
 import ./state/sketchpad
 import ./state/store
+import ./state/swaps
 import ./views/composer as composer_view { Composer }
 import ./views/desk { Desk }
 import ./views/letter_key { LetterKey }
@@ -28,7 +29,7 @@ claim before store.save(_, _) { news.has_recovered returned true }
 claim before store.remove(_) { news.has_recovered returned true }
 
 // Nothing goes around the store.
-claim never uses store.save except [easel.write, easel.swap_for]
+claim never uses store.save except [easel.write, swaps.swap_for]
 claim never uses Storage.set except [store.save, store.remove, store.swap_parting, sketchpad.save]
 
 view Page() {

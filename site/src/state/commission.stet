@@ -5,9 +5,9 @@ import ../rules/face
 import ../rules/sheet { Share, Sheet }
 import ../rules/sitter { Hair, Sitter }
 import ./darkroom
-import ./easel
 import ./news
 import ./sketchpad
+import ./swaps
 import ./typing
 import ./viewpoint
 
@@ -77,11 +77,15 @@ pub fn invite_sitters() {
 pub action begin() {
   skip if running
 
-  await easel.keep()
-  if not @is_open { return }
-  chosen = @subject else return
-  close()
-  if not easel.start(Sheet(chosen.title, chosen.drawing, @format, @share)) { return }
+  if not await swaps.start(close_with_sheet) { return }
   typing.sit_down()
   if @share == :nothing { viewpoint.walk_to(viewpoint.farthest) }
+}
+
+// There's no sheet if the player has closed the dialog already.
+fn close_with_sheet() -> Sheet? {
+  if not @is_open { return none }
+  chosen = try @subject
+  close()
+  Sheet(chosen.title, chosen.drawing, @format, @share)
 }

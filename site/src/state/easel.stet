@@ -1,21 +1,19 @@
 // The portrait that's in hand, which is saved after each change.
 import page
 import storage
-import extra/undo { History }
 import widgets/toasts
 import ../rules/hand { Finding, Hand, Parting }
 import ../rules/merge
 import ../rules/saved
-import ../rules/sheet { Sheet }
 import ../rules/steps { Portrait }
 import ../rules/typewriter { Typewriter }
+import ./history
 import ./news
 import ./store
 
 live other_tabs = storage.watch("", on.outside_change: catch_up())
 
 var held = Hand.open(store.holdings)
-pub var history = History<Portrait>.new(max_steps: 200)
 
 // The rows that another tab has changed, until any keys that were pressed meanwhile have come in.
 var unseen_rows = List<Size>()
@@ -39,7 +37,7 @@ pub fn catch_up() -> ignorable Overtaken? {
   var finding = Finding.unchanged
   if store.read_again() {
     before = copy @sheet
-    @history.clear()
+    history.clear()
     finding = follow_store(seen)
     @unseen_rows += merge.changed_rows(before, @sheet)
   }
@@ -87,125 +85,22 @@ pub fn change<E: Copy>(make_change: fn(edit Typewriter) fails E) fails E | Overt
   claim before steps.make(_, _, _) { catch_up returned none }
 
   if catch_up() is some(how) { fail how }
-  if steps.make(edit @held.portrait, edit @history, make_change) { save() }
+  if history.make_step(edit @held.portrait, make_change) { save() }
 }
 
-// Returns false if the sheet in hand couldn't be kept, and so is still in hand. Await `keep` first,
-// here and for `take_down`.
-pub fn start(new_sheet: Sheet) -> Bool {
-  catch_up()
-  take_up(Portrait { id: page.uuid(), typewriter: Typewriter(new_sheet) })
-}
-
-// Returns false if that portrait isn't now in hand. Another tab may have removed it, or opened it.
-pub fn take_down(id: Str) -> Bool {
-  catch_up()
-  if id == @in_hand.id { return true }
-  found = saved.decode(store.holdings.texts.get(id) else return false) else return false
-  take_up(Portrait { id, typewriter: Typewriter(found) })
-}
-
-// Returns false, and removes nothing, if another tab has that portrait in hand.
-pub fn remove(id: Str) -> Bool {
-  loop {
-    catch_up()
-    await news.wait_until_heard()
-    if is_current(id) { break }
-  }
-
-  if id == @in_hand.id or store.holdings.is_open(id) { return false }
-  store.remove(id)
-  @history.clear()
-  true
-}
-
-// A change of portrait is one step for Undo.
-fn take_up(portrait: Portrait) -> Bool {
-  claim History<Portrait>.record.calls.size == if result { 1 } else { 0 }
-  claim result == (swap_for returned true)
-
-  before = copy @in_hand
-  if not swap_for(portrait) { return false }
-  @history.record(before)
-  true
-}
-
-pub type Way = back | forward
-
-// Only a step to another portrait has to wait, for the one in hand to be saved.
-pub action retrace(way: Way) {
-  queue if running
-
-  if not is_kept() and leads_to_another(way) { await keep() }
-  if way == :back { undo() } else { redo() }
-}
-
-fn leads_to_another(way: Way) -> Bool {
-  var trial = copy @history, step = copy @in_hand
-  if way == :back { trial.undo(edit step) } else { trial.redo(edit step) }
-  step.id != @in_hand.id
-}
-
-fn undo() {
-  claim History<Portrait>.undo.calls.size == 1
-  claim before History<Portrait>.undo(_, _) { catch_up called }
-  claim (save called or swap_for called) == (History<Portrait>.undo returned true)
-
-  catch_up()
-  var step = copy @in_hand
-  if @history.undo(edit step) and not go_to(step) { @history.redo(edit step) }
-}
-
-fn redo() {
-  claim History<Portrait>.redo.calls.size == 1
-  claim before History<Portrait>.redo(_, _) { catch_up called }
-  claim (save called or swap_for called) == (History<Portrait>.redo returned true)
-
-  catch_up()
-  var step = copy @in_hand
-  if @history.redo(edit step) and not go_to(step) { @history.undo(edit step) }
-}
-
-fn go_to(step: Portrait) -> Bool {
-  if step.id != @in_hand.id { return swap_for(step) }
+// Puts the portrait in hand back as it was at another step of its history.
+pub fn put_back(step: Portrait) {
   @held.portrait = step
   save()
-  true
 }
 
-// The portrait that's in hand goes on the shelf, or stays in hand if it can't be kept there.
-fn swap_for(portrait: Portrait) -> Bool {
-  // It's swapped exactly when both are saved, and the new one waits until the old one is safe.
-  claim result == (is_kept returned true and store.save returned true)
-  claim before store.save(id, _) { id == portrait.id and is_kept returned true }
-  claim result or toasts.show called
-
-  // A sheet from the shelf keeps the text that it has, so nothing is written over.
-  claim before store.save(_, text) {
-    text == old store.holdings.texts.get(portrait.id)
-      or not old store.holdings.texts.has(portrait.id)
-        and saved.encode(portrait.typewriter.sheet) returned text
-  }
-
-  text = store.holdings.texts.get(portrait.id) else saved.encode(portrait.typewriter.sheet)
-  if not (is_kept() and store.save(portrait.id, text)) {
-    toasts.show(
-      "Your sheet couldn’t be kept on the shelf, so you’re still on it. The browser has no room.",
-      kind: :error,
-      duration: 15s,
-    )
-
-    return false
-  }
-
-  @held = Hand(portrait)
-  true
-}
+// Takes up a portrait that has just been saved.
+pub fn hold(portrait: Portrait) { @held = Hand(portrait) }
 
 // Whether this tab knows all that's been saved for that portrait.
-fn is_current(id: Str) -> Bool { news.has_recovered() and store.is_as_read(id) }
+pub fn is_current(id: Str) -> Bool { news.has_recovered() and store.is_as_read(id) }
 
-fn is_kept() -> Bool {
+pub fn is_kept() -> Bool {
   news.has_recovered() and @held.saving == :done and store.holdings.texts.has(@in_hand.id)
 }
 

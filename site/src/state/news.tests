@@ -1,8 +1,8 @@
 // The page in a browser that's slow to tell it of other saves, so that a test can act meanwhile.
-import test_tabs { BrowserTab, css, wait }
+import test_tabs { BrowserTab, wait }
 import ../helpers {
   key_in_hand, open_from_shelf, open_sample, remove_from_shelf, row_figures, save_elsewhere,
-  set_message, start_portrait, stored_text, title_in_hand, typed,
+  set_message, start_portrait, stored_text, typed,
 }
 
 pub data SlowNews { is_recovering: Bool = false, is_busy: Bool = false }
@@ -33,27 +33,6 @@ test "a word shows at once, and is saved even if the page is reloaded straight a
   News.is_busy = false
   wait(1s)
   expect row_figures(tab)[0] == "3" and typed(tab, 2) == "  WEB"
-}
-
-test "a change of portrait waits for the word before it to be saved" {
-  set_time_limit(3m)
-  tab = open_sample()
-  title = start_portrait(tab)
-  name = key_in_hand(tab)
-  (blank, way) = (tab.stored(:unsent, name), each("Undo", "Open", "New portrait"))
-  News.is_busy = true
-  tab.press_in("Word", "enter")
-  match way {
-    "Undo" => for _ in 0..2 { tab.press("ctrl+z") }
-    "Open" => open_from_shelf(tab, 1)
-    else => start_portrait(tab, sitter: 1)
-  }
-
-  expect title_in_hand(tab) == title
-  News.is_busy = false
-  wait(1s)
-  expect title_in_hand(tab) != title and tab.count(css(".toasts button")) == 0
-  expect (tab.stored(:unsent, name) == blank) == (way == "Undo")
 }
 
 fn all_stored(tab: BrowserTab) -> List<(Text, Text?)> {

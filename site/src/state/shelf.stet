@@ -6,6 +6,7 @@ import ../rules/saved
 import ../rules/sheet { Sheet }
 import ./easel
 import ./store
+import ./swaps
 import ./typing
 
 pub var is_open = false
@@ -37,8 +38,7 @@ pub fn close() { @is_open = false }
 pub action take_down(id: Text) {
   skip if running
 
-  await easel.keep()
-  if @is_open and easel.take_down(id) {
+  if await swaps.take_down(id, () => @is_open) {
     close()
     typing.sit_down()
   }
@@ -56,7 +56,7 @@ pub action ask_to_remove(id: Text, name: Text) {
     is_destructive: true,
   )
 
-  if is_sure and not await easel.remove(id) {
+  if is_sure and not await swaps.remove(id) {
     toasts.show("Another tab has opened {name}, so it wasn’t removed.", kind: :warning)
   }
 }

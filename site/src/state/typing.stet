@@ -6,6 +6,8 @@ import ../rules/sheet { InTheWay }
 import ../rules/tone { Shift }
 import ../rules/typewriter { AtEnd, Typewriter }
 import ./easel { Overtaken }
+import ./history { Way }
+import ./undoing
 import ./viewpoint
 
 // These letters aren't on the sheet until they make a word.
@@ -225,18 +227,13 @@ pub fn skip_ahead() {
 
 // In the middle of a word, only its letters are taken back.
 pub fn take_back() {
-  claim (easel.retrace called) == old @draft.is_empty()
-  claim easel.retrace called or @draft.is_empty()
+  claim (undoing.retrace called) == old @draft.is_empty()
+  claim undoing.retrace called or @draft.is_empty()
 
-  if @draft.is_empty() { undo() } else { forget_draft() }
+  if @draft.is_empty() { retrace(:back) } else { forget_draft() }
 }
 
-pub fn undo() {
+pub fn retrace(way: Way) {
   forget_draft()
-  easel.retrace(:back)
-}
-
-pub fn redo() {
-  forget_draft()
-  easel.retrace(:forward)
+  undoing.retrace(way)
 }

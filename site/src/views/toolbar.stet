@@ -1,17 +1,17 @@
 import icons { Icon }
 import ../state/commission
 import ../state/composer
-import ../state/easel
+import ../state/history
 import ../state/keepsakes
 import ../state/shelf
 import ../state/typing
 
 pub view Toolbar() {
   <div class="row toolbar">
-    <Tool label="Undo" disabled={not easel.history.can_undo()} on.click={typing.undo()}>
+    <Tool label="Undo" disabled={not history.can_undo} on.click={typing.retrace(:back)}>
       <Icon name={icons.undo_2}/>
     </Tool>
-    <Tool label="Redo" disabled={not easel.history.can_redo()} on.click={typing.redo()}>
+    <Tool label="Redo" disabled={not history.can_redo} on.click={typing.retrace(:forward)}>
       <Icon name={icons.redo_2}/>
     </Tool>
     <Tool label="Copy the words" on.click={keepsakes.copy_words()}>

@@ -130,7 +130,7 @@ pub fn press_anywhere(event: KeyEvent) {
   if event.ctrl or event.meta {
     match key {
       "Z" if not event.shift => typing.take_back()
-      "Z" | "Y" => typing.redo()
+      "Z" | "Y" => typing.retrace(:forward)
       else => return
     }
   } else {
