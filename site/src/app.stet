@@ -3,8 +3,9 @@ import widgets/toasts
 import widgets/tooltips
 import ./state/commission
 import ./state/composer
-import ./state/easel
+import ./state/handover  // Nothing calls this, but its tasks start with the page.
 import ./state/news { BrowserNews, News }
+import ./state/saver
 import ./state/shelf
 import ./state/sketchpad
 import ./state/store
@@ -29,7 +30,7 @@ claim before store.save(_, _) { news.has_recovered returned true }
 claim before store.remove(_) { news.has_recovered returned true }
 
 // Nothing goes around the store.
-claim never uses store.save except [easel.write, swaps.swap_for]
+claim never uses store.save except [saver.try_to_save, swaps.swap_for]
 claim never uses Storage.set except [store.save, store.remove, store.swap_parting, sketchpad.save]
 
 view Page() {

@@ -29,17 +29,6 @@ test "a portrait that's replaced stays saved, even one with no words" {
   expect saved_count(tab) == 3
 }
 
-test "words that had no room are saved by Try again" {
-  tab = open_sample()
-  tab.set_storage_full(true)
-  tab.type("Word", "web ")
-  tab.click("Try again")
-  expect typed(tab, 2) == ""
-  tab.set_storage_full(false)
-  tab.click("Try again")
-  expect typed(tab, 2) == "  WEB" and not tab.is_visible("Try again")
-}
-
 const unreadable = "Unreadable save"
 
 fn says_unopened(tab: BrowserTab) -> Bool { tab.screen().contains("A save couldn’t be opened.") }

@@ -9,12 +9,13 @@ import ../rules/typewriter { Typewriter }
 import ./easel
 import ./history
 import ./news
+import ./saver
 import ./store
 
 // Saves the portrait in hand, and only then asks which sheet to start, since the player may have
 // had second thoughts meanwhile. Returns false if the old portrait is still in hand.
 pub fn start(choose_sheet: fn() -> Sheet?) -> Bool {
-  await easel.keep()
+  await saver.save()
   chosen = choose_sheet() else return false
   easel.catch_up()
   take_up(Portrait { id: page.uuid(), typewriter: Typewriter(chosen) })
@@ -23,7 +24,7 @@ pub fn start(choose_sheet: fn() -> Sheet?) -> Bool {
 // Saves the portrait in hand, and goes on if the other is still wanted by then. Returns false if
 // that one isn't now in hand. Another tab may have removed it, or opened it.
 pub fn take_down(id: Str, is_still_wanted: fn() -> Bool) -> Bool {
-  await easel.keep()
+  await saver.save()
   if not is_still_wanted() { return false }
   easel.catch_up()
   if id == easel.in_hand.id { return true }
@@ -45,8 +46,8 @@ fn take_up(portrait: Portrait) -> Bool {
 // The portrait that's in hand goes on the shelf, or stays in hand if it can't be kept there.
 pub fn swap_for(portrait: Portrait) -> Bool {
   // It's swapped exactly when both are saved, and the new one waits until the old one is safe.
-  claim result == (easel.is_kept returned true and store.save returned true)
-  claim before store.save(id, _) { id == portrait.id and easel.is_kept returned true }
+  claim result == (saver.is_saved returned true and store.save returned true)
+  claim before store.save(id, _) { id == portrait.id and saver.is_saved returned true }
   claim result or toasts.show called
 
   // A sheet from the shelf keeps the text that it has, so nothing is written over.
@@ -57,7 +58,7 @@ pub fn swap_for(portrait: Portrait) -> Bool {
   }
 
   text = store.holdings.texts.get(portrait.id) else saved.encode(portrait.typewriter.sheet)
-  if not (easel.is_kept() and store.save(portrait.id, text)) {
+  if not (saver.is_saved() and store.save(portrait.id, text)) {
     toasts.show(
       "Your sheet couldn’t be kept on the shelf, so you’re still on it. The browser has no room.",
       kind: :error,
@@ -67,7 +68,7 @@ pub fn swap_for(portrait: Portrait) -> Bool {
     return false
   }
 
-  easel.hold(portrait)
+  easel.hold_saved(portrait)
   true
 }
 
@@ -76,7 +77,7 @@ pub fn remove(id: Str) -> Bool {
   loop {
     easel.catch_up()
     await news.wait_until_heard()
-    if easel.is_current(id) { break }
+    if saver.is_current(id) { break }
   }
 
   if id == easel.in_hand.id or store.holdings.is_open(id) { return false }

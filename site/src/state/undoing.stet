@@ -3,13 +3,14 @@ import extra/undo { History }
 import ../rules/steps { Portrait }
 import ./easel
 import ./history { Way }
+import ./saver
 import ./swaps
 
 // Only a step to another portrait has to wait, for the one in hand to be saved.
 pub action retrace(way: Way) {
   queue if running
 
-  if not easel.is_kept() and history.leads_to_another(way, easel.in_hand) { await easel.keep() }
+  if not saver.is_saved() and history.leads_to_another(way, easel.in_hand) { await saver.save() }
   take_step(way)
 }
 
@@ -25,7 +26,7 @@ fn take_step(way: Way) {
   claim before History<Portrait>.redo(_, _) { easel.catch_up called }
 
   // Each step is handed on to be saved.
-  claim (easel.save called or swaps.swap_for called)
+  claim (easel.mark_due called or swaps.swap_for called)
     == if way == :back {
       History<Portrait>.undo returned true
     } else {

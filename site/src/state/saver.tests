@@ -14,6 +14,17 @@ test "with no room to save, the page says so, and keeps the words until there is
   expect typed(tab, 2) == "  WEB ILL OWL"
 }
 
+test "words that had no room are saved by Try again" {
+  tab = open_sample()
+  tab.set_storage_full(true)
+  tab.type("Word", "web ")
+  tab.click("Try again")
+  expect typed(tab, 2) == ""
+  tab.set_storage_full(false)
+  tab.click("Try again")
+  expect typed(tab, 2) == "  WEB" and not tab.is_visible("Try again")
+}
+
 // This fakes a crash, by putting the one area that it can set back as it was before.
 // test/killed_browser.mjs kills a real browser.
 fn crash_after(tab: BrowserTab, steps: fn()) {
