@@ -14,11 +14,11 @@ import ./views/composer as composer_view { Composer }
 import ./views/desk { Desk }
 import ./views/letter_key { LetterKey }
 import ./views/new_portrait { NewPortrait }
+import ./views/page_keys { press_anywhere, release_anywhere }
 import ./views/progress { Progress }
 import ./views/shelf as shelf_view { Shelf }
 import ./views/stage { Stage }
 import ./views/toolbar { Toolbar }
-import ./views/word_field { press_anywhere, release_anywhere }
 
 with News = BrowserNews {}
 

@@ -6,9 +6,9 @@ import ../rules/sheet { Share, Sheet }
 import ../rules/sitter { Hair, Sitter }
 import ./darkroom
 import ./news
+import ./seat
 import ./sketchpad
 import ./swaps
-import ./typing
 import ./viewpoint
 
 pub data Subject { title: Text, drawing: Drawing }
@@ -78,7 +78,7 @@ pub action begin() {
   skip if running
 
   if not await swaps.start(close_with_sheet) { return }
-  typing.sit_down()
+  seat.sit_down()
   if @share == :nothing { viewpoint.walk_to(viewpoint.farthest) }
 }
 

@@ -2,7 +2,7 @@
 import ../rules/message { Flaw }
 import ../rules/placing { Placing, Survey }
 import ./easel
-import ./typing
+import ./seat
 
 pub var is_open = false
 pub var text = ""
@@ -104,5 +104,5 @@ pub fn confirm() {
   }
 
   close()
-  typing.sit_down()
+  seat.sit_down()
 }

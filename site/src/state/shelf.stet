@@ -5,9 +5,9 @@ import widgets/toasts
 import ../rules/saved
 import ../rules/sheet { Sheet }
 import ./easel
+import ./seat
 import ./store
 import ./swaps
-import ./typing
 
 pub var is_open = false
 
@@ -40,7 +40,7 @@ pub action take_down(id: Text) {
 
   if await swaps.take_down(id, () => @is_open) {
     close()
-    typing.sit_down()
+    seat.sit_down()
   }
 }
 

@@ -1,10 +1,8 @@
-// The word that's being typed, and what the page's keys and buttons do.
+// The word that's being typed, and what the typewriter's keys and the row's buttons do.
 import widgets/toasts
 import ../rules/draft { letters_in, with_plain_spaces }
 import ../rules/row { Refusal }
-import ../rules/sheet { InTheWay }
-import ../rules/tone { Shift }
-import ../rules/typewriter { AtEnd, Typewriter }
+import ../rules/typewriter { Typewriter }
 import ./easel { Overtaken }
 import ./history { Way }
 import ./undoing
@@ -15,35 +13,6 @@ pub var draft = ""
 
 // Why the last key did nothing.
 pub var complaint: Text? = none
-
-// Why the last press of Lighter or Darker did nothing, until that's been said.
-var tone_refusal: Text? = none
-
-data RowId { portrait: Text, number: Size }
-
-live caret_row = RowId { portrait: easel.in_hand.id, number: easel.typewriter.row }
-
-// The row whose carriage shows where the machine put its words.
-var hinted_row: RowId? = none
-pub live shows_hint = @hinted_row == @caret_row
-
-pub fn toggle_hint() {
-  @hinted_row = if @shows_hint { none } else { @caret_row }
-}
-
-// A portrait that's been chosen in a dialog starts up close, with nothing left over from the last.
-pub action sit_down() {
-  restart if running
-
-  forget_draft()
-  viewpoint.stand_at(0)
-
-  // The dialog gives the focus back to its button as it closes, so this waits for that.
-  await next_draw()
-
-  // On a touch screen the focus would bring up the keyboard, which hides the offers.
-  if not Window.matches_media("(pointer: coarse)") { Window.focus("word") }
-}
 
 // Takes all that's in the field. Any white space ends a word, so several can be pasted at once.
 pub fn enter(text: Str) {
@@ -92,19 +61,34 @@ pub fn type_word(letters: Str) -> ignorable Bool {
   claim result or @complaint is not none
 
   was_perfect = easel.progress.is_perfect()
-  easel.change((edit typewriter) => typewriter.type_word(letters)) catch e {
+  if not try_key(letters, (edit it) => it.type_word(letters)) { return false }
+  forget_draft()
+  if easel.progress.is_perfect() and not was_perfect {
+    toasts.show("You’ve matched the machine on every one of your rows.", kind: :success)
+    viewpoint.walk_to(viewpoint.farthest)
+  }
+
+  true
+}
+
+// Anything but typing a word abandons the letters so far, which were meant for where they were.
+// Returns false if the key is refused.
+fn operate(key: fn(edit Typewriter) fails Refusal) -> ignorable Bool {
+  claim result or @complaint is not none
+
+  forget_draft()
+  try_key("", key)
+}
+
+// Returns false, and says why, if the key is refused. `letters` is the word that it types, if any.
+fn try_key(letters: Str, key: fn(edit Typewriter) fails Refusal) -> Bool {
+  easel.change(key) catch e {
     @complaint = match e {
       Refusal(refusal) => explain(refusal, letters)
       Overtaken(how) => explain_overtaken(how)
     }
 
     return false
-  }
-
-  forget_draft()
-  if easel.progress.is_perfect() and not was_perfect {
-    toasts.show("You’ve matched the machine on every one of your rows.", kind: :success)
-    viewpoint.walk_to(viewpoint.farthest)
   }
 
   true
@@ -118,7 +102,7 @@ table explain(refusal: Refusal, letters: Str) -> Text {
   :message_word  | _ => "That word is part of your message. Use Message to change it."
 }
 
-table explain_overtaken(how: Overtaken) -> Text {
+pub table explain_overtaken(how: Overtaken) -> Text {
   :swapped     => "Another tab has changed portraits, so nothing was done. This is the new one."
   :row_changed => "Another tab or a recovered save has just changed this row, so nothing was done."
 }
@@ -126,24 +110,6 @@ table explain_overtaken(how: Overtaken) -> Text {
 pub fn forget_draft() {
   @draft = ""
   @complaint = none
-}
-
-// Anything but typing a word abandons the letters so far, which were meant for where they were.
-// Returns false if the key is refused.
-fn operate(key: fn(edit Typewriter) fails Refusal) -> ignorable Bool {
-  claim result or @complaint is not none
-
-  forget_draft()
-  easel.change(key) catch e {
-    @complaint = match e {
-      Refusal(refusal) => explain(refusal, "")
-      Overtaken(how) => explain_overtaken(how)
-    }
-
-    return false
-  }
-
-  true
 }
 
 pub fn go_to(row: Int, column: Int) { operate((edit it) => it.go_to(row, column)) }
@@ -167,48 +133,6 @@ pub fn delete() { operate((edit it) => it.delete()) }
 pub fn clear_row() { operate((edit it) => it.clear_row()) }
 
 pub fn hand_row_to_machine() { operate((edit it) => it.hand_row_to_machine()) }
-
-pub fn shift_tone(shift: Shift) {
-  claim Typewriter.shift_tone.calls.size == if easel.catch_up returned some(_) { 0 } else { 1 }
-  claim before Typewriter.shift_tone(_, asked) { asked == shift }
-
-  // No press is refused in silence.
-  claim Typewriter.shift_tone returned _ or @tone_refusal is not none
-
-  easel.change((edit it) => it.shift_tone(shift)) catch e {
-    @tone_refusal = match e {
-      InTheWay(words) => explain_clash(words, shift)
-      AtEnd(_) => "Another tab has changed the tone, and the picture can’t go any {shift.name}."
-      Overtaken(how) => explain_overtaken(how)
-    }
-
-    return
-  }
-
-  @tone_refusal = none
-  forget_draft()
-}
-
-// On a phone the field may be out of sight, so this is a toast. Each replaces the last, since two
-// would cover the buttons.
-task tell_of_refused_tone {
-  restart on @tone_refusal
-
-  reason = copy @tone_refusal else return
-  _ = await toasts.show_with_button(reason, "OK", kind: :warning)
-  @tone_refusal = none
-}
-
-fn explain_clash(words: InTheWay, shift: Shift) -> Text {
-  (others, them) = if words.count == 1 {
-    ("", "that word")
-  } else {
-    (" and {words.count - 1} more of your words", "those words")
-  }
-
-  "{shift.title} would move your message into {words.word} in row {words.row + 1}{others}. "
-    + "First erase {them}, or remove the message."
-}
 
 // After the last row, it's time to look at the result.
 pub fn carriage_return() {

@@ -1,6 +1,7 @@
 // The caret's row, enlarged, which slides along as a typewriter's carriage does.
 import ../rules/ink { Shade }
 import ../state/easel
+import ../state/hint
 import ../state/offers
 import ../state/typing
 import ./letters { Letters }
@@ -20,7 +21,7 @@ pub view Carriage() {
             class.fixed={easel.row.fixed[column] != ink.space}
             class.penciled={penciled is not none}
             class.offered={penciled is not none and column >= @caret + typing.draft.size}
-            class.hinted={typing.shows_hint and easel.row.best.cells[column] != ink.space}
+            class.hinted={hint.is_shown and easel.row.best.cells[column] != ink.space}
             class.caret={column == @caret + min(typing.draft.size, offers.preview.size)}
             on.click={typing.go_to(easel.typewriter.row, column)}
           />

@@ -1,6 +1,7 @@
 // The panel beside the stage, which is about the row that the caret is on.
 import icons { Icon }
 import ../state/easel
+import ../state/hint
 import ../state/typing
 import ./carriage { Carriage }
 import ./word_field { WordField }
@@ -65,9 +66,9 @@ view RowButtons() {
     <button
       class="small"
       data-tip="Underline where the machine put its words"
-      aria-pressed={typing.shows_hint}
+      aria-pressed={hint.is_shown}
       disabled={@is_machines}
-      on.click={typing.toggle_hint()}
+      on.click={hint.toggle()}
     >
       "Hint"
     </button>

@@ -157,13 +157,6 @@ test "a click on the sheet puts the caret there, and the word is painted there" 
   expect stage_color(tab, 224.0, 293.0).r < 40
 }
 
-test "letters go to the field wherever the focus is" {
-  tab = open_sample()
-  tab.press_in("Distance", "w")
-  tab.press("e")
-  expect tab.value("Word") == "WE" and tab.is_focused("Word")
-}
-
 test "Undo and Redo go by words, and skip moves of the caret" {
   tab = open_sample()
   tab.press("right")

@@ -1,7 +1,7 @@
 // The buttons that make the picture lighter or darker.
 import ../rules/tone { Shift }
 import ../state/easel
-import ../state/typing
+import ../state/toning
 
 pub view ToneButtons() {
   live tone = easel.sheet.tone
@@ -16,7 +16,7 @@ pub view ToneButtons() {
 }
 
 view ShiftButton(shift: Shift) {
-  <button disabled={shift.applied_to(easel.sheet.tone) is none} on.click={typing.shift_tone(shift)}>
+  <button disabled={shift.applied_to(easel.sheet.tone) is none} on.click={toning.shift_tone(shift)}>
     {shift.title}
   </button>
 }
