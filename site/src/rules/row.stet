@@ -185,29 +185,24 @@ pub fn Row.refit(edit self, shades: [Shade], fixed: [u8]) {
   @cells = if @typist == :machine { @best.cells } else { kept }
 }
 
-// How many of the player's words `refit` would replace. The machine's don't count.
-pub fn Row.words_in_way_of(self, fixed: [u8]) -> Int {
-  require fixed.size == @shades.size
-
-  if @typist == :machine { return 0 }
-  kept = spacing.without_message(spacing.with_message(@typed(), fixed), fixed)
-  @typed().words().list().size - kept.words().list().size
-}
-
 // A word of the player's overlaps or runs into one of these message words.
 pub spec fn Row.is_in_way_of(self, fixed: [u8]) -> Bool {
   @typist == :player and has_clash(@typed_cells(), fixed)
 }
 
-pub fn Row.first_in_way_of(self, fixed: [u8]) -> Span? {
+// The player's words that `refit` would replace, from left to right. The machine's don't count.
+pub fn Row.words_in_way_of(self, fixed: [u8]) -> List<Span> {
   require fixed.size == @shades.size
-  claim (result is not none) == @is_in_way_of(fixed)
+  claim result.is_empty() == not @is_in_way_of(fixed)
 
-  if @typist == :machine { return none }
+  if @typist == :machine { return [] }
   typed = @typed()
+  var words = List<Span>()
   for column, letter in typed {
-    if letter != space and spacing.room_at(fixed, column) == 0 { return @word_at(column) }
+    if letter == space or spacing.room_at(fixed, column) > 0 { continue }
+    word = spacing.widened(typed, Span { start: column, end: column })
+    if words.last() != word { words.push(word) }
   }
 
-  none
+  words
 }

@@ -102,3 +102,13 @@ test "a message replaces the words that it touches, and leaves blank cells when 
   row.fix(ink.blank(14))
   expect row.cells == "           ATE".bytes
 }
+
+test "the words in a message's way are just those that it replaces" {
+  var row = Row(List.filled(14, 5)), fixed = ink.blank(14)
+  words: List<(Size, Text)> = [(0, "AN"), (3, "OLD"), (7, "I"), (10, "OWLS")]
+  for (start, word) in words { row.type_word(start, word) }
+  for column in [each(0..14), each(0..14)] { fixed[column] = 'Z' }
+  in_way = row.words_in_way_of(fixed).map(span => row.cells[span.start..span.end].utf8_lossy())
+  row.fix(fixed)
+  expect in_way == words.map(it => it.1).filter(word => not row.cells.contains(word))
+}

@@ -195,7 +195,11 @@ pub fn Sheet.set_tone(edit self, tone: Tone) fails InTheWay {
     proof rows_keep_words(@rows, before, picture, before.map(row => row.fixed))
   } else {
     placing = Survey(picture).place(@message) else panic("a message fits at any tone")
-    if @first_in_way_of(placing) is some(obstacle) { fail obstacle }
+    in_way = @words_in_way_of(placing)
+    if in_way.first() is some(first) {
+      fail InTheWay { word: first.word, row: first.row, count: in_way.size }
+    }
+
     @rows = refitted(@rows, picture, placing.rows)
     proof rows_reach_placing(@rows, placing)
     proof rows_keep_words(@rows, before, picture, placing.rows)
@@ -212,7 +216,7 @@ pub fn Sheet.take_words(edit self, rows: [Row]) -> Bool {
 
   (picture, fixed) = (@picture(), @rows.map(row => row.fixed))
   for number, row in rows {
-    if row.first_in_way_of(fixed[number]) is not none { return false }
+    if not row.words_in_way_of(fixed[number]).is_empty() { return false }
   }
 
   spec before = @rows
@@ -234,17 +238,21 @@ spec fn are_in_way_of(rows: [Row], fixed: [List<u8>]) -> Bool {
   rows.size == fixed.size and any number, row in rows { row.is_in_way_of(fixed[number]) }
 }
 
-fn Sheet.first_in_way_of(self, placing: Placing) -> InTheWay? {
-  require placing.rows.size == @rows.size
-  claim (result is not none) == are_in_way_of(@rows, placing.rows)
+pub data WordInRow { word: Text, row: Size }
 
+// The player's words that `set_message` would replace, in reading order.
+pub fn Sheet.words_in_way_of(self, placing: Placing) -> List<WordInRow> {
+  require placing.rows.size == @rows.size
+  claim result.is_empty() == not are_in_way_of(@rows, placing.rows)
+
+  var words = List<WordInRow>()
   for number, row in @rows {
-    span = row.first_in_way_of(placing.rows[number]) else continue
-    word = row.cells[span.start..span.end].utf8_lossy()
-    return InTheWay { word, row: number, count: @words_in_way_of(placing) }
+    for span in row.words_in_way_of(placing.rows[number]) {
+      words.push(WordInRow { word: row.cells[span.start..span.end].utf8_lossy(), row: number })
+    }
   }
 
-  none
+  words
 }
 
 // Each row has these shades and message words, and keeps its typist and the player's words that
@@ -275,13 +283,6 @@ fn refitted(before: [Row], picture: [List<Shade>], fixed: [List<u8>]) -> List<Ro
 }
 
 pub fn Sheet.picture(self) -> List<List<Shade>> { @rows.map(row => row.shades) }
-
-// How many of the player's words `set_message` would replace.
-pub fn Sheet.words_in_way_of(self, placing: Placing) -> Int {
-  var count = 0
-  for number, row in @rows { count += row.words_in_way_of(placing.rows[number]) }
-  count
-}
 
 // This is for the whole portrait, whoever typed it.
 pub fn Sheet.score(self) -> Score {

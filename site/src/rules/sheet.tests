@@ -71,14 +71,15 @@ test "a message replaces the player's words in its way, and the machine types ar
 
   // Only the player's I and AM count, though the machine loses its MEW in the first row.
   placing = place(sheet, "mmm www")
-  expect sheet.words_in_way_of(placing) == 2
+  expect sheet.words_in_way_of(placing)
+    == [WordInRow { word: "I", row: 1 }, WordInRow { word: "AM", row: 1 }]
   sheet.set_message(placing)
   expect sheet.text().starts_with("MMM\nWWW   ILL\nMEW\nMEW\n")
   expect sheet.score().lowest == placing.error
     and players_rows(sheet) == players_rows(sample(:half))
 
   // The message's own words aren't in the way of the next.
-  expect sheet.words_in_way_of(place(sheet, "mwm wmw")) == 0
+  expect sheet.words_in_way_of(place(sheet, "mwm wmw")).is_empty()
   sheet.set_message(place(sheet, ""))
   expect sheet.text().starts_with("MEW\n      ILL\nMEW\nMEW\n")
 }

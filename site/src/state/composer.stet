@@ -37,7 +37,7 @@ pub live forecast = match @proposal {
   :placed(placing) if @is_open and @is_settled => Forecast {
     without: @error_without,
     with_it: placing.error,
-    replaced: easel.sheet.words_in_way_of(placing),
+    replaced: easel.sheet.words_in_way_of(placing).size,
   }
   else => Forecast { without: @error_without }
 }
