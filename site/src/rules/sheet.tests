@@ -2,7 +2,7 @@ import ./drawing
 import ./placing { Survey }
 
 // The first three cells are black in the top 12 of a miniature's 27 rows.
-fn sample(share: Share) -> Sheet {
+pub fn sample(share: Share) -> Sheet {
   corner = Drawing.of((x, y) => if x < 18 and y < 96 { 1.0 } else { 0.0 })
   Sheet("Corner", corner, :miniature, share)
 }
@@ -23,42 +23,7 @@ test "the machine types the rows that aren't the player's share" {
   expect sample(:half).text().starts_with("MEW\n\nMEW\n\n")
 }
 
-test "progress counts only the player's rows that need words" {
-  // Rows 10 and 11 have three black cells. MEW is off by 1 there, and WE by 1 + 9.
-  var sheet = sample(:eyes)
-  expect sheet.progress().rows == 2 and sheet.next_to_improve(0) == 10
-  sheet.type_word(10, 0, "MEW")
-  sheet.type_word(11, 0, "WE")
-  score = Score { error: 11, lowest: 2, untyped: 54 }
-  expect sheet.progress() == Progress { rows: 2, begun: 2, matched: 1, score }
-  expect sheet.next_to_improve(0) == 11 and sheet.next_to_improve(12) is none
-  sheet.type_word(11, 0, "MEW")
-  expect sheet.progress().is_perfect()
-}
-
-test "a blank drawing leaves nothing to win" {
-  progress = Sheet("Snow", Drawing.blank(), :miniature, :whole).progress()
-  expect progress.rows == 0 and not progress.is_perfect()
-}
-
-test "a stray word in a bare row spoils a perfect sheet" {
-  var sheet = sample(:eyes)
-  sheet.type_word(10, 0, "MEW")
-  sheet.type_word(11, 0, "MEW")
-  sheet.type_word(12, 0, "OOZE")
-  expect sheet.progress().rows == 3 and not sheet.progress().is_perfect()
-}
-
-test "the player's last row makes a sheet perfect, unless it's handed to the machine too" {
-  var sheet = sample(:eyes)
-  sheet.type_word(10, 0, "MEW")
-  sheet.hand_row_to_machine(11)
-  expect sheet.progress().rows == 1 and sheet.progress().is_perfect()
-  sheet.hand_row_to_machine(10)
-  expect sheet.progress().rows == 0 and not sheet.progress().is_perfect()
-}
-
-fn place(sheet: Sheet, text: Str) -> Placing {
+pub fn place(sheet: Sheet, text: Str) -> Placing {
   words = message.read(text) catch _ { panic("not a message") }
   Survey(sheet.picture()).place(words) else panic("it should fit")
 }
@@ -82,15 +47,6 @@ test "a message replaces the player's words in its way, and the machine types ar
   expect sheet.words_in_way_of(place(sheet, "mwm wmw")).is_empty()
   sheet.set_message(place(sheet, ""))
   expect sheet.text().starts_with("MEW\n      ILL\nMEW\nMEW\n")
-}
-
-test "a row with only its message words isn't begun" {
-  var sheet = sample(:whole)
-  sheet.set_message(place(sheet, "m"))
-
-  // On bare paper M costs 9. In the corner it would leave two black cells off by 9 and 3.
-  expect sheet.rows[0].cells.trim_end() == "    M".bytes
-  expect sheet.progress().rows == 12 and sheet.progress().begun == 0
 }
 
 test "a tone keeps the player's words, and the machine types its rows afresh" {

@@ -4,6 +4,7 @@ import page
 import storage
 import ../rules/hand { Finding, Hand, Parting }
 import ../rules/merge
+import ../rules/progress as progress_rules { Progress }
 import ../rules/steps { Portrait }
 import ../rules/typewriter { Typewriter }
 import ./history
@@ -22,7 +23,7 @@ pub live in_hand = @held.portrait
 pub live typewriter = @in_hand.typewriter
 pub live sheet = @typewriter.sheet
 pub live row = @typewriter.current()
-pub live progress = @sheet.progress()
+pub live progress = Progress(@sheet)
 
 // Another tab has changed what a key was meant for, and this one hadn't yet shown that.
 pub type Overtaken = swapped | row_changed

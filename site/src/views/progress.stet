@@ -1,5 +1,5 @@
 // How the player is doing on the whole sheet.
-import ../rules/sheet
+import ../rules/progress as progress_rules
 import ../state/easel
 
 pub view Progress() {
@@ -26,7 +26,7 @@ pub view Progress() {
   </section>
 }
 
-pub view Figures(progress: sheet.Progress) {
+pub view Figures(progress: progress_rules.Progress) {
   if progress.rows > 0 {
     <dl class="figures" class.matched={progress.is_perfect()}>
       <div><dt>"Rows matched"</dt><dd>"{progress.matched} of {progress.rows}"</dd></div>

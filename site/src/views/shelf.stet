@@ -4,6 +4,7 @@ import icons { Icon }
 import widgets/dialog
 import ../paint/scene
 import ../rules/message
+import ../rules/progress as progress_rules { Progress }
 import ../rules/saved { Outline }
 import ../rules/sheet { Sheet }
 import ../state/shelf
@@ -76,7 +77,7 @@ view Portrait(id: Str, text: Str, outline: Outline) {
         <p class="message">"“{message.opening(outline.message)}”"</p>
       }
     </hgroup>
-    if @sheet is some(sheet) { <Figures progress={sheet.progress()}/> }
+    if @sheet is some(sheet) { <Figures progress={Progress(sheet)}/> }
   </div>
   <div class="row">
     <button class="small" aria-label="Open {outline.title}" on.click={shelf.take_down(id)}>
