@@ -67,8 +67,8 @@ pub fn Font.write_rows(
       and identical(strength, tint)
   }
 
-  claim before wash(_, _, tones, columns) {
-    tones == rows.flat_map(smudged) and columns == format.columns
+  claim before wash(_, _, grays, columns) {
+    grays == rows.flat_map(smudged) and columns == format.columns
   }
 
   faded(pen, 1.0 - haze, () => {
@@ -80,7 +80,7 @@ pub fn Font.write_rows(
   faded(pen, haze, () => wash(pen, layout.picture, rows.flat_map(smudged), format.columns))
 }
 
-// Each cell's tone runs a little into its neighbors', as it does to the eye.
+// Each cell's gray runs a little into its neighbors', as it does to the eye.
 fn smudged(cells: [u8]) -> List<u8> {
   claim result.size == cells.size
 
@@ -99,8 +99,8 @@ fn smudged(cells: [u8]) -> List<u8> {
   }
 
   // No smudge comes from nowhere, and no letter melts away.
-  claim every column, tone in result {
-    (tone == 0) == every near in max(column - 1, 0)..min(column + 2, cells.size) {
+  claim every column, gray in result {
+    (gray == 0) == every near in max(column - 1, 0)..min(column + 2, cells.size) {
       darkness(cells[near]) == 0
     }
   }

@@ -43,9 +43,13 @@ fn hang(pen: Pen, x: F64, paint_work: fn()) {
   pen.restore()
 }
 
+// This makes the darkest shade 234, a little short of solid ink's 255. Even a row of M's lets some
+// paper through, so solid shadows would be darker than the words beside them could ever look.
+const gray_per_shade = 26
+
 fn paint_picture(pen: Pen, sheet: Sheet) {
-  tones = sheet.rows.flat_map(row => row.shades.map(shade => u8(shade * 26)))
-  wash(pen, layout.picture, tones, sheet.format.columns)
+  grays = sheet.rows.flat_map(row => row.shades.map(shade => u8(shade * gray_per_shade)))
+  wash(pen, layout.picture, grays, sheet.format.columns)
   gallery.paint_label(pen, sheet.title, "the picture")
 }
 

@@ -13,25 +13,25 @@ pub table Format | title: Str  | columns: Size | rows: Size {
   grand          | "Grand"     | 60            | 54
 }
 
-// The tones go row by row, from 0 for white to 255 for black.
-pub type Drawing { pub readonly tones: List<u8> }
-  claim @tones.size == width * height
+// The grays go row by row, from 0 for white to 255 for black.
+pub type Drawing { pub readonly grays: List<u8> }
+  claim @grays.size == width * height
 
-pub fn Drawing.blank() -> Drawing { Drawing { tones: List.filled(width * height, u8(0)) } }
+pub fn Drawing.blank() -> Drawing { Drawing { grays: List.filled(width * height, u8(0)) } }
 
-pub fn Drawing.from_tones(take tones: List<u8>) -> Drawing? {
-  if tones.size != width * height { return none }
-  Drawing { tones }
+pub fn Drawing.from_grays(take grays: List<u8>) -> Drawing? {
+  if grays.size != width * height { return none }
+  Drawing { grays }
 }
 
 // `darkness_at` is given a pixel's column and row, and answers from 0 to 1.
 pub fn Drawing.of(darkness_at: fn(Int, Int) -> F64) -> Drawing {
   Drawing {
-    tones: List.filled_by(width * height, at => to_tone(darkness_at(at % width, at / width))),
+    grays: List.filled_by(width * height, at => to_gray(darkness_at(at % width, at / width))),
   }
 }
 
-fn to_tone(darkness: F64) -> u8 { u8((darkness * 255.0).round().to_int_clamped(0, 255)) }
+fn to_gray(darkness: F64) -> u8 { u8((darkness * 255.0).round().to_int_clamped(0, 255)) }
 
 // Paints a line with round ends, whose edge fades over a pixel or two. It may run off the drawing.
 pub fn Drawing.stroke(edit self, from: Point, to: Point, radius: F64, darkness: F64) {
@@ -44,8 +44,8 @@ pub fn Drawing.stroke(edit self, from: Point, to: Point, radius: F64, darkness: 
     for x in left..right {
       pixel = Point { x: F64(x) + 0.5, y: F64(y) + 0.5 }
       cover = ((reach - pixel.distance_to_segment(from, to)) / 2.0).clamp(0.0, 1.0)
-      under = F64(@tones[y * width + x]) / 255.0
-      @tones[y * width + x] = to_tone(under + (darkness - under) * cover)
+      under = F64(@grays[y * width + x]) / 255.0
+      @grays[y * width + x] = to_gray(under + (darkness - under) * cover)
     }
   }
 }
@@ -69,7 +69,7 @@ fn Drawing.shade_of_cell(self, format: Format, column: Int, row: Int) -> Shade {
   var total = 0, count = 0
   for y in row * height / format.rows..(row + 1) * height / format.rows {
     for x in column * width / format.columns..(column + 1) * width / format.columns {
-      total += @tones[y * width + x]
+      total += @grays[y * width + x]
       count += 1
     }
   }

@@ -16,12 +16,12 @@ pub fn draw(sitter: Sitter) -> Drawing {
     }
 
     paint_sitter(edit spot, sitter)
-    spot.tone
+    spot.gray
   })
 }
 
 fn paint_sitter(edit spot: Spot, sitter: Sitter) {
-  spot.paint(back_hair(spot, sitter), hair_tone(spot, sitter))
+  spot.paint(back_hair(spot, sitter), hair_gray(spot, sitter))
   paint_shoulders(edit spot, sitter)
   paint_head(edit spot, sitter)
 
@@ -32,9 +32,9 @@ fn paint_sitter(edit spot: Spot, sitter: Sitter) {
   paint_mouth(edit front, sitter)
   paint_eye(edit front, sitter)
   if sitter.has_glasses { paint_glasses(edit front, sitter) }
-  spot.tone = front.tone
+  spot.gray = front.gray
 
-  spot.paint(front_hair(spot, sitter), hair_tone(spot, sitter))
+  spot.paint(front_hair(spot, sitter), hair_gray(spot, sitter))
   paint_hat(edit spot, sitter)
 }
 
@@ -45,9 +45,9 @@ fn head(spot: Spot, sitter: Sitter, margin: F64 = 0.0, softness: F64 = 0.012) ->
 }
 
 fn paint_shoulders(edit spot: Spot, sitter: Sitter) {
-  spot.paint(spot.oval(0.0, 1.42, 1.15, 0.48), sitter.coat_tone)
+  spot.paint(spot.oval(0.0, 1.42, 1.15, 0.48), sitter.coat_gray)
   neck = spot.oval(0.0, 0.85, 0.36, 0.5)
-  spot.paint(neck, sitter.skin_tone + 0.55 * spot.above(1.1, 0.12))
+  spot.paint(neck, sitter.skin_gray + 0.55 * spot.above(1.1, 0.12))
 }
 
 fn paint_head(edit spot: Spot, sitter: Sitter) {
@@ -57,7 +57,7 @@ fn paint_head(edit spot: Spot, sitter: Sitter) {
 
   shadow = inside(0.42 - spot.x * sitter.shadow_side, 0.3)
   rim = 1.0 - head(spot, sitter, margin: -0.05, softness: 0.07)
-  spot.paint(head(spot, sitter), sitter.skin_tone + 0.17 * shadow + 0.36 * rim)
+  spot.paint(head(spot, sitter), sitter.skin_gray + 0.17 * shadow + 0.36 * rim)
 }
 
 // A shape that's tested on this appears on both sides of the face.
@@ -73,7 +73,7 @@ fn paint_eye(edit spot: Spot, sitter: Sitter) {
   spot.paint(spot.arc(x, eye_level - 0.075, 0.19, -0.07, 0.035), 0.95)
 
   brow_level = eye_level - 0.27 - sitter.brow_slant * (spot.x.abs() - sitter.eye_spacing)
-  spot.paint(spot.arc(x, brow_level, 0.2, -0.045, 0.045), sitter.hair_tone)
+  spot.paint(spot.arc(x, brow_level, 0.2, -0.045, 0.045), sitter.hair_gray)
 }
 
 fn paint_glasses(edit spot: Spot, sitter: Sitter) {
@@ -104,17 +104,17 @@ fn paint_mouth(edit spot: Spot, sitter: Sitter) {
 fn paint_whiskers(edit spot: Spot, sitter: Sitter, jaw: F64) {
   if sitter.whiskers == :shaven { return }
   if sitter.whiskers == :beard {
-    spot.paint(jaw * spot.below(0.52 - 0.9 * spot.x * spot.x, 0.05), sitter.hair_tone)
+    spot.paint(jaw * spot.below(0.52 - 0.9 * spot.x * spot.x, 0.05), sitter.hair_gray)
   }
 
-  spot.paint(spot.arc(0.0, mouth_level - 0.11, 0.38, -0.1, 0.065), sitter.hair_tone)
+  spot.paint(spot.arc(0.0, mouth_level - 0.11, 0.38, -0.1, 0.065), sitter.hair_gray)
 }
 
 // Waves and a sheen keep the hair from being one flat shade, which would be one word over and over.
-fn hair_tone(spot: Spot, sitter: Sitter) -> F64 {
+fn hair_gray(spot: Spot, sitter: Sitter) -> F64 {
   waves = (spot.x * 9.0 + (spot.y * 5.0).sin() * 2.0).sin()
   sheen = spot.oval(-0.35 * sitter.shadow_side, -0.85, 0.25, 0.12, 0.15)
-  sitter.hair_tone + 0.08 * waves - 0.3 * sheen
+  sitter.hair_gray + 0.08 * waves - 0.3 * sheen
 }
 
 fn back_hair(spot: Spot, sitter: Sitter) -> F64 {

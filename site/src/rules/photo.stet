@@ -6,13 +6,13 @@ import ./drawing { Drawing, height, width }
 pub fn develop(pixels: [u8]) -> Drawing {
   require pixels.size == 4 * width * height
 
-  tones = List.filled_by(width * height, at => darkness_of(pixels[4 * at..4 * at + 3]))
-  in_order = tones.sorted()
-  (light, dark) = (in_order[tones.size / 10], in_order[tones.size * 97 / 100])
+  grays = List.filled_by(width * height, at => darkness_of(pixels[4 * at..4 * at + 3]))
+  in_order = grays.sorted()
+  (light, dark) = (in_order[grays.size / 10], in_order[grays.size * 97 / 100])
 
-  // Stretching a photo that's nearly all one tone would only bring out its noise.
+  // Stretching a photo that's nearly all one gray would only bring out its noise.
   (white, black) = if dark - light < 20 { (0, 255) } else { (light, dark) }
-  Drawing.of((x, y) => F64(tones[y * width + x] - white) / F64(black - white))
+  Drawing.of((x, y) => F64(grays[y * width + x] - white) / F64(black - white))
 }
 
 // From 0 to 255. The eye takes green as the brightest of the three, and blue as the dimmest.

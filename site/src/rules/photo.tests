@@ -11,6 +11,6 @@ test "a dim photo is stretched from white to black" {
   expect row[0] == 0 and row[15] == 5 and row[29] == 9
 }
 
-test "a photo of one tone keeps it" {
+test "a photo of one gray keeps it" {
   expect develop(gray_photo(_ => 85)).shades(:miniature)[0][0] == 6
 }

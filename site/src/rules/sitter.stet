@@ -5,16 +5,16 @@ pub type Hair = bob | long | curls | cropped | bun | bald
 pub type Hat = bare | bowler | beret
 pub type Whiskers = shaven | mustache | beard
 
-// Lengths are in the units of face.stet, and tones go from 0 for white to 1 for black.
+// Lengths are in the units of face.stet, and grays go from 0 for white to 1 for black.
 pub data Sitter {
   title: Text,
   hair: Hair,
   hat: Hat,
   whiskers: Whiskers,
   has_glasses: Bool,
-  hair_tone: F64,
-  skin_tone: F64,
-  coat_tone: F64,
+  hair_gray: F64,
+  skin_gray: F64,
+  coat_gray: F64,
   head_width: F64,
   eye_spacing: F64,
   nose_length: F64,
@@ -46,9 +46,9 @@ pub fn Sitter.numbered(number: Int) -> Sitter {
     },
     whiskers: if is_short_haired { Whiskers.all[rng.below(Whiskers.all.size)] } else { :shaven },
     has_glasses: rng.chance(0.2),
-    hair_tone: between(edit rng, 0.72, 0.95),
-    skin_tone: between(edit rng, 0.15, 0.28),
-    coat_tone: between(edit rng, 0.5, 0.85),
+    hair_gray: between(edit rng, 0.72, 0.95),
+    skin_gray: between(edit rng, 0.15, 0.28),
+    coat_gray: between(edit rng, 0.5, 0.85),
     head_width: between(edit rng, 0.62, 0.7),
     eye_spacing: between(edit rng, 0.28, 0.31),
     nose_length: between(edit rng, 0.33, 0.39),

@@ -1,7 +1,7 @@
 // One spot of a drawing, which is painted a layer at a time. A shape is given as how much of the
 // spot it covers, from 0 to 1, so shapes are intersected by multiplying them.
 
-pub data Spot { x: F64, y: F64, tone: F64 = 0.0 }
+pub data Spot { x: F64, y: F64, gray: F64 = 0.0 }
 
 const sharp = 0.012
 
@@ -28,6 +28,6 @@ pub fn Spot.arc(self, x: F64, y: F64, across: F64, curl: F64, thickness: F64) ->
     * inside((@x - x).abs() - across)
 }
 
-pub fn Spot.paint(edit self, cover: F64, tone: F64) { @tone += (tone - @tone) * cover }
+pub fn Spot.paint(edit self, cover: F64, gray: F64) { @gray += (gray - @gray) * cover }
 
-pub fn Spot.darken(edit self, cover: F64, amount: F64) { @tone += cover * amount }
+pub fn Spot.darken(edit self, cover: F64, amount: F64) { @gray += cover * amount }

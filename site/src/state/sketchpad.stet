@@ -28,7 +28,7 @@ const keyboard = -2
 const key_step = 6.0
 
 live slot =
-  storage.slot("sketch", SavedSketch { tones: "" }, area: :unsent, on.outside_change: reload())
+  storage.slot("sketch", SavedSketch { grays: "" }, area: :unsent, on.outside_change: reload())
 
 pub var sketch = stored_sketch()
 pub var history = undo.History<Drawing>.new(max_steps: 50)

@@ -13,7 +13,7 @@ pub view DrawingCanvas(picture: Drawing, ...canvas) {
     pen = @surface?.get_context("2d") else return
     whole = Box { left: 0.0, top: 0.0, width: F64(drawing.width), height: F64(drawing.height) }
     fill_box(pen, whole, paper_color)
-    wash(pen, whole, picture.tones, drawing.width)
+    wash(pen, whole, picture.grays, drawing.width)
   }
 
   <canvas width={drawing.width} height={drawing.height} on.mount={@surface = element} ...></canvas>
