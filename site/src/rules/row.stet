@@ -199,6 +199,10 @@ pub fn Row.words_in_way_of(self, fixed: [u8]) -> List<Span> {
   typed = @typed()
   var words = List<Span>()
   for column, letter in typed {
+    invariant words.is_empty() == every earlier in 0..column {
+      typed[earlier] == space or not spacing.is_reserved(fixed, earlier)
+    }
+
     if letter == space or spacing.room_at(fixed, column) > 0 { continue }
     word = spacing.widened(typed, Span { start: column, end: column })
     if words.last() != word { words.push(word) }
