@@ -109,6 +109,20 @@ The sheet can be downloaded as a picture or copied as text. Nothing is sent anyw
   that sheet. One from before tones shows the sheet at 0, with its message placed for that and
   without any words that are then in its way, and keeps it so if it saves.
 
+### Other limits
+
+- A finished sheet that has a message can seldom change tone, since the message nearly always moves
+  into a typed word.
+- The Message dialog doesn't show the words that it has read. Punctuation joins them, so "Mum/Dad"
+  becomes MUMDAD without warning.
+- A slow device keeps you waiting. With the processor slowed four times, Darker took 2.9 s on the
+  largest sheet with forty message words. Even at full speed, a shelf of such sheets took 5 s to
+  fill its first screen, and froze the page for 0.7 s for each sheet.
+- On a phone that's 320 pixels wide, the shelf cuts off the label "Your score", and its list scrolls
+  sideways.
+- In high contrast (forced colors), the hint's underline can't be seen. On the pad, the four paints
+  that aren't chosen look the same, and the eraser is one of the paints.
+
 ## The rules
 
 1. Every letter has one fixed darkness, and a space has none.
